@@ -1,0 +1,14 @@
+// Carries out the requests that change the instrument.
+import ./instrument { Instrument }
+import ./protocol { Command }
+
+// Returns the reply.
+pub fn run(edit instrument: Instrument, command: Command) -> Text {
+  match command {
+    :start_pump => instrument.start_pump()
+    :stop_pump => instrument.stop_pump()
+    :set_flow(flow) => instrument.set_flow(flow)
+  }
+
+  "OK"
+}

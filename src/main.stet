@@ -1,0 +1,30 @@
+// chromatograph --listen HOST:PORT
+//
+// A simulated liquid chromatograph with a fraction collector. README.md lists its commands.
+import cli
+import net
+import shared_state
+import tasks
+import server/listener
+import ./instrument { Instrument }
+import ./talk { Bench }
+
+data Options is cli.Cli {
+  listen: net.Address,  // where clients connect
+}
+
+// The exit code is 2 for a bad option, and 1 for any other failure.
+fn main() {
+  Options { listen: address } = cli.read<Options>("chromatograph")
+  with Bench = shared_state.new(Instrument()) {
+    has_listened = listener.serve(
+      address.host,
+      address.port,
+      talk.options,
+      port => Console.line("listening on {address.line_with_port(port)}"),
+      connection => talk.handle_connection(edit connection),
+      talk.send_goodbye,
+    )
+    if not has_listened { tasks.quit(1) }
+  }
+}

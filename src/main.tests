@@ -1,0 +1,79 @@
+// These tests run the real main on a simulated network and clock, so a wait takes no time and a
+// race can be repeated.
+import server/scenarios { checkpoint, send_sigterm, write_bytes }
+
+fn with_server(scenario: fn()) {
+  scenarios.run(main, settings: ["--listen", "127.0.0.1:8090"], scenario)
+}
+
+// Sends a line on the named connection, which stays open, and returns the reply.
+fn ask_as(client: Str, line: Str) -> Text {
+  write_bytes(client, "{line}\n", 1s).bytes().utf8_lossy().trim_end()
+}
+
+fn ask(line: Str) -> Text { ask_as("a", line) }
+
+// Sends commands that have to be accepted.
+fn tell(lines: [Str]) {
+  for line in lines { expect ask(line) == "OK" }
+}
+
+// Returns the word that a refusal gives as its reason.
+fn refusal_of(line: Str) -> Text {
+  reply = ask(line)
+  ["ERR", reason, ..] = reply.words().list() else panic("not a refusal: {reply}")
+  reason
+}
+
+// Returns the value of `name=value` in a line.
+fn field(line: Str, name: Str) -> Text {
+  line.words().filter_map(word => word.strip_prefix("{name}=")).first()
+    else panic("no {name} in {line}")
+}
+
+fn status(name: Str) -> Text { field(ask("STATUS"), name) }
+
+test "clients share one instrument" with scenarios {
+  with_server(() => {
+    expect status("state") == "off"
+    expect ask_as("b", "FLOW 2.5\r\nPUMP ON") == "OK\nOK"
+    expect status("state") == "on"
+    expect status("flow") == "2.5"
+  })
+}
+
+test "a bad argument is refused, and the connection stays open" with scenarios {
+  with_server(() => {
+    expect ask("FLOW 10.1") == "ERR range a number is out of range"
+    expect refusal_of("FLOW fast") == "syntax"
+    expect status("flow") == "5.0"
+  })
+}
+
+test "a line that isn't a command closes the connection" with scenarios {
+  with_server(() => {
+    reply = write_bytes("b", "HELO there\nPUMP ON\n", 1s)
+    expect reply.bytes() == "ERR unknown that isn't a command\n"
+    expect reply.is_closed()
+    expect status("state") == "off"
+  })
+}
+
+test "a line that's too long closes the connection" with scenarios {
+  with_server(() => {
+    reply = write_bytes("b", "FLOW {"1".repeat(2_000)}\n", 1s)
+    expect reply.bytes() == "ERR too_long the line is over 1024 bytes\n"
+    expect reply.is_closed()
+  })
+}
+
+test "a shutdown doesn't wait for an idle client" with scenarios {
+  with_server(() => {
+    tell(["PUMP ON"])
+    since = checkpoint()
+    send_sigterm()
+    expect since.exit_codes() == [0]
+    elapsed_ms = checkpoint().at - since.at
+    expect elapsed_ms < 1000
+  })
+}

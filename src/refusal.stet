@@ -1,0 +1,6 @@
+// Why a request is refused. The reply is `ERR`, the case's name and its explanation.
+pub table Refusal | explanation: Str {
+  unknown         | "that isn't a command"
+  syntax          | "the arguments don't have the right form"
+  range           | "a number is out of range"
+}
