@@ -8,6 +8,8 @@ pub fn run(edit instrument: Instrument, command: Command) -> Text {
     :start_pump => instrument.start_pump()
     :stop_pump => instrument.stop_pump()
     :set_flow(flow) => instrument.set_flow(flow)
+    :set_gradient(gradient) => instrument.set_gradient(gradient)
+    :advance(ticks) => instrument.advance(ticks)
   }
 
   "OK"

@@ -1,13 +1,52 @@
 // The whole instrument, as one value. Nothing here waits or reads a clock.
+import ./column { Column }
+import ./gradient { Gradient }
 import ./pump { Pump }
-import ./units { Flow }
+import ./units { Blend, Flow }
 
-pub type Instrument { pub readonly pump: Pump }
+pub type State = off | settling | ready
 
-pub fn Instrument.new() -> Instrument { Instrument { pump: Pump() } }
+pub type Instrument {
+  pub readonly clock: Size = 0,  // ticks since it was switched on
+  pub readonly pump: Pump,
+  pub readonly column: Column,
+  pub readonly gradient: Gradient,
+}
+
+pub fn Instrument.new() -> Instrument {
+  Instrument { pump: Pump(), column: Column(), gradient: gradient.standard() }
+}
+
+pub fn Instrument.state(self) -> State {
+  match @pump.state {
+    :off => :off
+    :on => if @left_to_settle() == 0 { :ready } else { :settling }
+  }
+}
+
+// The blend that the pump is set to deliver.
+pub fn Instrument.blend(self) -> Blend { @gradient.starting_blend() }
+
+// How many more microliters of the starting blend the column needs.
+pub fn Instrument.left_to_settle(self) -> Int { @column.left_to_settle(@gradient.starting_blend()) }
+
+// ## Time
+
+pub fn Instrument.advance(edit self, ticks: Size) {
+  for _ in 0..ticks { @tick() }
+}
+
+fn Instrument.tick(edit self) {
+  @clock += 1
+  if @pump.state is :on { @column.take_in(@blend(), @pump.flow) }
+}
+
+// ## Controls
 
 pub fn Instrument.start_pump(edit self) { @pump.start() }
 
 pub fn Instrument.stop_pump(edit self) { @pump.stop() }
 
 pub fn Instrument.set_flow(edit self, flow: Flow) { @pump.set_flow(flow) }
+
+pub fn Instrument.set_gradient(edit self, take new_gradient: Gradient) { @gradient = new_gradient }

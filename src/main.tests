@@ -37,8 +37,8 @@ test "clients share one instrument" with scenarios {
   with_server(() => {
     expect status("state") == "off"
     expect ask_as("b", "FLOW 2.5\r\nPUMP ON") == "OK\nOK"
-    expect status("state") == "on"
-    expect status("flow") == "2.5"
+    expect status("state") == "settling"
+    expect field(ask("METHOD"), "flow") == "2.5"
   })
 }
 
@@ -46,7 +46,7 @@ test "a bad argument is refused, and the connection stays open" with scenarios {
   with_server(() => {
     expect ask("FLOW 10.1") == "ERR range a number is out of range"
     expect refusal_of("FLOW fast") == "syntax"
-    expect status("flow") == "5.0"
+    expect field(ask("METHOD"), "flow") == "5.0"
   })
 }
 
@@ -75,5 +75,33 @@ test "a shutdown doesn't wait for an idle client" with scenarios {
     expect since.exit_codes() == [0]
     elapsed_ms = checkpoint().at - since.at
     expect elapsed_ms < 1000
+  })
+}
+
+// ## Settling
+
+test "the column settles after 24 mL of the starting blend" with scenarios {
+  with_server(() => {
+    tell(["ADVANCE 10"])
+    expect status("to_settle") == "24.000"
+
+    tell(["FLOW 4", "PUMP ON", "ADVANCE 5.99"])
+    expect status("state") == "settling"
+    expect status("to_settle") == "0.040"
+
+    tell(["ADVANCE 0.01"])
+    expect status("state") == "ready"
+  })
+}
+
+test "a new gradient unsettles the column only if it starts in another blend" with scenarios {
+  with_server(() => {
+    tell(["PUMP ON", "ADVANCE 5", "GRADIENT 0:10 2.5:10 8:72.5"])
+    expect status("state") == "ready"
+    expect field(ask("METHOD"), "gradient") == "0.00:10.0,2.50:10.0,8.00:72.5"
+
+    tell(["GRADIENT 0:10.1 8:70"])
+    expect status("state") == "settling"
+    expect status("blend") == "10.1"
   })
 }

@@ -1,13 +1,14 @@
 // Parses a line into a request. Every number's range is checked here, where it comes in.
+import ./gradient { Gradient, Point }
 import ./refusal { Refusal }
-import ./units { Flow, Tenths }
+import ./units { Blend, Flow, Hundredths, Tenths, Ticks }
 
 pub type Request = query(Query) | command(Command)
 
 // A query only reads the instrument.
-pub type Query = status
+pub type Query = status | method
 
-pub type Command = start_pump | stop_pump | set_flow(Flow)
+pub type Command = start_pump | stop_pump | set_flow(Flow) | set_gradient(Gradient) | advance(Ticks)
 
 pub fn parse(line: [u8]) -> Request {
   words = (line.utf8() else fail Refusal.unknown).words().list()
@@ -15,15 +16,31 @@ pub fn parse(line: [u8]) -> Request {
   arguments = words[1..]
   match verb {
     "STATUS" => without(arguments, :query(:status))
+    "METHOD" => without(arguments, :query(:method))
     "PUMP" => match only(arguments) {
       "ON" => :command(:start_pump)
       "OFF" => :command(:stop_pump)
       else => fail Refusal.syntax
     }
     "FLOW" => :command(:set_flow(in_range(Flow.of(number<Tenths>(only(arguments))))))
+    "GRADIENT" => :command(:set_gradient(parse_gradient(arguments)))
+    "ADVANCE" => :command(:advance(parse_minutes(only(arguments))))
     else => fail Refusal.unknown
   }
 }
+
+fn parse_gradient(arguments: [Str]) -> Gradient {
+  gradient.from_points(arguments.map(word => parse_point(word))) else fail Refusal.gradient
+}
+
+fn parse_point(word: Str) -> Point {
+  [time, blend] = word.split(':').list() else fail Refusal.syntax
+  Point { time: parse_minutes(time), blend: parse_percent(blend) }
+}
+
+fn parse_minutes(word: Str) -> Ticks { in_range(Ticks.of(number<Hundredths>(word))) }
+
+fn parse_percent(word: Str) -> Blend { in_range(Blend.of(number<Tenths>(word))) }
 
 fn without(arguments: [Str], take request: Request) -> Request {
   if not arguments.is_empty() { fail Refusal.syntax }

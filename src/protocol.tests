@@ -13,3 +13,10 @@ test "anything else isn't a command" {
   expect parse(each("", " ", "status", "GET / HTTP/1.1")) fails Refusal.unknown
   expect parse([0xff, 0xfe]) fails Refusal.unknown
 }
+
+test "a gradient's points are minutes and percent" {
+  expect parse("GRADIENT 0:0 240:100") is :command(:set_gradient(_))
+  expect parse("GRADIENT 0:0 {each("240.01:5", "-1:5", "1:100.1", "1:-1")}") fails Refusal.range
+  expect parse("GRADIENT 0:0 {each("1", "1:", ":1", "1:2:3", "1.001:2")}") fails Refusal.syntax
+  expect parse("GRADIENT {each("", "0:5", "1:5 2:5", "0:5 2:5 2:6")}") fails Refusal.gradient
+}

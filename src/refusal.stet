@@ -3,4 +3,5 @@ pub table Refusal | explanation: Str {
   unknown         | "that isn't a command"
   syntax          | "the arguments don't have the right form"
   range           | "a number is out of range"
+  gradient        | "a gradient needs two or more points, with times that rise from 0"
 }

@@ -1,9 +1,21 @@
 // The instrument counts in whole numbers, so that volumes add up exactly. It moves in ticks of
 // 0.01 min, which makes a flow of 0.1 mL/min one microliter a tick.
 
-pub type Flow = Int where 1 <= it <= 100  // microliters a tick
+pub const max_ticks = 24_000  // Four hours, which is the longest run.
+
+pub type Ticks = Int where 0 <= it <= max_ticks
+pub type Flow = Int where 1 <= it <= 100     // microliters a tick
+pub type Blend = Int where 0 <= it <= 1_000  // tenths of a percent of the strong solvent
 
 // The protocol writes those numbers in larger units, with a fixed count of decimal places.
 pub type Tenths = Decimal(1)
+pub type Hundredths = Decimal(2)
+pub type Thousandths = Decimal(3)
+
+pub fn minutes(ticks: Int) -> Text { Hundredths.units(ticks).text() }
+
+pub fn milliliters(microliters: Int) -> Text { Thousandths.units(microliters).text() }
 
 pub fn milliliters_a_minute(flow: Flow) -> Text { Tenths.units(flow).text() }
+
+pub fn percent(blend: Blend) -> Text { Tenths.units(blend).text() }

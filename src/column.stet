@@ -1,0 +1,64 @@
+// The solvent in the packed column. It moves through as a plug, without mixing, so the outlet
+// gives the blend that went in one column volume ago.
+import ./units { Blend, Flow }
+
+pub const volume = 8_000  // microliters of liquid between the grains
+
+// How much of one blend has to be pumped before the column has settled in it.
+const settling_volume = 3 * volume
+
+const storage_blend = 1_000
+
+pub type Depth = Int where 0 <= it < volume  // microliters from the inlet
+
+pub type Column {
+  // The blend of each microliter, in a ring that starts at the slot `inlet`.
+  solvent: List<Blend>,
+  inlet: Depth = 0,
+  // How many microliters of the inlet's blend have gone in since any other, up to settling_volume.
+  pub readonly steady: Int = 0,
+} where solvent.size == volume and 0 <= steady <= settling_volume
+  claim every slot, blend in @solvent {
+    if (slot - @inlet).floor_mod(volume) < @steady { blend == @solvent[@inlet] }
+  }
+
+pub fn Column.new() -> Column {
+  claim result.steady == 0
+
+  Column { solvent: List.filled(volume, storage_blend) }
+}
+
+pub fn Column.blend_at(self, depth: Depth) -> Blend { @solvent[(@inlet + depth) % volume] }
+
+pub fn Column.outlet(self) -> Blend { @blend_at(volume - 1) }
+
+// Pushes one tick's solvent in at the inlet.
+pub fn Column.take_in(edit self, blend: Blend, flow: Flow) {
+  // Any other blend starts the count again.
+  spec before = if blend == old @blend_at(0) { old @steady } else { 0 }
+  claim @blend_at(0) == blend and @steady == min(before + flow, 24_000)
+
+  for done in 0..flow {
+    invariant @steady_in(blend) == min(before + done, settling_volume)
+
+    @steady = min(@steady_in(blend) + 1, settling_volume)
+    @inlet = (@inlet + volume - 1) % volume  // That slot was the outlet's.
+    @solvent[@inlet] = blend
+  }
+}
+
+// How many more microliters of a blend it takes to settle the column in it.
+pub fn Column.left_to_settle(self, blend: Blend) -> Int {
+  claim (result == 0) == (@blend_at(0) == blend and @steady >= 24_000)
+
+  // A column that has settled has no trace of another blend.
+  claim if result == 0 {
+    every depth: Depth { @blend_at(depth) == blend }
+  }
+
+  settling_volume - @steady_in(blend)
+}
+
+fn Column.steady_in(self, blend: Blend) -> Int {
+  if blend == @blend_at(0) { @steady } else { 0 }
+}

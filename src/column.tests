@@ -1,0 +1,30 @@
+fn Column.pump(edit self, blend: Blend, microliters: Int) {
+  for _ in 0..microliters / 100 { @take_in(blend, 100) }
+}
+
+test "a blend reaches the outlet after one column volume" {
+  var column = Column()
+  column.pump(100, 7_900)
+  column.take_in(100, 99)
+  expect column.outlet() == 1_000
+  column.take_in(100, 1)
+  expect column.outlet() == 100
+}
+
+test "it takes three column volumes to settle, even in the blend that it was stored in" {
+  blend: Blend = each(0, 100, 1_000)
+  var column = Column()
+  column.pump(blend, 23_900)
+  expect column.left_to_settle(blend) == 100
+  column.pump(blend, 100)
+  expect column.left_to_settle(blend) == 0
+  expect column.left_to_settle(101) == 24_000
+}
+
+test "one microliter of another blend starts the settling again" {
+  var column = Column()
+  column.pump(100, 30_000)
+  column.take_in(101, 1)
+  column.pump(100, 10_000)
+  expect column.left_to_settle(100) == 14_000
+}
