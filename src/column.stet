@@ -1,6 +1,6 @@
 // The solvent in the packed column. It moves through as a plug, without mixing, so the outlet
 // gives the blend that went in one column volume ago.
-import ./units { Blend, Flow }
+import ./units { Blend, Flow, Viscosity }
 
 pub const volume = 8_000  // microliters of liquid between the grains
 
@@ -31,6 +31,21 @@ pub fn Column.new() -> Column {
 pub fn Column.blend_at(self, depth: Depth) -> Blend { @solvent[(@inlet + depth) % volume] }
 
 pub fn Column.outlet(self) -> Blend { @blend_at(volume - 1) }
+
+// The mean over the column's length, taken from the middle of each of its 16 sections.
+pub fn Column.viscosity(self) -> Viscosity {
+  section = volume / 16
+  var total = 0
+  for depth in section / 2..volume by section { total += viscosity_of(@blend_at(depth)) }
+
+  total / 16
+}
+
+// Like water and methanol, the two solvents are thicker mixed than either is alone. So a flow
+// that's safe at both ends of a gradient can be too much in its middle.
+fn viscosity_of(blend: Blend) -> Viscosity {
+  1_000 - 450 * blend / 1_000 + 3_200 * blend * (1_000 - blend) / 1_000_000
+}
 
 // Pushes one tick's solvent in at the inlet.
 pub fn Column.take_in(edit self, blend: Blend, flow: Flow) {

@@ -28,3 +28,11 @@ test "one microliter of another blend starts the settling again" {
   column.pump(100, 10_000)
   expect column.left_to_settle(100) == 14_000
 }
+
+test "a mixture is thicker than either solvent, and the column has the mean of what's in it" {
+  expect [0, 430, 1_000].map(blend => viscosity_of(blend)) == [1_000, 1_591, 550]
+
+  var column = Column()
+  column.pump(0, 4_000)
+  expect column.viscosity() == 775
+}

@@ -7,6 +7,8 @@ pub fn run(edit instrument: Instrument, command: Command) -> Text {
   match command {
     :start_pump => instrument.start_pump()
     :stop_pump => instrument.stop_pump()
+    :reset => instrument.reset()
+    :set_limit(limit) => instrument.set_limit(limit)
     :set_flow(flow) => instrument.set_flow(flow)
     :set_gradient(gradient) => instrument.set_gradient(gradient)
     :advance(ticks) => instrument.advance(ticks)

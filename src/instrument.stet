@@ -2,9 +2,9 @@
 import ./column { Column }
 import ./gradient { Gradient }
 import ./pump { Pump }
-import ./units { Blend, Flow }
+import ./units { Blend, Flow, PressureLimit }
 
-pub type State = off | settling | ready
+pub type State = off | fault | settling | ready
 
 pub type Instrument {
   pub readonly clock: Size = 0,  // ticks since it was switched on
@@ -12,6 +12,10 @@ pub type Instrument {
   pub readonly column: Column,
   pub readonly gradient: Gradient,
 }
+  // Until a fault is reset, it stays latched and no solvent moves.
+  claim every method except [reset] {
+    if old @pump.state is :fault(_) { @pump.state == old @pump.state and @column == old @column }
+  }
 
 pub fn Instrument.new() -> Instrument {
   Instrument { pump: Pump(), column: Column(), gradient: gradient.standard() }
@@ -20,6 +24,7 @@ pub fn Instrument.new() -> Instrument {
 pub fn Instrument.state(self) -> State {
   match @pump.state {
     :off => :off
+    :fault(_) => :fault
     :on => if @left_to_settle() == 0 { :ready } else { :settling }
   }
 }
@@ -38,7 +43,7 @@ pub fn Instrument.advance(edit self, ticks: Size) {
 
 fn Instrument.tick(edit self) {
   @clock += 1
-  if @pump.state is :on { @column.take_in(@blend(), @pump.flow) }
+  if @pump.stroke(@column.viscosity()) { @column.take_in(@blend(), @pump.flow) }
 }
 
 // ## Controls
@@ -46,6 +51,10 @@ fn Instrument.tick(edit self) {
 pub fn Instrument.start_pump(edit self) { @pump.start() }
 
 pub fn Instrument.stop_pump(edit self) { @pump.stop() }
+
+pub fn Instrument.reset(edit self) { @pump.reset() }
+
+pub fn Instrument.set_limit(edit self, limit: PressureLimit) { @pump.set_limit(limit) }
 
 pub fn Instrument.set_flow(edit self, flow: Flow) { @pump.set_flow(flow) }
 

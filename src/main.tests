@@ -105,3 +105,25 @@ test "a new gradient unsettles the column only if it starts in another blend" wi
     expect status("blend") == "10.1"
   })
 }
+
+// ## Pressure
+
+test "too much pressure stops the pump until the fault is reset" with scenarios {
+  with_server(() => {
+    tell(["GRADIENT 0:0 1:0", "PUMP ON", "ADVANCE 2"])
+    expect status("pressure") == "150.0"
+
+    tell(["LIMIT 149.9", "ADVANCE 1"])
+    expect ask("STATUS")
+      == "OK state=fault clock=3.00 blend=0.0 pressure=0.0 to_settle=14.000 fault_pressure=150.0"
+
+    tell(["LIMIT 400", "PUMP OFF", "ADVANCE 1"])
+    expect refusal_of("PUMP ON") == "fault"
+    expect status("to_settle") == "14.000"
+
+    tell(["RESET"])
+    expect status("state") == "off"
+    tell(["PUMP ON", "ADVANCE 1"])
+    expect status("to_settle") == "9.000"
+  })
+}

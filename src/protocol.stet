@@ -1,14 +1,21 @@
 // Parses a line into a request. Every number's range is checked here, where it comes in.
 import ./gradient { Gradient, Point }
 import ./refusal { Refusal }
-import ./units { Blend, Flow, Hundredths, Tenths, Ticks }
+import ./units { Blend, Flow, Hundredths, PressureLimit, Tenths, Ticks }
 
 pub type Request = query(Query) | command(Command)
 
 // A query only reads the instrument.
 pub type Query = status | method
 
-pub type Command = start_pump | stop_pump | set_flow(Flow) | set_gradient(Gradient) | advance(Ticks)
+pub type Command =
+  | start_pump
+  | stop_pump
+  | reset
+  | set_flow(Flow)
+  | set_limit(PressureLimit)
+  | set_gradient(Gradient)
+  | advance(Ticks)
 
 pub fn parse(line: [u8]) -> Request {
   words = (line.utf8() else fail Refusal.unknown).words().list()
@@ -22,6 +29,8 @@ pub fn parse(line: [u8]) -> Request {
       "OFF" => :command(:stop_pump)
       else => fail Refusal.syntax
     }
+    "RESET" => without(arguments, :command(:reset))
+    "LIMIT" => :command(:set_limit(in_range(PressureLimit.of(number<Tenths>(only(arguments))))))
     "FLOW" => :command(:set_flow(in_range(Flow.of(number<Tenths>(only(arguments))))))
     "GRADIENT" => :command(:set_gradient(parse_gradient(arguments)))
     "ADVANCE" => :command(:advance(parse_minutes(only(arguments))))

@@ -20,3 +20,8 @@ test "a gradient's points are minutes and percent" {
   expect parse("GRADIENT 0:0 {each("1", "1:", ":1", "1:2:3", "1.001:2")}") fails Refusal.syntax
   expect parse("GRADIENT {each("", "0:5", "1:5 2:5", "0:5 2:5 2:6")}") fails Refusal.gradient
 }
+
+test "a pressure limit is from 1 to 400 bar" {
+  expect parse("LIMIT 400") == :command(:set_limit(4_000))
+  expect parse("LIMIT {each("0.9", "400.1")}") fails Refusal.range
+}

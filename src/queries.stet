@@ -1,7 +1,7 @@
 // Answers the requests that only read the instrument.
 import ./instrument { Instrument }
 import ./protocol { Query }
-import ./units { milliliters, milliliters_a_minute, minutes, percent }
+import ./units { bar, milliliters, milliliters_a_minute, minutes, percent }
 
 // Returns the reply.
 pub fn run(instrument: Instrument, query: Query) -> Text {
@@ -12,17 +12,24 @@ pub fn run(instrument: Instrument, query: Query) -> Text {
 }
 
 fn status(instrument: Instrument) -> Text {
-  fields = [
+  var fields: List<Text> = [
     "state={instrument.state().name}",
     "clock={minutes(instrument.clock)}",
     "blend={percent(instrument.blend())}",
+    "pressure={bar(instrument.pump.pressure)}",
     "to_settle={milliliters(instrument.left_to_settle())}",
   ]
+  if instrument.pump.state is :fault(pressure) { fields.push("fault_pressure={bar(pressure)}") }
+
   "OK {fields.join(" ")}"
 }
 
 fn method(instrument: Instrument) -> Text {
   points = instrument.gradient.points.map(point => "{minutes(point.time)}:{percent(point.blend)}")
-  fields = ["flow={milliliters_a_minute(instrument.pump.flow)}", "gradient={points.join(",")}"]
+  fields = [
+    "flow={milliliters_a_minute(instrument.pump.flow)}",
+    "limit={bar(instrument.pump.limit)}",
+    "gradient={points.join(",")}",
+  ]
   "OK {fields.join(" ")}"
 }

@@ -4,4 +4,5 @@ pub table Refusal | explanation: Str {
   syntax          | "the arguments don't have the right form"
   range           | "a number is out of range"
   gradient        | "a gradient needs two or more points, with times that rise from 0"
+  fault           | "a pressure fault is latched, so send RESET first"
 }

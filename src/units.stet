@@ -4,8 +4,10 @@
 pub const max_ticks = 24_000  // Four hours, which is the longest run.
 
 pub type Ticks = Int where 0 <= it <= max_ticks
-pub type Flow = Int where 1 <= it <= 100     // microliters a tick
-pub type Blend = Int where 0 <= it <= 1_000  // tenths of a percent of the strong solvent
+pub type Flow = Int where 1 <= it <= 100              // microliters a tick
+pub type Blend = Int where 0 <= it <= 1_000           // tenths of a percent of the strong solvent
+pub type PressureLimit = Int where 10 <= it <= 4_000  // tenths of a bar
+pub type Viscosity = Int where 0 <= it <= 2_000       // thousandths of water's
 
 // The protocol writes those numbers in larger units, with a fixed count of decimal places.
 pub type Tenths = Decimal(1)
@@ -19,3 +21,5 @@ pub fn milliliters(microliters: Int) -> Text { Thousandths.units(microliters).te
 pub fn milliliters_a_minute(flow: Flow) -> Text { Tenths.units(flow).text() }
 
 pub fn percent(blend: Blend) -> Text { Tenths.units(blend).text() }
+
+pub fn bar(pressure: Int) -> Text { Tenths.units(pressure).text() }
