@@ -1,4 +1,4 @@
-// chromatograph --listen HOST:PORT
+// chromatograph --listen HOST:PORT [--speed N]
 //
 // A simulated liquid chromatograph with a fraction collector. README.md lists its commands.
 import cli
@@ -7,15 +7,17 @@ import shared_state
 import tasks
 import server/listener
 import ./instrument { Instrument }
+import ./pacing
 import ./talk { Bench }
 
 data Options is cli.Cli {
-  listen: net.Address,  // where clients connect
+  listen: net.Address,      // where clients connect
+  speed: pacing.Speed = 1,  // how many times faster than real time, or 0 to move only by ADVANCE
 }
 
 // The exit code is 2 for a bad option, and 1 for any other failure.
 fn main() {
-  Options { listen: address } = cli.read<Options>("chromatograph")
+  Options { listen: address, speed } = cli.read<Options>("chromatograph")
   with Bench = shared_state.new(Instrument()) {
     has_listened = listener.serve(
       address.host,
@@ -24,6 +26,7 @@ fn main() {
       port => Console.line("listening on {address.line_with_port(port)}"),
       connection => talk.handle_connection(edit connection),
       talk.send_goodbye,
+      background: () => pacing.keep_time(speed),
     )
     if not has_listened { tasks.quit(1) }
   }

@@ -1,9 +1,12 @@
 // These tests run the real main on a simulated network and clock, so a wait takes no time and a
 // race can be repeated.
-import server/scenarios { checkpoint, send_sigterm, write_bytes }
+import server/scenarios { checkpoint, send_sigterm, wait, write_bytes }
 
-fn with_server(scenario: fn()) {
-  scenarios.run(main, settings: ["--listen", "127.0.0.1:8090"], scenario)
+// Only ADVANCE moves this server's instrument, so its replies are exact.
+fn with_server(scenario: fn()) { with_speed(0, scenario) }
+
+fn with_speed(speed: Int, scenario: fn()) {
+  scenarios.run(main, settings: ["--listen", "127.0.0.1:8090", "--speed", "{speed}"], scenario)
 }
 
 // Sends a line on the named connection, which stays open, and returns the reply.
@@ -68,13 +71,29 @@ test "a line that's too long closes the connection" with scenarios {
 }
 
 test "a shutdown doesn't wait for an idle client" with scenarios {
-  with_server(() => {
+  with_speed(each(0, 1), () => {
     tell(["PUMP ON"])
     since = checkpoint()
     send_sigterm()
     expect since.exit_codes() == [0]
     elapsed_ms = checkpoint().at - since.at
     expect elapsed_ms < 1000
+  })
+}
+
+// ## Time
+
+fn number(line: Str, name: Str) -> F64 { field(line, name).to_float() else panic("not a number") }
+
+test "the instrument keeps time by itself, at its speed" with scenarios {
+  speed = each(0, 1, 60)
+  with_speed(speed, () => {
+    before = number(ask("STATUS"), "clock")
+    wait(59_900ms)  // With the 100 ms that a reply is waited for, that's a minute.
+    elapsed = number(ask("STATUS"), "clock") - before
+
+    // The instrument is moved every 20 ms, and only by whole ticks.
+    expect (elapsed - F64(speed)).abs() <= 0.011 + F64(speed) * 0.02 / 60.0
   })
 }
 
