@@ -1,5 +1,6 @@
 // The whole instrument, as one value. Nothing here waits or reads a clock.
 import ./column { Column }
+import ./detector { Detector }
 import ./gradient { Gradient }
 import ./pump { Pump }
 import ./units { Blend, Flow, PressureLimit }
@@ -10,6 +11,7 @@ pub type Instrument {
   pub readonly clock: Size = 0,  // ticks since it was switched on
   pub readonly pump: Pump,
   pub readonly column: Column,
+  pub readonly detector: Detector,
   pub readonly gradient: Gradient,
 }
   // Until a fault is reset, it stays latched and no solvent moves.
@@ -17,8 +19,14 @@ pub type Instrument {
     if old @pump.state is :fault(_) { @pump.state == old @pump.state and @column == old @column }
   }
 
-pub fn Instrument.new() -> Instrument {
-  Instrument { pump: Pump(), column: Column(), gradient: gradient.standard() }
+pub fn Instrument.new(seed: Int) -> Instrument {
+  stored = Column()
+  Instrument {
+    pump: Pump(),
+    detector: Detector(seed, stored.outlet()),
+    column: stored,
+    gradient: gradient.standard(),
+  }
 }
 
 pub fn Instrument.state(self) -> State {
@@ -44,6 +52,7 @@ pub fn Instrument.advance(edit self, ticks: Size) {
 fn Instrument.tick(edit self) {
   @clock += 1
   if @pump.stroke(@column.viscosity()) { @column.take_in(@blend(), @pump.flow) }
+  @detector.measure(@clock, @column.outlet(), 0.0)
 }
 
 // ## Controls

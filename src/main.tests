@@ -146,3 +146,15 @@ test "too much pressure stops the pump until the fault is reset" with scenarios 
     expect status("to_settle") == "9.000"
   })
 }
+
+// ## The detector
+
+test "the baseline falls when a weaker blend reaches the detector" with scenarios {
+  with_server(() => {
+    tell(["GRADIENT 0:0 1:0", "PUMP ON", "ADVANCE 1.59"])
+    expect 40.4 < number(ask("DETECTOR"), "signal") < 40.6
+
+    tell(["ADVANCE 0.01"])
+    expect 0.4 < number(ask("DETECTOR"), "signal") < 0.6
+  })
+}

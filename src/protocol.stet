@@ -6,7 +6,7 @@ import ./units { Blend, Flow, Hundredths, PressureLimit, Tenths, Ticks }
 pub type Request = query(Query) | command(Command)
 
 // A query only reads the instrument.
-pub type Query = status | method
+pub type Query = status | method | detector
 
 pub type Command =
   | start_pump
@@ -24,6 +24,7 @@ pub fn parse(line: [u8]) -> Request {
   match verb {
     "STATUS" => without(arguments, :query(:status))
     "METHOD" => without(arguments, :query(:method))
+    "DETECTOR" => without(arguments, :query(:detector))
     "PUMP" => match only(arguments) {
       "ON" => :command(:start_pump)
       "OFF" => :command(:stop_pump)

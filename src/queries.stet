@@ -1,13 +1,15 @@
 // Answers the requests that only read the instrument.
 import ./instrument { Instrument }
 import ./protocol { Query }
-import ./units { bar, milliliters, milliliters_a_minute, minutes, percent }
+import ./units { bar, milli_au, milliliters, milliliters_a_minute, minutes, percent }
 
 // Returns the reply.
 pub fn run(instrument: Instrument, query: Query) -> Text {
   match query {
     :status => status(instrument)
     :method => method(instrument)
+    :detector =>
+      "OK clock={minutes(instrument.clock)} signal={milli_au(instrument.detector.signal)}"
   }
 }
 

@@ -23,3 +23,5 @@ pub fn milliliters_a_minute(flow: Flow) -> Text { Tenths.units(flow).text() }
 pub fn percent(blend: Blend) -> Text { Tenths.units(blend).text() }
 
 pub fn bar(pressure: Int) -> Text { Tenths.units(pressure).text() }
+
+pub fn milli_au(micro_au: Int) -> Text { Thousandths.units(micro_au).text() }
