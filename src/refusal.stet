@@ -5,4 +5,5 @@ pub table Refusal | explanation: Str {
   range           | "a number is out of range"
   gradient        | "a gradient needs two or more points, with times that rise from 0"
   fault           | "a pressure fault is latched, so send RESET first"
+  overloaded      | "the column has room for 64 ingredients, counting those not yet washed out"
 }
