@@ -4,10 +4,11 @@
 pub const max_ticks = 24_000  // Four hours, which is the longest run.
 
 pub type Ticks = Int where 0 <= it <= max_ticks
-pub type Flow = Int where 1 <= it <= 100              // microliters a tick
-pub type Blend = Int where 0 <= it <= 1_000           // tenths of a percent of the strong solvent
+pub type Flow = Int where 1 <= it <= 100  // microliters a tick
+pub type Blend = Int where 0 <= it <= 1_000  // tenths of a percent of the strong solvent
 pub type PressureLimit = Int where 10 <= it <= 4_000  // tenths of a bar
-pub type Viscosity = Int where 0 <= it <= 2_000       // thousandths of water's
+pub type Viscosity = Int where 0 <= it <= 2_000  // thousandths of water's
+pub type Threshold = Int where 1_000 <= it <= 10_000_000  // µAU above the baseline
 
 // The protocol writes those numbers in larger units, with a fixed count of decimal places.
 pub type Tenths = Decimal(1)

@@ -1,0 +1,68 @@
+import ./detector { Detector }
+
+// Returns a character for each reading, which is the number of its peak or else a dot. The
+// signals are in mAU, and the threshold is 10.
+fn peaks_in(signals: [Int]) -> Text {
+  var recognizer = Recognizer(10_000, 0, 0), labels = List.filled(signals.size, 0)
+  for reading, signal in signals {
+    sighting = recognizer.observe(reading, signal * 1_000, 0) else continue
+    for earlier in sighting.since..=reading { labels[earlier] = sighting.peak }
+  }
+
+  labels.map(peak => if peak == 0 { "." } else { "{peak}" }).join("")
+}
+
+test "a peak runs from its foot to its tail" {
+  expect peaks_in([0, 1, 3, 8, 30, 50, 30, 8, 3, 1, 0, 40, 0]) == "..1111111..2."
+}
+
+test "a bump under the threshold isn't a peak, or part of a later one" {
+  expect peaks_in([0, 3, 9, 3, 0, 3, 11, 0]) == ".....11."
+}
+
+test "peaks that overlap are divided at the valley" {
+  expect peaks_in([0, 50, 30, 20, 25, 29, 60, 0]) == ".112222."
+}
+
+test "a dip or a rise that's less than the threshold doesn't divide a peak" {
+  expect peaks_in([0, 50, 41, 80, 0]) == ".111."
+  expect peaks_in([0, 50, 20, 29, 0]) == ".111."
+}
+
+test "the baseline follows a fall at once" { expect peaks_in([0, -20, -20, -5, -20]) == "...1." }
+
+test "a peak is measured from a baseline that climbs under it" {
+  var detector = Detector(1, 0)
+  var recognizer = Recognizer(5_000, detector.signal, 0), sightings = List<Size>()
+  for reading in 0..1_000 {
+    detector.measure(reading, reading, if 600 <= reading < 620 { 8.0 } else { 0.0 })
+    if recognizer.observe(reading, detector.signal, reading) is not none { sightings.push(reading) }
+    if reading == 610 { expect 7_700 < detector.signal - recognizer.baseline < 8_100 }
+  }
+
+  expect sightings == List<Size>.filled_by(20, i => 600 + i)
+}
+
+// Each leg moves the blend to a new value, either at once or 0.1% a tick.
+test "drift alone is never a peak" (seed: Int, start: u16, legs: List<(Blend, Bool)>) {
+  var detector = Detector(seed, 0), clock: Size = start, blend: Blend = 0
+  detector.measure(clock, blend, 0.0)
+  var recognizer = Recognizer(1_000, detector.signal, blend)
+  for (target, is_step) in legs {
+    while blend != target {
+      blend = if is_step { target } else { blend + (target - blend).sign() }
+      clock += 1
+      detector.measure(clock, blend, 0.0)
+      expect recognizer.observe(clock, detector.signal, blend) is none
+    }
+  }
+}
+
+test "the lamp's whole cycle is never a peak" {
+  var detector = Detector(1, 500)
+  var recognizer = Recognizer(1_000, detector.signal, 500)
+  for clock in 1..24_000 {
+    detector.measure(clock, 500, 0.0)
+    expect recognizer.observe(clock, detector.signal, 500) is none
+  }
+}
