@@ -1,0 +1,171 @@
+// Follows a run's liquid from the detector, down a line, to a valve that sends it to a tube or to
+// waste. The line's delay is a volume, so everything here is timed in microliters and a change of
+// flow can't upset it. A microliter's *position* is how many passed the detector before it.
+//
+// The valve switches only between one reading's liquid and the next, even if that's in the middle
+// of a tick. Until its liquid gets there, a reading can still be assigned to a peak.
+import ./recognizer { Sighting }
+import ./units { Flow }
+
+pub type Delay = Int where 0 <= it <= 10_000  // microliters in the line
+pub type TubeCount = Int where 0 <= it <= 200
+pub type Capacity = Int where 100 <= it <= 50_000  // microliters, and room for any one reading
+
+pub data Rack { tubes: TubeCount = 60, capacity: Capacity = 5_000 }
+
+pub data Reading {
+  from: Int,  // The detector read the positions from..to.
+  to: Int,
+  signal: Int,
+  baseline: Int,
+  peak: Size?,
+  tube: Size? = none,  // an index into the collector's tubes
+}
+
+// A tube gets the liquid of the readings first..=last.
+pub data Tube { peak: Size, first: Size, last: Size }
+
+pub type Collector {
+  pub readonly rack: Rack,
+  pub readonly delay: Delay,
+  pub readonly readings: List<Reading> = [],
+  pub readonly tubes: List<Tube> = [],
+  pub readonly pumped: Int = 0,   // microliters through the detector
+  pub readonly routed: Size = 0,  // how many readings have reached the valve
+}
+  claim @routed <= @readings.size and is_unbroken(@readings) and end_of(@readings) <= @pumped
+  claim is_matched(@readings, @tubes, @routed)
+  claim is_within(@readings, @tubes, @rack)
+  claim is_collected(@readings, @tubes, @routed, @rack)
+  // A reading is routed exactly when the whole line has been pumped since it began.
+  claim every i, reading in @readings { (i < @routed) == (reading.from + @delay < @pumped) }
+  // What has reached the valve is never reassigned.
+  claim every method {
+    old @routed <= @routed and every i in 0..old @routed { @readings[i] == (old @readings)[i] }
+  }
+
+// Each reading begins where the one before it ended.
+spec fn is_unbroken(readings: [Reading]) -> Bool {
+  every i, reading in readings {
+    reading.from == (if i == 0 { 0 } else { readings[i - 1].to })
+      and 1 <= reading.to - reading.from <= 100
+  }
+}
+
+spec fn end_of(readings: [Reading]) -> Int {
+  if readings.size == 0 { 0 } else { readings[readings.size - 1].to }
+}
+
+// A tube lists just the readings that were sent to it, and they're all of its peak.
+spec fn is_matched(readings: [Reading], tubes: [Tube], routed: Int) -> Bool {
+  every tube in tubes { tube.first <= tube.last < routed } and every i, reading in readings {
+    (if reading.tube is some(t) { t < tubes.size }) and every t, tube in tubes {
+      (reading.tube == t) == (tube.first <= i <= tube.last)
+        and (if reading.tube == t { reading.peak == tube.peak })
+    }
+  }
+}
+
+// No tube overflows, and none is used that the rack doesn't have.
+spec fn is_within(readings: [Reading], tubes: [Tube], rack: Rack) -> Bool {
+  tubes.size <= rack.tubes and every tube in tubes {
+    tube.first <= tube.last < readings.size
+      and readings[tube.last].to - readings[tube.first].from <= rack.capacity
+  }
+}
+
+// While there's an empty tube, no part of a peak has gone to waste.
+spec fn is_collected(readings: [Reading], tubes: [Tube], routed: Int, rack: Rack) -> Bool {
+  tubes.size == rack.tubes or every i, reading in readings {
+    if i < routed and reading.peak is not none { reading.tube is not none }
+  }
+}
+
+pub fn Collector.new(rack: Rack, delay: Delay) -> Collector {
+  claim result.pumped == 0 and result.readings.is_empty()
+
+  Collector { rack, delay }
+}
+
+// The position after the last reading.
+pub fn Collector.recorded(self) -> Int { @readings.last()?.to else 0 }
+
+// The position of the next microliter to pass the valve. It's negative until the run's first does.
+pub fn Collector.at_valve(self) -> Int { @pumped - @delay }
+
+// How many microliters are in a tube. If it's being filled, or if the pump stopped, it has only
+// the first part of its last reading.
+pub fn Collector.volume_in(self, tube: Size) -> Int {
+  require tube < @tubes.size
+  claim result <= @rack.capacity
+
+  min(@readings[@tubes[tube].last].to, @at_valve()) - @readings[@tubes[tube].first].from
+}
+
+// Takes a tick's liquid from the detector, with what was read from it.
+pub fn Collector.record(edit self, flow: Flow, signal: Int, baseline: Int, sighting: Sighting?) {
+  proved require @pumped == @recorded()
+  claim @pumped == old @pumped + flow and @readings.size == old @readings.size + 1
+  claim @readings.last() is some(latest)
+    and latest.from == old @pumped
+    and latest.to == @pumped
+    and latest.signal == signal
+    and latest.peak == sighting?.peak
+
+  if sighting is some(seen) {
+    for i in max(seen.since, @routed)..@readings.size { @readings[i].peak = seen.peak }
+  }
+
+  @readings.push(Reading {
+    from: @pumped,
+    to: @pumped + flow,
+    signal,
+    baseline,
+    peak: sighting?.peak,
+  })
+
+  @pumped += flow
+  @routed = route_arrivals(edit @readings, edit @tubes, @rack, @routed, @pumped - @delay)
+}
+
+// Takes a tick's liquid that isn't part of the run, which pushes the last readings to the valve.
+pub fn Collector.flush(edit self, flow: Flow) {
+  claim @pumped == old @pumped + flow
+
+  @pumped += flow
+  @routed = route_arrivals(edit @readings, edit @tubes, @rack, @routed, @pumped - @delay)
+}
+
+// Routes each reading that begins before the position `at_valve`, and returns how many do.
+fn route_arrivals(
+  edit readings: List<Reading>,
+  edit tubes: List<Tube>,
+  rack: Rack,
+  routed: Size,
+  at_valve: Int,
+) -> Size {
+  var next = routed
+  while next < readings.size and readings[next].from < at_valve {
+    readings[next].tube = assign_tube(edit tubes, readings, next, rack)
+    next += 1
+  }
+
+  next
+}
+
+// Returns the tube that gets a reading's liquid, or none for waste.
+fn assign_tube(edit tubes: List<Tube>, readings: [Reading], index: Size, rack: Rack) -> Size? {
+  peak = try readings[index].peak
+  if edit tubes.last() is some(current)
+      and current.peak == peak
+      and current.last + 1 == index
+      and readings[index].to - readings[current.first].from <= rack.capacity {
+    current.last = index
+  } else if tubes.size < rack.tubes {
+    tubes.push(Tube { peak, first: index, last: index })
+  } else {
+    return none
+  }
+
+  tubes.size - 1
+}

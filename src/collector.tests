@@ -1,0 +1,128 @@
+// Records a reading for each character, which is the number of its peak or else a dot.
+fn Collector.feed(edit self, flow: Flow, peaks: Str) {
+  for label in peaks.bytes {
+    sighting = label.to_digit(10).map(peak => Sighting { peak, since: @readings.size })
+    @record(flow, 0, 0, sighting)
+  }
+}
+
+fn Collector.volumes(self) -> List<Int> { List.filled_by(@tubes.size, tube => @volume_in(tube)) }
+
+test "a peak reaches its tube one line's volume after the detector" {
+  var collector = Collector(Rack {}, 250)
+  collector.feed(100, ".11")
+  expect collector.tubes.is_empty()
+  collector.feed(100, ".")
+  expect collector.volumes() == [50]
+  collector.feed(1, ".")
+  expect collector.volumes() == [51]
+  collector.feed(100, ".....")
+  expect collector.volumes() == [200]
+  expect collector.tubes == [Tube { peak: 1, first: 1, last: 2 }]
+}
+
+test "a full tube or a new peak moves on to the next tube, until the rack is used up" {
+  var collector = Collector(Rack { tubes: 3, capacity: 200 }, 0)
+  collector.feed(100, "1112223")
+  expect collector.tubes.map(tube => tube.peak) == [1, 1, 2]
+  expect collector.volumes() == [200, 100, 200]
+  expect collector.readings[5..].all(reading => reading.tube is none)
+}
+
+test "a peak that's recognized late gets the readings that are still in the line" {
+  var collector = Collector(Rack {}, 200)
+  collector.feed(100, ".....")
+  collector.record(100, 0, 0, Sighting { peak: 1, since: 1 })
+  for _ in 0..2 { collector.flush(100) }
+
+  expect collector.tubes == [Tube { peak: 1, first: 3, last: 5 }]
+  expect collector.volumes() == [300]
+}
+
+// ## A model of the plumbing
+// It does no sums on positions. Each microliter is tagged with its reading, and waits its turn in
+// a line that's always full.
+
+type Drop = Size?  // the reading that saw it
+data Vessel { peak: Size, drops: List<Size> }
+
+type Plumbing {
+  rack: Rack,
+  line: List<Drop>,
+  peaks: List<Size?> = [],  // for each reading
+  vessels: List<Vessel> = [],
+  passed: Drop = none,  // the last drop through the valve
+  is_collecting: Bool = false,
+}
+
+fn Plumbing.push(edit self, flow: Flow, reading: Drop) {
+  @line.grow_by(flow, reading)
+  for _ in 0..flow {
+    drop = @line[0]
+    if drop != @passed { @switch_valve(drop) }
+    if @is_collecting and drop is some(tag) { @vessels[@vessels.size - 1].drops.push(tag) }
+    @passed = @line.remove(0)
+  }
+}
+
+fn Plumbing.switch_valve(edit self, drop: Drop) {
+  was_collecting = replace(edit @is_collecting, false)
+  peak = @peaks[drop else return] else return
+  coming = @line.count(each => each == drop)
+  if was_collecting
+      and @vessels.last() is some(vessel)
+      and vessel.peak == peak
+      and vessel.drops.size + coming <= @rack.capacity {
+    @is_collecting = true
+  } else if @vessels.size < @rack.tubes {
+    @vessels.push(Vessel { peak, drops: [] })
+    @is_collecting = true
+  }
+}
+
+// Small sizes, so that tubes often fill and racks often run out.
+type Few = Int where 0 <= it <= 4
+type ShortLine = Int where 0 <= it <= 300
+type SmallTube = Int where 100 <= it <= 300
+data Tick { flow: Flow, peak: Few?, readings_late: Few }
+
+test "each tube has the very microliters that its readings saw" (
+  tubes: Few,
+  capacity: SmallTube,
+  delay: ShortLine,
+  ticks: List<Tick>,
+  flushes: List<Flow>,
+) {
+  rack = Rack { tubes, capacity }
+  var collector = Collector(rack, delay)
+  var plumbing = Plumbing { rack, line: List<Drop>.filled(delay, none) }
+  for reading, tick in ticks {
+    since = max(reading - tick.readings_late, 0)
+    collector.record(tick.flow, 0, 0, tick.peak.map(peak => Sighting { peak, since }))
+
+    plumbing.peaks.push(tick.peak)
+    for earlier in since..reading {
+      is_in_line = plumbing.line.has(earlier) and plumbing.passed != earlier
+      if tick.peak is not none and is_in_line { plumbing.peaks[earlier] = tick.peak }
+    }
+
+    plumbing.push(tick.flow, reading)
+    expect_to_agree(collector, plumbing)
+  }
+
+  for flow in flushes {
+    collector.flush(flow)
+    plumbing.push(flow, none)
+    expect_to_agree(collector, plumbing)
+  }
+}
+
+fn expect_to_agree(collector: Collector, plumbing: Plumbing) {
+  expect collector.volumes() == plumbing.vessels.map(vessel => vessel.drops.size)
+  expect plumbing.vessels.all(vessel => vessel.drops.size <= plumbing.rack.capacity)
+  expect collector.tubes == plumbing.vessels.map(vessel => Tube {
+    peak: vessel.peak,
+    first: vessel.drops[0],
+    last: vessel.drops[vessel.drops.size - 1],
+  })
+}
