@@ -11,6 +11,11 @@ pub fn run(edit instrument: Instrument, command: Command) -> Text {
     :set_limit(limit) => instrument.set_limit(limit)
     :set_flow(flow) => instrument.set_flow(flow)
     :set_gradient(gradient) => instrument.set_gradient(gradient)
+    :inject(sample) => {
+      instrument.inject(sample)
+      return "OK run={instrument.run_number()}"
+    }
+    :stop_run => instrument.stop_run()
     :advance(ticks) => instrument.advance(ticks)
   }
 

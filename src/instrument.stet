@@ -1,30 +1,47 @@
 // The whole instrument, as one value. Nothing here waits or reads a clock.
-import ./column { Column }
+import ./bands { Bands, Ingredient }
+import ./collector { Delay, Rack }
+import ./column { Column, Depth }
 import ./detector { Detector }
 import ./gradient { Gradient }
 import ./pump { Pump }
-import ./units { Blend, Flow, PressureLimit }
+import ./recognizer { Recognizer }
+import ./refusal { Refusal }
+import ./run { Run }
+import ./units { Blend, Flow, PressureLimit, Threshold }
 
-pub type State = off | fault | settling | ready
+pub type State = off | fault | settling | ready | running
 
 pub type Instrument {
   pub readonly clock: Size = 0,  // ticks since it was switched on
   pub readonly pump: Pump,
   pub readonly column: Column,
+  pub readonly bands: Bands,
   pub readonly detector: Detector,
+  pub readonly delay: Delay,
   pub readonly gradient: Gradient,
+  pub readonly threshold: Threshold = 5_000,
+  pub readonly rack: Rack = Rack {},
+  pub readonly run: Run? = none,  // the latest one, even if it has ended
 }
   // Until a fault is reset, it stays latched and no solvent moves.
   claim every method except [reset] {
     if old @pump.state is :fault(_) { @pump.state == old @pump.state and @column == old @column }
   }
+  // Only a tick moves solvent, and only an injection starts a run or adds to the column.
+  claim every method except [tick, advance] { @column == old @column }
+  claim every method except [inject] {
+    @run_number() == old @run_number() and @bands.count() <= old @bands.count()
+  }
 
-pub fn Instrument.new(seed: Int) -> Instrument {
+pub fn Instrument.new(seed: Int, delay: Delay) -> Instrument {
   stored = Column()
   Instrument {
     pump: Pump(),
     detector: Detector(seed, stored.outlet()),
     column: stored,
+    bands: Bands(),
+    delay,
     gradient: gradient.standard(),
   }
 }
@@ -33,12 +50,29 @@ pub fn Instrument.state(self) -> State {
   match @pump.state {
     :off => :off
     :fault(_) => :fault
-    :on => if @left_to_settle() == 0 { :ready } else { :settling }
+    :on => if @is_running() {
+      :running
+    } else if @left_to_settle() == 0 {
+      :ready
+    } else {
+      :settling
+    }
   }
 }
 
+fn Instrument.is_running(self) -> Bool { @run is some(latest) and latest.is_active() }
+
+// This is 0 until the first injection.
+pub fn Instrument.run_number(self) -> Size { @run?.number else 0 }
+
 // The blend that the pump is set to deliver.
-pub fn Instrument.blend(self) -> Blend { @gradient.starting_blend() }
+pub fn Instrument.blend(self) -> Blend {
+  if @run is some(latest) and latest.is_active() {
+    @gradient.blend_at(latest.time())
+  } else {
+    @gradient.starting_blend()
+  }
+}
 
 // How many more microliters of the starting blend the column needs.
 pub fn Instrument.left_to_settle(self) -> Int { @column.left_to_settle(@gradient.starting_blend()) }
@@ -50,16 +84,67 @@ pub fn Instrument.advance(edit self, ticks: Size) {
 }
 
 fn Instrument.tick(edit self) {
+  // Solvent moves only within the pressure limit, and too much pressure is a fault.
+  spec is_safe = 3 * old @pump.flow * old @column.viscosity() <= 100 * old @pump.limit
+  claim if not is_safe { @column == old @column }
+  claim if old @pump.state is :on { (@pump.state is :fault(_)) == not is_safe }
+
   @clock += 1
-  if @pump.stroke(@column.viscosity()) { @column.take_in(@blend(), @pump.flow) }
-  @detector.measure(@clock, @column.outlet(), 0.0)
+  has_pumped = @pump.stroke(@column.viscosity())
+  if has_pumped {
+    @column.take_in(@blend(), @pump.flow)
+    @bands.carry(@column, @pump.flow)
+  }
+
+  @detector.measure(@clock, @column.outlet(), @bands.outflow)
+  if edit @run is some(latest) {
+    if has_pumped {
+      latest.pass(@pump.flow, @detector.signal, @column.outlet())
+    } else {
+      latest.abort()
+    }
+  }
 }
 
-// ## Controls
+// ## Runs
+
+// Starts a run, with an empty rack.
+pub fn Instrument.inject(edit self, sample: [Ingredient]) {
+  spec start = (old @gradient).points[0].blend
+  spec has_settled = old @column.blend_at(0) == start and old @column.steady >= 24_000
+  spec has_room = old @bands.count() + sample.size <= 64
+  claim succeeds == (old @pump.state is :on and not old @is_running() and has_settled and has_room)
+  claim if fails { identical(self, old self) }
+
+  // No sample meets anything but the starting blend.
+  claim if succeeds {
+    every depth: Depth { @column.blend_at(depth) == start }
+  }
+
+  match @state() {
+    :off => fail Refusal.pump_off
+    :fault => fail Refusal.fault
+    :settling => fail Refusal.unsettled
+    :running => fail Refusal.busy
+    :ready => @bands.load(sample)
+  }
+
+  recognizer = Recognizer(@threshold, @detector.signal, @column.outlet())
+  @run = Run(@run_number() + 1, @gradient.duration(), recognizer, @rack, @delay)
+}
+
+pub fn Instrument.stop_run(edit self) {
+  if edit @run is some(latest) { latest.stop() }
+}
+
+// ## The pump, which can be changed during a run
 
 pub fn Instrument.start_pump(edit self) { @pump.start() }
 
-pub fn Instrument.stop_pump(edit self) { @pump.stop() }
+pub fn Instrument.stop_pump(edit self) {
+  @pump.stop()
+  if edit @run is some(latest) { latest.abort() }
+}
 
 pub fn Instrument.reset(edit self) { @pump.reset() }
 
@@ -67,4 +152,13 @@ pub fn Instrument.set_limit(edit self, limit: PressureLimit) { @pump.set_limit(l
 
 pub fn Instrument.set_flow(edit self, flow: Flow) { @pump.set_flow(flow) }
 
-pub fn Instrument.set_gradient(edit self, take new_gradient: Gradient) { @gradient = new_gradient }
+// ## The rest of the method, which can't
+
+fn Instrument.check_not_running(self) {
+  if @is_running() { fail Refusal.busy }
+}
+
+pub fn Instrument.set_gradient(edit self, take new_gradient: Gradient) {
+  @check_not_running()
+  @gradient = new_gradient
+}

@@ -1,4 +1,4 @@
-// chromatograph --listen HOST:PORT [--speed N] [--seed N]
+// chromatograph --listen HOST:PORT [--speed N] [--seed N] [--delay MICROLITERS]
 //
 // A simulated liquid chromatograph with a fraction collector. README.md lists its commands.
 import cli
@@ -6,6 +6,7 @@ import net
 import shared_state
 import tasks
 import server/listener
+import ./collector { Delay }
 import ./instrument { Instrument }
 import ./pacing
 import ./talk { Bench }
@@ -14,12 +15,13 @@ data Options is cli.Cli {
   listen: net.Address,      // where clients connect
   speed: pacing.Speed = 1,  // how many times faster than real time, or 0 to move only by ADVANCE
   seed: Int = 1,            // chooses the detector's noise
+  delay: Delay = 1_500,     // microliters of line between the detector and the tubes
 }
 
 // The exit code is 2 for a bad option, and 1 for any other failure.
 fn main() {
-  Options { listen: address, speed, seed } = cli.read<Options>("chromatograph")
-  with Bench = shared_state.new(Instrument(seed)) {
+  Options { listen: address, speed, seed, delay } = cli.read<Options>("chromatograph")
+  with Bench = shared_state.new(Instrument(seed, delay)) {
     has_listened = listener.serve(
       address.host,
       address.port,

@@ -1,5 +1,6 @@
 // These tests run the real main on a simulated network and clock, so a wait takes no time and a
 // race can be repeated.
+import tasks
 import server/scenarios { checkpoint, send_sigterm, wait, write_bytes }
 
 // Only ADVANCE moves this server's instrument, so its replies are exact.
@@ -156,5 +157,65 @@ test "the baseline falls when a weaker blend reaches the detector" with scenario
 
     tell(["ADVANCE 0.01"])
     expect 0.4 < number(ask("DETECTOR"), "signal") < 0.6
+  })
+}
+
+// ## Runs
+
+// Settles the column for a gradient of ten minutes, at 5 mL/min.
+fn prepare() { tell(["GRADIENT 0:10 10:90", "PUMP ON", "ADVANCE 4.8"]) }
+
+test "injection is refused until the column has settled, and again after a run" with scenarios {
+  with_server(() => {
+    expect refusal_of("INJECT 100:30") == "pump_off"
+    tell(["GRADIENT 0:10 10:90", "PUMP ON", "ADVANCE 4.79"])
+    expect refusal_of("INJECT 100:30") == "unsettled"
+    tell(["ADVANCE 0.01"])
+    expect ask("INJECT 100:30") == "OK run=1"
+    expect refusal_of(each("INJECT 100:30", "GRADIENT 0:10 1:10")) == "busy"
+
+    // The run takes 10 minutes, and its last 1.5 mL takes 0.3 more to reach the tubes.
+    tell(["ADVANCE 5"])
+    expect [status("state"), status("phase"), status("blend")] == ["running", "recording", "50.0"]
+    tell(["ADVANCE 5.29"])
+    expect [status("phase"), status("readings"), status("blend")] == ["draining", "1000", "90.0"]
+    tell(["ADVANCE 0.01"])
+    expect [status("state"), status("phase"), status("blend")] == ["settling", "complete", "10.0"]
+
+    tell(["ADVANCE 4.79"])
+    expect refusal_of("INJECT 100:30") == "unsettled"
+    tell(["ADVANCE 0.01"])
+    expect ask("INJECT 100:30") == "OK run=2"
+  })
+}
+
+test "of the clients that inject at once, just one does" with scenarios {
+  with_server(() => {
+    prepare()
+    replies = simulate(only: [], () => tasks.map_index(3, i => ask_as("client-{i}", "INJECT 9:9")))
+    busy = "ERR busy a run is in progress"
+    expect replies.sorted() == [busy, busy, "OK run=1"]
+  })
+}
+
+test "STOP ends the readings and drains the line, but stopping the pump aborts" with scenarios {
+  (command, phase) = each(("STOP", "complete"), ("PUMP OFF", "aborted"))
+  with_server(() => {
+    prepare()
+    expect ask("INJECT") == "OK run=1"
+    tell(["ADVANCE 1", command, "PUMP ON", "ADVANCE 0.3"])
+    expect [status("state"), status("phase"), status("readings")] == ["settling", phase, "100"]
+  })
+}
+
+test "a gradient that thickens the solvent too much aborts its run" with scenarios {
+  with_server(() => {
+    tell(["FLOW 9"])
+    prepare()
+    expect ask("INJECT") == "OK run=1"
+    tell(["ADVANCE 10"])
+    expect [status("state"), status("phase")] == ["fault", "aborted"]
+    expect 400.0 < number(ask("STATUS"), "fault_pressure") < 401.0
+    expect refusal_of("INJECT") == "fault"
   })
 }

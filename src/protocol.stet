@@ -1,4 +1,5 @@
 // Parses a line into a request. Every number's range is checked here, where it comes in.
+import ./bands { Ingredient, Micrograms, Steepness }
 import ./gradient { Gradient, Point }
 import ./refusal { Refusal }
 import ./units { Blend, Flow, Hundredths, PressureLimit, Tenths, Ticks }
@@ -15,6 +16,8 @@ pub type Command =
   | set_flow(Flow)
   | set_limit(PressureLimit)
   | set_gradient(Gradient)
+  | inject(List<Ingredient>)
+  | stop_run
   | advance(Ticks)
 
 pub fn parse(line: [u8]) -> Request {
@@ -34,6 +37,8 @@ pub fn parse(line: [u8]) -> Request {
     "LIMIT" => :command(:set_limit(in_range(PressureLimit.of(number<Tenths>(only(arguments))))))
     "FLOW" => :command(:set_flow(in_range(Flow.of(number<Tenths>(only(arguments))))))
     "GRADIENT" => :command(:set_gradient(parse_gradient(arguments)))
+    "INJECT" => :command(:inject(arguments.map(word => parse_ingredient(word))))
+    "STOP" => without(arguments, :command(:stop_run))
     "ADVANCE" => :command(:advance(parse_minutes(only(arguments))))
     else => fail Refusal.unknown
   }
@@ -47,6 +52,23 @@ fn parse_point(word: Str) -> Point {
   [time, blend] = word.split(':').list() else fail Refusal.syntax
   Point { time: parse_minutes(time), blend: parse_percent(blend) }
 }
+
+fn parse_ingredient(word: Str) -> Ingredient {
+  match word.split(':').list() {
+    [amount, release] => Ingredient {
+      amount: parse_amount(amount),
+      release: parse_percent(release),
+    }
+    [amount, release, steepness] => Ingredient {
+      amount: parse_amount(amount),
+      release: parse_percent(release),
+      steepness: in_range(Steepness.of(number<Tenths>(steepness))),
+    }
+    else => fail Refusal.syntax
+  }
+}
+
+fn parse_amount(word: Str) -> Micrograms { in_range(Micrograms.of(whole_number(word))) }
 
 fn parse_minutes(word: Str) -> Ticks { in_range(Ticks.of(number<Hundredths>(word))) }
 
@@ -64,5 +86,7 @@ fn only(arguments: [Str]) -> Str {
 
 // Reads a decimal as a count of its type's last place, so that "2.5" is 25 Tenths.
 fn number<D: Decimal>(word: Str) -> Int { (D.read(word) else fail Refusal.syntax).units }
+
+fn whole_number(word: Str) -> Int { word.to_int() else fail Refusal.syntax }
 
 fn in_range<T>(take value: T?) -> T { value else fail Refusal.range }

@@ -25,3 +25,15 @@ test "a pressure limit is from 1 to 400 bar" {
   expect parse("LIMIT 400") == :command(:set_limit(4_000))
   expect parse("LIMIT {each("0.9", "400.1")}") fails Refusal.range
 }
+
+test "an ingredient is micrograms, a percent and perhaps a steepness" {
+  expect parse("INJECT") == :command(:inject([]))
+  expect parse("INJECT 1:0 10000:37.5:20") == :command(:inject([
+    Ingredient { amount: 1, release: 0, steepness: 40 },
+    Ingredient { amount: 10_000, release: 375, steepness: 200 },
+  ]))
+  expect parse(
+    "INJECT {each("0:5", "10001:5", "1:101", "1:5:0.9", "1:5:20.1")}"
+  ) fails Refusal.range
+  expect parse("INJECT {each("5", "1.5:5", "1:5:4:4", "salt:1:5")}") fails Refusal.syntax
+}

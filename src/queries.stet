@@ -22,6 +22,9 @@ fn status(instrument: Instrument) -> Text {
     "to_settle={milliliters(instrument.left_to_settle())}",
   ]
   if instrument.pump.state is :fault(pressure) { fields.push("fault_pressure={bar(pressure)}") }
+  if instrument.run is some(latest) {
+    fields.push("run={latest.number} phase={latest.phase.name} readings={latest.time()}")
+  }
 
   "OK {fields.join(" ")}"
 }

@@ -6,4 +6,7 @@ pub table Refusal | explanation: Str {
   gradient        | "a gradient needs two or more points, with times that rise from 0"
   fault           | "a pressure fault is latched, so send RESET first"
   overloaded      | "the column has room for 64 ingredients, counting those not yet washed out"
+  pump_off        | "the pump is off"
+  unsettled       | "the column hasn't settled in the starting blend"
+  busy            | "a run is in progress"
 }
