@@ -11,6 +11,8 @@ pub fn run(edit instrument: Instrument, command: Command) -> Text {
     :set_limit(limit) => instrument.set_limit(limit)
     :set_flow(flow) => instrument.set_flow(flow)
     :set_gradient(gradient) => instrument.set_gradient(gradient)
+    :set_threshold(threshold) => instrument.set_threshold(threshold)
+    :set_rack(rack) => instrument.set_rack(rack)
     :inject(sample) => {
       instrument.inject(sample)
       return "OK run={instrument.run_number()}"

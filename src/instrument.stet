@@ -162,3 +162,13 @@ pub fn Instrument.set_gradient(edit self, take new_gradient: Gradient) {
   @check_not_running()
   @gradient = new_gradient
 }
+
+pub fn Instrument.set_threshold(edit self, threshold: Threshold) {
+  @check_not_running()
+  @threshold = threshold
+}
+
+pub fn Instrument.set_rack(edit self, rack: Rack) {
+  @check_not_running()
+  @rack = rack
+}

@@ -172,7 +172,8 @@ test "injection is refused until the column has settled, and again after a run" 
     expect refusal_of("INJECT 100:30") == "unsettled"
     tell(["ADVANCE 0.01"])
     expect ask("INJECT 100:30") == "OK run=1"
-    expect refusal_of(each("INJECT 100:30", "GRADIENT 0:10 1:10")) == "busy"
+    expect refusal_of(each("INJECT 100:30", "GRADIENT 0:10 1:10", "RACK 1 1", "THRESHOLD 9"))
+      == "busy"
 
     // The run takes 10 minutes, and its last 1.5 mL takes 0.3 more to reach the tubes.
     tell(["ADVANCE 5"])
@@ -217,5 +218,61 @@ test "a gradient that thickens the solvent too much aborts its run" with scenari
     expect [status("state"), status("phase")] == ["fault", "aborted"]
     expect 400.0 < number(ask("STATUS"), "fault_pressure") < 401.0
     expect refusal_of("INJECT") == "fault"
+  })
+}
+
+// ## Results
+
+// Returns the lines of a listing, after its heading.
+fn rows(request: Str) -> List<Text> {
+  reply = ask(request)
+  lines = reply.lines()
+  expect field(lines[0], "lines") == "{lines.size - 1}"
+  lines[1..].map(line => "{line}")
+}
+
+test "the method can be read back" with scenarios {
+  with_server(() => {
+    tell(["LIMIT 250", "THRESHOLD 2.5", "RACK 12 1.5"])
+    expect ask("METHOD")
+      == "OK flow=5.0 limit=250.0 gradient=0.00:10.0,20.00:90.0 threshold=2.500 tubes=12 "
+        + "capacity=1.500 delay=1.500"
+  })
+}
+
+test "the readings come in pages, and end with what the detector shows" with scenarios {
+  with_server(() => {
+    expect refusal_of("TRACE 0") == "no_run"
+    tell(["PUMP ON", "ADVANCE 5"])
+    expect ask("INJECT") == "OK run=1"
+    expect ask("TRACE 0") == "OK lines=0 run=1 phase=recording"
+
+    tell(["ADVANCE 10.5"])
+    expect [0, 1_000, 1_050, 1 << 56].map(first => rows("TRACE {first}").size) == [1_000, 50, 0, 0]
+    expect field(rows("TRACE 1049")[0], "signal") == field(ask("DETECTOR"), "signal")
+    expect rows("TRACE 1019")[..2].map(row => field(row, "tube")) == ["waste", "pending"]
+  })
+}
+
+test "a tube matches its readings, though the flow changed with them in the line" with scenarios {
+  with_server(() => {
+    // This ingredient's peak is centered on 16 mL, and lasts for just under 3 mL.
+    tell(["GRADIENT 0:50 10:50", "RACK 9 1", "PUMP ON", "ADVANCE 5"])
+    expect ask("INJECT 100:50") == "OK run=1"
+    tell(["ADVANCE 3.2"])
+    expect rows("TUBES").is_empty()
+
+    tell(["FLOW 1.3", "ADVANCE 1", "FLOW 7.7", "ADVANCE 6"])
+    tubes = rows("TUBES")
+    trace = rows("TRACE 0")
+    expect tubes.size == 3
+    for tube in tubes {
+      own = trace.filter(row => field(row, "tube") == field(tube, "tube"))
+      expect field(tube, "first") == field(own[0], "reading")
+      expect field(tube, "last") == field(own[own.size - 1], "reading")
+      volume = own.sum(row => number(row, "to") - number(row, "from"))
+      expect (number(tube, "volume") - volume).abs() < 0.000_1
+      expect number(tube, "volume") <= 1.0
+    }
   })
 }

@@ -1,13 +1,14 @@
 // Parses a line into a request. Every number's range is checked here, where it comes in.
 import ./bands { Ingredient, Micrograms, Steepness }
+import ./collector { Capacity, Rack, TubeCount }
 import ./gradient { Gradient, Point }
 import ./refusal { Refusal }
-import ./units { Blend, Flow, Hundredths, PressureLimit, Tenths, Ticks }
+import ./units { Blend, Flow, Hundredths, PressureLimit, Tenths, Thousandths, Threshold, Ticks }
 
 pub type Request = query(Query) | command(Command)
 
 // A query only reads the instrument.
-pub type Query = status | method | detector
+pub type Query = status | method | detector | trace(first: Size) | tubes
 
 pub type Command =
   | start_pump
@@ -16,6 +17,8 @@ pub type Command =
   | set_flow(Flow)
   | set_limit(PressureLimit)
   | set_gradient(Gradient)
+  | set_threshold(Threshold)
+  | set_rack(Rack)
   | inject(List<Ingredient>)
   | stop_run
   | advance(Ticks)
@@ -28,6 +31,8 @@ pub fn parse(line: [u8]) -> Request {
     "STATUS" => without(arguments, :query(:status))
     "METHOD" => without(arguments, :query(:method))
     "DETECTOR" => without(arguments, :query(:detector))
+    "TRACE" => :query(:trace(in_range(Size.of(whole_number(only(arguments))))))
+    "TUBES" => without(arguments, :query(:tubes))
     "PUMP" => match only(arguments) {
       "ON" => :command(:start_pump)
       "OFF" => :command(:stop_pump)
@@ -37,6 +42,9 @@ pub fn parse(line: [u8]) -> Request {
     "LIMIT" => :command(:set_limit(in_range(PressureLimit.of(number<Tenths>(only(arguments))))))
     "FLOW" => :command(:set_flow(in_range(Flow.of(number<Tenths>(only(arguments))))))
     "GRADIENT" => :command(:set_gradient(parse_gradient(arguments)))
+    "THRESHOLD" =>
+      :command(:set_threshold(in_range(Threshold.of(number<Thousandths>(only(arguments))))))
+    "RACK" => :command(:set_rack(parse_rack(arguments)))
     "INJECT" => :command(:inject(arguments.map(word => parse_ingredient(word))))
     "STOP" => without(arguments, :command(:stop_run))
     "ADVANCE" => :command(:advance(parse_minutes(only(arguments))))
@@ -51,6 +59,14 @@ fn parse_gradient(arguments: [Str]) -> Gradient {
 fn parse_point(word: Str) -> Point {
   [time, blend] = word.split(':').list() else fail Refusal.syntax
   Point { time: parse_minutes(time), blend: parse_percent(blend) }
+}
+
+fn parse_rack(arguments: [Str]) -> Rack {
+  [tubes, capacity] = arguments else fail Refusal.syntax
+  Rack {
+    tubes: in_range(TubeCount.of(whole_number(tubes))),
+    capacity: in_range(Capacity.of(number<Thousandths>(capacity))),
+  }
 }
 
 fn parse_ingredient(word: Str) -> Ingredient {

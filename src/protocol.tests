@@ -37,3 +37,15 @@ test "an ingredient is micrograms, a percent and perhaps a steepness" {
   ) fails Refusal.range
   expect parse("INJECT {each("5", "1.5:5", "1:5:4:4", "salt:1:5")}") fails Refusal.syntax
 }
+
+test "a rack is a count of tubes and the milliliters that each may hold" {
+  expect parse("RACK 0 0.1") == :command(:set_rack(Rack { tubes: 0, capacity: 100 }))
+  expect parse("RACK 200 50") == :command(:set_rack(Rack { tubes: 200, capacity: 50_000 }))
+  expect parse("RACK {each("-1 5", "201 5", "9 0.099", "9 50.001")}") fails Refusal.range
+  expect parse("RACK {each("9", "9.5 5", "9 5 5")}") fails Refusal.syntax
+}
+
+test "a threshold is well above the noise, and a trace starts at a reading" {
+  expect parse("THRESHOLD 1") == :command(:set_threshold(1_000))
+  expect parse(each("THRESHOLD 0.999", "THRESHOLD 10000.001", "TRACE -1")) fails Refusal.range
+}

@@ -1,17 +1,24 @@
 // Answers the requests that only read the instrument.
 import ./instrument { Instrument }
 import ./protocol { Query }
+import ./refusal { Refusal }
+import ./results
+import ./run { Run }
 import ./units { bar, milli_au, milliliters, milliliters_a_minute, minutes, percent }
 
 // Returns the reply.
-pub fn run(instrument: Instrument, query: Query) -> Text {
+pub fn answer(instrument: Instrument, query: Query) -> Text {
   match query {
     :status => status(instrument)
     :method => method(instrument)
     :detector =>
       "OK clock={minutes(instrument.clock)} signal={milli_au(instrument.detector.signal)}"
+    :trace(first) => results.trace(latest_run(instrument), first)
+    :tubes => results.tubes(latest_run(instrument))
   }
 }
+
+fn latest_run(instrument: Instrument) -> read Run { instrument.run else fail Refusal.no_run }
 
 fn status(instrument: Instrument) -> Text {
   var fields: List<Text> = [
@@ -35,6 +42,10 @@ fn method(instrument: Instrument) -> Text {
     "flow={milliliters_a_minute(instrument.pump.flow)}",
     "limit={bar(instrument.pump.limit)}",
     "gradient={points.join(",")}",
+    "threshold={milli_au(instrument.threshold)}",
+    "tubes={instrument.rack.tubes}",
+    "capacity={milliliters(instrument.rack.capacity)}",
+    "delay={milliliters(instrument.delay)}",
   ]
   "OK {fields.join(" ")}"
 }

@@ -37,7 +37,7 @@ pub fn handle_connection(edit connection: listener.Connection) {
 
 fn respond(line: [u8]) -> Text {
   match protocol.parse(line) {
-    :query(query) => shared_state.read(Bench, instrument => queries.run(instrument, query))
+    :query(query) => shared_state.read(Bench, instrument => queries.answer(instrument, query))
     :command(command) =>
       shared_state.change(Bench, (instrument, _) => commands.run(edit instrument, command))
   }
