@@ -276,3 +276,74 @@ test "a tube matches its readings, though the flow changed with them in the line
     }
   })
 }
+
+fn values(lines: [Text], name: Str) -> List<Text> { lines.map(line => field(line, name)) }
+
+test "a mixture is separated in order of release, and each area is its amount" with scenarios {
+  with_server(() => {
+    prepare()
+    expect ask("INJECT 300:60 100:20 50:40") == "OK run=1"
+    tell(["ADVANCE 11"])
+    peaks = rows("PEAKS")
+    expect values(peaks, "tubes") == ["1", "2", "3"]
+    expect values(peaks, "waste") == ["0.000", "0.000", "0.000"]
+    expect values(peaks, "collected") == values(rows("TUBES"), "volume")
+
+    // The baseline is allowed to climb a little faster than it does, so areas are a little low.
+    for i, amount in [100.0, 50.0, 300.0] {
+      expect amount - 2.5 < number(peaks[i], "area") <= amount
+    }
+  })
+}
+
+test "a peak's time and height are what theory gives" with scenarios {
+  with_server(() => {
+    // It takes two column volumes, and its deviation is 0.5 mL, so it's 100 / (0.5 × √2π) high.
+    tell(["GRADIENT 0:50 10:50", "PUMP ON", "ADVANCE 5"])
+    expect ask("INJECT 100:50") == "OK run=1"
+    tell(["ADVANCE 11"])
+    [peak] = rows("PEAKS") else panic("there's one ingredient")
+    expect field(peak, "time") is "3.20" | "3.21"
+    expect 79.3 < number(peak, "height") < 79.9
+  })
+}
+
+test "peaks that overlap get a tube each, and the table shows when tubes run out" with scenarios {
+  with_server(() => {
+    tell(["RACK 2 5"])
+    prepare()
+    expect ask("INJECT 100:40 100:43 100:46") == "OK run=1"
+    tell(["ADVANCE 11"])
+    peaks = rows("PEAKS")
+    expect number(peaks[0], "last") + 1.0 == number(peaks[1], "first")
+    expect values(peaks, "tubes") == ["1", "2", "none"]
+    expect values(peaks, "waste").map(waste => waste == "0.000") == [true, true, false]
+  })
+}
+
+test "a fault in the middle of a peak wastes what was in the line" with scenarios {
+  with_server(() => {
+    tell(["GRADIENT 0:50 10:50", "PUMP ON", "ADVANCE 5"])
+    expect ask("INJECT 100:50") == "OK run=1"
+    tell(["ADVANCE 3.3", "FLOW 2", "ADVANCE 0.01"])
+    expect rows("PEAKS")[0].ends_with("tubes=1 collected=0.520 waste=0.000 pending=1.500")
+
+    tell(["LIMIT 10", "ADVANCE 1", "LIMIT 400", "RESET", "PUMP ON", "ADVANCE 5"])
+    expect rows("PEAKS")[0].ends_with("tubes=1 collected=0.520 waste=1.500 pending=0.000")
+    expect rows("TUBES") == ["tube=1 peak=1 volume=0.520 first=290 last=300 from=14.500 to=15.020"]
+  })
+}
+
+test "an ingredient that one run leaves on the column comes out in the next" with scenarios {
+  with_server(() => {
+    tell(["GRADIENT 0:10 5:20", "PUMP ON", "ADVANCE 5"])
+    expect ask("INJECT 100:70") == "OK run=1"
+    tell(["ADVANCE 11"])
+    expect rows("PEAKS").is_empty()
+
+    prepare()
+    expect ask("INJECT") == "OK run=2"
+    tell(["ADVANCE 11"])
+    expect rows("PEAKS").size == 1
+  })
+}

@@ -8,7 +8,7 @@ import ./units { Blend, Flow, Hundredths, PressureLimit, Tenths, Thousandths, Th
 pub type Request = query(Query) | command(Command)
 
 // A query only reads the instrument.
-pub type Query = status | method | detector | trace(first: Size) | tubes
+pub type Query = status | method | detector | trace(first: Size) | tubes | peaks
 
 pub type Command =
   | start_pump
@@ -33,6 +33,7 @@ pub fn parse(line: [u8]) -> Request {
     "DETECTOR" => without(arguments, :query(:detector))
     "TRACE" => :query(:trace(in_range(Size.of(whole_number(only(arguments))))))
     "TUBES" => without(arguments, :query(:tubes))
+    "PEAKS" => without(arguments, :query(:peaks))
     "PUMP" => match only(arguments) {
       "ON" => :command(:start_pump)
       "OFF" => :command(:stop_pump)

@@ -14,6 +14,7 @@ pub fn answer(instrument: Instrument, query: Query) -> Text {
     :detector =>
       "OK clock={minutes(instrument.clock)} signal={milli_au(instrument.detector.signal)}"
     :trace(first) => results.trace(latest_run(instrument), first)
+    :peaks => results.peak_table(latest_run(instrument))
     :tubes => results.tubes(latest_run(instrument))
   }
 }

@@ -1,6 +1,7 @@
 // The listings of a run's results, which can be read while it goes on. Tubes are numbered from 1.
+import ./peaks { Peak }
 import ./run { Run }
-import ./units { milli_au, milliliters }
+import ./units { milli_au, milli_au_milliliters, milliliters, minutes }
 
 const max_trace_size = 1_000
 
@@ -55,6 +56,25 @@ fn tube_line(run: Run, index: Size) -> Text {
     "last={tube.last}",
     "from={milliliters(from)}",
     "to={milliliters(from + volume)}",
+  ]
+  fields.join(" ")
+}
+
+pub fn peak_table(run: Run) -> Text { listing(run, peaks.of(run).map(peak => peak_line(peak))) }
+
+fn peak_line(peak: Peak) -> Text {
+  numbers = peak.tubes.map(tube => "{tube + 1}")
+  fields = [
+    "peak={peak.number}",
+    "time={minutes(peak.apex + 1)}",  // A reading is taken at the end of its tick.
+    "height={milli_au(peak.height)}",
+    "area={milli_au_milliliters(peak.area)}",
+    "first={peak.first}",
+    "last={peak.last}",
+    "tubes={if numbers.is_empty() { "none" } else { numbers.join(",") }}",
+    "collected={milliliters(peak.collected)}",
+    "waste={milliliters(peak.wasted)}",
+    "pending={milliliters(peak.pending)}",
   ]
   fields.join(" ")
 }

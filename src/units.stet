@@ -26,3 +26,6 @@ pub fn percent(blend: Blend) -> Text { Tenths.units(blend).text() }
 pub fn bar(pressure: Int) -> Text { Tenths.units(pressure).text() }
 
 pub fn milli_au(micro_au: Int) -> Text { Thousandths.units(micro_au).text() }
+
+// An area comes in µAU × µL.
+pub fn milli_au_milliliters(area: Int) -> Text { Thousandths.units(area / 1_000).text() }
