@@ -24,6 +24,8 @@ pub type Instrument {
   pub readonly rack: Rack = Rack {},
   pub readonly run: Run? = none,  // the latest one, even if it has ended
 }
+  // No run outlasts its pump.
+  claim if @run is some(latest) and latest.is_active() { @pump.state is :on }
   // Until a fault is reset, it stays latched and no solvent moves.
   claim every method except [reset] {
     if old @pump.state is :fault(_) { @pump.state == old @pump.state and @column == old @column }
@@ -88,6 +90,12 @@ fn Instrument.tick(edit self) {
   spec is_safe = 3 * old @pump.flow * old @column.viscosity() <= 100 * old @pump.limit
   claim if not is_safe { @column == old @column }
   claim if old @pump.state is :on { (@pump.state is :fault(_)) == not is_safe }
+
+  // The collector counts just the solvent that's pumped.
+  claim if old @run is some(before) and @run is some(after) {
+    after.collector.pumped
+      == before.collector.pumped + if before.is_active() and is_safe { old @pump.flow } else { 0 }
+  }
 
   @clock += 1
   has_pumped = @pump.stroke(@column.viscosity())

@@ -1,0 +1,89 @@
+import ./collector { Capacity }
+import ./gradient { Point }
+import ./peaks
+
+type ShortTime = Int where 1 <= it <= 300
+type FewTubes = Int where 0 <= it <= 8
+
+// Each leg takes some ticks to reach a blend.
+fn gradient_of(start: Blend, legs: [(ShortTime, Blend)]) -> Gradient? {
+  var points: List<Point> = [Point { time: 0, blend: start }], time = 0
+  for (ticks, blend) in legs.first_items(6) {
+    time += ticks
+    points.push(Point { time, blend })
+  }
+
+  gradient.from_points(points)
+}
+
+// Returns an instrument that's ready for an injection. No blend makes 8 mL/min too much.
+fn settled_for(take method: Gradient, delay: Delay) -> Instrument {
+  var instrument = Instrument(1, delay)
+  instrument.set_gradient(method)
+  instrument.set_flow(80)
+  instrument.start_pump()
+  instrument.advance(300)
+  instrument
+}
+
+fn Instrument.latest(self) -> read Run { @run else panic("there was an injection") }
+
+test "a blank has no peaks, whatever the gradient and the flow" (
+  start: Blend,
+  legs: List<(ShortTime, Blend)>,
+  flow: Flow,
+) {
+  var instrument = settled_for(gradient_of(start, legs) else return, 1_500)
+  instrument.set_threshold(1_000)
+  instrument.set_flow(flow)
+  instrument.inject([])
+  instrument.advance(instrument.gradient.duration())
+  expect peaks.of(instrument.latest()).is_empty()
+}
+
+type Step = wait(ShortTime) | flow(Flow) | limit(PressureLimit) | stop | restart | inject
+
+test "every peak is accounted for, whatever a client does during the run" (
+  sample: List<Ingredient>,
+  tubes: FewTubes,
+  capacity: Capacity,
+  delay: Delay,
+  steps: List<Step>,
+) {
+  var instrument = settled_for(gradient_of(600, [(300, 1_000), (300, 1_000)]) else return, delay)
+  instrument.set_rack(Rack { tubes, capacity })
+  instrument.inject(sample.first_items(8))
+  instrument.advance(100)  // The first ingredients are about to come out.
+  for step in steps {
+    match step {
+      :wait(ticks) => instrument.advance(ticks)
+      :flow(flow) => instrument.set_flow(flow)
+      :limit(limit) => instrument.set_limit(limit)
+      :stop => instrument.stop_run()
+      :restart => {
+        instrument.stop_pump()
+        instrument.reset()
+        instrument.start_pump()
+      }
+      :inject => instrument.inject(sample.first_items(8)) catch _ {}  // It's often refused.
+    }
+
+    instrument.advance(1)
+    expect instrument.pump.pressure <= instrument.pump.limit
+    expect_peaks_to_add_up(instrument.latest())
+  }
+}
+
+fn expect_peaks_to_add_up(latest: Run) {
+  found = peaks.of(latest)
+  expect found.map(peak => peak.number) == List<Size>.filled_by(found.size, i => i + 1)
+  expect found.flat_map(peak => peak.tubes)
+    == List<Size>.filled_by(latest.collector.tubes.size, tube => tube)
+
+  has_empty_tube = latest.collector.tubes.size < latest.collector.rack.tubes
+  for peak in found {
+    expect peak.wasted >= 0
+    if has_empty_tube and latest.phase is not :aborted { expect peak.wasted == 0 }
+    if not latest.is_active() { expect peak.pending == 0 }
+  }
+}
