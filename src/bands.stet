@@ -2,7 +2,7 @@
 // depends on the blend around it. One that a run doesn't wash out stays for the next.
 import ./column { Column, Depth }
 import ./refusal { Refusal }
-import ./units { Blend, Flow }
+import ./units { Blend, Flow, one_percent }
 
 const max_bands = 64
 
@@ -24,7 +24,8 @@ pub data Ingredient {
 // As a share of the solvent's speed. This is the linear solvent strength model: the logarithm of
 // the retention factor falls in a straight line as the blend gets stronger.
 fn Ingredient.speed(self, blend: Blend) -> F64 {
-  retention = F64(10).pow(F64(@steepness * (@release - blend)) / 10_000.0)
+  shortfall = F64(@release - blend) / F64(100 * one_percent)
+  retention = F64(10).pow(F64(@steepness) / 10.0 * shortfall)
   1.0 / (1.0 + retention)
 }
 

@@ -23,19 +23,19 @@ fn elute(ingredient: Ingredient, blend: Blend, flow: Flow) -> Elution {
 
 // The textbook gives a retention volume of V × (1 + k), for a column volume V of 8 mL.
 test "an ingredient comes out sooner in a stronger blend, at any flow" {
-  (blend, expected) = each((250, 88_000), (500, 16_000), (750, 8_800))
+  (blend, expected) = each((250_000, 88_000), (500_000, 16_000), (750_000, 8_800))
   flow: Flow = each(7, 50, 100)
-  elution = elute(Ingredient { amount: 100, release: 500 }, blend, flow)
+  elution = elute(Ingredient { amount: 100, release: 500_000 }, blend, flow)
   expect (elution.apex_microliters - expected).abs() <= flow
 }
 
 test "a steeper ingredient responds more to the blend" {
-  elution = elute(Ingredient { amount: 100, release: 500, steepness: 100 }, 400, 50)
+  elution = elute(Ingredient { amount: 100, release: 500_000, steepness: 100 }, 400_000, 50)
   expect (elution.apex_microliters - 88_000).abs() <= 50
 }
 
 test "the strongest blend washes out all of any ingredient" (ingredient: Ingredient, flow: Flow) {
-  elution = elute(ingredient, 1_000, flow)
+  elution = elute(ingredient, 1_000_000, flow)
   expect elution.apex_microliters <= 16_000
   expect (elution.micrograms - F64(ingredient.amount)).abs() < 0.001
 }

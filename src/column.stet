@@ -1,13 +1,13 @@
 // The solvent in the packed column. It moves through as a plug, without mixing, so the outlet
 // gives the blend that went in one column volume ago.
-import ./units { Blend, Flow, Viscosity }
+import ./units { Blend, Flow, one_percent, Viscosity }
 
 pub const volume = 8_000  // microliters of liquid between the grains
 
 // How much of one blend has to be pumped before the column has settled in it.
 const settling_volume = 3 * volume
 
-const storage_blend = 1_000
+const storage_blend = 100 * one_percent
 
 pub type Depth = Int where 0 <= it < volume  // microliters from the inlet
 
@@ -44,7 +44,8 @@ pub fn Column.viscosity(self) -> Viscosity {
 // Like water and methanol, the two solvents are thicker mixed than either is alone. So a flow
 // that's safe at both ends of a gradient can be too much in its middle.
 fn viscosity_of(blend: Blend) -> Viscosity {
-  1_000 - 450 * blend / 1_000 + 3_200 * blend * (1_000 - blend) / 1_000_000
+  whole = 100 * one_percent
+  1_000 - 450 * blend / whole + 3_200 * blend * (whole - blend) / (whole * whole)
 }
 
 // Pushes one tick's solvent in at the inlet.

@@ -6,13 +6,13 @@ test "a blend reaches the outlet after one column volume" {
   var column = Column()
   column.pump(100, 7_900)
   column.take_in(100, 99)
-  expect column.outlet() == 1_000
+  expect column.outlet() == 1_000_000
   column.take_in(100, 1)
   expect column.outlet() == 100
 }
 
 test "it takes three column volumes to settle, even in the blend that it was stored in" {
-  blend: Blend = each(0, 100, 1_000)
+  blend: Blend = each(0, 100, 1_000_000)
   var column = Column()
   column.pump(blend, 23_900)
   expect column.left_to_settle(blend) == 100
@@ -30,7 +30,7 @@ test "one microliter of another blend starts the settling again" {
 }
 
 test "a mixture is thicker than either solvent, and the column has the mean of what's in it" {
-  expect [0, 430, 1_000].map(blend => viscosity_of(blend)) == [1_000, 1_591, 550]
+  expect [0, 430_000, 1_000_000].map(blend => viscosity_of(blend)) == [1_000, 1_591, 550]
 
   var column = Column()
   column.pump(0, 4_000)

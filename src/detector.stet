@@ -1,7 +1,7 @@
 // The absorbance detector at the column's outlet. Its signal is in µAU, thousandths of a mAU.
 import math { tau }
 import random
-import ./units { Blend }
+import ./units { Blend, one_percent }
 
 const noise_amplitude = 50
 const lamp_amplitude = 3_000.0
@@ -25,4 +25,6 @@ pub fn Detector.measure(edit self, clock: Size, blend: Blend, concentration: F64
 }
 
 // The strong solvent absorbs light too, so the baseline climbs with the gradient.
-fn solvent_absorbance(blend: Blend) -> Int { 30 * blend + blend * blend / 100 }
+fn solvent_absorbance(blend: Blend) -> Int {
+  (300 * one_percent + blend) * blend / (one_percent * one_percent)
+}

@@ -7,8 +7,8 @@ fn signal_of(clock: Size, blend: Blend, concentration: F64) -> Int {
 test "the lamp, the solvent and the ingredients add up" {
   expect signal_of(0, 0, 0.0).abs() <= 50
   expect (signal_of(1_500, 0, 0.0) - 3_000).abs() <= 50
-  expect (signal_of(4_500, 1_000, 0.0) - 37_000).abs() <= 50
-  expect (signal_of(4_500, 1_000, 2.5) - 39_500).abs() <= 50
+  expect (signal_of(4_500, 1_000_000, 0.0) - 37_000).abs() <= 50
+  expect (signal_of(4_500, 1_000_000, 2.5) - 39_500).abs() <= 50
 }
 
 fn noise(seed: Int) -> List<Int> {

@@ -1,5 +1,5 @@
 // How the solvent blend changes over a run: in straight lines between points.
-import ./units { Blend, Ticks }
+import ./units { Blend, one_percent, Ticks }
 
 pub data Point { time: Ticks, blend: Blend }
 
@@ -18,7 +18,12 @@ pub fn from_points(take points: List<Point>) -> Gradient? {
 
 // From 10% to 90% in 20 minutes.
 pub fn standard() -> Gradient {
-  Gradient { points: [Point { time: 0, blend: 100 }, Point { time: 2_000, blend: 900 }] }
+  Gradient {
+    points: [
+      Point { time: 0, blend: 10 * one_percent },
+      Point { time: 2_000, blend: 90 * one_percent },
+    ],
+  }
 }
 
 pub fn Gradient.starting_blend(self) -> Blend { @points[0].blend }

@@ -41,6 +41,29 @@ test "a blank has no peaks, whatever the gradient and the flow" (
   expect peaks.of(instrument.latest()).is_empty()
 }
 
+fn count_peaks(ingredient: Ingredient, duration: Int, flow: Flow) -> Size {
+  ramp =
+    gradient.from_points([Point { time: 0, blend: 0 }, Point { time: duration, blend: 1_000_000 }])
+  var instrument = settled_for(ramp else panic("it's in order"), 1_500)
+  instrument.set_threshold(1_000)
+  instrument.set_flow(flow)
+  instrument.inject([ingredient])
+  while instrument.bands.count() > 0 and instrument.is_running() { instrument.advance(1) }
+
+  peaks.of(instrument.latest()).size
+}
+
+test "a slow gradient doesn't split a tall peak" {
+  expect count_peaks(Ingredient { amount: 10_000, release: 200_000, steepness: 200 }, 24_000, 80)
+    == 1
+}
+
+type RampTime = Int where 100 <= it <= 3_000
+
+test "one ingredient is never two peaks" (ingredient: Ingredient, duration: RampTime, flow: Flow) {
+  expect count_peaks(ingredient, duration, flow) <= 1
+}
+
 type Step = wait(ShortTime) | flow(Flow) | limit(PressureLimit) | stop | restart | inject
 
 test "every peak is accounted for, whatever a client does during the run" (
@@ -50,7 +73,8 @@ test "every peak is accounted for, whatever a client does during the run" (
   delay: Delay,
   steps: List<Step>,
 ) {
-  var instrument = settled_for(gradient_of(600, [(300, 1_000), (300, 1_000)]) else return, delay)
+  var instrument =
+    settled_for(gradient_of(600_000, [(300, 1_000_000), (300, 1_000_000)]) else return, delay)
   instrument.set_rack(Rack { tubes, capacity })
   instrument.inject(sample.first_items(8))
   instrument.advance(100)  // The first ingredients are about to come out.

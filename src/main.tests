@@ -347,3 +347,13 @@ test "an ingredient that one run leaves on the column comes out in the next" wit
     expect rows("PEAKS").size == 1
   })
 }
+
+test "the line's delay is a setting" with scenarios {
+  settings: List<Str> = ["--listen", "127.0.0.1:8090", "--speed", "0", "--delay", "330"]
+  scenarios.run(main, settings: settings, () => {
+    tell(["GRADIENT 0:50 10:50", "PUMP ON", "ADVANCE 5"])
+    expect ask("INJECT 100:50") == "OK run=1"
+    tell(["ADVANCE 3.2"])
+    expect rows("PEAKS")[0].ends_with("collected=1.170 waste=0.000 pending=0.330")
+  })
+}

@@ -89,7 +89,11 @@ fn parse_amount(word: Str) -> Micrograms { in_range(Micrograms.of(whole_number(w
 
 fn parse_minutes(word: Str) -> Ticks { in_range(Ticks.of(number<Hundredths>(word))) }
 
-fn parse_percent(word: Str) -> Blend { in_range(Blend.of(number<Tenths>(word))) }
+fn parse_percent(word: Str) -> Blend {
+  tenths = number<Tenths>(word)
+  if not (0 <= tenths <= 1_000) { fail Refusal.range }
+  tenths * units.one_percent / 10
+}
 
 fn without(arguments: [Str], take request: Request) -> Request {
   if not arguments.is_empty() { fail Refusal.syntax }

@@ -30,7 +30,7 @@ test "an ingredient is micrograms, a percent and perhaps a steepness" {
   expect parse("INJECT") == :command(:inject([]))
   expect parse("INJECT 1:0 10000:37.5:20") == :command(:inject([
     Ingredient { amount: 1, release: 0, steepness: 40 },
-    Ingredient { amount: 10_000, release: 375, steepness: 200 },
+    Ingredient { amount: 10_000, release: 375_000, steepness: 200 },
   ]))
   expect parse(
     "INJECT {each("0:5", "10001:5", "1:101", "1:5:0.9", "1:5:20.1")}"

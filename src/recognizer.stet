@@ -1,12 +1,12 @@
 // Finds peaks in a run's readings as they arrive. It sees only what a real instrument would, which
 // is the detector's signal and the blend that was pumped, and knows nothing of the sample.
-import ./units { Blend, Threshold }
+import ./units { Blend, one_percent, Threshold }
 
 // The most that the baseline can rise, in µAU, by the detector's data sheet. A rise that these
 // don't explain is taken for an ingredient.
-const max_lamp_drift = 4      // each tick
-const max_solvent_drift = 50  // for each 0.1% that the blend gets stronger
-const min_solvent_drift = 30
+const max_lamp_drift = 4       // each tick
+const max_solvent_drift = 500  // for each 1% that the blend gets stronger
+const min_solvent_drift = 300
 
 // The readings from `since` to the latest are part of this peak. A peak is only recognized some
 // readings after it began, so `since` may be in the past.
@@ -40,8 +40,8 @@ pub fn Recognizer.observe(edit self, reading: Size, signal: Int, blend: Blend) -
 }
 
 fn max_drift(blend_change: Int) -> Int {
-  per_step = if blend_change > 0 { max_solvent_drift } else { min_solvent_drift }
-  max_lamp_drift + per_step * blend_change
+  per_percent = if blend_change > 0 { max_solvent_drift } else { min_solvent_drift }
+  max_lamp_drift + (per_percent * blend_change).ceil_div(one_percent)
 }
 
 fn Recognizer.follow(edit self, reading: Size, height: Int) -> Sighting? {

@@ -35,8 +35,9 @@ test "a peak is measured from a baseline that climbs under it" {
   var detector = Detector(1, 0)
   var recognizer = Recognizer(5_000, detector.signal, 0), sightings = List<Size>()
   for reading in 0..1_000 {
-    detector.measure(reading, reading, if 600 <= reading < 620 { 8.0 } else { 0.0 })
-    if recognizer.observe(reading, detector.signal, reading) is not none { sightings.push(reading) }
+    blend = 1_000 * reading
+    detector.measure(reading, blend, if 600 <= reading < 620 { 8.0 } else { 0.0 })
+    if recognizer.observe(reading, detector.signal, blend) is not none { sightings.push(reading) }
     if reading == 610 { expect 7_700 < detector.signal - recognizer.baseline < 8_100 }
   }
 
@@ -50,7 +51,7 @@ test "drift alone is never a peak" (seed: Int, start: u16, legs: List<(Blend, Bo
   var recognizer = Recognizer(1_000, detector.signal, blend)
   for (target, is_step) in legs {
     while blend != target {
-      blend = if is_step { target } else { blend + (target - blend).sign() }
+      blend = if is_step { target } else { blend + (target - blend).clamp(-1_000, 1_000) }
       clock += 1
       detector.measure(clock, blend, 0.0)
       expect recognizer.observe(clock, detector.signal, blend) is none
@@ -59,10 +60,10 @@ test "drift alone is never a peak" (seed: Int, start: u16, legs: List<(Blend, Bo
 }
 
 test "the lamp's whole cycle is never a peak" {
-  var detector = Detector(1, 500)
-  var recognizer = Recognizer(1_000, detector.signal, 500)
+  var detector = Detector(1, 500_000)
+  var recognizer = Recognizer(1_000, detector.signal, 500_000)
   for clock in 1..24_000 {
-    detector.measure(clock, 500, 0.0)
-    expect recognizer.observe(clock, detector.signal, 500) is none
+    detector.measure(clock, 500_000, 0.0)
+    expect recognizer.observe(clock, detector.signal, 500_000) is none
   }
 }

@@ -4,11 +4,15 @@
 pub const max_ticks = 24_000  // Four hours, which is the longest run.
 
 pub type Ticks = Int where 0 <= it <= max_ticks
-pub type Flow = Int where 1 <= it <= 100  // microliters a tick
-pub type Blend = Int where 0 <= it <= 1_000  // tenths of a percent of the strong solvent
-pub type PressureLimit = Int where 10 <= it <= 4_000  // tenths of a bar
-pub type Viscosity = Int where 0 <= it <= 2_000  // thousandths of water's
+pub type Flow = Int where 1 <= it <= 100                  // microliters a tick
+pub type PressureLimit = Int where 10 <= it <= 4_000      // tenths of a bar
+pub type Viscosity = Int where 0 <= it <= 2_000           // thousandths of water's
 pub type Threshold = Int where 1_000 <= it <= 10_000_000  // µAU above the baseline
+
+// The strong solvent's share, in parts per million. That's much finer than a client can set, since
+// a gradient with coarser stairs jolts the ingredients' speeds, and puts false apexes on peaks.
+pub type Blend = Int where 0 <= it <= 100 * one_percent
+pub const one_percent = 10_000
 
 // The protocol writes those numbers in larger units, with a fixed count of decimal places.
 pub type Tenths = Decimal(1)
@@ -21,7 +25,7 @@ pub fn milliliters(microliters: Int) -> Text { Thousandths.units(microliters).te
 
 pub fn milliliters_a_minute(flow: Flow) -> Text { Tenths.units(flow).text() }
 
-pub fn percent(blend: Blend) -> Text { Tenths.units(blend).text() }
+pub fn percent(blend: Blend) -> Text { Tenths.units(10 * blend / one_percent).text() }
 
 pub fn bar(pressure: Int) -> Text { Tenths.units(pressure).text() }
 
