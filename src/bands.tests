@@ -1,6 +1,6 @@
 fn settled_in(blend: Blend) -> Column {
   var solvent = Column()
-  for _ in 0..240 { solvent.take_in(blend, 100) }
+  for _ in 0..240 { solvent.take_stroke(blend, blend, 100) }
 
   solvent
 }

@@ -48,18 +48,32 @@ fn viscosity_of(blend: Blend) -> Viscosity {
   1_000 - 450 * blend / whole + 3_200 * blend * (whole - blend) / (whole * whole)
 }
 
-// Pushes one tick's solvent in at the inlet.
-pub fn Column.take_in(edit self, blend: Blend, flow: Flow) {
+// Pushes one microliter in at the inlet.
+fn Column.take_in(edit self, blend: Blend) {
   // Any other blend starts the count again.
   spec before = if blend == old @blend_at(0) { old @steady } else { 0 }
-  claim @blend_at(0) == blend and @steady == min(before + flow, 24_000)
+  claim @blend_at(0) == blend and @steady == min(before + 1, 24_000)
+
+  @steady = min(@steady_in(blend) + 1, settling_volume)
+  @inlet = (@inlet + volume - 1) % volume  // That slot was the outlet's.
+  @solvent[@inlet] = blend
+}
+
+// Pushes one tick's solvent in, while the blend moves from one value toward another. It changes
+// with each microliter, or a later, slower flow would meet each tick's solvent as a stair.
+pub fn Column.take_stroke(edit self, from: Blend, to: Blend, flow: Flow) {
+  spec before = if from == old @blend_at(0) { old @steady } else { 0 }
+  claim if from == to {
+    @blend_at(0) == from and @steady == min(before + flow, 24_000)
+  }
+
+  claim @steady <= old @steady + flow
 
   for done in 0..flow {
-    invariant @steady_in(blend) == min(before + done, settling_volume)
+    invariant if from == to { @steady_in(from) == min(before + done, settling_volume) }
+    invariant @steady <= old @steady + done
 
-    @steady = min(@steady_in(blend) + 1, settling_volume)
-    @inlet = (@inlet + volume - 1) % volume  // That slot was the outlet's.
-    @solvent[@inlet] = blend
+    @take_in(from + (to - from) * done / flow)
   }
 }
 

@@ -1,13 +1,13 @@
 fn Column.pump(edit self, blend: Blend, microliters: Int) {
-  for _ in 0..microliters / 100 { @take_in(blend, 100) }
+  for _ in 0..microliters / 100 { @take_stroke(blend, blend, 100) }
 }
 
 test "a blend reaches the outlet after one column volume" {
   var column = Column()
   column.pump(100, 7_900)
-  column.take_in(100, 99)
+  column.take_stroke(100, 100, 99)
   expect column.outlet() == 1_000_000
-  column.take_in(100, 1)
+  column.take_in(100)
   expect column.outlet() == 100
 }
 
@@ -24,7 +24,7 @@ test "it takes three column volumes to settle, even in the blend that it was sto
 test "one microliter of another blend starts the settling again" {
   var column = Column()
   column.pump(100, 30_000)
-  column.take_in(101, 1)
+  column.take_in(101)
   column.pump(100, 10_000)
   expect column.left_to_settle(100) == 14_000
 }
@@ -35,4 +35,10 @@ test "a mixture is thicker than either solvent, and the column has the mean of w
   var column = Column()
   column.pump(0, 4_000)
   expect column.viscosity() == 775
+}
+
+test "the blend changes within a stroke" {
+  var column = Column()
+  column.take_stroke(100, 500, 4)
+  expect [3, 2, 1, 0].map(depth => column.blend_at(depth)) == [100, 200, 300, 400]
 }

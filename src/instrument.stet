@@ -68,11 +68,14 @@ fn Instrument.is_running(self) -> Bool { @run is some(latest) and latest.is_acti
 pub fn Instrument.run_number(self) -> Size { @run?.number else 0 }
 
 // The blend that the pump is set to deliver.
-pub fn Instrument.blend(self) -> Blend {
-  if @run is some(latest) and latest.is_active() {
-    @gradient.blend_at(latest.time())
-  } else {
-    @gradient.starting_blend()
+pub fn Instrument.blend(self) -> Blend { @blend_after(0) }
+
+fn Instrument.blend_after(self, ticks: Size) -> Blend {
+  latest = @run else return @gradient.starting_blend()
+  match latest.phase {
+    :recording => @gradient.blend_at(latest.time() + ticks)
+    :draining => @gradient.blend_at(latest.time())
+    :complete | :aborted => @gradient.starting_blend()
   }
 }
 
@@ -100,7 +103,7 @@ fn Instrument.tick(edit self) {
   @clock += 1
   has_pumped = @pump.stroke(@column.viscosity())
   if has_pumped {
-    @column.take_in(@blend(), @pump.flow)
+    @column.take_stroke(@blend(), @blend_after(1), @pump.flow)
     @bands.carry(@column, @pump.flow)
   }
 

@@ -1,6 +1,7 @@
 import ./collector { Capacity }
 import ./gradient { Point }
 import ./peaks
+import ./units { Ticks }
 
 type ShortTime = Int where 1 <= it <= 300
 type FewTubes = Int where 0 <= it <= 8
@@ -41,10 +42,13 @@ test "a blank has no peaks, whatever the gradient and the flow" (
   expect peaks.of(instrument.latest()).is_empty()
 }
 
-fn count_peaks(ingredient: Ingredient, duration: Int, flow: Flow) -> Size {
-  ramp =
-    gradient.from_points([Point { time: 0, blend: 0 }, Point { time: duration, blend: 1_000_000 }])
-  var instrument = settled_for(ramp else panic("it's in order"), 1_500)
+fn ramp(from: Blend, to: Blend, duration: Ticks) -> Gradient {
+  gradient.from_points([Point { time: 0, blend: from }, Point { time: duration, blend: to }])
+    else panic("it's in order")
+}
+
+fn count_peaks(ingredient: Ingredient, duration: Ticks, flow: Flow) -> Size {
+  var instrument = settled_for(ramp(0, 1_000_000, duration), 1_500)
   instrument.set_threshold(1_000)
   instrument.set_flow(flow)
   instrument.inject([ingredient])
@@ -56,6 +60,16 @@ fn count_peaks(ingredient: Ingredient, duration: Int, flow: Flow) -> Size {
 test "a slow gradient doesn't split a tall peak" {
   expect count_peaks(Ingredient { amount: 10_000, release: 200_000, steepness: 200 }, 24_000, 80)
     == 1
+}
+
+test "slowing the flow in a gradient doesn't split a tall peak" {
+  var instrument = settled_for(ramp(200_000, 500_000, 1_500), 1_500)
+  instrument.set_threshold(1_000)
+  instrument.inject([Ingredient { amount: 10_000, release: 200_000, steepness: 200 }])
+  instrument.advance(170)
+  instrument.set_flow(3)
+  instrument.advance(1_330)
+  expect peaks.of(instrument.latest()).size == 1
 }
 
 type RampTime = Int where 100 <= it <= 3_000
@@ -73,8 +87,10 @@ test "every peak is accounted for, whatever a client does during the run" (
   delay: Delay,
   steps: List<Step>,
 ) {
-  var instrument =
-    settled_for(gradient_of(600_000, [(300, 1_000_000), (300, 1_000_000)]) else return, delay)
+  var instrument = settled_for(
+    gradient_of(600_000, [(300, 1_000_000), (300, 1_000_000)]) else panic("it's in order"),
+    delay,
+  )
   instrument.set_rack(Rack { tubes, capacity })
   instrument.inject(sample.first_items(8))
   instrument.advance(100)  // The first ingredients are about to come out.
