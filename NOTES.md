@@ -14,5 +14,19 @@ SPEC.md is a brief, so these were decided here. The owner may want them otherwis
 2. The pump never pushes against more than the pressure limit. Too much pressure stops it, and it stays stopped until someone resets the fault.
 3. No tube overflows.
 4. What's in a tube is the very liquid that gave the detector readings listed for it, even if the flow changed on the way.
-5. A tube holds one peak only, and no part of a peak goes to waste while there's an empty tube.
+5. A tube holds one peak only, and no part of a peak goes to waste while there's an empty tube, unless the run is aborted.
 6. A drifting baseline is never taken for a peak.
+
+## Other rules
+- A peak reaches out to where it's a fifth of the threshold above the baseline. Two that overlap are divided at the valley, if the signal falls and rises again by the threshold. Otherwise they're one peak.
+- A peak that's recognized late begins with the first reading that's still in the line. What had passed the valve stays with the waste, or with the peak before. So a `pending` reading's peak may still change.
+- A rise that drift could explain (0.4 mAU a minute, and 0.5 mAU for each 1% of blend) is taken as baseline. So areas are a little low, more so for broad or small peaks, and a very flat one is missed.
+- A sudden step in the gradient that reaches the detector during a peak can split it.
+- A tube gets whole readings, so it may be left up to one reading short of full. Only an abort leaves part of a reading in a tube, which `TRACE` still lists for that tube.
+- After the last reading, the pump holds the final blend until the line has drained, and then goes back to the starting blend.
+- An ingredient that a run doesn't wash out stays on the column, and may come out in a later run. The column has room for 64 at once.
+- The column starts full of strong solvent, and unsettled. Stopping the pump doesn't unsettle it.
+- A new flow or pressure limit takes effect at the next tick.
+- `STOP` with no run, and `RESET` with no fault, do nothing and reply `OK`.
+- `ADVANCE` is one step, and other clients wait for it. The longest takes about a quarter of a second.
+- A client that's silent for 12 hours, or takes 30 seconds over one line, is disconnected. The instrument carries on.

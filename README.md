@@ -1,3 +1,93 @@
 # Liquid chromatograph with collector
 
-A simulated separation instrument, driven by lines of text over TCP. SPEC.md says what it's for.
+A simulated separation instrument, driven by lines of text over TCP. A client sets a solvent gradient, injects a made-up sample and polls the detector. The instrument finds the peaks against a drifting baseline, collects each in its own tubes, and says where each went.
+
+    stet build
+    tmp/main --listen 127.0.0.1:7000 --speed 0
+
+| Option | Default | |
+|-|-|-|
+| `--listen HOST:PORT` | | There's no sign-in, and all clients share one instrument. |
+| `--speed N` | 1 | Times faster than real time, up to 1000. At 0 only `ADVANCE` moves it, so a session repeats exactly. |
+| `--delay MICROLITERS` | 1500 | The line from the detector to the tubes, up to 10000. |
+| `--seed N` | 1 | Chooses the detector's noise. |
+
+## A session
+Type the lines that follow `>`, as in `nc 127.0.0.1 7000`.
+
+    > GRADIENT 0:10 10:90
+    OK
+    > RACK 60 2.5
+    OK
+    > PUMP ON
+    OK
+    > INJECT 100:20 50:40 300:60
+    ERR unsettled the column hasn't settled in the starting blend
+    > ADVANCE 5
+    OK
+    > INJECT 100:20 50:40 300:60
+    OK run=1
+    > ADVANCE 3.5
+    OK
+    > DETECTOR
+    OK clock=8.50 signal=101.574
+    > ADVANCE 7
+    OK
+    > STATUS
+    OK state=settling clock=15.50 blend=10.0 pressure=152.1 to_settle=23.000 run=1 phase=complete readings=1000
+    > PEAKS
+    OK lines=3 run=1 phase=complete
+    peak=1 time=3.47 height=97.210 area=98.579 first=322 last=368 tubes=1 collected=2.350 waste=0.000 pending=0.000
+    peak=2 time=5.64 height=43.718 area=48.608 first=539 last=585 tubes=2 collected=2.350 waste=0.000 pending=0.000
+    peak=3 time=8.08 height=259.253 area=298.455 first=777 last=835 tubes=3,4 collected=2.950 waste=0.000 pending=0.000
+    > TUBES
+    OK lines=4 run=1 phase=complete
+    tube=1 peak=1 volume=2.350 first=322 last=368 from=16.100 to=18.450
+    tube=2 peak=2 volume=2.350 first=539 last=585 from=26.950 to=29.300
+    tube=3 peak=3 volume=2.500 first=777 last=826 from=38.850 to=41.350
+    tube=4 peak=3 volume=0.450 first=827 last=835 from=41.350 to=41.800
+
+## The protocol
+A request is one line of up to 1,024 bytes. The reply is `OK`, perhaps with `name=value` fields, or `ERR reason explanation` (src/refusal.stet lists the reasons). A listing begins `OK lines=N`, and N lines follow. A refused request changes nothing. After a line that's too long or isn't a command, the connection is closed.
+
+Times are in minutes, volumes in mL, signals in mAU and pressures in bar. A blend is the percentage of strong solvent. The instrument moves, and takes a reading, every 0.01 min.
+
+| Request | At first | |
+|-|-|-|
+| `PUMP ON`, `PUMP OFF` | off | Between runs it pumps the gradient's starting blend. Stopping it aborts a run. |
+| `FLOW mL/min` | 5 | 0.1 to 10. |
+| `LIMIT bar` | 400 | 1 to 400. A higher pressure stops the pump, latches a fault and aborts a run. |
+| `RESET` | | Clears a fault, and leaves the pump off. |
+| `GRADIENT time:blend …` | `0:10 20:90` | Straight lines between points, from time 0. The last ends the run, by 240 min. |
+| `THRESHOLD mAU` | 5 | 1 to 10000. How far above the baseline a peak has to rise. |
+| `RACK tubes mL` | `60 5` | Up to 200 tubes, which each hold from 0.1 to 50 mL. |
+| `INJECT µg:release[:steepness] …` | | Starts a run with an empty rack, once 24 mL of the starting blend has settled the column. With no ingredients, it's a blank. |
+| `STOP` | | Ends the readings early, and collects what's still in the line. |
+| `ADVANCE minutes` | | Skips ahead by up to 240 min. |
+| `STATUS` | | The `state` is `off`, `fault`, `settling`, `ready` or `running`. The latest run's `phase` is `recording`, `draining`, `complete` or `aborted`. |
+| `METHOD` | | The settings. |
+| `DETECTOR` | | The signal now, in or out of a run. |
+| `TRACE first` | | Up to 1,000 of the run's readings, which count from 0. Each has its baseline, its peak, and its tube or else `waste` or `pending`. |
+| `PEAKS` | | Each peak's `first` and `last` reading, its tubes, and how much was collected, went to waste or is still in the line. |
+| `TUBES` | | Each tube's volume, and its `first` and `last` reading. `from` and `to` are how much had passed the detector since the injection. |
+
+`GRADIENT`, `THRESHOLD` and `RACK` are refused during a run. `FLOW` and `LIMIT` aren't.
+
+## What's simulated
+- **The column** holds 8 mL, so a blend reaches the detector 8 mL after it's pumped. Each mL/min takes 30 bar in the weak solvent, 17 in the strong one, and 48 at 43%.
+- **An ingredient** is 1 to 10000 µg, and travels at 1 / (1 + k) of the solvent's speed, where log₁₀ k = steepness × (release − blend) / 100. The release is a blend, and the steepness is from 1 to 20, or 4 if it's left out.
+- **The detector** gives 1 mAU for each µg/mL, so a peak's area in mAU × mL is about its µg. The baseline climbs 40 mAU with the blend, wanders ±3 mAU each hour, and has ±0.05 mAU of noise.
+
+## What's proved
+- An injection is accepted exactly when the pump is on, no run is in progress, the column has room, and the last 24 mL pumped were all the starting blend. The column then holds no other blend. Nothing else starts a run.
+- No solvent moves if the pressure would be over the limit. That latches a fault, and no solvent moves until a reset. The viscosity that the pressure comes from is only tested.
+- No tube holds more than its capacity, and no more tubes are used than the rack has.
+- A reading's liquid is sent on exactly when the line's volume has been pumped since it began to pass the detector, at any flows. A tube lists just the readings that were sent to it, and those never change afterward.
+- A tube's readings are all of one peak. While there's an empty tube, each reading of a peak that reaches the valve during its run goes to a tube.
+
+## What's only tested
+- That the volume given for a tube is what it really received. It's compared with a model that follows each microliter through the line.
+- Finding and measuring peaks, that drift alone is never one, and the ingredients' speeds.
+- The protocol, the listings, the clock, and clients that inject at the same time.
+
+test/run.stet tries the built server, including the longest run with a full column.
