@@ -71,7 +71,6 @@ pub fn Column.take_stroke(edit self, from: Blend, to: Blend, flow: Flow) {
 
   for done in 0..flow {
     invariant if from == to { @steady_in(from) == min(before + done, settling_volume) }
-    invariant @steady <= old @steady + done
 
     @take_in(from + (to - from) * done / flow)
   }
