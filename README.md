@@ -64,7 +64,7 @@ Times are in minutes, volumes in mL, signals in mAU and pressures in bar. A blen
 | `INJECT µg:release[:steepness] …` | | Starts a run with an empty rack, once 24 mL of the starting blend has settled the column. With no ingredients, it's a blank. |
 | `STOP` | | Ends the readings early, and collects what's still in the line. |
 | `ADVANCE minutes` | | Skips ahead by up to 240 min. |
-| `STATUS` | | The `state` is `off`, `fault`, `settling`, `ready` or `running`. The latest run's `phase` is `recording`, `draining`, `complete` or `aborted`. |
+| `STATUS` | | The `state` is `off`, `fault`, `settling`, `ready` or `running`, and `to_settle` is how much starting blend the column still needs. The latest run's `phase` is `recording`, `draining`, `complete` or `aborted`. |
 | `METHOD` | | The settings. |
 | `DETECTOR` | | The signal now, in or out of a run. |
 | `TRACE first` | | Up to 1,000 of the run's readings, which count from 0. Each has its baseline, its peak, and its tube or else `waste` or `pending`. |

@@ -39,6 +39,7 @@ pub type Collector {
   claim is_collected(@readings, @tubes, @routed, @rack)
   // A reading is routed exactly when the whole line has been pumped since it began.
   claim every i, reading in @readings { (i < @routed) == (reading.from + @delay < @pumped) }
+  claim every method { @rack == old @rack and @delay == old @delay }
   // What has reached the valve is never reassigned.
   claim every method {
     old @routed <= @routed and every i in 0..old @routed { @readings[i] == (old @readings)[i] }

@@ -94,7 +94,8 @@ fn Instrument.tick(edit self) {
   claim if not is_safe { @column == old @column }
   claim if old @pump.state is :on { (@pump.state is :fault(_)) == not is_safe }
 
-  // The collector counts just the solvent that's pumped.
+  // The column and the collector count just the solvent that's pumped.
+  claim @column.steady <= old @column.steady + old @pump.flow
   claim if old @run is some(before) and @run is some(after) {
     after.collector.pumped
       == before.collector.pumped + if before.is_active() and is_safe { old @pump.flow } else { 0 }
@@ -130,6 +131,13 @@ pub fn Instrument.inject(edit self, sample: [Ingredient]) {
   // No sample meets anything but the starting blend.
   claim if succeeds {
     every depth: Depth { @column.blend_at(depth) == start }
+  }
+
+  // The run has the rack that was set, and the instrument's own line.
+  claim if succeeds {
+    @run is some(latest)
+      and latest.collector.rack == old @rack
+      and latest.collector.delay == old @delay
   }
 
   match @state() {
