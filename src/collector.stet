@@ -111,7 +111,22 @@ pub fn Collector.record(edit self, flow: Flow, signal: Int, baseline: Int, sight
     and latest.from == old @pumped
     and latest.to == @pumped
     and latest.signal == signal
+    and latest.baseline == baseline
     and latest.peak == sighting?.peak
+
+  // Of an earlier reading, only the peak and the tube can change. It joins the sighted peak if it's
+  // part of that, and still in the line.
+  claim every i, before in old @readings {
+    @readings[i] == Reading {
+      ..before,
+      peak: if sighting is some(seen) and i >= seen.since and i >= old @routed {
+        seen.peak
+      } else {
+        before.peak
+      },
+      tube: @readings[i].tube,
+    }
+  }
 
   if sighting is some(seen) {
     for i in max(seen.since, @routed)..@readings.size { @readings[i].peak = seen.peak }
@@ -131,7 +146,10 @@ pub fn Collector.record(edit self, flow: Flow, signal: Int, baseline: Int, sight
 
 // Takes a tick's liquid that isn't part of the run, which pushes the last readings to the valve.
 pub fn Collector.flush(edit self, flow: Flow) {
-  claim @pumped == old @pumped + flow
+  claim @pumped == old @pumped + flow and @readings.size == old @readings.size
+  claim every i, before in old @readings {
+    @readings[i] == Reading { ..before, tube: @readings[i].tube }
+  }
 
   @pumped += flow
   @routed = route_arrivals(edit @readings, edit @tubes, @rack, @routed, @pumped - @delay)

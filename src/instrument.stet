@@ -26,6 +26,12 @@ pub type Instrument {
 }
   // No run outlasts its pump.
   claim if @run is some(latest) and latest.is_active() { @pump.state is :on }
+  // A run in progress has the threshold and the rack that were set, and the instrument's own line.
+  claim if @run is some(latest) and latest.is_active() {
+    latest.recognizer.threshold == @threshold
+      and latest.collector.rack == @rack
+      and latest.collector.delay == @delay
+  }
   // Until a fault is reset, it stays latched and no solvent moves.
   claim every method except [reset] {
     if old @pump.state is :fault(_) { @pump.state == old @pump.state and @column == old @column }
@@ -183,11 +189,15 @@ pub fn Instrument.set_gradient(edit self, take new_gradient: Gradient) {
 }
 
 pub fn Instrument.set_threshold(edit self, threshold: Threshold) {
+  claim if old @is_running() { fails } else { succeeds and @threshold == threshold }
+
   @check_not_running()
   @threshold = threshold
 }
 
 pub fn Instrument.set_rack(edit self, rack: Rack) {
+  claim if old @is_running() { fails } else { succeeds and @rack == rack }
+
   @check_not_running()
   @rack = rack
 }

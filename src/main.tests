@@ -308,6 +308,19 @@ test "a peak's time and height are what theory gives" with scenarios {
   })
 }
 
+test "the threshold decides which ingredients are peaks" with scenarios {
+  // This is README.md's session, whose ingredients are about 97, 44 and 259 mAU high.
+  (threshold, times) = each((43, "3.47 5.64 8.08"), (45, "3.47 8.08"), (100, "8.08"), (260, ""))
+  with_server(() => {
+    tell(["THRESHOLD {threshold}", "GRADIENT 0:10 10:90", "PUMP ON", "ADVANCE 5"])
+    expect ask("INJECT 100:20 50:40 300:60") == "OK run=1"
+    tell(["ADVANCE 11"])
+    peaks = rows("PEAKS")
+    expect values(peaks, "time").join(" ") == times
+    expect rows("TUBES").size == peaks.size
+  })
+}
+
 test "peaks that overlap get a tube each, and the table shows when tubes run out" with scenarios {
   with_server(() => {
     tell(["RACK 2 5"])

@@ -20,12 +20,16 @@ type Shape =
   | falling(bottom: Int, at: Size)
 
 pub type Recognizer {
-  threshold: Threshold,
+  pub readonly threshold: Threshold,
   pub readonly baseline: Int,
   blend: Blend,
   shape: Shape = :flat,
   peaks: Size = 0,
 }
+  claim if @shape is :falling(bottom, _) { bottom >= 0 }
+  claim every method { @threshold == old @threshold }
+
+spec fn Recognizer.is_in_peak(self) -> Bool { @shape is :rising(_) | :falling(_, _) }
 
 // The signal at the injection is taken as the baseline.
 pub fn Recognizer.new(threshold: Threshold, signal: Int, blend: Blend) -> Recognizer {
@@ -34,6 +38,17 @@ pub fn Recognizer.new(threshold: Threshold, signal: Int, blend: Blend) -> Recogn
 
 // Takes the next reading, and the blend that was in the detector. Peaks are numbered from 1.
 pub fn Recognizer.observe(edit self, reading: Size, signal: Int, blend: Blend) -> Sighting? {
+  // No peak begins under the threshold, and a reading that reaches it is always in a peak.
+  claim if signal - @baseline < @threshold {
+    @peaks == old @peaks and (result is none or old @is_in_peak())
+  } else {
+    result is not none
+  }
+
+  // A peak goes on for as long as it's a fifth of the threshold high.
+  claim @is_in_peak() == (result is not none)
+  claim if old @is_in_peak() { @is_in_peak() == (5 * (signal - @baseline) >= @threshold) }
+
   @baseline = min(signal, @baseline + max_drift(blend - @blend))
   @blend = blend
   @follow(reading, signal - @baseline)

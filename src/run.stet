@@ -13,12 +13,16 @@ pub type Run {
   pub readonly number: Size,
   pub readonly phase: Phase = :recording,
   pub readonly collector: Collector,
-  recognizer: Recognizer,
+  pub readonly recognizer: Recognizer,
   duration: Ticks,
 }
   claim if @phase is :recording { @collector.pumped == @collector.recorded() }
   // A run isn't complete while any of its liquid is in the line.
   claim if @phase is :complete { @collector.at_valve() >= @collector.recorded() }
+  // Every reading that reaches the threshold is listed in a peak.
+  claim every reading in @collector.readings {
+    if reading.signal - reading.baseline >= @recognizer.threshold { reading.peak is not none }
+  }
 
 pub fn Run.new(
   number: Size,
