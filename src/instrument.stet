@@ -36,11 +36,20 @@ pub type Instrument {
   claim every method except [reset] {
     if old @pump.state is :fault(_) { @pump.state == old @pump.state and @column == old @column }
   }
-  // Only a tick moves solvent, and only an injection starts a run or adds to the column.
+  // Neither solvent nor ingredients move unless the pump is on, and within its pressure limit.
+  claim every method except [inject] {
+    if not old @can_pump() { @column == old @column and identical(@bands, old @bands) }
+  }
+  // Only a tick moves them, and only an injection starts a run or adds to the column.
   claim every method except [tick, advance] { @column == old @column }
+  claim every method except [tick, advance, inject] { identical(@bands, old @bands) }
   claim every method except [inject] {
     @run_number() == old @run_number() and @bands.count() <= old @bands.count()
   }
+
+spec fn Instrument.can_pump(self) -> Bool {
+  @pump.state is :on and 3 * @pump.flow * @column.viscosity() <= 100 * @pump.limit
+}
 
 pub fn Instrument.new(seed: Int, delay: Delay) -> Instrument {
   stored = Column()
@@ -91,7 +100,13 @@ pub fn Instrument.left_to_settle(self) -> Int { @column.left_to_settle(@gradient
 // ## Time
 
 pub fn Instrument.advance(edit self, ticks: Size) {
-  for _ in 0..ticks { @tick() }
+  for _ in 0..ticks {
+    invariant if not old @can_pump() {
+      not @can_pump() and @column == old @column and identical(@bands, old @bands)
+    }
+
+    @tick()
+  }
 }
 
 fn Instrument.tick(edit self) {

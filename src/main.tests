@@ -361,6 +361,23 @@ test "an ingredient that one run leaves on the column comes out in the next" wit
   })
 }
 
+test "an ingredient waits where it is while the pump is off or has a fault" with scenarios {
+  (command, state) = each(("PUMP OFF", "off"), ("LIMIT 10", "fault"))
+  with_server(() => {
+    // This ingredient comes out after 16 mL, or 3.2 minutes of pumping.
+    tell(["GRADIENT 0:50 10:50", "PUMP ON", "ADVANCE 5"])
+    expect ask("INJECT 100:50") == "OK run=1"
+    tell(["ADVANCE 1", command, "ADVANCE 10"])
+    expect status("state") == state
+
+    tell(["LIMIT 400", "RESET", "PUMP ON"])
+    expect ask("INJECT") == "OK run=2"
+    tell(["ADVANCE 5"])
+    [peak] = rows("PEAKS") else panic("the ingredient should still have been on the column")
+    expect field(peak, "time") is "2.20" | "2.21"
+  })
+}
+
 test "the line's delay is a setting" with scenarios {
   settings: List<Str> = ["--listen", "127.0.0.1:8090", "--speed", "0", "--delay", "330"]
   scenarios.run(main, settings: settings, () => {
