@@ -4,8 +4,11 @@
 //
 // The valve switches only between one reading's liquid and the next, even if that's in the middle
 // of a tick. Until its liquid gets there, a reading can still be assigned to a peak.
+import ./plumbing
 import ./recognizer { Sighting }
 import ./units { Flow }
+
+part proofs/collector
 
 pub type Delay = Int where 0 <= it <= 10_000  // microliters in the line
 pub type TubeCount = Int where 0 <= it <= 200
@@ -25,18 +28,23 @@ pub data Reading {
 // A tube gets the liquid of the readings first..=last.
 pub data Tube { peak: Size, first: Size, last: Size }
 
+// What's listed for a tube. It has the positions from..to.
+pub data Fraction { peak: Size, volume: Int, first: Size, last: Size, from: Int, to: Int }
+
 pub type Collector {
   pub readonly rack: Rack,
   pub readonly delay: Delay,
   pub readonly readings: List<Reading> = [],
   pub readonly tubes: List<Tube> = [],
-  pub readonly pumped: Int = 0,   // microliters through the detector
-  pub readonly routed: Size = 0,  // how many readings have reached the valve
+  pub readonly pumped: Int = 0,                       // microliters through the detector
+  pub readonly routed: Size = 0,                      // how many readings have reached the valve
+  pub readonly liquid: ProofOnly<plumbing.Plumbing>,  // where each microliter really is
 }
   claim @routed <= @readings.size and is_unbroken(@readings) and end_of(@readings) <= @pumped
   claim is_matched(@readings, @tubes, @routed)
   claim is_within(@readings, @tubes, @rack)
   claim is_collected(@readings, @tubes, @routed, @rack)
+  claim mirrors(@liquid, @readings, @pumped, @delay)
   // A reading is routed exactly when the whole line has been pumped since it began.
   claim every i, reading in @readings { (i < @routed) == (reading.from + @delay < @pumped) }
   claim every method { @rack == old @rack and @delay == old @delay }
@@ -85,7 +93,7 @@ spec fn is_collected(readings: [Reading], tubes: [Tube], routed: Int, rack: Rack
 pub fn Collector.new(rack: Rack, delay: Delay) -> Collector {
   claim result.pumped == 0 and result.readings.is_empty()
 
-  Collector { rack, delay }
+  Collector { rack, delay, liquid: proof_only(plumbing.filled(delay)) }
 }
 
 // The position after the last reading.
@@ -99,8 +107,40 @@ pub fn Collector.at_valve(self) -> Int { @pumped - @delay }
 pub fn Collector.volume_in(self, tube: Size) -> Int {
   require tube < @tubes.size
   claim result <= @rack.capacity
+  claim result == @liquid.drops_in(tube).size by { tube_has_its_stretch(self, tube) }
 
   min(@readings[@tubes[tube].last].to, @at_valve()) - @readings[@tubes[tube].first].from
+}
+
+pub fn Collector.fraction(self, tube: Size) -> Fraction {
+  require tube < @tubes.size
+
+  // The tube really received the microliters from..to, and no others.
+  spec drops = @liquid.drops_in(tube)
+  claim result.volume == drops.size and result.to - result.from == drops.size
+  claim every i, drop in drops { drop.number == result.from + i }
+
+  // They're the ones that the readings first..=last saw, and those are all of its peak.
+  claim drops[0].seen_by == result.first and drops[drops.size - 1].seen_by == result.last
+  claim every drop in drops {
+    drop.seen_by is some(i)
+      and result.first <= i <= result.last
+      and @readings[i].peak == result.peak
+  }
+
+  proof tube_has_its_stretch(self, tube)
+  Tube { peak, first, last } = @tubes[tube]
+  volume = @volume_in(tube)
+  from = @readings[first].from
+  Fraction { peak, volume, first, last, from, to: from + volume }
+}
+
+// No more falls into a tube than it holds, and nothing into one that isn't listed.
+pub proof fn no_tube_overflows(collector: Collector, tube: Size) {
+  claim collector.liquid.drops_in(tube).size <= collector.rack.capacity
+  claim collector.liquid.drops_in(tube).is_empty() == (tube >= collector.tubes.size)
+
+  if tube < collector.tubes.size { tube_has_its_stretch(collector, tube) }
 }
 
 // Takes a tick's liquid from the detector, with what was read from it.
@@ -142,6 +182,7 @@ pub fn Collector.record(edit self, flow: Flow, signal: Int, baseline: Int, sight
 
   @pumped += flow
   @routed = route_arrivals(edit @readings, edit @tubes, @rack, @routed, @pumped - @delay)
+  @liquid = proof_only(@liquid.pushed(flow, @readings.size - 1, routes(@readings)))
 }
 
 // Takes a tick's liquid that isn't part of the run, which pushes the last readings to the valve.
@@ -153,6 +194,7 @@ pub fn Collector.flush(edit self, flow: Flow) {
 
   @pumped += flow
   @routed = route_arrivals(edit @readings, edit @tubes, @rack, @routed, @pumped - @delay)
+  @liquid = proof_only(@liquid.pushed(flow, none, routes(@readings)))
 }
 
 // Routes each reading that begins before the position `at_valve`, and returns how many do.

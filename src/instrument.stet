@@ -122,6 +122,13 @@ fn Instrument.tick(edit self) {
       == before.collector.pumped + if before.is_active() and is_safe { old @pump.flow } else { 0 }
   }
 
+  // A run's reading is what the detector showed for this tick's liquid.
+  claim if old @run is some(before) and before.phase is :recording and is_safe {
+    @run is some(after)
+      and after.time() == before.time() + 1
+      and after.collector.readings[before.time()].signal == @detector.signal
+  }
+
   @clock += 1
   has_pumped = @pump.stroke(@column.viscosity())
   if has_pumped {

@@ -45,17 +45,15 @@ pub fn tubes(run: Run) -> Text {
 }
 
 fn tube_line(run: Run, index: Size) -> Text {
-  tube = run.collector.tubes[index]
-  volume = run.collector.volume_in(index)
-  from = run.collector.readings[tube.first].from
+  fraction = run.collector.fraction(index)
   fields = [
     "tube={index + 1}",
-    "peak={tube.peak}",
-    "volume={milliliters(volume)}",
-    "first={tube.first}",
-    "last={tube.last}",
-    "from={milliliters(from)}",
-    "to={milliliters(from + volume)}",
+    "peak={fraction.peak}",
+    "volume={milliliters(fraction.volume)}",
+    "first={fraction.first}",
+    "last={fraction.last}",
+    "from={milliliters(fraction.from)}",
+    "to={milliliters(fraction.to)}",
   ]
   fields.join(" ")
 }

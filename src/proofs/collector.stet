@@ -1,0 +1,79 @@
+// Why the collector's positions agree with the drops in the plumbing.
+part of collector
+
+spec fn routes(readings: [Reading]) -> [Size?] { readings.map(reading => reading.tube) }
+
+// The drops are still in the order of their positions, and each that has passed the valve went
+// where its reading says.
+spec fn mirrors(liquid: plumbing.Plumbing, readings: [Reading], pumped: Int, delay: Int) -> Bool {
+  liquid.entered == pumped
+    and liquid.line.size == delay
+    and liquid.deliveries.size == pumped
+    and every i, drop in liquid.line { is_at(drop, pumped - delay + i, readings) }
+    and every i, delivery in liquid.deliveries {
+      is_at(delivery.drop, i - delay, readings)
+        and delivery.tube == delivery.drop.route(routes(readings))
+    }
+}
+
+spec fn is_at(drop: plumbing.Drop, position: Int, readings: [Reading]) -> Bool {
+  drop.number == position
+    and if drop.seen_by is some(i) {
+      i < readings.size and readings[i].from <= position < readings[i].to
+    } else {
+      position < 0 or position >= end_of(readings)
+    }
+}
+
+proof fn comes_before(readings: [Reading], i: Int, j: Int) {
+  require is_unbroken(readings), 0 <= i < j < readings.size
+  claim readings[i].to <= readings[j].from
+
+  if i + 1 < j { comes_before(readings, i, j - 1) }
+}
+
+proof fn readings_are_in_order(readings: [Reading]) {
+  require is_unbroken(readings)
+  claim every j in 0..readings.size {
+    every i in 0..j { readings[i].to <= readings[j].from }
+  }
+
+  claim every reading in readings { 0 <= reading.from and reading.to <= end_of(readings) }
+
+  prove every j in 0..readings.size {
+    every i in 0..j { readings[i].to <= readings[j].from }
+  } by {
+    comes_before(readings, i, j)
+  }
+}
+
+proof fn filter_is_slice(deliveries: [plumbing.Delivery], tube: Size, from: Int, to: Int) {
+  require 0 <= from <= to <= deliveries.size
+  require every i, delivery in deliveries { (delivery.tube == tube) == (from <= i < to) }
+  claim deliveries.filter(delivery => delivery.tube == tube) == deliveries[from..to]
+
+  prove deliveries == deliveries[..from] + deliveries[from..to] + deliveries[to..]
+  prove deliveries[..from].filter(delivery => delivery.tube == tube) == []
+  prove deliveries[to..].filter(delivery => delivery.tube == tube) == []
+  prove deliveries[from..to].filter(delivery => delivery.tube == tube) == deliveries[from..to]
+}
+
+proof fn tube_has_its_stretch(collector: Collector, tube: Size) {
+  require tube < collector.tubes.size
+
+  spec listed = collector.tubes[tube]
+  spec from = collector.readings[listed.first].from
+  spec to = min(collector.readings[listed.last].to, collector.pumped - collector.delay)
+  spec drops = collector.liquid.drops_in(tube)
+  claim from < to and drops.size == to - from
+  claim every i, drop in drops {
+    drop.number == from + i
+      and drop.seen_by is some(reading)
+      and listed.first <= reading <= listed.last
+  }
+
+  claim drops[0].seen_by == listed.first and drops[drops.size - 1].seen_by == listed.last
+
+  readings_are_in_order(collector.readings)
+  filter_is_slice(collector.liquid.deliveries, tube, from + collector.delay, to + collector.delay)
+}
