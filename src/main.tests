@@ -308,6 +308,19 @@ test "a peak's time and height are what theory gives" with scenarios {
   })
 }
 
+test "a peak's area is its amount, though the flow changes during it" with scenarios {
+  (before, after) = each(("8", "2"), ("2", "8"))
+  with_server(() => {
+    tell(["GRADIENT 0:50 20:50", "PUMP ON", "ADVANCE 5"])
+    expect ask("INJECT 100:50") == "OK run=1"
+
+    // The peak begins after 14 mL, and is in the detector when the flow changes again.
+    tell(["ADVANCE 2.8", "FLOW {before}", "ADVANCE 0.35", "FLOW {after}", "ADVANCE 5"])
+    [peak] = rows("PEAKS") else panic("there's one ingredient")
+    expect 97.5 < number(peak, "area") <= 100.0
+  })
+}
+
 test "the threshold decides which ingredients are peaks" with scenarios {
   // This is README.md's session, whose ingredients are about 97, 44 and 259 mAU high.
   (threshold, times) = each((43, "3.47 5.64 8.08"), (45, "3.47 8.08"), (100, "8.08"), (260, ""))

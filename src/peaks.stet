@@ -17,18 +17,66 @@ pub data Peak {
 }
 
 pub fn of(run: Run) -> List<Peak> {
-  var peaks = List<Peak>(), first = 0
-  for stretch in run.collector.readings.chunks_by(reading => reading.peak) {
-    if stretch[0].peak is some(number) { peaks.push(measure(run, number, first, stretch)) }
-    first += stretch.size
+  claim every peak in result { is_measured(peak, run.collector.readings) }
+
+  // No reading of a peak is left out of the table, or is in it twice.
+  claim every i, reading in run.collector.readings {
+    if reading.peak is not none {
+      any peak in result { peak.first <= i <= peak.last }
+    }
+  }
+
+  claim every i in 1..result.size { result[i - 1].last < result[i].first }
+
+  readings = run.collector.readings
+  var peaks = List<Peak>(), first: Size = 0
+  while first < readings.size {
+    invariant every peak in peaks { is_measured(peak, readings) and peak.last < first }
+    invariant every i in 1..peaks.size { peaks[i - 1].last < peaks[i].first }
+    invariant every i, reading in readings {
+      if i < first and reading.peak is not none {
+        any peak in peaks { peak.first <= i <= peak.last }
+      }
+    }
+
+    number = readings[first].peak
+    rest = readings[first..]
+    end = first + (rest.find_where(reading => reading.peak != number) else rest.size)
+    if number is some(peak) { peaks.push(measure(run, peak, first, readings[first..end])) }
+    first = end
   }
 
   peaks
 }
 
+// A row is one whole stretch of a peak's readings, and its apex is the highest of them.
+spec fn is_measured(peak: Peak, readings: [Reading]) -> Bool {
+  if not (peak.first <= peak.apex <= peak.last < readings.size) { return false }
+  own = readings[peak.first..peak.last + 1]
+  readings.get(peak.last + 1)?.peak != peak.number
+    and peak.height == readings[peak.apex].signal - readings[peak.apex].baseline
+    and peak.area == own.sum(reading => exact_area(reading))
+    and every reading in own {
+      reading.peak == peak.number and reading.signal - reading.baseline <= peak.height
+    }
+}
+
+// Each reading counts by its own volume, since the flow may change during a peak.
+spec fn exact_area(reading: Reading) -> Int {
+  (reading.signal - reading.baseline) * (reading.to - reading.from)
+}
+
 fn height_of(reading: Reading) -> Int { reading.signal - reading.baseline }
 
+fn area_of(reading: Reading) -> Int {
+  claim result == exact_area(reading)
+
+  height_of(reading) * (reading.to - reading.from)
+}
+
 fn measure(run: Run, number: Size, first: Size, readings: [Reading]) -> Peak {
+  claim result.area == readings.sum(reading => exact_area(reading))
+
   apex = readings.find_max_by(reading => height_of(reading)) else panic("a peak has a reading")
   var tubes = readings.filter_map(reading => reading.tube)
   tubes.dedup()
@@ -45,7 +93,7 @@ fn measure(run: Run, number: Size, first: Size, readings: [Reading]) -> Peak {
     apex: first + apex,
     last: first + readings.size - 1,
     height: height_of(readings[apex]),
-    area: readings.sum(reading => height_of(reading) * (reading.to - reading.from)),
+    area: readings.sum(reading => area_of(reading)),
     tubes,
     collected,
     wasted: to - from - collected - pending,
