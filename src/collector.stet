@@ -112,6 +112,20 @@ pub fn Collector.volume_in(self, tube: Size) -> Int {
   min(@readings[@tubes[tube].last].to, @at_valve()) - @readings[@tubes[tube].first].from
 }
 
+// How many of a reading's microliters have passed the valve.
+pub fn Collector.volume_passed(self, index: Size) -> Int {
+  require index < @readings.size
+
+  spec own = @readings[index]
+  claim 0 <= result == own.to - own.from - @liquid.in_line(index)
+  claim @liquid.collected(index) == if own.tube is none { 0 } else { result }
+  claim if own.tube is some(tube) { index <= @tubes[tube].last and result > 0 }
+
+  proof reading_is_split_at_valve(self, index)
+  reading = @readings[index]
+  @at_valve().clamp(reading.from, reading.to) - reading.from
+}
+
 pub fn Collector.fraction(self, tube: Size) -> Fraction {
   require tube < @tubes.size
 

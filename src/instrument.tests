@@ -122,8 +122,8 @@ fn expect_peaks_to_add_up(latest: Run) {
 
   has_empty_tube = latest.collector.tubes.size < latest.collector.rack.tubes
   for peak in found {
-    expect peak.wasted >= 0
-    if has_empty_tube and latest.phase is not :aborted { expect peak.wasted == 0 }
-    if not latest.is_active() { expect peak.pending == 0 }
+    expect peak.volumes.wasted >= 0
+    if has_empty_tube and latest.phase is not :aborted { expect peak.volumes.wasted == 0 }
+    if not latest.is_active() { expect peak.volumes.pending == 0 }
   }
 }

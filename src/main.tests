@@ -360,6 +360,23 @@ test "a fault in the middle of a peak wastes what was in the line" with scenario
   })
 }
 
+test "after an abort, TRACE and PEAKS agree that what was in the line is waste" with scenarios {
+  command = each("PUMP OFF", "LIMIT 10")
+  with_server(() => {
+    tell(["GRADIENT 0:50 10:50", "PUMP ON", "ADVANCE 5"])
+    expect ask("INJECT 100:50") == "OK run=1"
+    tell(["ADVANCE 3.3"])
+
+    // The line holds the last 30 readings.
+    expect values(rows("TRACE 299"), "tube").join(" ") == "1" + " pending".repeat(30)
+    expect rows("PEAKS")[0].ends_with("collected=0.500 waste=0.000 pending=1.500")
+
+    tell([command, "ADVANCE 0.01"])
+    expect values(rows("TRACE 299"), "tube").join(" ") == "1" + " waste".repeat(30)
+    expect rows("PEAKS")[0].ends_with("collected=0.500 waste=1.500 pending=0.000")
+  })
+}
+
 test "an ingredient that one run leaves on the column comes out in the next" with scenarios {
   with_server(() => {
     tell(["GRADIENT 0:10 5:20", "PUMP ON", "ADVANCE 5"])

@@ -1,7 +1,7 @@
 // The table of a run's peaks. It's worked out from the readings and the tubes, so it says where
 // each peak really went.
 import ./collector { Reading }
-import ./run { Run }
+import ./run { Run, Volumes }
 
 pub data Peak {
   number: Size,
@@ -11,13 +11,18 @@ pub data Peak {
   height: Int,  // µAU
   area: Int,    // µAU × µL
   tubes: List<Size>,
-  collected: Int,  // These three are microliters, and add up to the peak's volume.
-  wasted: Int,
-  pending: Int,  // still in the line
+  volumes: Volumes,
 }
 
 pub fn of(run: Run) -> List<Peak> {
   claim every peak in result { is_measured(peak, run.collector.readings) }
+  claim every peak in result {
+    is_accounted_for(peak.volumes, run, peak.first, peak.last + 1)
+  }
+
+  claim if run.can_collect() {
+    every peak in result { peak.volumes.wasted == 0 }
+  }
 
   // No reading of a peak is left out of the table, or is in it twice.
   claim every i, reading in run.collector.readings {
@@ -32,6 +37,14 @@ pub fn of(run: Run) -> List<Peak> {
   var peaks = List<Peak>(), first: Size = 0
   while first < readings.size {
     invariant every peak in peaks { is_measured(peak, readings) and peak.last < first }
+    invariant every peak in peaks {
+      is_accounted_for(peak.volumes, run, peak.first, peak.last + 1)
+    }
+
+    invariant if run.can_collect() {
+      every peak in peaks { peak.volumes.wasted == 0 }
+    }
+
     invariant every i in 1..peaks.size { peaks[i - 1].last < peaks[i].first }
     invariant every i, reading in readings {
       if i < first and reading.peak is not none {
@@ -66,6 +79,18 @@ spec fn exact_area(reading: Reading) -> Int {
   (reading.signal - reading.baseline) * (reading.to - reading.from)
 }
 
+// The volumes say where the drops of the readings first..end really are.
+spec fn is_accounted_for(volumes: Volumes, run: Run, first: Int, end: Int) -> Bool {
+  liquid = run.collector.liquid
+  readings = run.collector.readings
+  own = range_list(first, end)
+  0 <= first <= end <= readings.size
+    and volumes.collected == own.sum(i => liquid.collected(i))
+    and volumes.pending == (if run.is_active() { own.sum(i => liquid.in_line(i)) } else { 0 })
+    and volumes.collected + volumes.wasted + volumes.pending
+      == readings[first..end].sum(reading => reading.to - reading.from)
+}
+
 fn height_of(reading: Reading) -> Int { reading.signal - reading.baseline }
 
 fn area_of(reading: Reading) -> Int {
@@ -81,12 +106,6 @@ fn measure(run: Run, number: Size, first: Size, readings: [Reading]) -> Peak {
   var tubes = readings.filter_map(reading => reading.tube)
   tubes.dedup()
 
-  from = readings[0].from
-  to = readings[readings.size - 1].to
-  collected = tubes.sum(tube => run.collector.volume_in(tube))
-
-  // What an aborted run left in the line will go to waste.
-  pending = if run.is_active() { to - run.collector.at_valve().clamp(from, to) } else { 0 }
   Peak {
     number,
     first,
@@ -95,8 +114,25 @@ fn measure(run: Run, number: Size, first: Size, readings: [Reading]) -> Peak {
     height: height_of(readings[apex]),
     area: readings.sum(reading => area_of(reading)),
     tubes,
-    collected,
-    wasted: to - from - collected - pending,
-    pending,
+    volumes: total_volumes(run, first, first + readings.size),
   }
+}
+
+fn total_volumes(run: Run, first: Size, end: Size) -> Volumes {
+  require first < end <= run.collector.readings.size
+  claim is_accounted_for(result, run, first, end)
+  spec is_peak = every i in first..end { run.collector.readings[i].peak is not none }
+  claim if is_peak and run.can_collect() { result.wasted == 0 }
+
+  var total = Volumes {}
+  for index in first..end {
+    invariant is_accounted_for(total, run, first, index)
+
+    volumes = run.volumes(index)
+    total.collected += volumes.collected
+    total.wasted += volumes.wasted
+    total.pending += volumes.pending
+  }
+
+  total
 }

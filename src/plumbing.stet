@@ -39,3 +39,13 @@ pub spec fn Drop.route(self, routes: [Size?]) -> Size? {
 pub spec fn Plumbing.drops_in(self, tube: Size) -> [Drop] {
   @deliveries.filter(delivery => delivery.tube == tube).map(delivery => delivery.drop)
 }
+
+// How many of a reading's drops have fallen into a tube.
+pub spec fn Plumbing.collected(self, reading: Int) -> Int {
+  @deliveries.count(delivery => delivery.drop.is_of(reading) and delivery.tube is not none)
+}
+
+// How many of a reading's drops haven't reached the valve.
+pub spec fn Plumbing.in_line(self, reading: Int) -> Int { @line.count(drop => drop.is_of(reading)) }
+
+pub spec fn Drop.is_of(self, reading: Int) -> Bool { @seen_by is some(index) and index == reading }

@@ -36,8 +36,11 @@ fn reading_line(run: Run, index: Size) -> Text {
 }
 
 fn destination(run: Run, index: Size) -> Text {
-  if run.collector.readings[index].tube is some(tube) { return "{tube + 1}" }
-  if index >= run.collector.routed and run.is_active() { "pending" } else { "waste" }
+  match run.destination(index) {
+    :tube(tube) => "{tube + 1}"
+    :waste => "waste"
+    :pending => "pending"
+  }
 }
 
 pub fn tubes(run: Run) -> Text {
@@ -70,9 +73,9 @@ fn peak_line(peak: Peak) -> Text {
     "first={peak.first}",
     "last={peak.last}",
     "tubes={if numbers.is_empty() { "none" } else { numbers.join(",") }}",
-    "collected={milliliters(peak.collected)}",
-    "waste={milliliters(peak.wasted)}",
-    "pending={milliliters(peak.pending)}",
+    "collected={milliliters(peak.volumes.collected)}",
+    "waste={milliliters(peak.volumes.wasted)}",
+    "pending={milliliters(peak.volumes.pending)}",
   ]
   fields.join(" ")
 }

@@ -9,6 +9,12 @@ pub type Phase =
   | complete
   | aborted  // The pump stopped first.
 
+// Where the start of a reading's liquid went. The rest follows it, unless the run is aborted first.
+pub type Destination = tube(Size) | waste | pending
+
+// What has become of some readings' liquid, in microliters.
+pub data Volumes { collected: Int = 0, wasted: Int = 0, pending: Int = 0 }
+
 pub type Run {
   pub readonly number: Size,
   pub readonly phase: Phase = :recording,
@@ -62,4 +68,45 @@ pub fn Run.stop(edit self) {
 // What's in the line goes to waste when the pump starts again.
 pub fn Run.abort(edit self) {
   if @is_active() { @phase = :aborted }
+}
+
+// ## Where the liquid went
+
+pub fn Run.destination(self, index: Size) -> Destination {
+  require index < @collector.readings.size
+
+  // It agrees with the volumes, which the table of peaks adds up.
+  spec volumes = @volumes(index)
+  claim match result {
+    :tube(tube) => volumes.collected > 0 and @collector.readings[index].tube == tube
+    :waste => volumes.collected == 0 and volumes.wasted > 0
+    :pending => volumes.collected == 0 and volumes.wasted == 0
+  }
+
+  if @collector.readings[index].tube is some(tube) { return :tube(tube) }
+  if index >= @collector.routed and @is_active() { :pending } else { :waste }
+}
+
+pub fn Run.volumes(self, index: Size) -> Volumes {
+  require index < @collector.readings.size
+
+  // Every microliter is counted once. Nothing is pending once the run has ended, since what an
+  // aborted run left in the line will go to waste.
+  spec own = @collector.readings[index]
+  claim result.collected == @collector.liquid.collected(index)
+  claim result.pending == if @is_active() { @collector.liquid.in_line(index) } else { 0 }
+  claim 0 <= result.wasted == own.to - own.from - result.collected - result.pending
+  claim if own.peak is not none and @can_collect() { result.wasted == 0 }
+
+  reading = @collector.readings[index]
+  volume = reading.to - reading.from
+  passed = @collector.volume_passed(index)
+  collected = if reading.tube is none { 0 } else { passed }
+  pending = if @is_active() { volume - passed } else { 0 }
+  Volumes { collected, wasted: volume - collected - pending, pending }
+}
+
+// There's an empty tube, and the run wasn't aborted.
+pub spec fn Run.can_collect(self) -> Bool {
+  @collector.tubes.size < @collector.rack.tubes and @phase is not :aborted
 }

@@ -77,3 +77,30 @@ proof fn tube_has_its_stretch(collector: Collector, tube: Size) {
   readings_are_in_order(collector.readings)
   filter_is_slice(collector.liquid.deliveries, tube, from + collector.delay, to + collector.delay)
 }
+
+proof fn count_is_span<T: Exact>(items: [T], is_counted: fn(T) -> Bool, from: Int, to: Int) {
+  require from <= to
+  require every i, item in items { is_counted(item) == (from <= i < to) }
+  claim items.count(is_counted) == max(min(to, items.size) - max(from, 0), 0)
+
+  if items.size > 0 { count_is_span(items[..items.size - 1], is_counted, from, to) }
+}
+
+proof fn reading_is_split_at_valve(collector: Collector, index: Size) {
+  require index < collector.readings.size
+
+  spec own = collector.readings[index]
+  spec valve = collector.pumped - collector.delay
+  spec split = min(max(valve, own.from), own.to)
+  claim collector.liquid.in_line(index) == own.to - split
+  claim collector.liquid.collected(index) == if own.tube is none { 0 } else { split - own.from }
+
+  readings_are_in_order(collector.readings)
+  count_is_span(collector.liquid.line, drop => drop.is_of(index), own.from - valve, own.to - valve)
+  count_is_span(
+    collector.liquid.deliveries,
+    delivery => delivery.drop.is_of(index) and delivery.tube is not none,
+    own.from + collector.delay,
+    (if own.tube is none { own.from } else { own.to }) + collector.delay,
+  )
+}
