@@ -2,6 +2,7 @@
 
 ## Open questions
 SPEC.md is a brief, so these were decided here. The owner may want them otherwise.
+- **What if a peak is recognized after its front has reached the valve?** Then rule 5 isn't kept for that front, which has gone to waste or into the tube of the peak before. It happens when a peak takes more than the line's volume to climb to the threshold, as a broad, low one does even with the usual line. `PEAKS` reports it as `missed`. Preventing it would mean starting a tube at every rise, in case it becomes a peak, which would use up the rack on what's under the threshold.
 - **Is there a real instrument to match?** None is named, so the protocol, the column's size and the solvents are made up.
 - **When has the column settled?** Once three column volumes of the starting blend have been pumped with no other blend between them.
 - **Can a run go on after a pressure fault?** No. It ends, its results stay readable, and what was still in the plumbing goes to waste.

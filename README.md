@@ -68,7 +68,7 @@ Times are in minutes, volumes in mL, signals in mAU and pressures in bar. A blen
 | `METHOD` | | The settings. |
 | `DETECTOR` | | The signal now, in or out of a run. |
 | `TRACE first` | | Up to 1,000 of the run's readings, which count from 0. Each has its baseline, its peak, and its tube or else `waste` or `pending`. |
-| `PEAKS` | | Each peak's `first` and `last` reading, its tubes, and how much was collected, went to waste or is still in the line. |
+| `PEAKS` | | Each peak's `first` and `last` reading, its tubes, and how much was collected, went to waste or is still in the line. If a peak was recognized after its front had reached the valve, its line ends with `missed`, the volume of that front. It went to waste or with the peak before, and the line's other numbers leave it out. |
 | `TUBES` | | Each tube's volume, and its `first` and `last` reading. `from` and `to` are how much had passed the detector since the injection. |
 
 `GRADIENT`, `THRESHOLD` and `RACK` are refused during a run. `FLOW` and `LIMIT` aren't.

@@ -36,15 +36,25 @@ pub type Collector {
   pub readonly delay: Delay,
   pub readonly readings: List<Reading> = [],
   pub readonly tubes: List<Tube> = [],
-  pub readonly pumped: Int = 0,                       // microliters through the detector
-  pub readonly routed: Size = 0,                      // how many readings have reached the valve
-  pub readonly liquid: ProofOnly<plumbing.Plumbing>,  // where each microliter really is
+  pub readonly pumped: Int = 0,    // microliters through the detector
+  pub readonly routed: Size = 0,   // how many readings have reached the valve
+  missed: Map<Size, Int> = Map(),  // microliters, by peak
+  // Each reading's peak by the sightings alone, however late they came.
+  sighted: ProofOnly<List<Size?>> = proof_only([]),
+  // Where each microliter really is.
+  pub readonly liquid: ProofOnly<plumbing.Plumbing>,
 }
   claim @routed <= @readings.size and is_unbroken(@readings) and end_of(@readings) <= @pumped
   claim is_matched(@readings, @tubes, @routed)
   claim is_within(@readings, @tubes, @rack)
   claim is_collected(@readings, @tubes, @routed, @rack)
   claim mirrors(@liquid, @readings, @pumped, @delay)
+  // A reading is in the peak that it was sighted in, or else that peak is known to have missed
+  // some.
+  claim @sighted.size == @readings.size and every i, peak in @sighted {
+    peak == @readings[i].peak or (peak is some(late) and @missed.has(late))
+  }
+  claim every _, volume in @missed { volume > 0 }
   // A reading is routed exactly when the whole line has been pumped since it began.
   claim every i, reading in @readings { (i < @routed) == (reading.from + @delay < @pumped) }
   claim every method { @rack == old @rack and @delay == old @delay }
@@ -92,6 +102,7 @@ spec fn is_collected(readings: [Reading], tubes: [Tube], routed: Int, rack: Rack
 
 pub fn Collector.new(rack: Rack, delay: Delay) -> Collector {
   claim result.pumped == 0 and result.readings.is_empty()
+  claim every peak: Size { result.volume_missed(peak) == 0 }
 
   Collector { rack, delay, liquid: proof_only(plumbing.filled(delay)) }
 }
@@ -119,8 +130,9 @@ pub fn Collector.volume_passed(self, index: Size) -> Int {
   spec own = @readings[index]
   claim 0 <= result == own.to - own.from - @liquid.in_line(index)
   claim @liquid.collected(index) == if own.tube is none { 0 } else { result }
-  claim if own.tube is some(tube) { index <= @tubes[tube].last and result > 0 }
+  claim if own.tube is not none { result > 0 }
 
+  prove if own.tube is some(tube) { index <= @tubes[tube].last < @routed }
   proof reading_is_split_at_valve(self, index)
   reading = @readings[index]
   @at_valve().clamp(reading.from, reading.to) - reading.from
@@ -157,6 +169,17 @@ pub proof fn no_tube_overflows(collector: Collector, tube: Size) {
   if tube < collector.tubes.size { tube_has_its_stretch(collector, tube) }
 }
 
+// How many microliters of a peak's front had reached the valve before the peak was recognized. They
+// went to waste, or with the peak before, and aren't among its readings.
+pub fn Collector.volume_missed(self, peak: Size) -> Int { @missed.get(peak) else 0 }
+
+// While there's an empty tube, all of a peak that missed nothing goes to that peak's own tubes.
+pub proof fn no_front_is_lost_unreported(collector: Collector, index: Size, peak: Size) {
+  require index < collector.routed, collector.sighted[index] == peak
+  require collector.volume_missed(peak) == 0, collector.tubes.size < collector.rack.tubes
+  claim collector.readings[index].tube is some(tube) and collector.tubes[tube].peak == peak
+}
+
 // Takes a tick's liquid from the detector, with what was read from it.
 pub fn Collector.record(edit self, flow: Flow, signal: Int, baseline: Int, sighting: Sighting?) {
   proved require @pumped == @recorded()
@@ -182,10 +205,11 @@ pub fn Collector.record(edit self, flow: Flow, signal: Int, baseline: Int, sight
     }
   }
 
-  if sighting is some(seen) {
-    for i in max(seen.since, @routed)..@readings.size { @readings[i].peak = seen.peak }
-  }
+  // The part that has already reached the valve is reported.
+  claim if sighting is some(seen) and seen.since < old @routed { @volume_missed(seen.peak) > 0 }
 
+  if sighting is some(seen) { @mark_front(seen) }
+  @sighted = proof_only(@sighted + [sighting?.peak])
   @readings.push(Reading {
     from: @pumped,
     to: @pumped + flow,
@@ -197,6 +221,29 @@ pub fn Collector.record(edit self, flow: Flow, signal: Int, baseline: Int, sight
   @pumped += flow
   @routed = route_arrivals(edit @readings, edit @tubes, @rack, @routed, @pumped - @delay)
   @liquid = proof_only(@liquid.pushed(flow, @readings.size - 1, routes(@readings)))
+}
+
+// Gives a peak the readings that were taken before it was recognized.
+fn Collector.mark_front(edit self, seen: Sighting) {
+  // It misses just the ones that have already reached the valve.
+  spec lost = if seen.since < old @routed {
+    (old @readings)[old @routed - 1].to - (old @readings)[seen.since].from
+  } else {
+    0
+  }
+
+  claim every peak: Size {
+    @volume_missed(peak)
+      == (old self).volume_missed(peak) + if peak == seen.peak { lost } else { 0 }
+  }
+
+  for i in max(seen.since, @routed)..@readings.size { @readings[i].peak = seen.peak }
+  if seen.since < @routed {
+    @missed.get_or_insert(seen.peak, 0) += @readings[@routed - 1].to - @readings[seen.since].from
+  }
+
+  spec front = min(seen.since, @sighted.size)
+  @sighted = proof_only(@sighted[..front] + @sighted[front..].map(_ => some(seen.peak)))
 }
 
 // Takes a tick's liquid that isn't part of the run, which pushes the last readings to the valve.
@@ -219,6 +266,11 @@ fn route_arrivals(
   routed: Size,
   at_valve: Int,
 ) -> Size {
+  claim readings.size == old readings.size
+  claim every i, before in old readings {
+    readings[i] == Reading { ..before, tube: readings[i].tube }
+  }
+
   var next = routed
   while next < readings.size and readings[next].from < at_valve {
     readings[next].tube = assign_tube(edit tubes, readings, next, rack)

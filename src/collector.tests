@@ -37,6 +37,7 @@ test "a peak that's recognized late gets the readings that are still in the line
 
   expect collector.tubes == [Tube { peak: 1, first: 3, last: 5 }]
   expect collector.volumes() == [300]
+  expect collector.volume_missed(1) == 200
 }
 
 // ## A model of the plumbing

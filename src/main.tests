@@ -408,12 +408,34 @@ test "an ingredient waits where it is while the pump is off or has a fault" with
   })
 }
 
+fn with_delay(delay: Int, scenario: fn()) {
+  scenarios.run(
+    main,
+    settings: ["--listen", "127.0.0.1:8090", "--speed", "0", "--delay", "{delay}"],
+    scenario,
+  )
+}
+
 test "the line's delay is a setting" with scenarios {
-  settings: List<Str> = ["--listen", "127.0.0.1:8090", "--speed", "0", "--delay", "330"]
-  scenarios.run(main, settings: settings, () => {
+  with_delay(330, () => {
     tell(["GRADIENT 0:50 10:50", "PUMP ON", "ADVANCE 5"])
     expect ask("INJECT 100:50") == "OK run=1"
     tell(["ADVANCE 3.2"])
     expect rows("PEAKS")[0].ends_with("collected=1.170 waste=0.000 pending=0.330")
+  })
+}
+
+test "a peak that's recognized after its front has gone to waste says so" with scenarios {
+  (delay, area, ending) = each(
+    (1_500, "93.795", "collected=2.250 waste=0.000 pending=0.000"),
+    (0, "73.739", "collected=1.550 waste=0.000 pending=0.000 missed=0.700"),
+  )
+  with_delay(delay, () => {
+    tell(["THRESHOLD 50", "PUMP ON", "ADVANCE 5"])
+    expect ask("INJECT 100:30 100:50") == "OK run=1"
+    tell(["ADVANCE 7"])
+    [peak] = rows("PEAKS") else panic("just the first ingredient has come out")
+    expect field(peak, "area") == area
+    expect peak.ends_with(ending)
   })
 }

@@ -12,6 +12,7 @@ pub data Peak {
   area: Int,    // µAU × µL
   tubes: List<Size>,
   volumes: Volumes,
+  missed: Int,  // microliters before `first` that were recognized too late
 }
 
 pub fn of(run: Run) -> List<Peak> {
@@ -23,6 +24,8 @@ pub fn of(run: Run) -> List<Peak> {
   claim if run.can_collect() {
     every peak in result { peak.volumes.wasted == 0 }
   }
+
+  claim every peak in result { peak.missed == run.collector.volume_missed(peak.number) }
 
   // No reading of a peak is left out of the table, or is in it twice.
   claim every i, reading in run.collector.readings {
@@ -45,6 +48,7 @@ pub fn of(run: Run) -> List<Peak> {
       every peak in peaks { peak.volumes.wasted == 0 }
     }
 
+    invariant every peak in peaks { peak.missed == run.collector.volume_missed(peak.number) }
     invariant every i in 1..peaks.size { peaks[i - 1].last < peaks[i].first }
     invariant every i, reading in readings {
       if i < first and reading.peak is not none {
@@ -115,6 +119,7 @@ fn measure(run: Run, number: Size, first: Size, readings: [Reading]) -> Peak {
     area: readings.sum(reading => area_of(reading)),
     tubes,
     volumes: total_volumes(run, first, first + readings.size),
+    missed: run.collector.volume_missed(number),
   }
 }
 

@@ -65,7 +65,7 @@ pub fn peak_table(run: Run) -> Text { listing(run, peaks.of(run).map(peak => pea
 
 fn peak_line(peak: Peak) -> Text {
   numbers = peak.tubes.map(tube => "{tube + 1}")
-  fields = [
+  var fields: List<Text> = [
     "peak={peak.number}",
     "time={minutes(peak.apex + 1)}",  // A reading is taken at the end of its tick.
     "height={milli_au(peak.height)}",
@@ -77,5 +77,6 @@ fn peak_line(peak: Peak) -> Text {
     "waste={milliliters(peak.volumes.wasted)}",
     "pending={milliliters(peak.volumes.pending)}",
   ]
+  if peak.missed > 0 { fields.push("missed={milliliters(peak.missed)}") }
   fields.join(" ")
 }

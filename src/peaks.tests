@@ -1,0 +1,38 @@
+import ./collector { Delay, Rack }
+import ./recognizer { Recognizer }
+import ./units { Flow }
+
+type Signal = Int where 0 <= it <= 60  // mAU
+type ShortLine = Int where 0 <= it <= 300
+
+// Runs these ticks past a threshold of 10 mAU, and drains the line.
+fn run_of(ticks: [(Flow, Signal)], delay: Delay) -> Run {
+  var latest = Run(1, units.max_ticks, Recognizer(10_000, 0, 0), Rack {}, delay)
+  for (flow, signal) in ticks { latest.pass(flow, 1_000 * signal, 0) }
+
+  latest.stop()
+  while latest.is_active() { latest.pass(100, 0, 0) }
+
+  latest
+}
+
+test "a peak says how much of its front went into the tube of the peak before" {
+  // The second peak begins at 20 mAU, and is recognized three readings later.
+  signals: List<Signal> = [0, 50, 30, 20, 25, 29, 60, 0]
+  (delay, missed) = each((0, 300), (199, 200), (200, 100), (299, 100), (300, 0))
+  found = of(run_of(signals.map(signal => (Flow(100), signal)), delay))
+  expect found.map(peak => peak.missed) == [0, missed]
+  expect found.map(peak => peak.volumes.collected) == [200 + missed, 400 - missed]
+}
+
+test "what a peak missed is what a long line would have caught" (
+  ticks: List<(Flow, Signal)>,
+  delay: ShortLine,
+) {
+  // The longest line holds 100 ticks at any flow, so nothing is recognized too late for it.
+  whole = run_of(ticks.first_items(100), 10_000)
+  cut = run_of(ticks.first_items(100), delay)
+  expect of(whole).all(peak => peak.missed == 0)
+  expect of(cut).map(peak => cut.collector.readings[peak.first].from - peak.missed)
+    == of(whole).map(peak => whole.collector.readings[peak.first].from)
+}
