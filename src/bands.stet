@@ -55,6 +55,9 @@ pub fn Bands.new() -> Bands { Bands {} }
 
 pub fn Bands.count(self) -> Size { @bands.size }
 
+// No ingredient is on the column, or in the detector.
+pub spec fn Bands.is_clean(self) -> Bool { @bands.is_empty() and @outflow == 0.0 }
+
 // Puts a sample on the column's inlet.
 pub fn Bands.load(edit self, sample: [Ingredient]) {
   if @bands.size + sample.size > max_bands { fail Refusal.overloaded }
@@ -63,6 +66,8 @@ pub fn Bands.load(edit self, sample: [Ingredient]) {
 
 // Moves every band along with one tick's solvent.
 pub fn Bands.carry(edit self, solvent: Column, flow: Flow) {
+  claim if old @count() == 0 { @is_clean() }
+
   var micrograms = 0.0
   for edit band in @bands { micrograms += band.carry(solvent, flow) }
 

@@ -19,12 +19,59 @@ pub fn Detector.new(seed: Int, blend: Blend) -> Detector {
 
 // Takes a reading of liquid that has this blend, and this many µg/mL of ingredients.
 pub fn Detector.measure(edit self, clock: Size, blend: Blend, concentration: F64) {
-  lamp = lamp_amplitude * (tau * F64(clock % lamp_period) / F64(lamp_period)).sin()
-  light = (lamp + response * concentration).round().to_int() else panic("a sample is finite")
+  claim (@signal - drift(clock, blend) - sample_absorbance(clock, concentration)).abs() <= 50
+
+  light = lamp_alone[clock % lamp_period] + sample_absorbance(clock, concentration)
   @signal = light + solvent_absorbance(blend) + @rng.between(-noise_amplitude, noise_amplitude)
+}
+
+// What the ingredients add to the signal. The clock only affects its rounding.
+pub fn sample_absorbance(clock: Size, concentration: F64) -> Int {
+  claim result >= 0 and if concentration == 0.0 { result == 0 }
+
+  if concentration == 0.0 { return 0 }
+  phase = clock % lamp_period
+
+  // Rounding could leave a concentration a hair under zero, but an ingredient only ever absorbs.
+  max(light_at(phase, concentration) - lamp_alone[phase], 0)
+}
+
+fn light_at(phase: Size, concentration: F64) -> Int {
+  lamp = lamp_amplitude * (tau * F64(phase) / F64(lamp_period)).sin()
+  (lamp + response * concentration).round().to_int() else panic("a sample is finite")
+}
+
+// A proof can't follow a sine, but the build can check every step in a table of it.
+const lamp_alone: List<Int> = List.filled_by(lamp_period, phase => light_at(phase, 0.0))
+const is_lamp_slow: Bool = rises_slowly(lamp_alone)
+
+fn rises_slowly(cycle: [Int]) -> Bool {
+  cycle.size == lamp_period
+    and every i in 0..lamp_period { cycle[(i + 1) % lamp_period] - cycle[i] <= 4 }
 }
 
 // The strong solvent absorbs light too, so the baseline climbs with the gradient.
 fn solvent_absorbance(blend: Blend) -> Int {
   (300 * one_percent + blend) * blend / (one_percent * one_percent)
+}
+
+// ## The data sheet
+
+// The signal with no ingredients and no noise.
+pub spec fn drift(clock: Int, blend: Blend) -> Int {
+  lamp_alone[clock.floor_mod(lamp_period)] + solvent_absorbance(blend)
+}
+
+// In a tick, the lamp adds at most 4 µAU. Each 1% more of the strong solvent adds at most 500, and
+// each 1% less takes away at least 300.
+pub proof fn drift_is_limited(clock: Size, before: Blend, after: Blend) {
+  spec per_percent = if after > before { 500 } else { 300 }
+  claim drift(clock + 1, after) - drift(clock, before)
+    <= 4 + (per_percent * (after - before)).ceil_div(one_percent)
+
+  prove is_lamp_slow
+  prove rises_slowly(lamp_alone)
+  prove lamp_alone[(clock % lamp_period + 1) % lamp_period] - lamp_alone[clock % lamp_period] <= 4
+  prove (3_000_000 + after) * after - (3_000_000 + before) * before
+    <= 10_000 * per_percent * (after - before)
 }

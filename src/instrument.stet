@@ -4,6 +4,7 @@ import ./collector { Delay, Rack }
 import ./column { Column, Depth }
 import ./detector { Detector }
 import ./gradient { Gradient }
+import ./peaks
 import ./pump { Pump }
 import ./recognizer { Recognizer }
 import ./refusal { Refusal }
@@ -23,7 +24,19 @@ pub type Instrument {
   pub readonly threshold: Threshold = 5_000,
   pub readonly rack: Rack = Rack {},
   pub readonly run: Run? = none,  // the latest one, even if it has ended
+  // Whether that run began with no sample, on a clean column.
+  pub readonly is_blank: ProofOnly<Bool> = proof_only(false),
 }
+  // Only noise takes the signal, or a run's baseline, under the detector's drift.
+  claim @detector.signal >= @drift() - 50
+  claim if @run is some(latest) and latest.phase is :recording {
+    latest.recognizer.has_kept_up(@drift(), @column.outlet())
+  }
+  // No reading of a blank is ever in a peak.
+  claim if @is_blank and @run is some(latest) {
+    @bands.is_clean() and every reading in latest.collector.readings { reading.peak is none }
+  }
+  claim every method except [inject] { @is_blank == old @is_blank }
   // No run outlasts its pump.
   claim if @run is some(latest) and latest.is_active() { @pump.state is :on }
   // A run in progress has the threshold and the rack that were set, and the instrument's own line.
@@ -46,6 +59,8 @@ pub type Instrument {
   claim every method except [inject] {
     @run_number() == old @run_number() and @bands.count() <= old @bands.count()
   }
+
+spec fn Instrument.drift(self) -> Int { detector.drift(@clock, @column.outlet()) }
 
 spec fn Instrument.can_pump(self) -> Bool {
   @pump.state is :on and 3 * @pump.flow * @column.viscosity() <= 100 * @pump.limit
@@ -129,13 +144,21 @@ fn Instrument.tick(edit self) {
       and after.collector.readings[before.time()].signal == @detector.signal
   }
 
-  @clock += 1
+  // With any sample, drift and noise add at most 0.1 mAU to a reading's height above the baseline.
+  claim if old @run is some(before) and before.phase is :recording and is_safe {
+    @run?.collector.readings.last() is some(reading)
+      and reading.signal - reading.baseline
+        <= detector.sample_absorbance(@clock, @bands.outflow) + 100
+  }
+
   has_pumped = @pump.stroke(@column.viscosity())
   if has_pumped {
     @column.take_stroke(@blend(), @blend_after(1), @pump.flow)
     @bands.carry(@column, @pump.flow)
   }
 
+  proof detector.drift_is_limited(@clock, (old @column).outlet(), @column.outlet())
+  @clock += 1
   @detector.measure(@clock, @column.outlet(), @bands.outflow)
   if edit @run is some(latest) {
     if has_pumped {
@@ -168,6 +191,10 @@ pub fn Instrument.inject(edit self, sample: [Ingredient]) {
       and latest.collector.delay == old @delay
   }
 
+  spec is_blank = sample.is_empty() and (old @bands).is_clean()
+  claim if succeeds { @is_blank == is_blank }
+
+  number = @run_number() + 1
   match @state() {
     :off => fail Refusal.pump_off
     :fault => fail Refusal.fault
@@ -177,7 +204,17 @@ pub fn Instrument.inject(edit self, sample: [Ingredient]) {
   }
 
   recognizer = Recognizer(@threshold, @detector.signal, @column.outlet())
-  @run = Run(@run_number() + 1, @gradient.duration(), recognizer, @rack, @delay)
+  @run = Run(number, @gradient.duration(), recognizer, @rack, @delay)
+  @is_blank = proof_only(is_blank)
+}
+
+// Drift is never a peak: this holds whatever the settings and the noise, however long the
+// instrument has been on, and whatever a client does during the run.
+pub proof fn a_blank_has_no_peaks(instrument: Instrument) {
+  require instrument.is_blank
+  claim if instrument.run is some(latest) {
+    peaks.of(latest).is_empty() and latest.collector.tubes.is_empty()
+  }
 }
 
 pub fn Instrument.stop_run(edit self) {

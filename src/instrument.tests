@@ -1,6 +1,5 @@
 import ./collector { Capacity }
 import ./gradient { Point }
-import ./peaks
 import ./units { Ticks }
 
 type ShortTime = Int where 1 <= it <= 300
@@ -45,6 +44,53 @@ test "a blank has no peaks, whatever the gradient and the flow" (
 fn ramp(from: Blend, to: Blend, duration: Ticks) -> Gradient {
   gradient.from_points([Point { time: 0, blend: from }, Point { time: duration, blend: to }])
     else panic("it's in order")
+}
+
+type SafeFlow = Int where 1 <= it <= 80
+
+// Each stretch lasts for some ticks, at its own flow.
+fn Instrument.follow(edit self, stretches: [(ShortTime, SafeFlow)]) {
+  for (ticks, flow) in stretches.first_items(4) {
+    @set_flow(flow)
+    @advance(ticks)
+  }
+}
+
+test "a blank has no peaks on a used instrument, though the flow changes" (
+  idle: ShortTime,
+  start: Blend,
+  legs: List<(ShortTime, Blend)>,
+  stretches: List<(ShortTime, SafeFlow)>,
+) {
+  method = gradient_of(start, legs) else return
+  var instrument = settled_for(ramp(1_000_000, 900_000, 130), 0)
+  instrument.inject([Ingredient { amount: 10_000, release: 0 }])
+  instrument.advance(130)
+  expect peaks.of(instrument.latest()).size == 1
+
+  instrument.stop_pump()
+  instrument.advance(20 * idle)  // up to a whole cycle of the lamp
+  instrument.set_gradient(method)
+  instrument.set_threshold(1_000)
+  instrument.start_pump()
+  instrument.advance(300)
+  instrument.inject([])
+  instrument.follow(stretches)
+  expect peaks.of(instrument.latest()).is_empty()
+}
+
+test "drift is no peak after a sample has come out, though the flow changes" (
+  legs: List<(ShortTime, Blend)>,
+  stretches: List<(ShortTime, SafeFlow)>,
+) {
+  hold: List<(ShortTime, Blend)> = [(130, 500_000)]
+  var instrument = settled_for(gradient_of(500_000, hold + legs) else panic("it's in order"), 1_500)
+  instrument.set_threshold(1_000)
+  instrument.inject([Ingredient { amount: 10_000, release: 0 }])
+  instrument.advance(130)
+  instrument.follow(stretches)
+  [peak] = peaks.of(instrument.latest()) else panic("there's one ingredient")
+  expect peak.last < 120
 }
 
 fn count_peaks(ingredient: Ingredient, duration: Ticks, flow: Flow) -> Size {

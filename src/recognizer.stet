@@ -31,6 +31,11 @@ pub type Recognizer {
 
 spec fn Recognizer.is_in_peak(self) -> Bool { @shape is :rising(_) | :falling(_, _) }
 
+// The baseline is no further under the detector's true drift than noise can take it.
+pub spec fn Recognizer.has_kept_up(self, drift: Int, blend: Blend) -> Bool {
+  @blend == blend and @baseline >= drift - 50
+}
+
 // The signal at the injection is taken as the baseline.
 pub fn Recognizer.new(threshold: Threshold, signal: Int, blend: Blend) -> Recognizer {
   Recognizer { threshold, baseline: signal, blend }
