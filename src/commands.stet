@@ -4,6 +4,14 @@ import ./protocol { Command }
 
 // Returns the reply.
 pub fn run(edit instrument: Instrument, command: Command) -> Text {
+  // Only RESET clears a fault, and only LIMIT changes the pressure limit.
+  claim if old instrument.pump.state is :fault(_) {
+    instrument.pump.state == if command is :reset { :off } else { old instrument.pump.state }
+  }
+
+  claim instrument.pump.limit
+    == if command is :set_limit(limit) { limit } else { old instrument.pump.limit }
+
   match command {
     :start_pump => instrument.start_pump()
     :stop_pump => instrument.stop_pump()

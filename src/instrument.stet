@@ -49,6 +49,7 @@ pub type Instrument {
   claim every method except [reset] {
     if old @pump.state is :fault(_) { @pump.state == old @pump.state and @column == old @column }
   }
+  claim every method except [set_limit] { @pump.limit == old @pump.limit }
   // Neither solvent nor ingredients move unless the pump is on, and within its pressure limit.
   claim every method except [inject] {
     if not old @can_pump() { @column == old @column and identical(@bands, old @bands) }

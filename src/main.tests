@@ -148,6 +148,13 @@ test "too much pressure stops the pump until the fault is reset" with scenarios 
   })
 }
 
+test "a reset keeps the limit, so the same pressure is a fault again" with scenarios {
+  with_server(() => {
+    tell(["LIMIT 10", "FLOW 5", "PUMP ON", "ADVANCE 1", "RESET", "PUMP ON", "ADVANCE 1"])
+    expect [status("state"), status("to_settle")] == ["fault", "24.000"]
+  })
+}
+
 // ## The detector
 
 test "the baseline falls when a weaker blend reaches the detector" with scenarios {
