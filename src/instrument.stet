@@ -39,6 +39,14 @@ pub type Instrument {
   claim every method except [inject] { @is_blank == old @is_blank }
   // No run outlasts its pump.
   claim if @run is some(latest) and latest.is_active() { @pump.state is :on }
+  // Only a pump that stops aborts a run, and one that has ended never changes.
+  claim every method except [inject] {
+    if old @is_running() {
+      if @run?.phase == :aborted { @pump.state is not :on }
+    } else {
+      identical(@run, old @run)
+    }
+  }
   // A run in progress has the threshold and the rack that were set, and the instrument's own line.
   claim if @run is some(latest) and latest.is_active() {
     latest.recognizer.threshold == @threshold

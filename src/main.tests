@@ -216,6 +216,15 @@ test "STOP ends the readings and drains the line, but stopping the pump aborts" 
   })
 }
 
+test "neither a second STOP nor stopping the pump afterward aborts a run" with scenarios {
+  with_server(() => {
+    prepare()
+    expect ask("INJECT") == "OK run=1"
+    tell(["ADVANCE 1", "STOP", "ADVANCE 0.1", "STOP", "ADVANCE 0.2", "PUMP OFF", "ADVANCE 1"])
+    expect status("phase") == "complete"
+  })
+}
+
 test "a gradient that thickens the solvent too much aborts its run" with scenarios {
   with_server(() => {
     tell(["FLOW 9"])
