@@ -312,6 +312,32 @@ test "a mixture is separated in order of release, and each area is its amount" w
   })
 }
 
+test "README.md's session lists what it shows, and TRACE agrees" with scenarios {
+  with_server(() => {
+    tell(["GRADIENT 0:10 10:90", "RACK 60 2.5", "PUMP ON", "ADVANCE 5"])
+    expect ask("INJECT 100:20 50:40 300:60") == "OK run=1"
+    tell(["ADVANCE 10.5"])
+    peaks = rows("PEAKS")
+    expect peaks.map(row => row.cut_text(" tubes=").0) == [
+      "peak=1 time=3.47 height=97.210 area=98.579 first=322 last=368",
+      "peak=2 time=5.64 height=43.718 area=48.608 first=539 last=585",
+      "peak=3 time=8.08 height=259.253 area=298.455 first=777 last=835",
+    ]
+    expect values(peaks, "tubes") == ["1", "2", "3,4"]
+    expect rows("TUBES") == [
+      "tube=1 peak=1 volume=2.350 first=322 last=368 from=16.100 to=18.450",
+      "tube=2 peak=2 volume=2.350 first=539 last=585 from=26.950 to=29.300",
+      "tube=3 peak=3 volume=2.500 first=777 last=826 from=38.850 to=41.350",
+      "tube=4 peak=3 volume=0.450 first=827 last=835 from=41.350 to=41.800",
+    ]
+
+    apex = rows("TRACE 807")[0]
+    expect (number(apex, "signal") - number(apex, "baseline") - 259.253).abs() < 0.000_1
+    expect rows("TRACE 827")[0].ends_with("from=41.350 to=41.400 peak=3 tube=4")
+    expect rows("TRACE 836")[0].ends_with("from=41.800 to=41.850 peak=none tube=waste")
+  })
+}
+
 test "a peak's time and height are what theory gives" with scenarios {
   with_server(() => {
     // It takes two column volumes, and its deviation is 0.5 mL, so it's 100 / (0.5 × √2π) high.
@@ -358,6 +384,7 @@ test "peaks that overlap get a tube each, and the table shows when tubes run out
     tell(["ADVANCE 11"])
     peaks = rows("PEAKS")
     expect number(peaks[0], "last") + 1.0 == number(peaks[1], "first")
+    expect values(peaks, "peak") == ["1", "2", "3"]
     expect values(peaks, "tubes") == ["1", "2", "none"]
     expect values(peaks, "waste").map(waste => waste == "0.000") == [true, true, false]
   })
@@ -404,6 +431,7 @@ test "an ingredient that one run leaves on the column comes out in the next" wit
     expect ask("INJECT") == "OK run=2"
     tell(["ADVANCE 11"])
     expect rows("PEAKS").size == 1
+    expect ask("PEAKS").starts_with("OK lines=1 run=2 phase=complete\n")
   })
 }
 
