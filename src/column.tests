@@ -37,6 +37,14 @@ test "a mixture is thicker than either solvent, and the column has the mean of w
   expect column.viscosity() == 775
 }
 
+test "a section counts toward the viscosity by the blend at its middle" {
+  var column = Column()
+  column.pump(0, 200)
+  expect column.viscosity() == 550
+  column.pump(0, 100)
+  expect column.viscosity() == (1_000 + 15 * 550) / 16
+}
+
 test "the blend changes within a stroke" {
   var column = Column()
   column.take_stroke(100, 500, 4)

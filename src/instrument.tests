@@ -46,6 +46,22 @@ fn ramp(from: Blend, to: Blend, duration: Ticks) -> Gradient {
     else panic("it's in order")
 }
 
+test "the solvent, the ingredients and the collector all move by the pump's flow" {
+  flow: Flow = each(1, 50, 100)
+  var instrument = settled_for(ramp(1_000_000, 900_000, 24_000), 1_500)
+  instrument.set_flow(flow)
+
+  // The column doesn't hold this ingredient back, so it comes out with the start of the gradient.
+  instrument.inject([Ingredient { amount: 10_000, release: 0, steepness: 200 }])
+  instrument.advance(7_900 / flow)
+  expect instrument.column.outlet() == 1_000_000
+  instrument.advance(200 / flow)
+  expect instrument.column.outlet() < 1_000_000
+
+  [peak] = peaks.of(instrument.latest()) else panic("there's one ingredient")
+  expect (instrument.latest().collector.readings[peak.apex].from - 8_000).abs() <= flow
+}
+
 type SafeFlow = Int where 1 <= it <= 80
 
 // Each stretch lasts for some ticks, at its own flow.
