@@ -200,6 +200,9 @@ pub fn Instrument.inject(edit self, sample: [Ingredient]) {
       and latest.collector.delay == old @delay
   }
 
+  // The baseline starts at the signal, since a higher one would hide an early peak.
+  claim if succeeds { @run?.recognizer.baseline == @detector.signal }
+
   spec is_blank = sample.is_empty() and (old @bands).is_clean()
   claim if succeeds { @is_blank == is_blank }
 

@@ -29,6 +29,22 @@ test "a dip or a rise that's less than the threshold doesn't divide a peak" {
   expect peaks_in([0, 50, 20, 29, 0]) == ".111."
 }
 
+test "exactly the threshold is enough to make a peak, or to divide one" {
+  var recognizer = Recognizer(10_000, 0, 0), labels = List<Size>()
+  for reading, height in [9_999, 10_000, 50_000, 40_000, 49_999, 50_000, 2_000, 1_999] {
+    labels.push(recognizer.follow(reading, height)?.peak else 0)
+  }
+
+  expect labels == [0, 1, 1, 1, 1, 2, 2, 0]
+}
+
+test "the baseline takes in no more of a rise than drift could explain" {
+  (blend, baseline) = each((500_000, 4), (510_000, 504), (490_000, -296))
+  var recognizer = Recognizer(10_000, 0, 500_000)
+  _ = recognizer.observe(0, 50_000, blend)
+  expect recognizer.baseline == baseline
+}
+
 test "the baseline follows a fall at once" { expect peaks_in([0, -20, -20, -5, -20]) == "...1." }
 
 test "a peak is measured from a baseline that climbs under it" {
