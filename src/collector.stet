@@ -237,6 +237,12 @@ fn Collector.mark_front(edit self, seen: Sighting) {
       == (old self).volume_missed(peak) + if peak == seen.peak { lost } else { 0 }
   }
 
+  claim @readings.size == old @readings.size and @routed == old @routed
+  claim every i, before in old @readings {
+    @readings[i]
+      == if i >= max(seen.since, @routed) { Reading { ..before, peak: seen.peak } } else { before }
+  }
+
   for i in max(seen.since, @routed)..@readings.size { @readings[i].peak = seen.peak }
   if seen.since < @routed {
     @missed.get_or_insert(seen.peak, 0) += @readings[@routed - 1].to - @readings[seen.since].from

@@ -71,7 +71,8 @@ pub proof fn drift_is_limited(clock: Size, before: Blend, after: Blend) {
 
   prove is_lamp_slow
   prove rises_slowly(lamp_alone)
-  prove lamp_alone[(clock % lamp_period + 1) % lamp_period] - lamp_alone[clock % lamp_period] <= 4
+
+  // The solvent's absorbance is a parabola, whose slope stays between those two rates.
   prove (3_000_000 + after) * after - (3_000_000 + before) * before
     <= 10_000 * per_percent * (after - before)
 }

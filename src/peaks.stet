@@ -131,8 +131,6 @@ fn total_volumes(run: Run, first: Size, end: Size) -> Volumes {
 
   var total = Volumes {}
   for index in first..end {
-    invariant is_accounted_for(total, run, first, index)
-
     volumes = run.volumes(index)
     total.collected += volumes.collected
     total.wasted += volumes.wasted

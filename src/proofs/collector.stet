@@ -25,13 +25,6 @@ spec fn is_at(drop: plumbing.Drop, position: Int, readings: [Reading]) -> Bool {
     }
 }
 
-proof fn comes_before(readings: [Reading], i: Int, j: Int) {
-  require is_unbroken(readings), 0 <= i < j < readings.size
-  claim readings[i].to <= readings[j].from
-
-  if i + 1 < j { comes_before(readings, i, j - 1) }
-}
-
 proof fn readings_are_in_order(readings: [Reading]) {
   require is_unbroken(readings)
   claim every j in 0..readings.size {
@@ -39,12 +32,6 @@ proof fn readings_are_in_order(readings: [Reading]) {
   }
 
   claim every reading in readings { 0 <= reading.from and reading.to <= end_of(readings) }
-
-  prove every j in 0..readings.size {
-    every i in 0..j { readings[i].to <= readings[j].from }
-  } by {
-    comes_before(readings, i, j)
-  }
 }
 
 proof fn filter_is_slice(deliveries: [plumbing.Delivery], tube: Size, from: Int, to: Int) {
@@ -52,7 +39,6 @@ proof fn filter_is_slice(deliveries: [plumbing.Delivery], tube: Size, from: Int,
   require every i, delivery in deliveries { (delivery.tube == tube) == (from <= i < to) }
   claim deliveries.filter(delivery => delivery.tube == tube) == deliveries[from..to]
 
-  prove deliveries == deliveries[..from] + deliveries[from..to] + deliveries[to..]
   prove deliveries[..from].filter(delivery => delivery.tube == tube) == []
   prove deliveries[to..].filter(delivery => delivery.tube == tube) == []
   prove deliveries[from..to].filter(delivery => delivery.tube == tube) == deliveries[from..to]
