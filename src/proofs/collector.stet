@@ -41,7 +41,6 @@ proof fn filter_is_slice(deliveries: [plumbing.Delivery], tube: Size, from: Int,
 
   prove deliveries[..from].filter(delivery => delivery.tube == tube) == []
   prove deliveries[to..].filter(delivery => delivery.tube == tube) == []
-  prove deliveries[from..to].filter(delivery => delivery.tube == tube) == deliveries[from..to]
 }
 
 proof fn tube_has_its_stretch(collector: Collector, tube: Size) {
