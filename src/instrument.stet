@@ -57,7 +57,11 @@ pub type Instrument {
   claim every method except [reset] {
     if old @pump.state is :fault(_) { @pump.state == old @pump.state and @column == old @column }
   }
+  // A setting stays as it was set.
   claim every method except [set_limit] { @pump.limit == old @pump.limit }
+  claim every method except [set_threshold] { @threshold == old @threshold }
+  claim every method except [set_rack] { @rack == old @rack }
+  claim every method { @delay == old @delay }
   // Neither solvent nor ingredients move unless the pump is on, and within its pressure limit.
   claim every method except [inject] {
     if not old @can_pump() { @column == old @column and identical(@bands, old @bands) }
