@@ -15,12 +15,12 @@ SPEC.md is a brief, so these were decided here. The owner may want them otherwis
 2. The pump never pushes against more than the pressure limit. Too much pressure stops it, and it stays stopped until someone resets the fault.
 3. No tube overflows.
 4. What's in a tube is the very liquid that gave the detector readings listed for it, even if the flow changed on the way.
-5. A tube holds one peak only, and no part of a peak goes to waste while there's an empty tube, unless the run is aborted.
+5. A tube holds one peak only, and no part of a peak goes to waste while there's an empty tube, unless the run is aborted. The first open question has the one case where this isn't met.
 6. A drifting baseline is never taken for a peak.
 
 ## Other rules
 - A peak reaches out to where it's a fifth of the threshold above the baseline. Two that overlap are divided at the valley, if the signal falls and rises again by the threshold. Otherwise they're one peak.
-- A peak that's recognized late begins with the first reading that's still in the line. What had passed the valve stays with the waste, or with the peak before. So a `pending` reading's peak may still change.
+- A peak that's recognized late begins with the first reading that's still in the line. What had passed the valve stays with the waste, or with the peak before, and is reported as `missed`. A `pending` reading's peak may still change.
 - A rise that drift could explain (0.4 mAU a minute, and 0.5 mAU for each 1% of blend) is taken as baseline. So areas are a little low, more so for broad or small peaks, and a very flat one is missed.
 - A sudden step in the gradient that reaches the detector during a peak can split it.
 - A tube gets whole readings, so it may be left up to one reading short of full. Only an abort leaves part of a reading in a tube, which `TRACE` still lists for that tube.

@@ -79,15 +79,30 @@ Times are in minutes, volumes in mL, signals in mAU and pressures in bar. A blen
 - **The detector** gives 1 mAU for each µg/mL, so a peak's area in mAU × mL is about its µg. The baseline climbs 40 mAU with the blend, wanders ±3 mAU each hour, and has ±0.05 mAU of noise.
 
 ## What's proved
-- An injection is accepted exactly when the pump is on, no run is in progress, the column has room, and the last 24 mL pumped were all the starting blend. The column then holds no other blend. Nothing else starts a run.
-- No solvent moves if the pressure would be over the limit. That latches a fault, and no solvent moves until a reset. The viscosity that the pressure comes from is only tested.
-- No tube holds more than its capacity, and no more tubes are used than the rack has.
-- A reading's liquid is sent on exactly when the line's volume has been pumped since it began to pass the detector, at any flows. A tube lists just the readings that were sent to it, and those never change afterward.
-- A tube's readings are all of one peak. While there's an empty tube, each reading of a peak that reaches the valve during its run goes to a tube.
+The numbers are those of the rules in NOTES.md. The proofs are about the instrument's values, and stop before those are written as text. They cover the calls that return, so they don't rule out a panic.
+
+1. **Injection.** It's accepted exactly when the pump is on, no run is in progress, the column has room, and the last 24 mL pumped were all the starting blend. The column then holds no other blend. Nothing else starts a run, and a run has the threshold and the rack that were set.
+2. **Pressure.** Neither solvent nor ingredients move unless the pump is on and within its limit. Too much pressure latches a fault. The only command that clears it is `RESET`, and the only one that changes the limit is `LIMIT`. The viscosity that the pressure comes from is only tested.
+3. **Overflow.** No more falls into a tube than its capacity, and no more tubes are used than the rack has.
+4. **Matching.** At any flows, a tube really received its listed volume: the microliters between its `from` and `to`, which its readings `first` to `last` saw, and no others. A tube that isn't listed is empty. "Really" means by src/plumbing.stet, where each microliter waits its turn in the line and none mix. That the column and the ingredients move by the same flow as the line is only tested.
+5. **Collection.** A tube's readings are all of one peak. While there's an empty tube, none of a peak's readings goes to waste unless the run is aborted, which only a stopped pump does.
+
+   **This stops at the readings that were recognized in time.** If a peak takes more than the line's volume to climb to the threshold, its front has already gone to waste, or into the tube of the peak before. It's proved that the peak then has a `missed` volume, so one without it lost no front. With `--delay 0` and `THRESHOLD 50`, the first peak of `INJECT 100:30 100:50` shows `area=73.739`, `waste=0.000` and `missed=0.700`, where the usual line gives an area of 93.795. Where a front begins is only tested.
+6. **Drift.** A blank on a clean column has no peaks and fills no tubes, whatever the gradient, the flows, the threshold, the noise or the instrument's past. With any sample, drift and noise add at most 0.1 mAU to a reading's height above the baseline.
+
+Of the results:
+- No peak is recognized until a reading is the threshold above the baseline, and every reading that high is in a peak.
+- Each reading of a peak is in just one row of `PEAKS`. A row's height is its highest reading's, and its area weighs each reading by its own volume.
+- A row's `collected`, `waste` and `pending` are where its microliters really are, and `TRACE` agrees with them. Once a run has ended, nothing is pending, and its results don't change until the next injection.
 
 ## What's only tested
-- That the volume given for a tube is what it really received. It's compared with a model that follows each microliter through the line.
-- Finding and measuring peaks, that drift alone is never one, and the ingredients' speeds.
-- The protocol, the listings, the clock, and clients that inject at the same time.
+- Where a peak begins, where two that overlap are divided, and that one ingredient is one peak.
+- That the baseline doesn't swallow a peak, so that an area is about the ingredient's amount.
+- The list of tubes in a row of `PEAKS`, and that a tube is filled before its peak gets another.
+- The gradient, the ingredients' speeds, and the signal that they give.
+- The protocol, the text of the replies, the clock, and clients that inject at the same time.
 
 test/run.stet tries the built server, including the longest run with a full column.
+
+## What's checked at run time
+Each number in a request is checked against its range. An index or a sum that the compiler can't prove safe is checked where it's used. If that fails during a command, the command changes nothing and its connection is closed.
