@@ -452,6 +452,22 @@ test "an ingredient waits where it is while the pump is off or has a fault" with
   })
 }
 
+test "the next run collects the rest of a peak that a fault left in the detector" with scenarios {
+  wait_minutes = each("0.01", "15", "45", "240")
+  with_server(() => {
+    tell(["GRADIENT 0:50 10:50", "PUMP ON", "ADVANCE 5"])
+    expect ask("INJECT 1000:50") == "OK run=1"
+    tell(["ADVANCE 3.15", "LIMIT 10", "ADVANCE {wait_minutes}"])
+    [front] = rows("PEAKS") else panic("the ingredient has begun to come out")
+
+    tell(["LIMIT 400", "RESET", "PUMP ON"])
+    expect ask("INJECT") == "OK run=2"
+    tell(["ADVANCE 5"])
+    [rest] = rows("PEAKS") else panic("the ingredient was still coming out")
+    expect 997.5 < number(front, "area") + number(rest, "area") <= 1_000.0
+  })
+}
+
 fn with_delay(delay: Int, scenario: fn()) {
   scenarios.run(
     main,
