@@ -1,3 +1,4 @@
+import ./bands { Micrograms }
 import ./collector { Capacity }
 import ./gradient { Point }
 import ./units { Ticks }
@@ -187,5 +188,48 @@ fn expect_peaks_to_add_up(latest: Run) {
     expect peak.volumes.wasted >= 0
     if has_empty_tube and latest.phase is not :aborted { expect peak.volumes.wasted == 0 }
     if not latest.is_active() { expect peak.volumes.pending == 0 }
+  }
+}
+
+type Interruption = stop | pump_off | fault
+
+fn Instrument.interrupt(edit self, interruption: Interruption) {
+  match interruption {
+    :stop => @stop_run()
+    :pump_off => @stop_pump()
+    :fault => @set_limit(10)
+  }
+
+  while @is_running() { @advance(1) }
+}
+
+// In the 50% blend, an ingredient with such a release passes the detector in under a minute.
+type EarlyRelease = Int where 0 <= it <= 500_000
+type FewTicks = Int where 1 <= it <= 20
+type LampCycle = Int where 0 <= it <= 6_000
+
+test "an ingredient isn't taken for baseline, however runs and stops divide its peak" (
+  amount: Micrograms,
+  release: EarlyRelease,
+  breaks: List<(Interruption, LampCycle, FewTicks)>,
+) {
+  var instrument = settled_for(ramp(500_000, 500_000, 1_000), 330)
+  instrument.inject([Ingredient { amount, release }])
+  while instrument.bands.outflow < 0.1 { instrument.advance(1) }
+
+  for (interruption, idle, ticks) in breaks.first_items(3) {
+    instrument.interrupt(interruption)
+    instrument.stop_pump()
+    instrument.advance(idle)
+    instrument.set_limit(4_000)
+    instrument.reset()
+    instrument.start_pump()
+    instrument.inject([])
+    instrument.advance(ticks)
+
+    // Each µg/mL is 1 mAU high, less what a minute's drift and the noise could explain.
+    reading = instrument.latest().collector.readings[ticks - 1]
+    height = F64(reading.signal - reading.baseline) / 1_000.0
+    expect instrument.bands.outflow - 1.5 < height < instrument.bands.outflow + 0.11
   }
 }
