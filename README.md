@@ -30,7 +30,7 @@ Type the lines that follow `>`, as in `nc 127.0.0.1 7000`.
     > ADVANCE 3.5
     OK
     > DETECTOR
-    OK clock=8.50 signal=101.574
+    OK clock=8.50 signal=101.573
     > ADVANCE 7
     OK
     > STATUS
@@ -38,7 +38,7 @@ Type the lines that follow `>`, as in `nc 127.0.0.1 7000`.
     > PEAKS
     OK lines=3 run=1 phase=complete
     peak=1 time=3.47 height=97.210 area=98.579 first=322 last=368 tubes=1 collected=2.350 waste=0.000 pending=0.000
-    peak=2 time=5.64 height=43.718 area=48.608 first=539 last=585 tubes=2 collected=2.350 waste=0.000 pending=0.000
+    peak=2 time=5.64 height=43.719 area=48.611 first=539 last=585 tubes=2 collected=2.350 waste=0.000 pending=0.000
     peak=3 time=8.08 height=259.253 area=298.455 first=777 last=835 tubes=3,4 collected=2.950 waste=0.000 pending=0.000
     > TUBES
     OK lines=4 run=1 phase=complete

@@ -19,30 +19,29 @@ pub fn Detector.new(seed: Int, blend: Blend) -> Detector {
 
 // Takes a reading of liquid that has this blend, and this many µg/mL of ingredients.
 pub fn Detector.measure(edit self, clock: Size, blend: Blend, concentration: F64) {
-  claim (@signal - drift(clock, blend) - sample_absorbance(clock, concentration)).abs() <= 50
+  claim (@signal - drift(clock, blend) - sample_absorbance(concentration)).abs() <= 50
 
-  light = lamp_alone[clock % lamp_period] + sample_absorbance(clock, concentration)
+  light = lamp_alone[clock % lamp_period] + sample_absorbance(concentration)
   @signal = light + solvent_absorbance(blend) + @rng.between(-noise_amplitude, noise_amplitude)
 }
 
-// What the ingredients add to the signal. The clock only affects its rounding.
-pub fn sample_absorbance(clock: Size, concentration: F64) -> Int {
+// What the ingredients add to the signal.
+pub fn sample_absorbance(concentration: F64) -> Int {
   claim result >= 0 and if concentration == 0.0 { result == 0 }
 
   if concentration == 0.0 { return 0 }
-  phase = clock % lamp_period
 
   // Rounding could leave a concentration a hair under zero, but an ingredient only ever absorbs.
-  max(light_at(phase, concentration) - lamp_alone[phase], 0)
+  max((response * concentration).round().to_int() else panic("a sample is finite"), 0)
 }
 
-fn light_at(phase: Size, concentration: F64) -> Int {
+fn lamp_at(phase: Size) -> Int {
   lamp = lamp_amplitude * (tau * F64(phase) / F64(lamp_period)).sin()
-  (lamp + response * concentration).round().to_int() else panic("a sample is finite")
+  lamp.round().to_int() else panic("a sine is finite")
 }
 
 // A proof can't follow a sine, but the build can check every step in a table of it.
-const lamp_alone: List<Int> = List.filled_by(lamp_period, phase => light_at(phase, 0.0))
+const lamp_alone: List<Int> = List.filled_by(lamp_period, phase => lamp_at(phase))
 const is_lamp_slow: Bool = rises_slowly(lamp_alone)
 
 fn rises_slowly(cycle: [Int]) -> Bool {

@@ -160,8 +160,7 @@ fn Instrument.tick(edit self) {
   // With any sample, drift and noise add at most 0.1 mAU to a reading's height above the baseline.
   claim if old @run is some(before) and before.phase is :recording and is_safe {
     @run?.collector.readings.last() is some(reading)
-      and reading.signal - reading.baseline
-        <= detector.sample_absorbance(@clock, @bands.outflow) + 100
+      and reading.signal - reading.baseline <= detector.sample_absorbance(@bands.outflow) + 100
   }
 
   has_pumped = @pump.stroke(@column.viscosity())

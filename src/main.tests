@@ -320,7 +320,7 @@ test "README.md's session lists what it shows, and TRACE agrees" with scenarios 
     peaks = rows("PEAKS")
     expect peaks.map(row => row.cut_text(" tubes=").0) == [
       "peak=1 time=3.47 height=97.210 area=98.579 first=322 last=368",
-      "peak=2 time=5.64 height=43.718 area=48.608 first=539 last=585",
+      "peak=2 time=5.64 height=43.719 area=48.611 first=539 last=585",
       "peak=3 time=8.08 height=259.253 area=298.455 first=777 last=835",
     ]
     expect values(peaks, "tubes") == ["1", "2", "3,4"]
