@@ -26,6 +26,7 @@ SPEC.md is a brief, so these were decided here. The owner may want them otherwis
 - A tube gets whole readings, so it may be left up to one reading short of full. Only an abort leaves part of a reading in a tube, which `TRACE` still lists for that tube.
 - After the last reading, the pump holds the final blend until the line has drained, and then goes back to the starting blend.
 - An ingredient that a run doesn't wash out stays on the column, and may come out in a later run. The column has room for 64 at once.
+- The baseline is followed between runs too, so an ingredient that's in the detector at an injection is the new run's first peak.
 - The column starts full of strong solvent, and unsettled. Stopping the pump doesn't unsettle it.
 - A new flow or pressure limit takes effect at the next tick.
 - `STOP` with no run, and `RESET` with no fault, do nothing and reply `OK`.

@@ -91,13 +91,14 @@ The numbers are those of the rules in NOTES.md. The proofs are about the instrum
 6. **Drift.** A blank on a clean column has no peaks and fills no tubes, whatever the gradient, the flows, the threshold, the noise or the instrument's past. With any sample, drift and noise add at most 0.1 mAU to a reading's height above the baseline.
 
 Of the results:
+- An ingredient that's in the detector keeps its height, within 0.1 mAU, through any stop of the pump, and an injection doesn't move the baseline. With the pump running, the baseline rises no faster than NOTES.md says that drift can.
 - No peak is recognized until a reading is the threshold above the baseline, and every reading that high is in a peak.
 - Each reading of a peak is in just one row of `PEAKS`. A row's height is its highest reading's, and its area weighs each reading by its own volume.
 - A row's `collected`, `waste` and `pending` are where its microliters really are, and `TRACE` agrees with them. Once a run has ended, nothing is pending, and its results don't change until the next injection.
 
 ## What's only tested
 - Where a peak begins, where two that overlap are divided, and that one ingredient is one peak.
-- That the baseline doesn't swallow a peak, so that an area is about the ingredient's amount.
+- That an area is about the ingredient's amount.
 - The list of tubes in a row of `PEAKS`, and that a tube is filled before its peak gets another.
 - The gradient, the ingredients' speeds, and the signal that they give.
 - The protocol, the text of the replies, the clock, and clients that inject at the same time.

@@ -1,5 +1,6 @@
 // The whole instrument, as one value. Nothing here waits or reads a clock.
 import ./bands { Bands, Ingredient }
+import ./baseline { Baseline }
 import ./collector { Delay, Rack }
 import ./column { Column, Depth }
 import ./detector { Detector }
@@ -19,6 +20,7 @@ pub type Instrument {
   pub readonly column: Column,
   pub readonly bands: Bands,
   pub readonly detector: Detector,
+  pub readonly baseline: Baseline,
   pub readonly delay: Delay,
   pub readonly gradient: Gradient,
   pub readonly threshold: Threshold = 5_000,
@@ -27,11 +29,18 @@ pub type Instrument {
   // Whether that run began with no sample, on a clean column.
   pub readonly is_blank: ProofOnly<Bool> = proof_only(false),
 }
-  // Only noise takes the signal, or a run's baseline, under the detector's drift.
-  claim @detector.signal >= @drift() - 50
-  claim if @run is some(latest) and latest.phase is :recording {
-    latest.recognizer.has_kept_up(@drift(), @column.outlet())
+  // The signal is drift, ingredients and noise. Only noise takes the baseline under the drift, or a
+  // height over what the ingredients give.
+  claim (@detector.signal - @drift() - detector.sample_absorbance(@bands.outflow)).abs() <= 50
+  claim @baseline.level >= @drift() - 50 and @baseline.blend == @column.outlet()
+  claim @baseline.height <= detector.sample_absorbance(@bands.outflow) + 100
+  // Neither a stop nor an injection hides an ingredient that's in the detector. It stays as high as
+  // when it was pumped there, apart from noise.
+  claim @baseline.height - 100 <= @detector.signal - @baseline.level <= @baseline.height
+  claim every method {
+    if not old @can_pump() { @baseline.height == old @baseline.height }
   }
+  claim every method except [tick, advance] { @baseline == old @baseline }
   // No reading of a blank is ever in a peak.
   claim if @is_blank and @run is some(latest) {
     @bands.is_clean() and every reading in latest.collector.readings { reading.peak is none }
@@ -81,9 +90,11 @@ spec fn Instrument.can_pump(self) -> Bool {
 
 pub fn Instrument.new(seed: Int, delay: Delay) -> Instrument {
   stored = Column()
+  clear = Detector(seed, stored.outlet())
   Instrument {
     pump: Pump(),
-    detector: Detector(seed, stored.outlet()),
+    baseline: Baseline(clear.signal, stored.outlet()),
+    detector: clear,
     column: stored,
     bands: Bands(),
     delay,
@@ -130,7 +141,10 @@ pub fn Instrument.left_to_settle(self) -> Int { @column.left_to_settle(@gradient
 pub fn Instrument.advance(edit self, ticks: Size) {
   for _ in 0..ticks {
     invariant if not old @can_pump() {
-      not @can_pump() and @column == old @column and identical(@bands, old @bands)
+      not @can_pump()
+        and @column == old @column
+        and identical(@bands, old @bands)
+        and @baseline.height == old @baseline.height
     }
 
     @tick()
@@ -155,6 +169,14 @@ fn Instrument.tick(edit self) {
     @run is some(after)
       and after.time() == before.time() + 1
       and after.collector.readings[before.time()].signal == @detector.signal
+      and after.collector.readings[before.time()].baseline == @baseline.level
+  }
+
+  // With the pump running, the baseline takes in no more than 0.4 mAU a minute, and 0.5 mAU for
+  // each 1% more of the strong solvent.
+  claim if old @can_pump() {
+    @baseline.level - old @baseline.level
+      <= 4 + (500 * max(@column.outlet() - (old @column).outlet(), 0)).ceil_div(10_000)
   }
 
   // With any sample, drift and noise add at most 0.1 mAU to a reading's height above the baseline.
@@ -172,12 +194,12 @@ fn Instrument.tick(edit self) {
   proof detector.drift_is_limited(@clock, (old @column).outlet(), @column.outlet())
   @clock += 1
   @detector.measure(@clock, @column.outlet(), @bands.outflow)
-  if edit @run is some(latest) {
-    if has_pumped {
-      latest.pass(@pump.flow, @detector.signal, @column.outlet())
-    } else {
-      latest.abort()
-    }
+  if has_pumped {
+    @baseline.follow(@detector.signal, @column.outlet())
+    if edit @run is some(latest) { latest.pass(@pump.flow, @detector.signal, @baseline.level) }
+  } else {
+    @baseline.hold(@detector.signal)
+    if edit @run is some(latest) { latest.abort() }
   }
 }
 
@@ -203,9 +225,6 @@ pub fn Instrument.inject(edit self, sample: [Ingredient]) {
       and latest.collector.delay == old @delay
   }
 
-  // The baseline starts at the signal, since a higher one would hide an early peak.
-  claim if succeeds { @run?.recognizer.baseline == @detector.signal }
-
   spec is_blank = sample.is_empty() and (old @bands).is_clean()
   claim if succeeds { @is_blank == is_blank }
 
@@ -218,8 +237,7 @@ pub fn Instrument.inject(edit self, sample: [Ingredient]) {
     :ready => @bands.load(sample)
   }
 
-  recognizer = Recognizer(@threshold, @detector.signal, @column.outlet())
-  @run = Run(number, @gradient.duration(), recognizer, @rack, @delay)
+  @run = Run(number, @gradient.duration(), Recognizer(@threshold), @rack, @delay)
   @is_blank = proof_only(is_blank)
 }
 

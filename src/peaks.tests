@@ -7,7 +7,7 @@ type ShortLine = Int where 0 <= it <= 300
 
 // Runs these ticks past a threshold of 10 mAU, and drains the line.
 fn run_of(ticks: [(Flow, Signal)], delay: Delay) -> Run {
-  var latest = Run(1, units.max_ticks, Recognizer(10_000, 0, 0), Rack {}, delay)
+  var latest = Run(1, units.max_ticks, Recognizer(10_000), Rack {}, delay)
   for (flow, signal) in ticks { latest.pass(flow, 1_000 * signal, 0) }
 
   latest.stop()

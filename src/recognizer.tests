@@ -1,11 +1,25 @@
+import ./baseline { Baseline }
 import ./detector { Detector }
+import ./units { Blend }
+
+// A recognizer, with the baseline that it's given heights from.
+type Finder { recognizer: Recognizer, baseline: Baseline }
+
+fn Finder.new(threshold: Threshold, signal: Int, blend: Blend) -> Finder {
+  Finder { recognizer: Recognizer(threshold), baseline: Baseline(signal, blend) }
+}
+
+fn Finder.observe(edit self, reading: Size, signal: Int, blend: Blend) -> Sighting? {
+  @baseline.follow(signal, blend)
+  @recognizer.observe(reading, @baseline.height)
+}
 
 // Returns a character for each reading, which is the number of its peak or else a dot. The
 // signals are in mAU, and the threshold is 10.
 fn peaks_in(signals: [Int]) -> Text {
-  var recognizer = Recognizer(10_000, 0, 0), labels = List.filled(signals.size, 0)
+  var finder = Finder(10_000, 0, 0), labels = List.filled(signals.size, 0)
   for reading, signal in signals {
-    sighting = recognizer.observe(reading, signal * 1_000, 0) else continue
+    sighting = finder.observe(reading, signal * 1_000, 0) else continue
     for earlier in sighting.since..=reading { labels[earlier] = sighting.peak }
   }
 
@@ -30,9 +44,9 @@ test "a dip or a rise that's less than the threshold doesn't divide a peak" {
 }
 
 test "exactly the threshold is enough to make a peak, or to divide one" {
-  var recognizer = Recognizer(10_000, 0, 0), labels = List<Size>()
+  var recognizer = Recognizer(10_000), labels = List<Size>()
   for reading, height in [9_999, 10_000, 50_000, 40_000, 49_999, 50_000, 2_000, 1_999] {
-    labels.push(recognizer.follow(reading, height)?.peak else 0)
+    labels.push(recognizer.observe(reading, height)?.peak else 0)
   }
 
   expect labels == [0, 1, 1, 1, 1, 2, 2, 0]
@@ -40,21 +54,32 @@ test "exactly the threshold is enough to make a peak, or to divide one" {
 
 test "the baseline takes in no more of a rise than drift could explain" {
   (blend, baseline) = each((500_000, 4), (510_000, 504), (490_000, -296))
-  var recognizer = Recognizer(10_000, 0, 500_000)
-  _ = recognizer.observe(0, 50_000, blend)
-  expect recognizer.baseline == baseline
+  var finder = Finder(10_000, 0, 500_000)
+  _ = finder.observe(0, 50_000, blend)
+  expect finder.baseline.level == baseline
+}
+
+test "while the pump is stopped, the baseline moves with the signal" {
+  (height, level) = each((50_000, -42_900), (101, 6_999), (100, 7_000), (0, 7_000))
+  var stopped = Baseline(0, 0)
+  stopped.follow(4 + height, 0)
+  for signal in [-3_000, 7_000] { stopped.hold(signal) }
+
+  expect stopped.level == level
 }
 
 test "the baseline follows a fall at once" { expect peaks_in([0, -20, -20, -5, -20]) == "...1." }
 
 test "a peak is measured from a baseline that climbs under it" {
   var detector = Detector(1, 0)
-  var recognizer = Recognizer(5_000, detector.signal, 0), sightings = List<Size>()
+  var finder = Finder(5_000, detector.signal, 0), sightings = List<Size>()
   for reading in 0..1_000 {
     blend = 1_000 * reading
     detector.measure(reading, blend, if 600 <= reading < 620 { 8.0 } else { 0.0 })
-    if recognizer.observe(reading, detector.signal, blend) is not none { sightings.push(reading) }
-    if reading == 610 { expect 7_700 < detector.signal - recognizer.baseline < 8_100 }
+    if finder.observe(reading, detector.signal, blend) is not none { sightings.push(reading) }
+    if reading == 610 {
+      expect 7_700 < detector.signal - finder.baseline.level < 8_100
+    }
   }
 
   expect sightings == List<Size>.filled_by(20, i => 600 + i)
@@ -64,22 +89,22 @@ test "a peak is measured from a baseline that climbs under it" {
 test "drift alone is never a peak" (seed: Int, start: u16, legs: List<(Blend, Bool)>) {
   var detector = Detector(seed, 0), clock: Size = start, blend: Blend = 0
   detector.measure(clock, blend, 0.0)
-  var recognizer = Recognizer(1_000, detector.signal, blend)
+  var finder = Finder(1_000, detector.signal, blend)
   for (target, is_step) in legs {
     while blend != target {
       blend = if is_step { target } else { blend + (target - blend).clamp(-1_000, 1_000) }
       clock += 1
       detector.measure(clock, blend, 0.0)
-      expect recognizer.observe(clock, detector.signal, blend) is none
+      expect finder.observe(clock, detector.signal, blend) is none
     }
   }
 }
 
 test "the lamp's whole cycle is never a peak" {
   var detector = Detector(1, 500_000)
-  var recognizer = Recognizer(1_000, detector.signal, 500_000)
+  var finder = Finder(1_000, detector.signal, 500_000)
   for clock in 1..24_000 {
     detector.measure(clock, 500_000, 0.0)
-    expect recognizer.observe(clock, detector.signal, 500_000) is none
+    expect finder.observe(clock, detector.signal, 500_000) is none
   }
 }

@@ -1,7 +1,7 @@
 // One sample's run, from its injection until its last reading has passed the valve.
 import ./collector { Collector, Delay, Rack }
 import ./recognizer { Recognizer }
-import ./units { Blend, Flow, Ticks }
+import ./units { Flow, Ticks }
 
 pub type Phase =
   | recording
@@ -46,11 +46,11 @@ pub fn Run.is_active(self) -> Bool { @phase is :recording | :draining }
 pub fn Run.time(self) -> Size { @collector.readings.size }
 
 // Takes a tick's liquid from the detector.
-pub fn Run.pass(edit self, flow: Flow, signal: Int, blend: Blend) {
+pub fn Run.pass(edit self, flow: Flow, signal: Int, baseline: Int) {
   match @phase {
     :recording => {
-      sighting = @recognizer.observe(@collector.readings.size, signal, blend)
-      @collector.record(flow, signal, @recognizer.baseline, sighting)
+      sighting = @recognizer.observe(@collector.readings.size, signal - baseline)
+      @collector.record(flow, signal, baseline, sighting)
       if @collector.readings.size >= @duration { @phase = :draining }
     }
     :draining => @collector.flush(flow)

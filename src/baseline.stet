@@ -1,0 +1,37 @@
+// Follows the detector's baseline. It sees only what a real instrument would, which is the signal
+// and the blend that was pumped. It goes on between runs, since an ingredient from one run may
+// still be in the detector when the next begins.
+import ./units { Blend, one_percent }
+
+// The most that the baseline can rise, in µAU, by the detector's data sheet. A rise that these
+// don't explain is taken for an ingredient.
+const max_lamp_drift = 4       // each tick
+const max_solvent_drift = 500  // for each 1% that the blend gets stronger
+const min_solvent_drift = 300
+const max_noise = 100  // from the lowest reading to the highest
+
+pub type Baseline {
+  pub readonly level: Int,
+  // These two are of the liquid that was last pumped into the detector.
+  pub readonly blend: Blend,
+  pub readonly height: Size = 0,  // of its signal above the level
+}
+
+// The detector has to be clear of ingredients.
+pub fn Baseline.new(signal: Int, blend: Blend) -> Baseline { Baseline { level: signal, blend } }
+
+// Takes a reading of new liquid, which has this blend.
+pub fn Baseline.follow(edit self, signal: Int, blend: Blend) {
+  @level = min(signal, @level + max_drift(blend - @blend))
+  @blend = blend
+  @height = signal - @level
+}
+
+// Takes a reading while the pump is stopped. The liquid is the same, so any change is drift. To
+// allow for drift by the tick, as `follow` does, would swallow a whole peak in a long stop.
+pub fn Baseline.hold(edit self, signal: Int) { @level = signal - max(@height - max_noise, 0) }
+
+fn max_drift(blend_change: Int) -> Int {
+  per_percent = if blend_change > 0 { max_solvent_drift } else { min_solvent_drift }
+  max_lamp_drift + (per_percent * blend_change).ceil_div(one_percent)
+}
