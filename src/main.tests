@@ -468,6 +468,22 @@ test "the next run collects the rest of a peak that a fault left in the detector
   })
 }
 
+test "a peak that's divided between two runs says so in each" with scenarios {
+  (duration, command) = each(("3.1", "ADVANCE 0"), ("10", "STOP"))
+  with_server(() => {
+    // This ingredient's apex comes at 3.2 minutes.
+    tell(["GRADIENT 0:50 {duration}:50", "PUMP ON", "ADVANCE 5"])
+    expect ask("INJECT 100:50") == "OK run=1"
+    tell(["ADVANCE 3.1", command, "ADVANCE 0.3"])
+    expect status("phase") == "complete"
+    expect rows("PEAKS")[0].ends_with("collected=1.000 waste=0.000 pending=0.000 cut=tail")
+
+    expect ask("INJECT") == "OK run=2"
+    tell(["ADVANCE 1"])
+    expect rows("PEAKS")[0].ends_with("waste=0.000 pending=0.000 cut=front")
+  })
+}
+
 fn with_delay(delay: Int, scenario: fn()) {
   scenarios.run(
     main,
