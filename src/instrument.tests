@@ -1,6 +1,7 @@
 import ./bands { Micrograms }
 import ./collector { Capacity }
 import ./gradient { Point }
+import ./results
 import ./units { Ticks }
 
 type ShortTime = Int where 1 <= it <= 300
@@ -231,5 +232,41 @@ test "an ingredient isn't taken for baseline, however runs and stops divide its 
     reading = instrument.latest().collector.readings[ticks - 1]
     height = F64(reading.signal - reading.baseline) / 1_000.0
     expect instrument.bands.outflow - 1.5 < height < instrument.bands.outflow + 0.11
+  }
+}
+
+type LargeAmount = Int where 100 <= it <= 10_000
+type AroundPeak = Int where 85 <= it <= 240  // ticks, from before any early peak until after it
+
+test "a row of PEAKS has the whole ingredient, or else says that it doesn't" (
+  amount: LargeAmount,
+  release: EarlyRelease,
+  delay: Delay,
+  duration: AroundPeak,
+  interruption: Interruption?,
+) {
+  var instrument = settled_for(ramp(500_000, 500_000, duration), delay)
+  instrument.set_threshold(1_000)
+  instrument.inject([Ingredient { amount, release }])
+  instrument.advance(duration - 1)
+  if interruption is some(early) { instrument.interrupt(early) }
+  while instrument.is_running() { instrument.advance(1) }
+
+  expect_whole_unless_marked(instrument.latest(), amount)
+
+  // The next run gets whatever is left.
+  instrument.set_limit(4_000)
+  instrument.reset()
+  instrument.start_pump()
+  instrument.set_gradient(ramp(500_000, 500_000, 300))
+  instrument.inject([])
+  instrument.advance(300)
+  expect_whole_unless_marked(instrument.latest(), amount)
+}
+
+fn expect_whole_unless_marked(latest: Run, micrograms: Int) {
+  for index, row in results.peak_table(latest).lines()[1..] {
+    if row.contains(" cut=") or row.contains(" missed=") { continue }
+    expect peaks.of(latest)[index].area / 1_000_000 >= micrograms * 95 / 100
   }
 }
