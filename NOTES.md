@@ -3,6 +3,7 @@
 ## Open questions
 SPEC.md is a brief, so these were decided here. The owner may want them otherwise.
 - **What if a peak is recognized after its front has reached the valve?** Then rule 5 isn't kept for that front, which has gone to waste or into the tube of the peak before. It happens when a peak takes more than the line's volume to climb to the threshold, as a broad, low one does even with the usual line. `PEAKS` reports it as `missed`. Preventing it would mean starting a tube at every rise, in case it becomes a peak, which would use up the rack on what's under the threshold.
+- **Should a run go on until its last peak has ended?** It doesn't. It ends with its gradient or at `STOP`, even in the middle of a peak, and that row of `PEAKS` has `cut=tail`. The rest of the peak goes to waste until the next injection, though there are empty tubes. Holding the final blend until the peak is over would collect it, but a run could then outlast its gradient.
 - **Is there a real instrument to match?** None is named, so the protocol, the column's size and the solvents are made up.
 - **When has the column settled?** Once three column volumes of the starting blend have been pumped with no other blend between them.
 - **Can a run go on after a pressure fault?** No. It ends, its results stay readable, and what was still in the plumbing goes to waste.
@@ -15,7 +16,7 @@ SPEC.md is a brief, so these were decided here. The owner may want them otherwis
 2. The pump never pushes against more than the pressure limit. Too much pressure stops it, and it stays stopped until someone resets the fault.
 3. No tube overflows.
 4. What's in a tube is the very liquid that gave the detector readings listed for it, even if the flow changed on the way.
-5. A tube holds one peak only, and no part of a peak goes to waste while there's an empty tube, unless the run is aborted. The first open question has the one case where this isn't met.
+5. A tube holds one peak only, and no part of a peak goes to waste while there's an empty tube, unless the run is aborted. The open questions have the cases where this isn't met.
 6. A drifting baseline is never taken for a peak.
 
 ## Other rules

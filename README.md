@@ -68,7 +68,7 @@ Times are in minutes, volumes in mL, signals in mAU and pressures in bar. A blen
 | `METHOD` | | The settings. |
 | `DETECTOR` | | The signal now, in or out of a run. |
 | `TRACE first` | | Up to 1,000 of the run's readings, which count from 0. Each has its baseline, its peak, and its tube or else `waste` or `pending`. |
-| `PEAKS` | | Each peak's `first` and `last` reading, its tubes, and how much was collected, went to waste or is still in the line. If a peak was recognized after its front had reached the valve, its line ends with `missed`, the volume of that front. It went to waste or with the peak before, and the line's other numbers leave it out. |
+| `PEAKS` | | Each peak's `first` and `last` reading, its tubes, and how much was collected, went to waste or is still in the line. If a peak was recognized after its front had reached the valve, its line ends with `missed`, the volume of that front. It went to waste or with the peak before, and the line's other numbers leave it out. If a peak was in the detector when the readings began or ended, its line ends with `cut=front`, `cut=tail` or `cut=both`, and its numbers are only for the part that was read. |
 | `TUBES` | | Each tube's volume, and its `first` and `last` reading. `from` and `to` are how much had passed the detector since the injection. |
 
 `GRADIENT`, `THRESHOLD` and `RACK` are refused during a run. `FLOW` and `LIMIT` aren't.
@@ -87,12 +87,13 @@ The numbers are those of the rules in NOTES.md. The proofs are about the instrum
 4. **Matching.** At any flows, a tube really received its listed volume: the microliters between its `from` and `to`, which its readings `first` to `last` saw, and no others. A tube that isn't listed is empty. "Really" means by src/plumbing.stet, where each microliter waits its turn in the line and none mix. That the column and the ingredients move by the same flow as the line is only tested.
 5. **Collection.** A tube's readings are all of one peak. While there's an empty tube, none of a peak's readings goes to waste unless the run is aborted, which only a stopped pump does.
 
-   **This stops at the readings that were recognized in time.** If a peak takes more than the line's volume to climb to the threshold, its front has already gone to waste, or into the tube of the peak before. It's proved that the peak then has a `missed` volume, so one without it lost no front. With `--delay 0` and `THRESHOLD 50`, the first peak of `INJECT 100:30 100:50` shows `area=73.739`, `waste=0.000` and `missed=0.700`, where the usual line gives an area of 93.795. Where a front begins is only tested.
+   **This stops at the readings that were recognized in time.** If a peak takes more than the line's volume to climb to the threshold, its front has already gone to waste, or into the tube of the peak before. It's proved that the peak then has a `missed` volume, so one without it lost none of its readings that way. With `--delay 0` and `THRESHOLD 50`, the first peak of `INJECT 100:30 100:50` shows `area=73.739`, `waste=0.000` and `missed=0.700`, where the usual line gives an area of 93.795. Where a front begins is only tested.
 6. **Drift.** A blank on a clean column has no peaks and fills no tubes, whatever the gradient, the flows, the threshold, the noise or the instrument's past. With any sample, drift and noise add at most 0.1 mAU to a reading's height above the baseline.
 
 Of the results:
 - An ingredient that's in the detector keeps its height, within 0.1 mAU, through any stop of the pump, and an injection doesn't move the baseline. With the pump running, the baseline rises no faster than NOTES.md says that drift can.
 - No peak is recognized until a reading is the threshold above the baseline, and every reading that high is in a peak.
+- A row of `PEAKS` without `cut` began after the run's first reading. Unless it's still being read, it lasted until the next peak, or until the signal was under a fifth of the threshold above the baseline.
 - Each reading of a peak is in just one row of `PEAKS`. A row's height is its highest reading's, and its area weighs each reading by its own volume.
 - A row's `collected`, `waste` and `pending` are where its microliters really are, and `TRACE` agrees with them. Once a run has ended, nothing is pending, and its results don't change until the next injection.
 

@@ -7,7 +7,6 @@ import ./detector { Detector }
 import ./gradient { Gradient }
 import ./peaks
 import ./pump { Pump }
-import ./recognizer { Recognizer }
 import ./refusal { Refusal }
 import ./run { Run }
 import ./units { Blend, Flow, PressureLimit, Threshold }
@@ -237,7 +236,7 @@ pub fn Instrument.inject(edit self, sample: [Ingredient]) {
     :ready => @bands.load(sample)
   }
 
-  @run = Run(number, @gradient.duration(), Recognizer(@threshold), @rack, @delay)
+  @run = Run(number, @gradient.duration(), @threshold, @rack, @delay)
   @is_blank = proof_only(is_blank)
 }
 

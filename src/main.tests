@@ -398,7 +398,7 @@ test "a fault in the middle of a peak wastes what was in the line" with scenario
     expect rows("PEAKS")[0].ends_with("tubes=1 collected=0.520 waste=0.000 pending=1.500")
 
     tell(["LIMIT 10", "ADVANCE 1", "LIMIT 400", "RESET", "PUMP ON", "ADVANCE 5"])
-    expect rows("PEAKS")[0].ends_with("tubes=1 collected=0.520 waste=1.500 pending=0.000")
+    expect rows("PEAKS")[0].ends_with("tubes=1 collected=0.520 waste=1.500 pending=0.000 cut=tail")
     expect rows("TUBES") == ["tube=1 peak=1 volume=0.520 first=290 last=300 from=14.500 to=15.020"]
   })
 }
@@ -416,7 +416,7 @@ test "after an abort, TRACE and PEAKS agree that what was in the line is waste" 
 
     tell([command, "ADVANCE 0.01"])
     expect values(rows("TRACE 299"), "tube").join(" ") == "1" + " waste".repeat(30)
-    expect rows("PEAKS")[0].ends_with("collected=0.500 waste=1.500 pending=0.000")
+    expect rows("PEAKS")[0].ends_with("collected=0.500 waste=1.500 pending=0.000 cut=tail")
   })
 }
 

@@ -3,6 +3,9 @@
 import ./collector { Reading }
 import ./run { Run, Volumes }
 
+// The ends of a peak that lie outside its run's readings, so that they're in no tube of this run.
+pub type Cut = front | tail | both
+
 pub data Peak {
   number: Size,
   first: Size,  // These three are readings.
@@ -13,6 +16,7 @@ pub data Peak {
   tubes: List<Size>,
   volumes: Volumes,
   missed: Int,  // microliters before `first` that were recognized too late
+  cut: Cut?,
 }
 
 pub fn of(run: Run) -> List<Peak> {
@@ -26,6 +30,8 @@ pub fn of(run: Run) -> List<Peak> {
   }
 
   claim every peak in result { peak.missed == run.collector.volume_missed(peak.number) }
+
+  claim every peak in result { is_whole_unless_cut(peak, run) }
 
   // No reading of a peak is left out of the table, or is in it twice.
   claim every i, reading in run.collector.readings {
@@ -49,6 +55,7 @@ pub fn of(run: Run) -> List<Peak> {
     }
 
     invariant every peak in peaks { peak.missed == run.collector.volume_missed(peak.number) }
+    invariant every peak in peaks { is_whole_unless_cut(peak, run) }
     invariant every i in 1..peaks.size { peaks[i - 1].last < peaks[i].first }
     invariant every i, reading in readings {
       if i < first and reading.peak is not none {
@@ -76,6 +83,18 @@ spec fn is_measured(peak: Peak, readings: [Reading]) -> Bool {
     and every reading in own {
       reading.peak == peak.number and reading.signal - reading.baseline <= peak.height
     }
+}
+
+// A peak that isn't cut began after the run did. Unless it's still being read, the run saw it end:
+// the next reading is another peak's, or is under a fifth of the threshold.
+spec fn is_whole_unless_cut(peak: Peak, run: Run) -> Bool {
+  has_front = peak.cut is none | some(:tail)
+  has_tail = peak.cut is none | some(:front)
+  has_front == (peak.first > 0) and match run.collector.readings.get(peak.last + 1) {
+    some(next) => has_tail
+      and (next.peak is not none or 5 * (next.signal - next.baseline) < run.recognizer.threshold)
+    none => has_tail == (run.phase is :recording)
+  }
 }
 
 // Each reading counts by its own volume, since the flow may change during a peak.
@@ -120,7 +139,15 @@ fn measure(run: Run, number: Size, first: Size, readings: [Reading]) -> Peak {
     tubes,
     volumes: total_volumes(run, first, first + readings.size),
     missed: run.collector.volume_missed(number),
+    cut: cut_of(first == 0, run.has_ended_at(first + readings.size)),
   }
+}
+
+table cut_of(is_at_start: Bool, is_at_end: Bool) -> Cut? {
+  false | false => none
+  true  | false => :front
+  false | true  => :tail
+  true  | true  => :both
 }
 
 fn total_volumes(run: Run, first: Size, end: Size) -> Volumes {

@@ -1,5 +1,4 @@
 import ./collector { Delay, Rack }
-import ./recognizer { Recognizer }
 import ./units { Flow }
 
 type Signal = Int where 0 <= it <= 60  // mAU
@@ -7,7 +6,7 @@ type ShortLine = Int where 0 <= it <= 300
 
 // Runs these ticks past a threshold of 10 mAU, and drains the line.
 fn run_of(ticks: [(Flow, Signal)], delay: Delay) -> Run {
-  var latest = Run(1, units.max_ticks, Recognizer(10_000), Rack {}, delay)
+  var latest = Run(1, units.max_ticks, 10_000, Rack {}, delay)
   for (flow, signal) in ticks { latest.pass(flow, 1_000 * signal, 0) }
 
   latest.stop()
@@ -23,6 +22,19 @@ test "a peak says how much of its front went into the tube of the peak before" {
   found = of(run_of(signals.map(signal => (Flow(100), signal)), delay))
   expect found.map(peak => peak.missed) == [0, missed]
   expect found.map(peak => peak.volumes.collected) == [200 + missed, 400 - missed]
+}
+
+test "a peak is cut at each end that has no reading beyond it" {
+  cases: List<(List<Signal>, List<Cut?>)> = [
+    ([0, 50, 0], [none]),
+    ([50, 0], [:front]),
+    ([0, 50], [:tail]),
+    ([50], [:both]),
+    ([3, 50, 20, 60, 3], [:front, :tail]),
+  ]
+  for (signals, cuts) in cases {
+    expect of(run_of(signals.map(signal => (Flow(100), signal)), 300)).map(peak => peak.cut) == cuts
+  }
 }
 
 test "what a peak missed is what a long line would have caught" (

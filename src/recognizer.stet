@@ -16,7 +16,7 @@ pub type Recognizer { pub readonly threshold: Threshold, shape: Shape = :flat, p
   claim if @shape is :falling(bottom, _) { bottom >= 0 }
   claim every method { @threshold == old @threshold }
 
-spec fn Recognizer.is_in_peak(self) -> Bool { @shape is :rising(_) | :falling(_, _) }
+pub spec fn Recognizer.is_in_peak(self) -> Bool { @shape is :rising(_) | :falling(_, _) }
 
 pub fn Recognizer.new(threshold: Threshold) -> Recognizer { Recognizer { threshold } }
 

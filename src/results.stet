@@ -78,5 +78,6 @@ fn peak_line(peak: Peak) -> Text {
     "pending={milliliters(peak.volumes.pending)}",
   ]
   if peak.missed > 0 { fields.push("missed={milliliters(peak.missed)}") }
+  if peak.cut is some(cut) { fields.push("cut={cut.name}") }
   fields.join(" ")
 }

@@ -1,7 +1,7 @@
 // One sample's run, from its injection until its last reading has passed the valve.
 import ./collector { Collector, Delay, Rack }
 import ./recognizer { Recognizer }
-import ./units { Flow, Ticks }
+import ./units { Flow, Threshold, Ticks }
 
 pub type Phase =
   | recording
@@ -29,21 +29,31 @@ pub type Run {
   claim every reading in @collector.readings {
     if reading.signal - reading.baseline >= @recognizer.threshold { reading.peak is not none }
   }
+  // A peak's readings go on until it's back near the baseline.
+  claim @recognizer.is_in_peak() == (@collector.readings.last()?.peak is not none)
+  claim every i in 1..@collector.readings.size {
+    if @collector.readings[i - 1].peak is not none and @collector.readings[i].peak is none {
+      5 * (@collector.readings[i].signal - @collector.readings[i].baseline) < @recognizer.threshold
+    }
+  }
 
 pub fn Run.new(
   number: Size,
   duration: Ticks,
-  recognizer: Recognizer,
+  threshold: Threshold,
   rack: Rack,
   delay: Delay,
 ) -> Run {
-  Run { number, duration, recognizer, collector: Collector(rack, delay) }
+  Run { number, duration, recognizer: Recognizer(threshold), collector: Collector(rack, delay) }
 }
 
 pub fn Run.is_active(self) -> Bool { @phase is :recording | :draining }
 
 // There's a reading for each tick.
 pub fn Run.time(self) -> Size { @collector.readings.size }
+
+// Whether the readings have ended, with this many.
+pub fn Run.has_ended_at(self, time: Size) -> Bool { @phase is not :recording and @time() == time }
 
 // Takes a tick's liquid from the detector.
 pub fn Run.pass(edit self, flow: Flow, signal: Int, baseline: Int) {
