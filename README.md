@@ -87,7 +87,9 @@ The numbers are those of the rules in NOTES.md. The proofs are about the instrum
 4. **Matching.** At any flows, a tube really received its listed volume: the microliters between its `from` and `to`, which its readings `first` to `last` saw, and no others. A tube that isn't listed is empty. "Really" means by src/plumbing.stet, where each microliter waits its turn in the line and none mix. That the column and the ingredients move by the same flow as the line is only tested.
 5. **Collection.** A tube's readings are all of one peak. While there's an empty tube, none of a peak's readings goes to waste unless the run is aborted, which only a stopped pump does.
 
-   **This stops at the readings that were recognized in time.** If a peak takes more than the line's volume to climb to the threshold, its front has already gone to waste, or into the tube of the peak before. It's proved that the peak then has a `missed` volume, so one without it lost none of its readings that way. With `--delay 0` and `THRESHOLD 50`, the first peak of `INJECT 100:30 100:50` shows `area=73.739`, `waste=0.000` and `missed=0.700`, where the usual line gives an area of 93.795. Where a front begins is only tested.
+   **This covers only the readings that are listed in the peak.** The rest of an ingredient can still go to waste: what comes out after the run has ended, and a slow tail that's taken for drift. NOTES.md's open questions have examples.
+
+   A front can be lost too. If a peak takes more than the line's volume to climb to the threshold, its front has already gone to waste, or into the tube of the peak before. It's proved that the peak then has a `missed` volume, so one without it lost none of its readings that way. With `--delay 0` and `THRESHOLD 50`, the first peak of `INJECT 100:30 100:50` shows `area=73.739`, `waste=0.000` and `missed=0.700`, where the usual line gives an area of 93.795. Where a front begins is only tested.
 6. **Drift.** A blank on a clean column has no peaks and fills no tubes, whatever the gradient, the flows, the threshold, the noise or the instrument's past. With any sample, drift and noise add at most 0.1 mAU to a reading's height above the baseline.
 
 Of the results:
@@ -98,8 +100,8 @@ Of the results:
 - A row's `collected`, `waste` and `pending` are where its microliters really are, and `TRACE` agrees with them. Once a run has ended, nothing is pending, and its results don't change until the next injection.
 
 ## What's only tested
-- Where a peak begins, where two that overlap are divided, and that one ingredient is one peak.
-- That an area is about the ingredient's amount.
+- Where a peak begins, where two that overlap are divided, and that one ingredient is one peak in a straight gradient.
+- That an area is about the ingredient's amount, for a peak that passes in a minute or so.
 - The list of tubes in a row of `PEAKS`, and that a tube is filled before its peak gets another.
 - The gradient, the ingredients' speeds, and the signal that they give.
 - The protocol, the text of the replies, the clock, and clients that inject at the same time.
@@ -107,4 +109,4 @@ Of the results:
 test/run.stet tries the built server, including the longest run with a full column.
 
 ## What's checked at run time
-Each number in a request is checked against its range. An index or a sum that the compiler can't prove safe is checked where it's used. If that fails during a command, the command changes nothing and its connection is closed.
+Each number in a request is checked against its range. An index or a sum that the compiler can't prove safe is checked where it's used. If that fails during a command, the command changes nothing and its connection is closed. If it fails while the clock is moving the instrument, the server ends.
