@@ -515,3 +515,39 @@ test "a peak that's recognized after its front has gone to waste says so" with s
     expect peak.ends_with(ending)
   })
 }
+
+// ## The end of a run
+
+fn start_run(settings: [Str], injection: Str) {
+  tell(settings)
+  tell(["PUMP ON", "ADVANCE 5"])
+  expect ask(injection) == "OK run=1"
+}
+
+fn finish_run() {
+  while status("state") == "running" { tell(["ADVANCE 10"]) }
+
+  expect status("phase") == "complete"
+}
+
+test "an ingredient in the gradient's last 8 mL is collected" with scenarios {
+  with_server(() => {
+    start_run(["GRADIENT 0:10 10:90"], "INJECT 100:20 1000:80")
+    finish_run()
+    expect rows("PEAKS").map(row => row.cut_text(" area=").1 else "") == [
+      "98.579 first=322 last=368 tubes=1 collected=2.350 waste=0.000 pending=0.000",
+      "998.753 first=1022 last=1087 tubes=2 collected=3.300 waste=0.000 pending=0.000",
+    ]
+    expect status("readings") == "1160"
+  })
+}
+
+test "a peak that's in the detector at the gradient's end is collected whole" with scenarios {
+  with_server(() => {
+    start_run(["GRADIENT 0:50 3.1:50"], "INJECT 100:50")
+    finish_run()
+    expect rows("PEAKS").map(row => row.cut_text(" area=").1 else "")
+      == ["99.528 first=290 last=348 tubes=1 collected=2.950 waste=0.000 pending=0.000"]
+    expect status("readings") == "350"
+  })
+}
