@@ -55,6 +55,17 @@ pub type Instrument {
       identical(@run, old @run)
     }
   }
+  // A run that's left to finish doesn't end while a peak is in the detector, or before the final
+  // blend has got there, unless it has waited 120 min. `advance` is only a series of ticks.
+  claim every method except [advance, stop_run] {
+    if old @run?.phase == :recording
+        and @run is some(latest)
+        and latest.phase is :draining | :complete {
+      latest.time() == @last_point().time + 12_000
+        or (latest.collector.readings.last()?.peak is none
+          and @column.outlet() == @last_point().blend)
+    }
+  }
   // A run in progress has the threshold and the rack that were set, and the instrument's own line.
   claim if @run is some(latest) and latest.is_active() {
     latest.recognizer.threshold == @threshold
@@ -82,6 +93,10 @@ pub type Instrument {
   }
 
 spec fn Instrument.drift(self) -> Int { detector.drift(@clock, @column.outlet()) }
+
+spec fn Instrument.last_point(self) -> gradient.Point {
+  @gradient.points[@gradient.points.size - 1]
+}
 
 spec fn Instrument.can_pump(self) -> Bool {
   @pump.state is :on and 3 * @pump.flow * @column.viscosity() <= 100 * @pump.limit
