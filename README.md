@@ -31,10 +31,10 @@ Type the lines that follow `>`, as in `nc 127.0.0.1 7000`.
     OK
     > DETECTOR
     OK clock=8.50 signal=101.573
-    > ADVANCE 7
+    > ADVANCE 9
     OK
     > STATUS
-    OK state=settling clock=15.50 blend=10.0 pressure=152.1 to_settle=23.000 run=1 phase=complete readings=1000
+    OK state=settling clock=17.50 blend=10.0 pressure=152.7 to_settle=21.000 run=1 phase=complete readings=1160
     > PEAKS
     OK lines=3 run=1 phase=complete
     peak=1 time=3.47 height=97.210 area=98.579 first=322 last=368 tubes=1 collected=2.350 waste=0.000 pending=0.000
@@ -58,7 +58,7 @@ Times are in minutes, volumes in mL, signals in mAU and pressures in bar. A blen
 | `FLOW mL/min` | 5 | 0.1 to 10. |
 | `LIMIT bar` | 400 | 1 to 400. A higher pressure stops the pump, latches a fault and aborts a run. |
 | `RESET` | | Clears a fault, and leaves the pump off. |
-| `GRADIENT time:blend …` | `0:10 20:90` | Straight lines between points, from time 0. The last ends the run, by 240 min. |
+| `GRADIENT time:blend …` | `0:10 20:90` | Straight lines between points, from time 0 until 240 min at the latest. The pump then holds the final blend until the run ends. |
 | `THRESHOLD mAU` | 5 | 1 to 10000. How far above the baseline a peak has to rise. |
 | `RACK tubes mL` | `60 5` | Up to 200 tubes, which each hold from 0.1 to 50 mL. |
 | `INJECT µg:release[:steepness] …` | | Starts a run with an empty rack, once 24 mL of the starting blend has settled the column. With no ingredients, it's a blank. |
@@ -72,6 +72,12 @@ Times are in minutes, volumes in mL, signals in mAU and pressures in bar. A blen
 | `TUBES` | | Each tube's volume, and its `first` and `last` reading. `from` and `to` are how much had passed the detector since the injection. |
 
 `GRADIENT`, `THRESHOLD` and `RACK` are refused during a run. `FLOW` and `LIMIT` aren't.
+
+## When a run ends
+A run goes on `recording` after the gradient's last point, until the last 8 mL pumped were all the final blend and a reading is under a fifth of the threshold above the baseline. So a gradient that ends with a long enough hold needs no more. The line then drains. `STOP`, `PUMP OFF` and a pressure fault do in the hold what they do in the rest of a run.
+
+- **An ingredient that hasn't begun to come out by the last reading isn't waited for.** With the usual method, `INJECT 100:95` is collected, but `INJECT 100:100` lists no peak. It stays on the column, and comes out in a later run or goes to waste between runs. To collect it, end the gradient with a longer hold or a stronger blend.
+- **The readings end in any case 120 min after the last point,** so a run can have 36,000. A peak that's still in the detector then has `cut=tail`.
 
 ## What's simulated
 - **The column** holds 8 mL, so a blend reaches the detector 8 mL after it's pumped. Each mL/min takes 30 bar in the weak solvent, 17 in the strong one, and 48 at 43%.
@@ -87,10 +93,11 @@ The numbers are those of the rules in NOTES.md. The proofs are about the instrum
 4. **Matching.** At any flows, a tube really received its listed volume: the microliters between its `from` and `to`, which its readings `first` to `last` saw, and no others. A tube that isn't listed is empty. "Really" means by src/plumbing.stet, where each microliter waits its turn in the line and none mix. That the column and the ingredients move by the same flow as the line is only tested.
 5. **Collection.** A tube's readings are all of one peak. While there's an empty tube, none of a peak's readings goes to waste unless the run is aborted, which only a stopped pump does.
 
-   **This covers only the readings that are listed in the peak.** The rest of an ingredient can still go to waste: what comes out after the run has ended, and a slow tail that's taken for drift. NOTES.md's open questions have examples.
+   **This covers only the readings that are listed in the peak.** The rest of an ingredient can still go to waste: what comes out after the last reading, and a slow tail that's taken for drift. NOTES.md's open questions have examples.
 
    A front can be lost too. If a peak takes more than the line's volume to climb to the threshold, its front has already gone to waste, or into the tube of the peak before. It's proved that the peak then has a `missed` volume, so one without it lost none of its readings that way. With `--delay 0` and `THRESHOLD 50`, the first peak of `INJECT 100:30 100:50` shows `area=73.739`, `waste=0.000` and `missed=0.700`, where the usual line gives an area of 93.795. Where a front begins is only tested.
 6. **Drift.** A blank on a clean column has no peaks and fills no tubes, whatever the gradient, the flows, the threshold, the noise or the instrument's past. With any sample, drift and noise add at most 0.1 mAU to a reading's height above the baseline.
+7. **The end of a run.** Unless it's stopped or aborted, or 120 min have passed since the gradient's last point, a run's last reading isn't in a peak, and the final blend has reached the detector. The readings end exactly when "When a run ends" says. That the pump delivers the final blend in the hold is only tested.
 
 Of the results:
 - An ingredient that's in the detector keeps its height, within 0.1 mAU, through any stop of the pump, and an injection doesn't move the baseline. With the pump running, the baseline rises no faster than NOTES.md says that drift can.

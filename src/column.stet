@@ -88,6 +88,16 @@ pub fn Column.left_to_settle(self, blend: Blend) -> Int {
   settling_volume - @steady_in(blend)
 }
 
+// Whether the last column volume to be pumped was all this blend.
+pub fn Column.is_flushed_with(self, blend: Blend) -> Bool {
+  claim result == (@blend_at(0) == blend and @steady >= 8_000)
+  claim if result {
+    every depth: Depth { @blend_at(depth) == blend }
+  }
+
+  @steady_in(blend) >= volume
+}
+
 fn Column.steady_in(self, blend: Blend) -> Int {
   if blend == @blend_at(0) { @steady } else { 0 }
 }

@@ -5,7 +5,7 @@ pub data Point { time: Ticks, blend: Blend }
 
 pub type Gradient { pub readonly points: List<Point> } where is_in_order(points)
 
-// A gradient starts at the injection, and its last point ends the run.
+// A gradient starts at the injection.
 fn is_in_order(points: [Point]) -> Bool {
   points.size >= 2
     and points[0].time == 0
@@ -28,11 +28,13 @@ pub fn standard() -> Gradient {
 
 pub fn Gradient.starting_blend(self) -> Blend { @points[0].blend }
 
+pub fn Gradient.final_blend(self) -> Blend { @points[@points.size - 1].blend }
+
 pub fn Gradient.duration(self) -> Ticks { @points[@points.size - 1].time }
 
 // After the last point, the blend stays where it ended.
 pub fn Gradient.blend_at(self, time: Size) -> Blend {
-  next = @points.find_where(point => point.time > time) else return @points[@points.size - 1].blend
+  next = @points.find_where(point => point.time > time) else return @final_blend()
   from = @points[next - 1]
   to = @points[next]
   from.blend + (to.blend - from.blend) * (time - from.time) / (to.time - from.time)

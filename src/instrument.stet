@@ -66,9 +66,10 @@ pub type Instrument {
           and @column.outlet() == @last_point().blend)
     }
   }
-  // A run in progress has the threshold and the rack that were set, and the instrument's own line.
+  // A run in progress has the method that was set, and the instrument's own line.
   claim if @run is some(latest) and latest.is_active() {
-    latest.recognizer.threshold == @threshold
+    latest.duration == @last_point().time
+      and latest.recognizer.threshold == @threshold
       and latest.collector.rack == @rack
       and latest.collector.delay == @delay
   }
@@ -186,6 +187,16 @@ fn Instrument.tick(edit self) {
       and after.collector.readings[before.time()].baseline == @baseline.level
   }
 
+  // From the gradient's last point on, it's the last reading as soon as 8 mL of the final blend
+  // have been pumped and the signal is back at the baseline, or after 120 min. Otherwise the run
+  // goes on.
+  claim if old @run is some(before) and before.phase is :recording and is_safe {
+    held = before.time() + 1 - @last_point().time
+    is_flushed = @column.blend_at(0) == @last_point().blend and @column.steady >= 8_000
+    is_clear = 5 * (@detector.signal - @baseline.level) < @threshold
+    (@run?.phase != :recording) == (held == 12_000 or (held >= 0 and is_flushed and is_clear))
+  }
+
   // With the pump running, the baseline takes in no more than 0.4 mAU a minute, and 0.5 mAU for
   // each 1% more of the strong solvent.
   claim if old @can_pump() {
@@ -210,7 +221,10 @@ fn Instrument.tick(edit self) {
   @detector.measure(@clock, @column.outlet(), @bands.outflow)
   if has_pumped {
     @baseline.follow(@detector.signal, @column.outlet())
-    if edit @run is some(latest) { latest.pass(@pump.flow, @detector.signal, @baseline.level) }
+    is_flushed = @column.is_flushed_with(@gradient.final_blend())
+    if edit @run is some(latest) {
+      latest.pass(@pump.flow, @detector.signal, @baseline.level, is_flushed)
+    }
   } else {
     @baseline.hold(@detector.signal)
     if edit @run is some(latest) { latest.abort() }

@@ -253,6 +253,9 @@ test "a row of PEAKS has the whole ingredient, or else says that it doesn't" (
   while instrument.is_running() { instrument.advance(1) }
 
   expect_whole_unless_marked(instrument.latest(), amount)
+  if interruption is none {
+    expect peaks.of(instrument.latest()).all(peak => peak.cut is none)
+  }
 
   // The next run gets whatever is left.
   instrument.set_limit(4_000)
@@ -268,5 +271,43 @@ fn expect_whole_unless_marked(latest: Run, micrograms: Int) {
   for index, row in results.peak_table(latest).lines()[1..] {
     if row.contains(" cut=") or row.contains(" missed=") { continue }
     expect peaks.of(latest)[index].area / 1_000_000 >= micrograms * 95 / 100
+  }
+}
+
+// This looks at every microliter in the column, where the instrument keeps a count.
+fn Instrument.should_stop_reading(self) -> Bool {
+  end = @gradient.points[@gradient.points.size - 1]
+  time = @latest().time()
+  reading = @latest().collector.readings[time - 1]
+  if time == end.time + 12_000 { return true }
+  if time < end.time or 5 * (reading.signal - reading.baseline) >= @threshold { return false }
+  for depth in reverse 0..8_000 {
+    if @column.blend_at(depth) != end.blend { return false }
+  }
+
+  true
+}
+
+// So few blends that a gradient often ends with a hold, or comes back to an earlier blend.
+type Halves = Int where 0 <= it <= 2
+
+test "the readings end as soon as the column is flushed and the detector is clear" (
+  start: Halves,
+  legs: List<(ShortTime, Halves)>,
+  sample: List<Ingredient>,
+  flows: List<SafeFlow>,
+) {
+  method = gradient_of(
+    500_000 * start,
+    legs.map(((ticks, halves)) => (ticks, Blend(500_000 * halves))),
+  ) else return
+  var instrument = settled_for(method, 1_500)
+  instrument.inject(sample.first_items(4))
+  while instrument.latest().phase is :recording {
+    time = instrument.latest().time()
+    if not flows.is_empty() { instrument.set_flow(flows[time / 50 % flows.size]) }
+    instrument.advance(1)
+    expect (instrument.latest().phase is not :recording) == instrument.should_stop_reading()
+    if time >= method.duration() { expect instrument.column.blend_at(0) == method.final_blend() }
   }
 }

@@ -182,11 +182,14 @@ test "injection is refused until the column has settled, and again after a run" 
     expect refusal_of(each("INJECT 100:30", "GRADIENT 0:10 1:10", "RACK 1 1", "THRESHOLD 9"))
       == "busy"
 
-    // The run takes 10 minutes, and its last 1.5 mL takes 0.3 more to reach the tubes.
+    // The gradient takes 10 minutes, and its final blend takes 1.6 more to reach the detector. The
+    // last 1.5 mL then takes 0.3 to reach the tubes.
     tell(["ADVANCE 5"])
     expect [status("state"), status("phase"), status("blend")] == ["running", "recording", "50.0"]
-    tell(["ADVANCE 5.29"])
-    expect [status("phase"), status("readings"), status("blend")] == ["draining", "1000", "90.0"]
+    tell(["ADVANCE 6.59"])
+    expect [status("phase"), status("readings"), status("blend")] == ["recording", "1159", "90.0"]
+    tell(["ADVANCE 0.3"])
+    expect [status("phase"), status("readings"), status("blend")] == ["draining", "1160", "90.0"]
     tell(["ADVANCE 0.01"])
     expect [status("state"), status("phase"), status("blend")] == ["settling", "complete", "10.0"]
 
@@ -299,7 +302,7 @@ test "a mixture is separated in order of release, and each area is its amount" w
   with_server(() => {
     prepare()
     expect ask("INJECT 300:60 100:20 50:40") == "OK run=1"
-    tell(["ADVANCE 11"])
+    tell(["ADVANCE 12"])
     peaks = rows("PEAKS")
     expect values(peaks, "tubes") == ["1", "2", "3"]
     expect values(peaks, "waste") == ["0.000", "0.000", "0.000"]
@@ -316,7 +319,7 @@ test "README.md's session lists what it shows, and TRACE agrees" with scenarios 
   with_server(() => {
     tell(["GRADIENT 0:10 10:90", "RACK 60 2.5", "PUMP ON", "ADVANCE 5"])
     expect ask("INJECT 100:20 50:40 300:60") == "OK run=1"
-    tell(["ADVANCE 10.5"])
+    tell(["ADVANCE 12.5"])
     peaks = rows("PEAKS")
     expect peaks.map(row => row.cut_text(" tubes=").0) == [
       "peak=1 time=3.47 height=97.210 area=98.579 first=322 last=368",
@@ -343,7 +346,7 @@ test "a peak's time and height are what theory gives" with scenarios {
     // It takes two column volumes, and its deviation is 0.5 mL, so it's 100 / (0.5 × √2π) high.
     tell(["GRADIENT 0:50 10:50", "PUMP ON", "ADVANCE 5"])
     expect ask("INJECT 100:50") == "OK run=1"
-    tell(["ADVANCE 11"])
+    tell(["ADVANCE 12"])
     [peak] = rows("PEAKS") else panic("there's one ingredient")
     expect field(peak, "time") is "3.20" | "3.21"
     expect 79.3 < number(peak, "height") < 79.9
@@ -369,7 +372,7 @@ test "the threshold decides which ingredients are peaks" with scenarios {
   with_server(() => {
     tell(["THRESHOLD {threshold}", "GRADIENT 0:10 10:90", "PUMP ON", "ADVANCE 5"])
     expect ask("INJECT 100:20 50:40 300:60") == "OK run=1"
-    tell(["ADVANCE 11"])
+    tell(["ADVANCE 12"])
     peaks = rows("PEAKS")
     expect values(peaks, "time").join(" ") == times
     expect rows("TUBES").size == peaks.size
@@ -381,7 +384,7 @@ test "peaks that overlap get a tube each, and the table shows when tubes run out
     tell(["RACK 2 5"])
     prepare()
     expect ask("INJECT 100:40 100:43 100:46") == "OK run=1"
-    tell(["ADVANCE 11"])
+    tell(["ADVANCE 12"])
     peaks = rows("PEAKS")
     expect number(peaks[0], "last") + 1.0 == number(peaks[1], "first")
     expect values(peaks, "peak") == ["1", "2", "3"]
@@ -424,12 +427,12 @@ test "an ingredient that one run leaves on the column comes out in the next" wit
   with_server(() => {
     tell(["GRADIENT 0:10 5:20", "PUMP ON", "ADVANCE 5"])
     expect ask("INJECT 100:70") == "OK run=1"
-    tell(["ADVANCE 11"])
+    tell(["ADVANCE 12"])
     expect rows("PEAKS").is_empty()
 
     prepare()
     expect ask("INJECT") == "OK run=2"
-    tell(["ADVANCE 11"])
+    tell(["ADVANCE 12"])
     expect rows("PEAKS").size == 1
     expect ask("PEAKS").starts_with("OK lines=1 run=2 phase=complete\n")
   })
@@ -469,12 +472,12 @@ test "the next run collects the rest of a peak that a fault left in the detector
 }
 
 test "a peak that's divided between two runs says so in each" with scenarios {
-  (duration, command) = each(("3.1", "ADVANCE 0"), ("10", "STOP"))
+  duration = each("3", "3.1", "10")
   with_server(() => {
     // This ingredient's apex comes at 3.2 minutes.
     tell(["GRADIENT 0:50 {duration}:50", "PUMP ON", "ADVANCE 5"])
     expect ask("INJECT 100:50") == "OK run=1"
-    tell(["ADVANCE 3.1", command, "ADVANCE 0.3"])
+    tell(["ADVANCE 3.1", "STOP", "ADVANCE 0.3"])
     expect status("phase") == "complete"
     expect rows("PEAKS")[0].ends_with("collected=1.000 waste=0.000 pending=0.000 cut=tail")
 
@@ -530,13 +533,18 @@ fn finish_run() {
   expect status("phase") == "complete"
 }
 
+// Returns the rows of PEAKS, from the named field on.
+fn peaks_from(name: Str) -> List<Text> {
+  rows("PEAKS").map(row => "{name}={row.cut_text(" {name}=").1 else panic("no {name} in {row}")}")
+}
+
 test "an ingredient in the gradient's last 8 mL is collected" with scenarios {
   with_server(() => {
     start_run(["GRADIENT 0:10 10:90"], "INJECT 100:20 1000:80")
     finish_run()
-    expect rows("PEAKS").map(row => row.cut_text(" area=").1 else "") == [
-      "98.579 first=322 last=368 tubes=1 collected=2.350 waste=0.000 pending=0.000",
-      "998.753 first=1022 last=1087 tubes=2 collected=3.300 waste=0.000 pending=0.000",
+    expect peaks_from("area") == [
+      "area=98.579 first=322 last=368 tubes=1 collected=2.350 waste=0.000 pending=0.000",
+      "area=998.753 first=1022 last=1087 tubes=2 collected=3.300 waste=0.000 pending=0.000",
     ]
     expect status("readings") == "1160"
   })
@@ -546,8 +554,72 @@ test "a peak that's in the detector at the gradient's end is collected whole" wi
   with_server(() => {
     start_run(["GRADIENT 0:50 3.1:50"], "INJECT 100:50")
     finish_run()
-    expect rows("PEAKS").map(row => row.cut_text(" area=").1 else "")
-      == ["99.528 first=290 last=348 tubes=1 collected=2.950 waste=0.000 pending=0.000"]
+    expect peaks_from("area")
+      == ["area=99.528 first=290 last=348 tubes=1 collected=2.950 waste=0.000 pending=0.000"]
     expect status("readings") == "350"
+  })
+}
+
+test "STOP, PUMP OFF and a fault end the hold as they end the rest of a run" with scenarios {
+  (command, phase, volumes) = each(
+    ("STOP", "complete", "collected=1.500 waste=0.000"),
+    ("PUMP OFF", "aborted", "collected=0.000 waste=1.500"),
+    ("LIMIT 10", "aborted", "collected=0.000 waste=1.500"),
+  )
+  with_server(() => {
+    start_run(["GRADIENT 0:50 3.1:50"], "INJECT 100:50")
+    tell(["ADVANCE 3.2"])
+    expect status("phase") == "recording"
+
+    tell([command, "ADVANCE 10"])
+    expect [status("phase"), status("readings")] == [phase, "320"]
+    [peak] = rows("PEAKS") else panic("there's one ingredient")
+    expect field(peak, "last") == "319"
+    expect peak.ends_with("{volumes} pending=0.000 cut=tail")
+  })
+}
+
+test "an ingredient is waited for only if it has begun to come out" with scenarios {
+  cases: List<(Int, Text, List<Text>)> = [
+    (95, "2177", ["first=2102 last=2175 tubes=1 collected=3.700 waste=0.000 pending=0.000"]),
+    (100, "2160", []),
+  ]
+  (release, readings, peaks) = each(cases)
+  with_server(() => {
+    start_run([], "INJECT 100:{release}")
+    finish_run()
+    expect status("readings") == readings
+    expect peaks_from("first") == peaks
+  })
+}
+
+test "a blank ends once 8 mL of the final blend have been pumped" with scenarios {
+  (points, flow, readings) = each(
+    ("0:10 10:90", 5, "1160"),
+    ("0:10 10:90", 2, "1400"),
+    ("0:10 10:90 11:90", 5, "1160"),
+    ("0:10 10:90 12:90", 5, "1200"),
+    ("0:90 10:10", 5, "1160"),
+    ("0:10 5:90 9:90 9.5:80 10:90", 5, "1160"),  // An earlier hold doesn't count,
+    ("0:50 0.01:50", 5, "1"),  // but what was pumped just before the injection does.
+  )
+  with_server(() => {
+    start_run(["GRADIENT {points}"], "INJECT")
+    tell(["FLOW {flow}"])
+    finish_run()
+    expect status("readings") == readings
+  })
+}
+
+test "a peak is cut 120 minutes after the gradient's last point" with scenarios {
+  with_server(() => {
+    start_run(["GRADIENT 0:50 16:50"], "INJECT 10000:75")
+    tell(["ADVANCE 16", "FLOW 0.1"])
+    finish_run()
+    expect status("readings") == "13600"
+    [peak] = rows("PEAKS") else panic("there's one ingredient")
+    expect peak.ends_with(
+      "last=13599 tubes=1,2,3 collected=14.350 waste=0.000 pending=0.000 cut=tail"
+    )
   })
 }

@@ -18,6 +18,9 @@ pub type Recognizer { pub readonly threshold: Threshold, shape: Shape = :flat, p
 
 pub spec fn Recognizer.is_in_peak(self) -> Bool { @shape is :rising(_) | :falling(_, _) }
 
+// Whether the latest reading was on the baseline, and not even at the foot of a peak.
+pub fn Recognizer.is_flat(self) -> Bool { @shape is :flat }
+
 pub fn Recognizer.new(threshold: Threshold) -> Recognizer { Recognizer { threshold } }
 
 // Takes the next reading's height. Peaks are numbered from 1.
@@ -32,6 +35,7 @@ pub fn Recognizer.observe(edit self, reading: Size, height: Int) -> Sighting? {
   // A peak goes on for as long as it's a fifth of the threshold high.
   claim @is_in_peak() == (result is not none)
   claim if old @is_in_peak() { @is_in_peak() == (5 * height >= @threshold) }
+  claim @is_flat() == (5 * height < @threshold)
 
   // A peak's edges are where it's a fifth of the threshold, which is always above the noise.
   if 5 * height < @threshold {

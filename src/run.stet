@@ -3,9 +3,12 @@ import ./collector { Collector, Delay, Rack }
 import ./recognizer { Recognizer }
 import ./units { Flow, Threshold, Ticks }
 
+// How long the readings may go on after the gradient's last point, which is 120 min.
+const max_hold = 12_000
+
 pub type Phase =
-  | recording
-  | draining  // The readings have ended, but some of their liquid is still in the line.
+  | recording  // through the gradient, and then through a hold at its final blend
+  | draining   // The readings have ended, but some of their liquid is still in the line.
   | complete
   | aborted  // The pump stopped first.
 
@@ -20,8 +23,9 @@ pub type Run {
   pub readonly phase: Phase = :recording,
   pub readonly collector: Collector,
   pub readonly recognizer: Recognizer,
-  duration: Ticks,
+  pub readonly duration: Ticks,  // of the gradient
 }
+  claim if @phase is :recording { @time() < @duration + max_hold }
   claim if @phase is :recording { @collector.pumped == @collector.recorded() }
   // A run isn't complete while any of its liquid is in the line.
   claim if @phase is :complete { @collector.at_valve() >= @collector.recorded() }
@@ -55,13 +59,16 @@ pub fn Run.time(self) -> Size { @collector.readings.size }
 // Whether the readings have ended, with this many.
 pub fn Run.has_ended_at(self, time: Size) -> Bool { @phase is not :recording and @time() == time }
 
-// Takes a tick's liquid from the detector.
-pub fn Run.pass(edit self, flow: Flow, signal: Int, baseline: Int) {
+// Takes a tick's liquid from the detector. The column is flushed if it holds only the gradient's
+// final blend.
+pub fn Run.pass(edit self, flow: Flow, signal: Int, baseline: Int, is_flushed: Bool) {
   match @phase {
     :recording => {
       sighting = @recognizer.observe(@collector.readings.size, signal - baseline)
       @collector.record(flow, signal, baseline, sighting)
-      if @collector.readings.size >= @duration { @phase = :draining }
+      held = @collector.readings.size - @duration
+      is_clear = is_flushed and @recognizer.is_flat()
+      if (held >= 0 and is_clear) or held >= max_hold { @phase = :draining }
     }
     :draining => @collector.flush(flow)
     :complete | :aborted => return

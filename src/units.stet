@@ -1,7 +1,7 @@
 // The instrument counts in whole numbers, so that volumes add up exactly. It moves in ticks of
 // 0.01 min, which makes a flow of 0.1 mL/min one microliter a tick.
 
-pub const max_ticks = 24_000  // Four hours, which is the longest run.
+pub const max_ticks = 24_000  // Four hours, which is the longest gradient.
 
 pub type Ticks = Int where 0 <= it <= max_ticks
 pub type Flow = Int where 1 <= it <= 100                  // microliters a tick

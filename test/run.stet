@@ -68,7 +68,9 @@ fn run_the_largest(edit client: listener.Connection) {
 
   var readings = 0
   for page in 0..25 { readings += rows(edit client, "TRACE {page * 1_000}").size }
-  if readings != 24_000 { panic("there are {readings} readings") }
+
+  // The hold takes a minute.
+  if readings != 24_100 { panic("there are {readings} readings") }
 }
 
 fn poll_from_many_clients(port: net.Port) {
