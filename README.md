@@ -113,7 +113,7 @@ Of the results:
 - The gradient, the ingredients' speeds, and the signal that they give.
 - The protocol, the text of the replies, the clock, and clients that inject at the same time.
 
-test/run.stet tries the built server, including the longest run with a full column.
+test/run.stet tries the built server, including the longest gradient and the longest hold with a full column.
 
 ## What's checked at run time
 Each number in a request is checked against its range. An index or a sum that the compiler can't prove safe is checked where it's used. If that fails during a command, the command changes nothing and its connection is closed. If it fails while the clock is moving the instrument, the server ends.

@@ -48,7 +48,7 @@ fn run_by_the_clock(edit client: listener.Connection) {
   if rows(edit client, "PEAKS").size != 3 { panic("there should be three peaks") }
 }
 
-// The longest run, with a full column and the largest rack of the smallest tubes.
+// The longest gradient, with a full column and the largest rack of the smallest tubes.
 fn run_the_largest(edit client: listener.Connection) {
   for request in ["GRADIENT 0:0 240:100", "FLOW 8", "RACK 200 0.1", "THRESHOLD 1", "ADVANCE 240"] {
     _ = ask(edit client, request)
@@ -66,11 +66,30 @@ fn run_the_largest(edit client: listener.Connection) {
   tubes = rows(edit client, "TUBES")
   if tubes.size != 200 or tubes.any(tube => number(tube, "volume") > 0.1) { panic("wrong tubes") }
 
-  var readings = 0
-  for page in 0..25 { readings += rows(edit client, "TRACE {page * 1_000}").size }
+  expect_readings(edit client, 24_100)  // The hold takes a minute.
+}
 
-  // The hold takes a minute.
-  if readings != 24_100 { panic("there are {readings} readings") }
+// The longest gradient and then the longest hold, with 64 ingredients that come out as one peak.
+fn run_the_longest(edit client: listener.Connection) {
+  for request in ["GRADIENT 0:50 240:50", "RACK 200 50", "ADVANCE 10", "FLOW 0.1"] {
+    _ = ask(edit client, request)
+  }
+
+  sample = List.filled_by(64, i => "10000:{55 + i / 5}.{i % 5 * 2}")
+  _ = ask(edit client, "INJECT {sample.join(" ")}")
+  for _ in 0..2 { _ = ask(edit client, "ADVANCE 240") }
+
+  [peak] = rows(edit client, "PEAKS") else panic("there should be one peak")
+  if not peak.ends_with("waste=0.000 pending=0.000 cut=tail") { panic("the peak is {peak}") }
+  [tube] = rows(edit client, "TUBES") else panic("there should be one tube")
+  if number(tube, "volume") != number(peak, "collected") { panic("the tube is {tube}") }
+  expect_readings(edit client, 36_000)
+}
+
+fn expect_readings(edit client: listener.Connection, expected: Int) {
+  var readings = 0
+  for page in 0..37 { readings += rows(edit client, "TRACE {page * 1_000}").size }
+  if readings != expected { panic("there are {readings} readings") }
 }
 
 fn poll_from_many_clients(port: net.Port) {
@@ -94,6 +113,7 @@ fn main() {
   var client = listener.wrap_outgoing(socket.id(), 30s)
   run_by_the_clock(edit client)
   run_the_largest(edit client)
+  run_the_longest(edit client)
   poll_from_many_clients(port)
 
   // On Windows, :term is a kill.
