@@ -623,3 +623,16 @@ test "a peak is cut 120 minutes after the gradient's last point" with scenarios 
     )
   })
 }
+
+// ## Mixed tubes
+
+test "a tube that has the front of the next peak says so" with scenarios {
+  with_server(() => {
+    start_run(["GRADIENT 0:50 30:50"], "INJECT 100:75 100:76.2")
+    finish_run()
+    tubes = rows("TUBES")
+    expect tubes[2]
+      == "tube=3 peak=1 volume=2.500 first=1854 last=1903 from=92.700 to=95.200 mixed=2.250"
+    expect tubes.map(row => row.contains("mixed")) == [false, false, true, false, false]
+  })
+}
