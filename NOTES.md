@@ -2,7 +2,6 @@
 
 ## Open questions
 SPEC.md is a brief, so these were decided here. The owner may want them otherwise.
-- **What if a peak is recognized after its front has reached the valve?** Then rule 5 isn't kept for that front, which has gone to waste or into the tube of the peak before. It happens when a peak takes more than the line's volume to climb to the threshold, as a broad, low one does even with the usual line. `PEAKS` reports it as `missed`. Preventing it would mean starting a tube at every rise, in case it becomes a peak, which would use up the rack on what's under the threshold. The peak before isn't marked, though its tube is then mixed: with `GRADIENT 0:50 30:50` and `INJECT 100:75 100:76.2`, tube 3 is listed for peak 1 and ends with 2.25 mL of peak 2. With `--delay 4000`, neither peak misses anything.
 - **How much of a slow peak may be taken for drift?** Under a peak, the baseline climbs as fast as drift could, which keeps rule 6 but sends a slow peak's tail to waste, with no mark in `PEAKS`. With `GRADIENT 0:50 240:50` and `FLOW 1`, `INJECT 100:75` has an area of 44, and about 15% of it follows its last tube to waste. `INJECT 60:75` is nearly 9 mAU high, and isn't a peak at all. Assuming less drift under a peak would keep the tail, but could collect drift with it.
 - **May one ingredient be two peaks?** It is if the blend starts to climb just after its apex, since that speeds up its tail and the signal rises again. A ramp is enough: `GRADIENT 0:50 16.2:50 21.2:100` splits `INJECT 10000:75`. Both parts are collected. To join them, the instrument would have to know the sample.
 - **Is there a real instrument to match?** None is named, so the protocol, the column's size and the solvents are made up.
@@ -20,10 +19,11 @@ SPEC.md is a brief, so these were decided here. The owner may want them otherwis
 5. A tube holds one peak only, and no part of a peak goes to waste while there's an empty tube, unless the run is aborted. The open questions have the cases where this isn't met.
 6. A drifting baseline is never taken for a peak.
 7. A run that I let finish never ends while a peak is in the detector, or before the final blend has got there, unless it has waited 120 min.
+8. A tube without `mixed` has nothing of any peak but the one listed for it, as the instrument divided them.
 
 ## Other rules
 - A peak reaches out to where it's a fifth of the threshold above the baseline. Two that overlap are divided at the valley, if the signal falls and rises again by the threshold. Otherwise they're one peak.
-- A peak that's recognized late begins with the first reading that's still in the line. What had passed the valve stays with the waste, or with the peak before, and is reported as `missed`. A `pending` reading's peak may still change.
+- No tube starts at a mere rise, since that would use up the rack on what's under the threshold. So a peak that's recognized late begins with the first reading that's still in the line. What had passed the valve stays with the waste, or with the peak before, and is reported as `missed`. A `pending` reading's peak may still change.
 - A rise that drift could explain (0.4 mAU a minute, and 0.5 mAU for each 1% of blend) is taken as baseline. So areas are low: by about 2% in README.md's session, and by half or more for a slow, low peak.
 - A tube gets whole readings, so it may be left up to one reading short of full. Only an abort leaves part of a reading in a tube, which `TRACE` still lists for that tube.
 - The 8 mL of the final blend that a run waits for include what was pumped before the injection. So a run at one blend ends with its gradient, however short, if the detector is clear then.

@@ -69,7 +69,7 @@ Times are in minutes, volumes in mL, signals in mAU and pressures in bar. A blen
 | `DETECTOR` | | The signal now, in or out of a run. |
 | `TRACE first` | | Up to 1,000 of the run's readings, which count from 0. Each has its baseline, its peak, and its tube or else `waste` or `pending`. |
 | `PEAKS` | | Each peak's `first` and `last` reading, its tubes, and how much was collected, went to waste or is still in the line. If a peak was recognized after its front had reached the valve, its line ends with `missed`, the volume of that front. It went to waste or with the peak before, and the line's other numbers leave it out. If a peak was in the detector when the readings began or ended, its line ends with `cut=front`, `cut=tail` or `cut=both`, and its numbers are only for the part that was read. |
-| `TUBES` | | Each tube's volume, and its `first` and `last` reading. `from` and `to` are how much had passed the detector since the injection. |
+| `TUBES` | | Each tube's volume, and its `first` and `last` reading. `from` and `to` are how much had passed the detector since the injection. If a tube has any of a later peak's `missed` front, its line ends with `mixed`, the volume of that front that's in it now. That shows from the moment that the later peak is recognized. |
 
 `GRADIENT`, `THRESHOLD` and `RACK` are refused during a run. `FLOW` and `LIMIT` aren't.
 
@@ -91,13 +91,14 @@ The numbers are those of the rules in NOTES.md. The proofs are about the instrum
 2. **Pressure.** Neither solvent nor ingredients move unless the pump is on and within its limit. Too much pressure latches a fault. The only command that clears it is `RESET`, and the only one that changes the limit is `LIMIT`. The viscosity that the pressure comes from is only tested.
 3. **Overflow.** No more falls into a tube than its capacity, and no more tubes are used than the rack has.
 4. **Matching.** At any flows, a tube really received its listed volume: the microliters between its `from` and `to`, which its readings `first` to `last` saw, and no others. A tube that isn't listed is empty. "Really" means by src/plumbing.stet, where each microliter waits its turn in the line and none mix. That the column and the ingredients move by the same flow as the line is only tested.
-5. **Collection.** A tube's readings are all of one peak. While there's an empty tube, none of a peak's readings goes to waste unless the run is aborted, which only a stopped pump does.
+5. **Collection.** A tube's readings are all listed in one peak. While there's an empty tube, none of a peak's readings goes to waste unless the run is aborted, which only a stopped pump does.
 
    **This covers only the readings that are listed in the peak.** The rest of an ingredient can still go to waste: what comes out after the last reading, and a slow tail that's taken for drift. NOTES.md's open questions have examples.
 
    A front can be lost too. If a peak takes more than the line's volume to climb to the threshold, its front has already gone to waste, or into the tube of the peak before. It's proved that the peak then has a `missed` volume, so one without it lost none of its readings that way. With `--delay 0` and `THRESHOLD 50`, the first peak of `INJECT 100:30 100:50` shows `area=73.739`, `waste=0.000` and `missed=0.700`, where the usual line gives an area of 93.795. Where a front begins is only tested.
 6. **Drift.** A blank on a clean column has no peaks and fills no tubes, whatever the gradient, the flows, the threshold, the noise or the instrument's past. With any sample, drift and noise add at most 0.1 mAU to a reading's height above the baseline.
 7. **The end of a run.** Unless it's stopped or aborted, or 120 min have passed since the gradient's last point, a run's last reading isn't in a peak, and the final blend has reached the detector. The readings end exactly when "When a run ends" says. That the pump delivers the final blend in the hold is only tested.
+8. **Mixing.** A tube's `mixed` is exactly how many of the microliters in it are of another peak, as the instrument has divided the peaks so far, however late it recognized them. So a tube without `mixed` has nothing of any peak but its own. Where peaks are divided is only tested, and ingredients that overlap are still in each other's peaks.
 
 Of the results:
 - An ingredient that's in the detector keeps its height, within 0.1 mAU, through any stop of the pump, and an injection doesn't move the baseline. With the pump running, the baseline rises no faster than NOTES.md says that drift can.

@@ -29,16 +29,25 @@ pub data Reading {
 pub data Tube { peak: Size, first: Size, last: Size }
 
 // What's listed for a tube. It has the positions from..to.
-pub data Fraction { peak: Size, volume: Int, first: Size, last: Size, from: Int, to: Int }
+pub data Fraction {
+  peak: Size,
+  volume: Int,
+  first: Size,
+  last: Size,
+  from: Int,
+  to: Int,
+  mixed: Int,  // microliters of the volume that are a later peak's missed front
+}
 
 pub type Collector {
   pub readonly rack: Rack,
   pub readonly delay: Delay,
   pub readonly readings: List<Reading> = [],
   pub readonly tubes: List<Tube> = [],
-  pub readonly pumped: Int = 0,    // microliters through the detector
-  pub readonly routed: Size = 0,   // how many readings have reached the valve
-  missed: Map<Size, Int> = Map(),  // microliters, by peak
+  pub readonly pumped: Int = 0,     // microliters through the detector
+  pub readonly routed: Size = 0,    // how many readings have reached the valve
+  missed: Map<Size, Int> = Map(),   // microliters, by peak
+  strays: Map<Size, Size> = Map(),  // for each reading that was missed, the peak that missed it
   // Each reading's peak by the sightings alone, however late they came.
   sighted: ProofOnly<List<Size?>> = proof_only([]),
   // Where each microliter really is.
@@ -54,6 +63,7 @@ pub type Collector {
   claim @sighted.size == @readings.size and every i, peak in @sighted {
     peak == @readings[i].peak or (peak is some(late) and @missed.has(late))
   }
+  claim is_traced(@sighted, @readings, @strays, @routed)
   claim every _, volume in @missed { volume > 0 }
   // A reading is routed exactly when the whole line has been pumped since it began.
   claim every i, reading in @readings { (i < @routed) == (reading.from + @delay < @pumped) }
@@ -98,6 +108,20 @@ spec fn is_collected(readings: [Reading], tubes: [Tube], routed: Int, rack: Rack
   tubes.size == rack.tubes or every i, reading in readings {
     if i < routed and reading.peak is not none { reading.tube is not none }
   }
+}
+
+// Only a stray is listed outside the peak that it was sighted in, and it has reached the valve.
+spec fn is_traced(
+  sighted: [Size?],
+  readings: [Reading],
+  strays: Map<Size, Size>,
+  routed: Int,
+) -> Bool {
+  sighted.size == readings.size
+    and every i, peak in sighted {
+      if i < routed and strays.has(i) { peak == strays.get(i) } else { peak == readings[i].peak }
+    }
+    and every i, _ in strays { i < routed }
 }
 
 pub fn Collector.new(rack: Rack, delay: Delay) -> Collector {
@@ -154,11 +178,41 @@ pub fn Collector.fraction(self, tube: Size) -> Fraction {
       and @readings[i].peak == result.peak
   }
 
+  // Those that were later sighted in another peak are counted, so a tube with none is pure.
+  claim result.mixed == drops.count(drop => is_foreign(drop, result.peak, @sighted))
+  claim if result.mixed == 0 {
+    every drop in drops { drop.seen_by is some(i) and @sighted[i] == result.peak }
+  }
+
   proof tube_has_its_stretch(self, tube)
   Tube { peak, first, last } = @tubes[tube]
   volume = @volume_in(tube)
   from = @readings[first].from
-  Fraction { peak, volume, first, last, from, to: from + volume }
+  Fraction { peak, volume, first, last, from, to: from + volume, mixed: @volume_mixed(tube) }
+}
+
+spec fn is_foreign(drop: plumbing.Drop, peak: Size, sighted: [Size?]) -> Bool {
+  drop.seen_by is some(i) and i < sighted.size and sighted[i] != peak
+}
+
+// A reading counts only as far as it has passed the valve.
+fn Collector.volume_mixed(self, tube: Size) -> Int {
+  require tube < @tubes.size
+
+  spec drops = @liquid.drops_in(tube)
+  claim result == drops.count(drop => is_foreign(drop, @tubes[tube].peak, @sighted))
+
+  Tube { peak, first, last } = @tubes[tube]
+  proof tube_has_its_stretch(self, tube)
+  var mixed = 0
+  for index in first..last + 1 {
+    invariant mixed == foreign_before(self, tube, index)
+
+    proof reading_is_foreign_whole(self, tube, index)
+    if @strays.get(index) is some(owner) and owner != peak { mixed += @volume_passed(index) }
+  }
+
+  mixed
 }
 
 // No more falls into a tube than it holds, and nothing into one that isn't listed.
@@ -245,11 +299,27 @@ fn Collector.mark_front(edit self, seen: Sighting) {
 
   for i in max(seen.since, @routed)..@readings.size { @readings[i].peak = seen.peak }
   if seen.since < @routed {
+    mark_strays(edit @strays, seen, @routed)
     @missed.get_or_insert(seen.peak, 0) += @readings[@routed - 1].to - @readings[seen.since].from
   }
 
   spec front = min(seen.since, @sighted.size)
   @sighted = proof_only(@sighted[..front] + @sighted[front..].map(_ => some(seen.peak)))
+}
+
+// The readings before `routed` have reached the valve, so they can't join the sighted peak.
+fn mark_strays(edit strays: Map<Size, Size>, seen: Sighting, routed: Size) {
+  claim every i: Size {
+    strays.get(i) == if seen.since <= i < routed { some(seen.peak) } else { (old strays).get(i) }
+  }
+
+  for next in seen.since..routed {
+    invariant every i: Size {
+      strays.get(i) == if seen.since <= i < next { some(seen.peak) } else { (old strays).get(i) }
+    }
+
+    strays[next] = seen.peak
+  }
 }
 
 // Takes a tick's liquid that isn't part of the run, which pushes the last readings to the valve.
@@ -272,7 +342,8 @@ fn route_arrivals(
   routed: Size,
   at_valve: Int,
 ) -> Size {
-  claim readings.size == old readings.size
+  proved require routed <= readings.size
+  claim routed <= result <= readings.size and readings.size == old readings.size
   claim every i, before in old readings {
     readings[i] == Reading { ..before, tube: readings[i].tube }
   }

@@ -636,3 +636,48 @@ test "a tube that has the front of the next peak says so" with scenarios {
     expect tubes.map(row => row.contains("mixed")) == [false, false, true, false, false]
   })
 }
+
+test "no tube is mixed if the line is long enough for the front" with scenarios {
+  with_delay(4_000, () => {
+    start_run(["GRADIENT 0:50 30:50"], "INJECT 100:75 100:76.2")
+    finish_run()
+    expect values(rows("TUBES"), "peak").has("2")
+    expect mixed_tubes().is_empty()
+  })
+}
+
+// Returns "tube:volume" for each tube that's marked.
+fn mixed_tubes() -> List<Text> {
+  rows("TUBES")
+    .filter(row => row.contains("mixed"))
+    .map(row => "{field(row, "tube")}:{field(row, "mixed")}")
+}
+
+test "each tube that a front went into is marked, as soon as its peak is recognized"
+    with scenarios {
+  with_server(() => {
+    start_run(["GRADIENT 0:50 30:50", "RACK 60 1"], "INJECT 100:75 100:76.2")
+    tell(["ADVANCE 19.34"])
+    expect rows("PEAKS").size == 1 and mixed_tubes().is_empty()
+
+    tell(["ADVANCE 0.01"])
+    expect rows("PEAKS").size == 2 and mixed_tubes() == ["11:0.750", "12:1.000", "13:0.500"]
+
+    finish_run()
+    expect rows("TUBES").size == 20 and mixed_tubes() == ["11:0.750", "12:1.000", "13:0.500"]
+  })
+}
+
+test "a tube is mixed only by the part of a front that has fallen into it" with scenarios {
+  (command, mixed) = each(("STOP", "3:2.350"), ("PUMP OFF", "3:2.345"))
+  with_delay(1_480, () => {
+    // The flow drops just before the peak is recognized, so 5 µL of its front are still to come.
+    start_run(["GRADIENT 0:50 30:50"], "INJECT 100:75 100:76.2")
+    tell(["ADVANCE 19.34", "FLOW 2.5", "ADVANCE 0.03"])
+    expect field(rows("PEAKS")[1], "missed") == "2.350"
+    expect mixed_tubes() == ["3:2.345"]
+
+    tell([command, "PUMP ON", "ADVANCE 20"])
+    expect mixed_tubes() == [mixed]
+  })
+}

@@ -49,7 +49,7 @@ pub fn tubes(run: Run) -> Text {
 
 fn tube_line(run: Run, index: Size) -> Text {
   fraction = run.collector.fraction(index)
-  fields = [
+  var fields: List<Text> = [
     "tube={index + 1}",
     "peak={fraction.peak}",
     "volume={milliliters(fraction.volume)}",
@@ -58,6 +58,7 @@ fn tube_line(run: Run, index: Size) -> Text {
     "from={milliliters(fraction.from)}",
     "to={milliliters(fraction.to)}",
   ]
+  if fraction.mixed > 0 { fields.push("mixed={milliliters(fraction.mixed)}") }
   fields.join(" ")
 }
 

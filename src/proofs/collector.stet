@@ -89,3 +89,30 @@ proof fn reading_is_split_at_valve(collector: Collector, index: Size) {
     (if own.tube is none { own.from } else { own.to }) + collector.delay,
   )
 }
+
+// How many of a tube's foreign drops were seen before a reading.
+spec fn foreign_before(collector: Collector, tube: Size, index: Int) -> Int {
+  require tube < collector.tubes.size
+
+  collector.liquid.drops_in(tube).count(
+    drop => is_foreign(drop, collector.tubes[tube].peak, collector.sighted)
+      and drop.seen_by is some(i)
+      and i < index
+  )
+}
+
+proof fn reading_is_foreign_whole(collector: Collector, tube: Size, index: Size) {
+  require tube < collector.tubes.size
+  require collector.tubes[tube].first <= index <= collector.tubes[tube].last
+
+  spec own = collector.readings[index]
+  spec passed = min(own.to, collector.pumped - collector.delay) - own.from
+  claim foreign_before(collector, tube, index + 1)
+    == foreign_before(collector, tube, index)
+      + if collector.sighted[index] == collector.tubes[tube].peak { 0 } else { passed }
+
+  tube_has_its_stretch(collector, tube)
+  readings_are_in_order(collector.readings)
+  spec start = own.from - collector.readings[collector.tubes[tube].first].from
+  count_is_span(collector.liquid.drops_in(tube), drop => drop.is_of(index), start, start + passed)
+}
