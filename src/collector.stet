@@ -342,8 +342,13 @@ fn route_arrivals(
   routed: Size,
   at_valve: Int,
 ) -> Size {
-  proved require routed <= readings.size
+  // These spare the callers' proofs a long search.
+  proved require routed <= readings.size and is_unbroken(readings)
+  proved require is_matched(readings, tubes, routed) and is_within(readings, tubes, rack)
+  proved require is_collected(readings, tubes, routed, rack)
   claim routed <= result <= readings.size and readings.size == old readings.size
+  claim is_matched(readings, tubes, result) and is_within(readings, tubes, rack)
+  claim is_collected(readings, tubes, result, rack)
   claim every i, before in old readings {
     readings[i] == Reading { ..before, tube: readings[i].tube }
   }
