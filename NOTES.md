@@ -1,28 +1,30 @@
 # Notes
 
 ## Open questions
-SPEC.md is a brief, so these were decided here. The owner may want them otherwise.
-- **How much of a slow peak may be taken for drift?** Under a peak, the baseline climbs as fast as drift could, which keeps rule 6 but sends a slow peak's tail to waste, with no mark in `PEAKS`. With `GRADIENT 0:50 240:50` and `FLOW 1`, `INJECT 100:75` has an area of 44, and about 15% of it follows its last tube to waste. `INJECT 60:75` is nearly 9 mAU high, and isn't a peak at all. Assuming less drift under a peak would keep the tail, but could collect drift with it.
-- **May one ingredient be two peaks?** It is if the blend starts to climb just after its apex, since that speeds up its tail and the signal rises again. A ramp is enough: `GRADIENT 0:50 16.2:50 21.2:100` splits `INJECT 10000:75`. Both parts are collected. To join them, the instrument would have to know the sample.
-- **Is there a real instrument to match?** None is named, so the protocol, the column's size and the solvents are made up.
-- **When has the column settled?** Once three column volumes of the starting blend have been pumped with no other blend between them.
-- **Can a run go on after a pressure fault?** No. It ends, its results stay readable, and what was still in the plumbing goes to waste.
-- **What happens when the tubes run out?** The run goes on, and the rest goes to waste. The table of peaks says how much.
-- **Who changes the rack?** Each injection gets an empty one, and replaces the last run's results. Nothing survives a restart.
-- **Who may drive the instrument?** Anyone who can connect. All clients share one instrument.
+None. The owner has kept what happens at a fault, and when the tubes run out, only for now.
 
 ## Rules that must always hold
 1. My sample is never injected until the column has settled in the starting blend.
 2. The pump never pushes against more than the pressure limit. Too much pressure stops it, and it stays stopped until someone resets the fault.
 3. No tube overflows.
 4. What's in a tube is the very liquid that gave the detector readings listed for it, even if the flow changed on the way.
-5. A tube holds one peak only, and no part of a peak goes to waste while there's an empty tube, unless the run is aborted. The open questions have the cases where this isn't met.
+5. A tube holds one peak only, and no part of a peak goes to waste while there's an empty tube, with these exceptions:
+   - A front that reached the valve before its peak was recognized is `missed`. It went to waste, or into tubes of the peak before, which are then `mixed`.
+   - What's still in the line when a run is aborted goes to waste.
+   - A run collects only what passes the detector during its readings. So a peak is `cut` if it began before the injection, or outlasts a `STOP`, an abort or the wait of 120 min. An ingredient that hasn't begun to come out by the last reading isn't waited for.
+   - Rule 6 comes first, so part of a slow peak, or all of a low one, may be taken for drift and go to waste with no mark.
 6. A drifting baseline is never taken for a peak.
 7. A run that I let finish never ends while a peak is in the detector, or before the final blend has got there, unless it has waited 120 min.
 8. A tube without `mixed` has nothing of any peak but the one listed for it, as the instrument divided them.
 
 ## Other rules
+- The protocol, the column's size and the solvents are made up, and match no real instrument.
+- The column has settled once three column volumes of the starting blend have been pumped with no other blend between them.
+- A run can't go on after a pressure fault, but its results stay readable.
+- When the tubes run out, the run goes on, and the rest goes to waste. The table of peaks says how much.
+- Each injection replaces the last run's results. Nothing survives a restart.
 - A peak reaches out to where it's a fifth of the threshold above the baseline. Two that overlap are divided at the valley, if the signal falls and rises again by the threshold. Otherwise they're one peak.
+- One ingredient may be two peaks, if the blend starts to climb just after its apex and speeds up its tail. `GRADIENT 0:50 16.2:50 21.2:100` splits `INJECT 10000:75`. Both parts are collected.
 - No tube starts at a mere rise, since that would use up the rack on what's under the threshold. So a peak that's recognized late begins with the first reading that's still in the line. What had passed the valve stays with the waste, or with the peak before, and is reported as `missed`. A `pending` reading's peak may still change.
 - A rise that drift could explain (0.4 mAU a minute, and 0.5 mAU for each 1% of blend) is taken as baseline. So areas are low: by about 2% in README.md's session, and by half or more for a slow, low peak.
 - A tube gets whole readings, so it may be left up to one reading short of full. Only an abort leaves part of a reading in a tube, which `TRACE` still lists for that tube.

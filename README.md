@@ -79,6 +79,9 @@ A run goes on `recording` after the gradient's last point, until the last 8 mL p
 - **An ingredient that hasn't begun to come out by the last reading isn't waited for.** With the usual method, `INJECT 100:95` is collected, but `INJECT 100:100` lists no peak. It stays on the column, and comes out in a later run or goes to waste between runs. To collect it, end the gradient with a longer hold or a stronger blend.
 - **The readings end in any case 120 min after the last point,** so a run can have 36,000. A peak that's still in the detector then has `cut=tail`.
 
+## Slow peaks
+Drift is never taken for a peak, so under a peak the baseline climbs as fast as drift could. Part of a slow peak is then taken for drift. Its area is low, and its tail goes to waste with no mark in `PEAKS`. How much is lost depends on when the sample is injected, since the baseline wanders through each hour. With `GRADIENT 0:50 240:50` and `FLOW 1`, `INJECT 100:75` has an area of 44 to 84 over an hour of injection times, and at some of them `INJECT 60:75` isn't a peak at all.
+
 ## What's simulated
 - **The column** holds 8 mL, so a blend reaches the detector 8 mL after it's pumped. Each mL/min takes 30 bar in the weak solvent, 17 in the strong one, and 48 at 43%.
 - **An ingredient** is 1 to 10000 µg, and travels at 1 / (1 + k) of the solvent's speed, where log₁₀ k = steepness × (release − blend) / 100. The release is a blend, and the steepness is from 1 to 20, or 4 if it's left out.
@@ -93,9 +96,9 @@ The numbers are those of the rules in NOTES.md. The proofs are about the instrum
 4. **Matching.** At any flows, a tube really received its listed volume: the microliters between its `from` and `to`, which its readings `first` to `last` saw, and no others. A tube that isn't listed is empty. "Really" means by src/plumbing.stet, where each microliter waits its turn in the line and none mix. That the column and the ingredients move by the same flow as the line is only tested.
 5. **Collection.** A tube's readings are all listed in one peak. While there's an empty tube, none of a peak's readings goes to waste unless the run is aborted, which only a stopped pump does.
 
-   **This covers only the readings that are listed in the peak.** The rest of an ingredient can still go to waste: what comes out after the last reading, and a slow tail that's taken for drift. NOTES.md's open questions have examples.
+   **This covers only the readings that are listed in the peak.** The rest of an ingredient can still go to waste: what comes out after the last reading, and a slow tail that's taken for drift. "When a run ends" and "Slow peaks" have examples.
 
-   A front can be lost too. If a peak takes more than the line's volume to climb to the threshold, its front has already gone to waste, or into the tube of the peak before. It's proved that the peak then has a `missed` volume, so one without it lost none of its readings that way. With `--delay 0` and `THRESHOLD 50`, the first peak of `INJECT 100:30 100:50` shows `area=73.739`, `waste=0.000` and `missed=0.700`, where the usual line gives an area of 93.795. Where a front begins is only tested.
+   A front can be lost too. If a peak takes more than the line's volume to climb to the threshold, its front has already gone to waste, or into tubes of the peak before, which are then `mixed`. It's proved that the peak then has a `missed` volume, so one without it lost none of its readings that way. With `--delay 0` and `THRESHOLD 50`, the first peak of `INJECT 100:30 100:50` shows `area=73.739`, `waste=0.000` and `missed=0.700`, where the usual line gives an area of 93.795. Where a front begins is only tested.
 6. **Drift.** A blank on a clean column has no peaks and fills no tubes, whatever the gradient, the flows, the threshold, the noise or the instrument's past. With any sample, drift and noise add at most 0.1 mAU to a reading's height above the baseline.
 7. **The end of a run.** Unless it's stopped or aborted, or 120 min have passed since the gradient's last point, a run's last reading isn't in a peak, and the final blend has reached the detector. The readings end exactly when "When a run ends" says. That the pump delivers the final blend in the hold is only tested.
 8. **Mixing.** A tube's `mixed` is exactly how many of the microliters in it are of another peak, as the instrument has divided the peaks so far, however late it recognized them. So a tube without `mixed` has nothing of any peak but its own. Where peaks are divided is only tested, and ingredients that overlap are still in each other's peaks.

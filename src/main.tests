@@ -366,6 +366,17 @@ test "a peak's area is its amount, though the flow changes during it" with scena
   })
 }
 
+test "how much of a slow peak is taken for drift depends on when it's injected" with scenarios {
+  (minutes, area) = each((34, 84.0), (64, 44.0))
+  with_server(() => {
+    tell(["GRADIENT 0:50 240:50", "FLOW 1", "PUMP ON", "ADVANCE {minutes}"])
+    expect ask("INJECT 100:75") == "OK run=1"
+    tell(["ADVANCE 100"])
+    [peak] = rows("PEAKS") else panic("there's one ingredient")
+    expect number(peak, "area").round() == area
+  })
+}
+
 test "the threshold decides which ingredients are peaks" with scenarios {
   // This is README.md's session, whose ingredients are about 97, 44 and 259 mAU high.
   (threshold, times) = each((43, "3.47 5.64 8.08"), (45, "3.47 8.08"), (100, "8.08"), (260, ""))
