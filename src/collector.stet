@@ -313,13 +313,7 @@ fn mark_strays(edit strays: Map<Size, Size>, seen: Sighting, routed: Size) {
     strays.get(i) == if seen.since <= i < routed { some(seen.peak) } else { (old strays).get(i) }
   }
 
-  for next in seen.since..routed {
-    invariant every i: Size {
-      strays.get(i) == if seen.since <= i < next { some(seen.peak) } else { (old strays).get(i) }
-    }
-
-    strays[next] = seen.peak
-  }
+  for next in seen.since..routed { strays[next] = seen.peak }
 }
 
 // Takes a tick's liquid that isn't part of the run, which pushes the last readings to the valve.
