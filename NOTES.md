@@ -24,7 +24,7 @@ None. The owner has kept what happens at a fault, and when the tubes run out, on
 - When the tubes run out, the run goes on, and the rest goes to waste. The table of peaks says how much.
 - Each injection replaces the last run's results. Nothing survives a restart.
 - A peak reaches out to where it's a fifth of the threshold above the baseline. Two that overlap are divided at the valley, if the signal falls and rises again by the threshold. Otherwise they're one peak.
-- One ingredient may be two peaks, if the blend starts to climb just after its apex and speeds up its tail. `GRADIENT 0:50 16.2:50 21.2:100` splits `INJECT 10000:75`. Both parts are collected.
+- One ingredient may be two peaks, if the blend starts to climb just after its apex and speeds up its tail. `GRADIENT 0:50 16.2:50 21.2:100` splits `INJECT 10000:75`. A low peak is also split if a steep ramp reaches the detector with it, since its middle is then taken for drift. Both parts are collected.
 - No tube starts at a mere rise, since that would use up the rack on what's under the threshold. So a peak that's recognized late begins with the first reading that's still in the line. What had passed the valve stays with the waste, or with the peak before, and is reported as `missed`. A `pending` reading's peak may still change.
 - A rise that drift could explain (0.4 mAU a minute, and 0.5 mAU for each 1% of blend) is taken as baseline. So areas are low: by about 2% in README.md's session, and by half or more for a slow, low peak.
 - A tube gets whole readings, so it may be left up to one reading short of full. Only an abort leaves part of a reading in a tube, which `TRACE` still lists for that tube.

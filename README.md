@@ -111,7 +111,7 @@ Of the results:
 - A row's `collected`, `waste` and `pending` are where its microliters really are, and `TRACE` agrees with them. Once a run has ended, nothing is pending, and its results don't change until the next injection.
 
 ## What's only tested
-- Where a peak begins, where two that overlap are divided, and that one ingredient is one peak in a straight gradient.
+- Where a peak begins, where two that overlap are divided, and that one ingredient is one peak until a straight gradient's last point. In the hold, or in another gradient, it may be two.
 - That an area is about the ingredient's amount, for a peak that passes in a minute or so.
 - The list of tubes in a row of `PEAKS`, and that a tube is filled before its peak gets another.
 - The gradient, the ingredients' speeds, and the signal that they give.

@@ -111,12 +111,17 @@ test "drift is no peak after a sample has come out, though the flow changes" (
   expect peak.last < 120
 }
 
+// Counts those that are recognized by the gradient's last point.
 fn count_peaks(ingredient: Ingredient, duration: Ticks, flow: Flow) -> Size {
   var instrument = settled_for(ramp(0, 1_000_000, duration), 1_500)
   instrument.set_threshold(1_000)
   instrument.set_flow(flow)
   instrument.inject([ingredient])
-  while instrument.bands.count() > 0 and instrument.is_running() { instrument.advance(1) }
+  while instrument.bands.count() > 0
+      and instrument.latest().time() < duration
+      and instrument.is_running() {
+    instrument.advance(1)
+  }
 
   peaks.of(instrument.latest()).size
 }
@@ -138,7 +143,11 @@ test "slowing the flow in a gradient doesn't split a tall peak" {
 
 type RampTime = Int where 100 <= it <= 3_000
 
-test "one ingredient is never two peaks" (ingredient: Ingredient, duration: RampTime, flow: Flow) {
+test "one ingredient is never two peaks during a straight gradient" (
+  ingredient: Ingredient,
+  duration: RampTime,
+  flow: Flow,
+) {
   expect count_peaks(ingredient, duration, flow) <= 1
 }
 

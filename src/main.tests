@@ -622,6 +622,18 @@ test "a blank ends once 8 mL of the final blend have been pumped" with scenarios
   })
 }
 
+test "a steep ramp can divide a low peak in the hold, and both parts are collected" with scenarios {
+  with_server(() => {
+    // The whole ramp passes the detector in the middle of the peak, which is taken for its drift.
+    tell(["GRADIENT 0:0 1:100", "THRESHOLD 1", "FLOW 8", "PUMP ON", "ADVANCE 3", "FLOW 0.2"])
+    expect ask("INJECT 4:0:1.5") == "OK run=1"
+    finish_run()
+    peaks = rows("PEAKS")
+    expect values(peaks, "tubes") == ["1", "2"]
+    expect peaks.all(peak => peak.ends_with("waste=0.000 pending=0.000"))
+  })
+}
+
 test "a peak is cut 120 minutes after the gradient's last point" with scenarios {
   with_server(() => {
     start_run(["GRADIENT 0:50 16:50"], "INJECT 10000:75")
