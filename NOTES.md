@@ -1,33 +1,35 @@
 # Notes
 
 ## Open questions
-None. The owner has kept what happens at a fault, and when the tubes run out, only for now.
+None.
 
 ## Rules that must always hold
 1. My sample is never injected until the column has settled in the starting blend.
 2. The pump never pushes against more than the pressure limit. Too much pressure stops it, and it stays stopped until someone resets the fault.
-3. No tube overflows.
-4. What's in a tube is the very liquid that gave the detector readings listed for it, even if the flow changed on the way.
-5. A tube holds one peak only, and no part of a peak goes to waste while there's an empty tube, with these exceptions:
+3. No tube overflows its own capacity.
+4. What's in a tube is the very liquid that gave the detector readings listed for it, even if the flow or the rack changed on the way.
+5. A tube holds one peak only, and no part of a peak goes to waste. A pause, a fault or a full rack makes the run wait for me. These are the exceptions:
+   - A rack of 0 tubes collects nothing.
    - A front that reached the valve before its peak was recognized is `missed`. It went to waste, or into tubes of the peak before, which are then `mixed`.
-   - What's still in the line when a run is aborted goes to waste.
+   - What's still in the line when I abort a run goes to waste.
    - A run collects only what passes the detector during its readings. So a peak is `cut` if it began before the injection, or outlasts a `STOP`, an abort or the wait of 120 min. An ingredient that hasn't begun to come out by the last reading isn't waited for.
    - Rule 6 comes first, so part of a slow peak, or all of a low one, may be taken for drift and go to waste with no mark.
-6. A drifting baseline is never taken for a peak.
+6. A drifting baseline is never taken for a peak. Drift in a pause, however long, neither makes a peak nor hides one.
 7. A run that I let finish never ends while a peak is in the detector, or before the final blend has got there, unless it has waited 120 min.
 8. A tube without `mixed` has nothing of any peak but the one listed for it, as the instrument divided them.
+9. No liquid moves in a pause, and nothing falls into a rack that's been taken away.
 
 ## Other rules
 - The protocol, the column's size and the solvents are made up, and match no real instrument.
 - The column has settled once three column volumes of the starting blend have been pumped with no other blend between them.
-- A run can't go on after a pressure fault, but its results stay readable.
-- When the tubes run out, the run goes on, and the rest goes to waste. The table of peaks says how much.
+- A run pauses at `PAUSE`, at a pressure fault, or before a step that would send some of a peak to waste for want of a tube. Its own time stands until `RESUME`, and only `PUMP OFF` aborts it.
+- `RACK` in a pause puts in an empty rack. Tubes are numbered on through the run, and a rack that got nothing passes its number to its replacement.
 - Each injection replaces the last run's results. Nothing survives a restart.
 - A peak reaches out to where it's a fifth of the threshold above the baseline. Two that overlap are divided at the valley, if the signal falls and rises again by the threshold. Otherwise they're one peak.
 - One ingredient may be two peaks, if the blend starts to climb just after its apex and speeds up its tail. `GRADIENT 0:50 16.2:50 21.2:100` splits `INJECT 10000:75`. A low peak is also split if a steep ramp reaches the detector with it, since its middle is then taken for drift. Both parts are collected.
 - No tube starts at a mere rise, since that would use up the rack on what's under the threshold. So a peak that's recognized late begins with the first reading that's still in the line. What had passed the valve stays with the waste, or with the peak before, and is reported as `missed`. A `pending` reading's peak may still change.
 - A rise that drift could explain (0.4 mAU a minute, and 0.5 mAU for each 1% of blend) is taken as baseline. So areas are low: by about 2% in README.md's session, and by half or more for a slow, low peak.
-- A tube gets whole readings, so it may be left up to one reading short of full. Only an abort leaves part of a reading in a tube, which `TRACE` still lists for that tube.
+- A tube gets whole readings, so it may be left up to one reading short of full. Only an abort or a change of rack leaves part of a reading in a tube. `TRACE` says where the reading's start went.
 - The 8 mL of the final blend that a run waits for include what was pumped before the injection. So a run at one blend ends with its gradient, however short, if the detector is clear then.
 - After the last reading, the pump holds its blend until the line has drained, and then goes back to the starting blend.
 - An ingredient that a run doesn't wash out stays on the column, and may come out in a later run, or go to waste between runs. The column has room for 64 at once.
