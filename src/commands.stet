@@ -26,6 +26,8 @@ pub fn run(edit instrument: Instrument, command: Command) -> Text {
       return "OK run={instrument.run_number()}"
     }
     :stop_run => instrument.stop_run()
+    :pause => instrument.pause()
+    :resume => instrument.resume()
     :advance(ticks) => instrument.advance(ticks)
   }
 

@@ -11,7 +11,7 @@ import ./refusal { Refusal }
 import ./run { Run }
 import ./units { Blend, Flow, PressureLimit, Threshold }
 
-pub type State = off | fault | settling | ready | running
+pub type State = off | fault | settling | ready | running | paused
 
 pub type Instrument {
   pub readonly clock: Size = 0,  // ticks since it was switched on
@@ -45,8 +45,8 @@ pub type Instrument {
     @bands.is_clean() and every reading in latest.collector.readings { reading.peak is none }
   }
   claim every method except [inject] { @is_blank == old @is_blank }
-  // No run outlasts its pump.
-  claim if @run is some(latest) and latest.is_active() { @pump.state is :on }
+  // In a run, the pump stands exactly when the run is paused.
+  claim if @is_running() { (@pump.state is :on) == not @is_paused() }
   // Only a pump that stops aborts a run, and one that has ended never changes.
   claim every method except [inject] {
     if old @is_running() {
@@ -119,7 +119,7 @@ pub fn Instrument.new(seed: Int, delay: Delay) -> Instrument {
 
 pub fn Instrument.state(self) -> State {
   match @pump.state {
-    :off => :off
+    :off => if @is_paused() { :paused } else { :off }
     :fault(_) => :fault
     :on => if @is_running() {
       :running
@@ -131,7 +131,10 @@ pub fn Instrument.state(self) -> State {
   }
 }
 
+// Whether a run is in progress, even if it's paused.
 fn Instrument.is_running(self) -> Bool { @run is some(latest) and latest.is_active() }
+
+fn Instrument.is_paused(self) -> Bool { @run is some(latest) and latest.is_paused() }
 
 // This is 0 until the first injection.
 pub fn Instrument.run_number(self) -> Size { @run?.number else 0 }
@@ -176,11 +179,12 @@ fn Instrument.tick(edit self) {
   claim @column.steady <= old @column.steady + old @pump.flow
   claim if old @run is some(before) and @run is some(after) {
     after.collector.pumped
-      == before.collector.pumped + if before.is_active() and is_safe { old @pump.flow } else { 0 }
+      == before.collector.pumped
+        + if before.is_active() and old @can_pump() { old @pump.flow } else { 0 }
   }
 
   // A run's reading is what the detector showed for this tick's liquid.
-  claim if old @run is some(before) and before.phase is :recording and is_safe {
+  claim if old @run is some(before) and before.phase is :recording and old @can_pump() {
     @run is some(after)
       and after.time() == before.time() + 1
       and after.collector.readings[before.time()].signal == @detector.signal
@@ -190,7 +194,7 @@ fn Instrument.tick(edit self) {
   // From the gradient's last point on, it's the last reading as soon as 8 mL of the final blend
   // have been pumped and the signal is back at the baseline, or after 120 min. Otherwise the run
   // goes on.
-  claim if old @run is some(before) and before.phase is :recording and is_safe {
+  claim if old @run is some(before) and before.phase is :recording and old @can_pump() {
     held = before.time() + 1 - @last_point().time
     is_flushed = @column.blend_at(0) == @last_point().blend and @column.steady >= 8_000
     is_clear = 5 * (@detector.signal - @baseline.level) < @threshold
@@ -205,7 +209,7 @@ fn Instrument.tick(edit self) {
   }
 
   // With any sample, drift and noise add at most 0.1 mAU to a reading's height above the baseline.
-  claim if old @run is some(before) and before.phase is :recording and is_safe {
+  claim if old @run is some(before) and before.phase is :recording and old @can_pump() {
     @run?.collector.readings.last() is some(reading)
       and reading.signal - reading.baseline <= detector.sample_absorbance(@bands.outflow) + 100
   }
@@ -227,7 +231,7 @@ fn Instrument.tick(edit self) {
     }
   } else {
     @baseline.hold(@detector.signal)
-    if edit @run is some(latest) { latest.abort() }
+    if edit @run is some(latest) and not latest.is_paused() { latest.abort() }
   }
 }
 
@@ -261,7 +265,7 @@ pub fn Instrument.inject(edit self, sample: [Ingredient]) {
     :off => fail Refusal.pump_off
     :fault => fail Refusal.fault
     :settling => fail Refusal.unsettled
-    :running => fail Refusal.busy
+    :running | :paused => fail Refusal.busy
     :ready => @bands.load(sample)
   }
 
@@ -282,9 +286,31 @@ pub fn Instrument.stop_run(edit self) {
   if edit @run is some(latest) { latest.stop() }
 }
 
+pub fn Instrument.pause(edit self) {
+  claim if old @is_running() { succeeds and @is_paused() } else { fails Refusal.idle }
+  claim if fails or old @is_paused() { identical(self, old self) }
+
+  if not @is_running() { fail Refusal.idle }
+  @pump.stop()
+  if edit @run is some(latest) { latest.pause(:user) }
+}
+
+pub fn Instrument.resume(edit self) {
+  claim succeeds == (old @is_running() and old @pump.state is not :fault(_))
+  claim if succeeds { not @is_paused() }
+  claim if fails or not old @is_paused() { identical(self, old self) }
+
+  if not @is_running() { fail Refusal.idle }
+  @pump.start()
+  if edit @run is some(latest) { latest.resume() }
+}
+
 // ## The pump, which can be changed during a run
 
-pub fn Instrument.start_pump(edit self) { @pump.start() }
+pub fn Instrument.start_pump(edit self) {
+  if @state() is :paused { fail Refusal.busy }
+  @pump.start()
+}
 
 pub fn Instrument.stop_pump(edit self) {
   @pump.stop()

@@ -704,3 +704,110 @@ test "a tube is mixed only by the part of a front that has fallen into it" with 
     expect mixed_tubes() == [mixed]
   })
 }
+
+// ## Pauses
+
+// Pauses with 0.55 mL of the peak in its tube, and 1.5 mL in the line.
+fn pause_in_peak() {
+  start_run([], "INJECT 1000:50")
+  tell(["ADVANCE 10.2", "PAUSE"])
+}
+
+// The run of `INJECT 1000:50` has to have ended as it does with no pause.
+fn expect_whole_run() {
+  expect ask("STATUS").ends_with("phase=complete readings=2160")
+  expect peaks_from("first")
+    == ["first=979 last=1069 tubes=1 collected=4.550 waste=0.000 pending=0.000"]
+  peak = rows("PEAKS")[0]
+  expect field(peak, "time") == "10.28"
+  expect 996.0 < number(peak, "area") < 998.0
+}
+
+test "a paused run waits, and then goes on from where it was" with scenarios {
+  with_server(() => {
+    pause_in_peak()
+    signal = field(ask("DETECTOR"), "signal")
+    tell(["ADVANCE 45"])
+    expect ask("STATUS")
+      == "OK state=paused clock=60.20 blend=50.8 pressure=0.0 to_settle=24.000 run=1 "
+        + "phase=paused readings=1020 reason=user"
+    expect field(ask("DETECTOR"), "signal") != signal
+    expect peaks_from("collected") == ["collected=0.550 waste=0.000 pending=1.500"]
+    expect values(rows("TRACE 1019"), "tube") == ["pending"]
+    for listing in ["PEAKS", "TUBES", "TRACE 0"] { expect field(ask(listing), "phase") == "paused" }
+
+    for command in ["PUMP ON", "INJECT", "THRESHOLD 3", "GRADIENT 0:10 1:10"] {
+      expect refusal_of(command) == "busy"
+    }
+
+    tell(["RESUME", "ADVANCE 20"])
+    expect_whole_run()
+    expect [refusal_of("PAUSE"), refusal_of("RESUME")] == ["idle", "idle"]
+  })
+}
+
+test "PAUSE and RESUME need a run, even in a fault" with scenarios {
+  command = each("PAUSE", "RESUME")
+  with_server(() => {
+    expect ask(command) == "ERR idle no run is in progress"
+    tell(["LIMIT 1", "PUMP ON", "ADVANCE 1"])
+    expect [status("state"), refusal_of(command)] == ["fault", "idle"]
+  })
+}
+
+test "PAUSE in a pause, and RESUME outside one, change nothing" with scenarios {
+  with_server(() => {
+    pause_in_peak()
+    paused = ask("STATUS")
+    tell(["PAUSE", "RESET"])
+    expect ask("STATUS") == paused
+
+    tell(["FLOW 2", "RESUME", "ADVANCE 0.01"])
+    expect rows("TRACE 1020")[0].contains("from=51.000 to=51.020")
+    running = ask("STATUS")
+    tell(["RESUME"])
+    expect ask("STATUS") == running and running.ends_with("phase=recording readings=1021")
+  })
+}
+
+test "STOP in a pause ends the readings, and the line drains after RESUME" with scenarios {
+  with_server(() => {
+    pause_in_peak()
+    tell(["STOP", "ADVANCE 5"])
+    expect ask("STATUS").ends_with("phase=paused readings=1020 reason=user")
+    expect peaks_from("collected") == ["collected=0.550 waste=0.000 pending=1.500 cut=tail"]
+
+    tell(["RESUME", "ADVANCE 5"])
+    expect ask("STATUS").ends_with("phase=complete readings=1020")
+    expect peaks_from("collected") == ["collected=2.050 waste=0.000 pending=0.000 cut=tail"]
+  })
+}
+
+test "PUMP OFF in a pause aborts the run" with scenarios {
+  with_server(() => {
+    pause_in_peak()
+    tell(["PUMP OFF"])
+    expect status("state") == "off" and ask("STATUS").ends_with("phase=aborted readings=1020")
+    expect peaks_from("collected") == ["collected=0.550 waste=1.500 pending=0.000 cut=tail"]
+    expect refusal_of("RESUME") == "idle"
+  })
+}
+
+test "drift in a pause is no peak" with scenarios {
+  with_server(() => {
+    start_run(["THRESHOLD 1"], "INJECT")
+    tell(["ADVANCE 10", "PAUSE", "ADVANCE 30", "RESUME", "ADVANCE 3"])
+    tell(["PAUSE", "ADVANCE 27", "RESUME", "ADVANCE 15"])
+    expect ask("STATUS").ends_with("phase=complete readings=2160")
+    expect rows("PEAKS").is_empty()
+  })
+}
+
+test "the wait of 120 minutes leaves pauses out" with scenarios {
+  with_server(() => {
+    start_run(["GRADIENT 0:50 16:50"], "INJECT 10000:75")
+    tell(["ADVANCE 16", "FLOW 0.1", "ADVANCE 1", "PAUSE", "ADVANCE 240", "RESUME"])
+    finish_run()
+    expect status("readings") == "13600"
+  })
+}

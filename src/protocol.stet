@@ -21,6 +21,8 @@ pub type Command =
   | set_rack(Rack)
   | inject(List<Ingredient>)
   | stop_run
+  | pause
+  | resume
   | advance(Ticks)
 
 pub fn parse(line: [u8]) -> Request {
@@ -48,6 +50,8 @@ pub fn parse(line: [u8]) -> Request {
     "RACK" => :command(:set_rack(parse_rack(arguments)))
     "INJECT" => :command(:inject(arguments.map(word => parse_ingredient(word))))
     "STOP" => without(arguments, :command(:stop_run))
+    "PAUSE" => without(arguments, :command(:pause))
+    "RESUME" => without(arguments, :command(:resume))
     "ADVANCE" => :command(:advance(parse_minutes(only(arguments))))
     else => fail Refusal.unknown
   }

@@ -6,7 +6,9 @@ test "a flow is from 0.1 to 10 mL/min, in tenths" {
 }
 
 test "a request has to have just its own arguments" {
-  expect parse(each("STATUS now", "PUMP", "PUMP UP", "PUMP ON OFF")) fails Refusal.syntax
+  expect parse(
+    each("STATUS now", "PUMP", "PUMP UP", "PUMP ON OFF", "PAUSE 5", "RESUME now")
+  ) fails Refusal.syntax
 }
 
 test "anything else isn't a command" {

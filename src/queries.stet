@@ -31,7 +31,8 @@ fn status(instrument: Instrument) -> Text {
   ]
   if instrument.pump.state is :fault(pressure) { fields.push("fault_pressure={bar(pressure)}") }
   if instrument.run is some(latest) {
-    fields.push("run={latest.number} phase={latest.phase.name} readings={latest.time()}")
+    fields.push("run={latest.number} phase={results.phase_name(latest)} readings={latest.time()}")
+    if latest.pause_reason is some(reason) { fields.push("reason={reason.name}") }
   }
 
   "OK {fields.join(" ")}"

@@ -9,5 +9,6 @@ pub table Refusal | explanation: Str {
   pump_off        | "the pump is off"
   unsettled       | "the column hasn't settled in the starting blend"
   busy            | "a run is in progress"
+  idle            | "no run is in progress"
   no_run          | "nothing has been injected yet"
 }

@@ -5,8 +5,12 @@ import ./units { milli_au, milli_au_milliliters, milliliters, minutes }
 
 const max_trace_size = 1_000
 
+pub fn phase_name(run: Run) -> Text {
+  if run.is_paused() { "paused" } else { run.phase.name }
+}
+
 fn listing(run: Run, lines: [Text]) -> Text {
-  var reply = "OK lines={lines.size} run={run.number} phase={run.phase.name}"
+  var reply = "OK lines={lines.size} run={run.number} phase={phase_name(run)}"
   for line in lines { reply.add("\n{line}") }
 
   reply

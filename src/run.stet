@@ -12,6 +12,8 @@ pub type Phase =
   | complete
   | aborted  // The pump stopped first.
 
+pub type PauseReason = user
+
 // Where the start of a reading's liquid went. The rest follows it, unless the run is aborted first.
 pub type Destination = tube(Size) | waste | pending
 
@@ -21,10 +23,12 @@ pub data Volumes { collected: Int = 0, wasted: Int = 0, pending: Int = 0 }
 pub type Run {
   pub readonly number: Size,
   pub readonly phase: Phase = :recording,
+  pub readonly pause_reason: PauseReason? = none,  // A paused run keeps its phase, to go on from.
   pub readonly collector: Collector,
   pub readonly recognizer: Recognizer,
   pub readonly duration: Ticks,  // of the gradient
 }
+  claim if @is_paused() { @is_active() }
   claim if @phase is :recording { @time() < @duration + max_hold }
   claim if @phase is :recording { @collector.pumped == @collector.recorded() }
   // A run isn't complete while any of its liquid is in the line.
@@ -53,7 +57,9 @@ pub fn Run.new(
 
 pub fn Run.is_active(self) -> Bool { @phase is :recording | :draining }
 
-// There's a reading for each tick.
+pub fn Run.is_paused(self) -> Bool { @pause_reason is not none }
+
+// There's a reading for each tick that's pumped, so this leaves out the pauses.
 pub fn Run.time(self) -> Size { @collector.readings.size }
 
 // Whether the readings have ended, with this many.
@@ -62,6 +68,8 @@ pub fn Run.has_ended_at(self, time: Size) -> Bool { @phase is not :recording and
 // Takes a tick's liquid from the detector. The column is flushed if it holds only the gradient's
 // final blend.
 pub fn Run.pass(edit self, flow: Flow, signal: Int, baseline: Int, is_flushed: Bool) {
+  require not @is_paused()
+
   match @phase {
     :recording => {
       sighting = @recognizer.observe(@collector.readings.size, signal - baseline)
@@ -82,9 +90,17 @@ pub fn Run.stop(edit self) {
   if @phase is :recording { @phase = :draining }
 }
 
+// A run that's already paused keeps its reason.
+pub fn Run.pause(edit self, reason: PauseReason) {
+  if @is_active() and not @is_paused() { @pause_reason = reason }
+}
+
+pub fn Run.resume(edit self) { @pause_reason = none }
+
 // What's in the line goes to waste when the pump starts again.
 pub fn Run.abort(edit self) {
   if @is_active() { @phase = :aborted }
+  @pause_reason = none
 }
 
 // ## Where the liquid went
