@@ -1,6 +1,6 @@
-// Follows the detector's baseline. It sees only what a real instrument would, which is the signal
-// and the blend that was pumped. It goes on between runs, since an ingredient from one run may
-// still be in the detector when the next begins.
+// Follows the detector's baseline. It sees only what a real instrument would, which is the signal,
+// the blend that was pumped and, in a pause, the lamp's reference beam. It goes on between runs,
+// since an ingredient from one run may still be in the detector when the next begins.
 import ./units { Blend, one_percent }
 
 // The most that the baseline can rise, in µAU, by the detector's data sheet. A rise that these
@@ -30,6 +30,10 @@ pub fn Baseline.follow(edit self, signal: Int, blend: Blend) {
 // Takes a reading while the pump is stopped. The liquid is the same, so any change is drift. To
 // allow for drift by the tick, as `follow` does, would swallow a whole peak in a long stop.
 pub fn Baseline.hold(edit self, signal: Int) { @level = signal - max(@height - max_noise, 0) }
+
+// Follows the lamp through a run's pause. `hold` gives up the noise's worth of height at each stop,
+// and a peak may be paused so often that this would wear it away.
+pub fn Baseline.shift(edit self, lamp_change: Int) { @level += lamp_change }
 
 fn max_drift(blend_change: Int) -> Int {
   per_percent = if blend_change > 0 { max_solvent_drift } else { min_solvent_drift }

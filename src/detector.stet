@@ -25,6 +25,12 @@ pub fn Detector.measure(edit self, clock: Size, blend: Blend, concentration: F64
   @signal = light + solvent_absorbance(blend) + @rng.between(-noise_amplitude, noise_amplitude)
 }
 
+// What the lamp has added to the signal in the tick after `clock`, by a reference beam that doesn't
+// pass through the liquid.
+pub fn lamp_change(clock: Size) -> Int {
+  lamp_alone[(clock + 1) % lamp_period] - lamp_alone[clock % lamp_period]
+}
+
 // What the ingredients add to the signal.
 pub fn sample_absorbance(concentration: F64) -> Int {
   claim result >= 0 and if concentration == 0.0 { result == 0 }

@@ -34,12 +34,13 @@ pub type Instrument {
   claim @baseline.level >= @drift() - 50 and @baseline.blend == @column.outlet()
   claim @baseline.height <= detector.sample_absorbance(@bands.outflow) + 100
   // Neither a stop nor an injection hides an ingredient that's in the detector. It stays as high as
-  // when it was pumped there, apart from noise.
-  claim @baseline.height - 100 <= @detector.signal - @baseline.level <= @baseline.height
+  // when it was pumped there. `tick` says how closely the signal shows that.
   claim every method {
     if not old @can_pump() { @baseline.height == old @baseline.height }
   }
-  claim every method except [tick, advance] { @baseline == old @baseline }
+  claim every method except [tick, advance] {
+    @baseline == old @baseline and @detector.signal == old @detector.signal
+  }
   // No reading of a blank is ever in a peak.
   claim if @is_blank and @run is some(latest) {
     @bands.is_clean() and every reading in latest.collector.readings { reading.peak is none }
@@ -208,6 +209,14 @@ fn Instrument.tick(edit self) {
       <= 4 + (500 * max(@column.outlet() - (old @column).outlet(), 0)).ceil_div(10_000)
   }
 
+  // Outside a pause, the signal is the liquid's height above the baseline, apart from noise. In a
+  // pause, the baseline moves by exactly the drift, so no number of pauses can make or hide a peak.
+  claim if @is_paused() {
+    @baseline.level - @drift() == old @baseline.level - old @drift()
+  } else {
+    @baseline.height - 100 <= @detector.signal - @baseline.level <= @baseline.height
+  }
+
   // With any sample, drift and noise add at most 0.1 mAU to a reading's height above the baseline.
   claim if old @run is some(before) and before.phase is :recording and old @can_pump() {
     @run?.collector.readings.last() is some(reading)
@@ -229,9 +238,11 @@ fn Instrument.tick(edit self) {
     if edit @run is some(latest) {
       latest.pass(@pump.flow, @detector.signal, @baseline.level, is_flushed)
     }
+  } else if @run?.pause_reason is not none {
+    @baseline.shift(detector.lamp_change(@clock - 1))
   } else {
     @baseline.hold(@detector.signal)
-    if edit @run is some(latest) and not latest.is_paused() { latest.abort() }
+    if edit @run is some(latest) { latest.abort() }
   }
 }
 

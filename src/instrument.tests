@@ -97,6 +97,22 @@ test "a blank has no peaks on a used instrument, though the flow changes" (
   expect peaks.of(instrument.latest()).is_empty()
 }
 
+test "a blank has no peaks, however it's paused" (pauses: List<(FewTicks, LampCycle)>) {
+  var instrument = settled_for(ramp(0, 1_000_000, 24_000), 1_500)
+  instrument.set_threshold(1_000)
+  instrument.inject([])
+  for (ticks, idle) in pauses {
+    instrument.pause()
+    instrument.advance(idle)
+    instrument.resume()
+    instrument.advance(ticks)
+  }
+
+  expect instrument.latest().collector.readings
+    .all(reading => reading.signal - reading.baseline <= 100)
+  expect peaks.of(instrument.latest()).is_empty()
+}
+
 test "drift is no peak after a sample has come out, though the flow changes" (
   legs: List<(ShortTime, Blend)>,
   stretches: List<(ShortTime, SafeFlow)>,

@@ -2,6 +2,7 @@
 // race can be repeated.
 import tasks
 import server/scenarios { checkpoint, send_sigterm, wait, write_bytes }
+import ./units { milliliters }
 
 // Only ADVANCE moves this server's instrument, so its replies are exact.
 fn with_server(scenario: fn()) { with_speed(0, scenario) }
@@ -713,12 +714,21 @@ fn pause_in_peak() {
   tell(["ADVANCE 10.2", "PAUSE"])
 }
 
+// A peak that ends after a pause meets other noise, so the ticket lets it end one reading sooner or
+// later. Returns how many microliters that has added to it.
+fn noise_volume(peak: Str, last: Int) -> Int {
+  extra = (field(peak, "last").to_int() else panic("not a reading")) - last
+  expect extra.abs() <= 1
+  50 * extra
+}
+
 // The run of `INJECT 1000:50` has to have ended as it does with no pause.
 fn expect_whole_run() {
   expect ask("STATUS").ends_with("phase=complete readings=2160")
-  expect peaks_from("first")
-    == ["first=979 last=1069 tubes=1 collected=4.550 waste=0.000 pending=0.000"]
-  peak = rows("PEAKS")[0]
+  [peak] = rows("PEAKS") else panic("there's one ingredient")
+  collected = milliliters(4_550 + noise_volume(peak, 1_069))
+  expect field(peak, "first") == "979"
+  expect peak.ends_with("tubes=1 collected={collected} waste=0.000 pending=0.000")
   expect field(peak, "time") == "10.28"
   expect 996.0 < number(peak, "area") < 998.0
 }
@@ -809,5 +819,22 @@ test "the wait of 120 minutes leaves pauses out" with scenarios {
     tell(["ADVANCE 16", "FLOW 0.1", "ADVANCE 1", "PAUSE", "ADVANCE 240", "RESUME"])
     finish_run()
     expect status("readings") == "13600"
+  })
+}
+
+test "a pause after every reading doesn't wear a peak down" with scenarios {
+  (sample, minutes) = each(("1000:50", "0.01"), ("8:50", "0.01"), ("8:50", "60"))
+  with_server(() => {
+    // The smaller of these is only just over the threshold.
+    start_run(["GRADIENT 0:50 10:50"], "INJECT {sample}")
+    tell(["ADVANCE 2.7"])
+    for _ in 0..100 {
+      tell(["PAUSE", "ADVANCE {minutes}", "RESUME", "ADVANCE 0.01"])
+    }
+
+    finish_run()
+    [peak] = rows("PEAKS") else panic("there's one ingredient")
+    amount = sample.cut(':').0.to_float() else panic("it's a number")
+    expect amount - 2.0 < number(peak, "area") <= amount
   })
 }
