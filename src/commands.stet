@@ -12,6 +12,11 @@ pub fn run(edit instrument: Instrument, command: Command) -> Text {
   claim instrument.pump.limit
     == if command is :set_limit(limit) { limit } else { old instrument.pump.limit }
 
+  // Only PUMP OFF aborts a run.
+  claim if old instrument.run?.phase != :aborted and instrument.run?.phase == :aborted {
+    command is :stop_pump
+  }
+
   match command {
     :start_pump => instrument.start_pump()
     :stop_pump => instrument.stop_pump()

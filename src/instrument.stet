@@ -48,13 +48,12 @@ pub type Instrument {
   claim every method except [inject] { @is_blank == old @is_blank }
   // In a run, the pump stands exactly when the run is paused.
   claim if @is_running() { (@pump.state is :on) == not @is_paused() }
-  // Only a pump that stops aborts a run, and one that has ended never changes.
+  // Only turning the pump off aborts a run, and one that has ended never changes.
+  claim every method except [stop_pump] {
+    if old @is_running() { @run?.phase != :aborted }
+  }
   claim every method except [inject] {
-    if old @is_running() {
-      if @run?.phase == :aborted { @pump.state is not :on }
-    } else {
-      identical(@run, old @run)
-    }
+    if not old @is_running() { identical(@run, old @run) }
   }
   // A run that's left to finish doesn't end while a peak is in the detector, or before the final
   // blend has got there, unless it has waited 120 min. `advance` is only a series of ticks.
@@ -238,11 +237,11 @@ fn Instrument.tick(edit self) {
     if edit @run is some(latest) {
       latest.pass(@pump.flow, @detector.signal, @baseline.level, is_flushed)
     }
-  } else if @run?.pause_reason is not none {
+  } else if edit @run is some(latest) and latest.is_active() {
+    latest.pause(:fault)  // Nothing else stops the pump in a run that isn't paused.
     @baseline.shift(detector.lamp_change(@clock - 1))
   } else {
     @baseline.hold(@detector.signal)
-    if edit @run is some(latest) { latest.abort() }
   }
 }
 

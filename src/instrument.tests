@@ -135,7 +135,7 @@ fn count_peaks(ingredient: Ingredient, duration: Ticks, flow: Flow) -> Size {
   instrument.inject([ingredient])
   while instrument.bands.count() > 0
       and instrument.latest().time() < duration
-      and instrument.is_running() {
+      and instrument.state() is :running {
     instrument.advance(1)
   }
 
@@ -167,7 +167,15 @@ test "one ingredient is never two peaks during a straight gradient" (
   expect count_peaks(ingredient, duration, flow) <= 1
 }
 
-type Step = wait(ShortTime) | flow(Flow) | limit(PressureLimit) | stop | restart | inject
+type Step =
+  | wait(ShortTime)
+  | flow(Flow)
+  | limit(PressureLimit)
+  | stop
+  | restart
+  | inject
+  | pause
+  | resume
 
 test "every peak is accounted for, whatever a client does during the run" (
   sample: List<Ingredient>,
@@ -193,6 +201,11 @@ test "every peak is accounted for, whatever a client does during the run" (
         instrument.stop_pump()
         instrument.reset()
         instrument.start_pump()
+      }
+      :pause => instrument.pause() catch :idle {}
+      :resume => {
+        instrument.reset()
+        instrument.resume() catch :idle {}
       }
       :inject => instrument.inject(sample.first_items(8)) catch _ {}  // It's often refused.
     }
@@ -226,7 +239,8 @@ fn Instrument.interrupt(edit self, interruption: Interruption) {
     :fault => @set_limit(10)
   }
 
-  while @is_running() { @advance(1) }
+  while @state() is :running { @advance(1) }
+  if @is_paused() { @stop_pump() }
 }
 
 // In the 50% blend, an ingredient with such a release passes the detector in under a minute.

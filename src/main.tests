@@ -229,13 +229,13 @@ test "neither a second STOP nor stopping the pump afterward aborts a run" with s
   })
 }
 
-test "a gradient that thickens the solvent too much aborts its run" with scenarios {
+test "a gradient that thickens the solvent too much pauses its run" with scenarios {
   with_server(() => {
     tell(["FLOW 9"])
     prepare()
     expect ask("INJECT") == "OK run=1"
     tell(["ADVANCE 10"])
-    expect [status("state"), status("phase")] == ["fault", "aborted"]
+    expect [status("state"), status("phase")] == ["fault", "paused"]
     expect 400.0 < number(ask("STATUS"), "fault_pressure") < 401.0
     expect refusal_of("INJECT") == "fault"
   })
@@ -405,14 +405,14 @@ test "peaks that overlap get a tube each, and the table shows when tubes run out
   })
 }
 
-test "a fault in the middle of a peak wastes what was in the line" with scenarios {
+test "an abort after a fault in the middle of a peak wastes what was in the line" with scenarios {
   with_server(() => {
     tell(["GRADIENT 0:50 10:50", "PUMP ON", "ADVANCE 5"])
     expect ask("INJECT 100:50") == "OK run=1"
     tell(["ADVANCE 3.3", "FLOW 2", "ADVANCE 0.01"])
     expect rows("PEAKS")[0].ends_with("tubes=1 collected=0.520 waste=0.000 pending=1.500")
 
-    tell(["LIMIT 10", "ADVANCE 1", "LIMIT 400", "RESET", "PUMP ON", "ADVANCE 5"])
+    tell(["LIMIT 10", "ADVANCE 1", "PUMP OFF", "LIMIT 400", "RESET", "PUMP ON", "ADVANCE 5"])
     expect rows("PEAKS")[0].ends_with("tubes=1 collected=0.520 waste=1.500 pending=0.000 cut=tail")
     expect rows("TUBES") == ["tube=1 peak=1 volume=0.520 first=290 last=300 from=14.500 to=15.020"]
   })
@@ -429,7 +429,7 @@ test "after an abort, TRACE and PEAKS agree that what was in the line is waste" 
     expect values(rows("TRACE 299"), "tube").join(" ") == "1" + " pending".repeat(30)
     expect rows("PEAKS")[0].ends_with("collected=0.500 waste=0.000 pending=1.500")
 
-    tell([command, "ADVANCE 0.01"])
+    tell([command, "ADVANCE 0.01", "PUMP OFF"])
     expect values(rows("TRACE 299"), "tube").join(" ") == "1" + " waste".repeat(30)
     expect rows("PEAKS")[0].ends_with("collected=0.500 waste=1.500 pending=0.000 cut=tail")
   })
@@ -459,7 +459,7 @@ test "an ingredient waits where it is while the pump is off or has a fault" with
     tell(["ADVANCE 1", command, "ADVANCE 10"])
     expect status("state") == state
 
-    tell(["LIMIT 400", "RESET", "PUMP ON"])
+    tell(["PUMP OFF", "LIMIT 400", "RESET", "PUMP ON"])
     expect ask("INJECT") == "OK run=2"
     tell(["ADVANCE 5"])
     [peak] = rows("PEAKS") else panic("the ingredient should still have been on the column")
@@ -467,7 +467,7 @@ test "an ingredient waits where it is while the pump is off or has a fault" with
   })
 }
 
-test "the next run collects the rest of a peak that a fault left in the detector" with scenarios {
+test "the next run collects the rest of a peak that an abort left in the detector" with scenarios {
   wait_minutes = each("0.01", "15", "45", "240")
   with_server(() => {
     tell(["GRADIENT 0:50 10:50", "PUMP ON", "ADVANCE 5"])
@@ -475,7 +475,7 @@ test "the next run collects the rest of a peak that a fault left in the detector
     tell(["ADVANCE 3.15", "LIMIT 10", "ADVANCE {wait_minutes}"])
     [front] = rows("PEAKS") else panic("the ingredient has begun to come out")
 
-    tell(["LIMIT 400", "RESET", "PUMP ON"])
+    tell(["PUMP OFF", "ADVANCE {wait_minutes}", "LIMIT 400", "RESET", "PUMP ON"])
     expect ask("INJECT") == "OK run=2"
     tell(["ADVANCE 5"])
     [rest] = rows("PEAKS") else panic("the ingredient was still coming out")
@@ -572,11 +572,10 @@ test "a peak that's in the detector at the gradient's end is collected whole" wi
   })
 }
 
-test "STOP, PUMP OFF and a fault end the hold as they end the rest of a run" with scenarios {
+test "STOP and PUMP OFF end the hold as they end the rest of a run" with scenarios {
   (command, phase, volumes) = each(
     ("STOP", "complete", "collected=1.500 waste=0.000"),
     ("PUMP OFF", "aborted", "collected=0.000 waste=1.500"),
-    ("LIMIT 10", "aborted", "collected=0.000 waste=1.500"),
   )
   with_server(() => {
     start_run(["GRADIENT 0:50 3.1:50"], "INJECT 100:50")
@@ -588,6 +587,21 @@ test "STOP, PUMP OFF and a fault end the hold as they end the rest of a run" wit
     [peak] = rows("PEAKS") else panic("there's one ingredient")
     expect field(peak, "last") == "319"
     expect peak.ends_with("{volumes} pending=0.000 cut=tail")
+  })
+}
+
+test "a fault pauses the hold as it pauses the rest of a run" with scenarios {
+  with_server(() => {
+    start_run(["GRADIENT 0:50 3.1:50"], "INJECT 100:50")
+    tell(["ADVANCE 3.2", "LIMIT 10", "ADVANCE 10"])
+    expect ask("STATUS").ends_with("phase=paused readings=320 reason=fault")
+    expect peaks_from("last") == ["last=319 tubes=none collected=0.000 waste=0.000 pending=1.500"]
+
+    tell(["LIMIT 400", "RESET", "RESUME"])
+    finish_run()
+    [peak] = rows("PEAKS") else panic("there's one ingredient")
+    collected = milliliters(2_950 + noise_volume(peak, 348))
+    expect peak.ends_with("collected={collected} waste=0.000 pending=0.000")
   })
 }
 
@@ -836,5 +850,39 @@ test "a pause after every reading doesn't wear a peak down" with scenarios {
     [peak] = rows("PEAKS") else panic("there's one ingredient")
     amount = sample.cut(':').0.to_float() else panic("it's a number")
     expect amount - 2.0 < number(peak, "area") <= amount
+  })
+}
+
+test "a fault pauses a run, and pauses it again while the pressure is too high" with scenarios {
+  with_server(() => {
+    start_run([], "INJECT 1000:50")
+    tell(["ADVANCE 9", "LIMIT 100", "ADVANCE 1", "PAUSE"])
+    paused = "phase=paused readings=900 reason=fault"
+    expect status("state") == "fault" and ask("STATUS").ends_with(paused)
+    for command in ["RESUME", "PUMP ON", "INJECT"] { expect refusal_of(command) == "fault" }
+    for command in ["THRESHOLD 3", "GRADIENT 0:10 1:10"] { expect refusal_of(command) == "busy" }
+
+    tell(["RESET"])
+    expect status("state") == "paused" and ask("STATUS").ends_with(paused)
+
+    tell(["RESUME", "ADVANCE 1"])
+    expect status("state") == "fault" and ask("STATUS").ends_with(paused)
+
+    tell(["RESET", "LIMIT 400", "RESUME", "ADVANCE 20"])
+    expect_whole_run()
+  })
+}
+
+test "a fault while the line drains loses nothing" with scenarios {
+  with_server(() => {
+    pause_in_peak()
+    tell(["STOP", "RESUME", "ADVANCE 0.1", "LIMIT 100", "ADVANCE 1"])
+    expect ask("STATUS").ends_with("phase=paused readings=1020 reason=fault")
+
+    tell(["RESET", "LIMIT 400", "RESUME", "ADVANCE 0.19"])
+    expect status("phase") == "draining"
+    tell(["ADVANCE 0.01"])
+    expect status("phase") == "complete"
+    expect peaks_from("collected") == ["collected=2.050 waste=0.000 pending=0.000 cut=tail"]
   })
 }

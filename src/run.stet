@@ -10,9 +10,9 @@ pub type Phase =
   | recording  // through the gradient, and then through a hold at its final blend
   | draining   // The readings have ended, but some of their liquid is still in the line.
   | complete
-  | aborted  // The pump stopped first.
+  | aborted  // The pump was turned off first.
 
-pub type PauseReason = user
+pub type PauseReason = user | fault
 
 // Where the start of a reading's liquid went. The rest follows it, unless the run is aborted first.
 pub type Destination = tube(Size) | waste | pending
