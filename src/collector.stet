@@ -22,20 +22,15 @@ pub data Reading {
   signal: Int,
   baseline: Int,
   peak: Size?,
-  tube: Size? = none,  // an index into the collector's tubes
 }
 
-// A tube gets the liquid of the readings first..=last.
-pub data Tube { peak: Size, first: Size, last: Size }
+// So far, a tube has the positions from..to, which the readings first..=last saw.
+pub data Tube { peak: Size, first: Size, last: Size, from: Int, to: Int }
 
-// What's listed for a tube. It has the positions from..to.
+// What's listed for a tube.
 pub data Fraction {
-  peak: Size,
+  tube: Tube,
   volume: Int,
-  first: Size,
-  last: Size,
-  from: Int,
-  to: Int,
   mixed: Int,  // microliters of the volume that are a later peak's missed front
 }
 
@@ -54,10 +49,10 @@ pub type Collector {
   pub readonly liquid: ProofOnly<plumbing.Plumbing>,
 }
   claim @routed <= @readings.size and is_unbroken(@readings) and end_of(@readings) <= @pumped
-  claim is_matched(@readings, @tubes, @routed)
-  claim is_within(@readings, @tubes, @rack)
-  claim is_collected(@readings, @tubes, @routed, @rack)
-  claim mirrors(@liquid, @readings, @pumped, @delay)
+  claim is_matched(@readings, @tubes, @routed) and is_in_order(@tubes, @pumped - @delay)
+  claim is_within(@tubes, @rack)
+  claim @tubes.size == @rack.tubes or is_collected(@liquid, @readings)
+  claim mirrors(@liquid, @readings, @pumped, @delay) and fills(@liquid, @tubes, @delay)
   // A reading is in the peak that it was sighted in, or else that peak is known to have missed
   // some.
   claim @sighted.size == @readings.size and every i, peak in @sighted {
@@ -85,28 +80,34 @@ spec fn end_of(readings: [Reading]) -> Int {
   if readings.size == 0 { 0 } else { readings[readings.size - 1].to }
 }
 
-// A tube lists just the readings that were sent to it, and they're all of its peak.
+// A tube lists just the readings that saw its positions, and they're all of its peak.
 spec fn is_matched(readings: [Reading], tubes: [Tube], routed: Int) -> Bool {
-  every tube in tubes { tube.first <= tube.last < routed } and every i, reading in readings {
-    (if reading.tube is some(t) { t < tubes.size }) and every t, tube in tubes {
-      (reading.tube == t) == (tube.first <= i <= tube.last)
-        and (if reading.tube == t { reading.peak == tube.peak })
-    }
+  routed <= readings.size and every tube in tubes {
+    tube.first <= tube.last < routed
+      and readings[tube.first].from <= tube.from < readings[tube.first].to
+      and readings[tube.last].from < tube.to <= readings[tube.last].to
+      and every i in tube.first..tube.last + 1 { readings[i].peak == tube.peak }
+  }
+}
+
+// The tubes were filled one after another, with what has passed the valve.
+spec fn is_in_order(tubes: [Tube], at_valve: Int) -> Bool {
+  every j, tube in tubes {
+    0 <= tube.from < tube.to <= at_valve and every i in 0..j { tubes[i].to <= tube.from }
   }
 }
 
 // No tube overflows, and none is used that the rack doesn't have.
-spec fn is_within(readings: [Reading], tubes: [Tube], rack: Rack) -> Bool {
-  tubes.size <= rack.tubes and every tube in tubes {
-    tube.first <= tube.last < readings.size
-      and readings[tube.last].to - readings[tube.first].from <= rack.capacity
-  }
+spec fn is_within(tubes: [Tube], rack: Rack) -> Bool {
+  tubes.size <= rack.tubes and every tube in tubes { tube.to - tube.from <= rack.capacity }
 }
 
-// While there's an empty tube, no part of a peak has gone to waste.
-spec fn is_collected(readings: [Reading], tubes: [Tube], routed: Int, rack: Rack) -> Bool {
-  tubes.size == rack.tubes or every i, reading in readings {
-    if i < routed and reading.peak is not none { reading.tube is not none }
+// No drop of a peak has gone to waste.
+spec fn is_collected(liquid: plumbing.Plumbing, readings: [Reading]) -> Bool {
+  every delivery in liquid.deliveries {
+    if delivery.drop.seen_by is some(i) and readings.get(i)?.peak is not none {
+      delivery.tube is not none
+    }
   }
 }
 
@@ -137,14 +138,43 @@ pub fn Collector.recorded(self) -> Int { @readings.last()?.to else 0 }
 // The position of the next microliter to pass the valve. It's negative until the run's first does.
 pub fn Collector.at_valve(self) -> Int { @pumped - @delay }
 
-// How many microliters are in a tube. If it's being filled, or if the pump stopped, it has only
-// the first part of its last reading.
-pub fn Collector.volume_in(self, tube: Size) -> Int {
-  require tube < @tubes.size
-  claim result <= @rack.capacity
-  claim result == @liquid.drops_in(tube).size by { tube_has_its_stretch(self, tube) }
+// Returns the range of the tubes that have any of the positions from..to.
+pub fn Collector.tubes_with(self, from: Int, to: Int) -> (Size, Size) {
+  require from < to
+  claim result.0 <= result.1 <= @tubes.size
+  claim every t, tube in @tubes {
+    (result.0 <= t < result.1) == (tube.from < to and from < tube.to)
+  }
 
-  min(@readings[@tubes[tube].last].to, @at_valve()) - @readings[@tubes[tube].first].from
+  (@tubes.partition_point(tube => tube.to <= from), @tubes.partition_point(tube => tube.from < to))
+}
+
+// The tube that the start of a reading has fallen into, if any.
+pub fn Collector.first_tube_of(self, index: Size) -> Size? {
+  require index < @readings.size
+  claim result == @liquid.deliveries.get(@readings[index].from + @delay)?.tube
+
+  from = @readings[index].from
+  (start, end) = @tubes_with(from, from + 1)
+  if start < end { start } else { none }
+}
+
+// How many of a reading's microliters have fallen into tubes.
+pub fn Collector.volume_collected(self, index: Size) -> Int {
+  require index < @readings.size
+  claim result == @liquid.collected(index)
+
+  reading = @readings[index]
+  (start, end) = @tubes_with(reading.from, reading.to)
+  var collected = 0
+  for tube in start..end { collected += overlap(@tubes[tube], reading) }
+
+  collected
+}
+
+// How many of a reading's microliters are in a tube that lists it.
+fn overlap(tube: Tube, reading: Reading) -> Int {
+  min(tube.to, reading.to) - max(tube.from, reading.from)
 }
 
 // How many of a reading's microliters have passed the valve.
@@ -153,10 +183,8 @@ pub fn Collector.volume_passed(self, index: Size) -> Int {
 
   spec own = @readings[index]
   claim 0 <= result == own.to - own.from - @liquid.in_line(index)
-  claim @liquid.collected(index) == if own.tube is none { 0 } else { result }
-  claim if own.tube is not none { result > 0 }
+  claim @liquid.collected(index) <= result
 
-  prove if own.tube is some(tube) { index <= @tubes[tube].last < @routed }
   proof reading_is_split_at_valve(self, index)
   reading = @readings[index]
   @at_valve().clamp(reading.from, reading.to) - reading.from
@@ -167,49 +195,51 @@ pub fn Collector.fraction(self, tube: Size) -> Fraction {
 
   // The tube really received the microliters from..to, and no others.
   spec drops = @liquid.drops_in(tube)
-  claim result.volume == drops.size and result.to - result.from == drops.size
-  claim every i, drop in drops { drop.number == result.from + i }
+  spec listed = @tubes[tube]
+  claim result.tube == listed
+  claim result.volume == drops.size and listed.to - listed.from == drops.size
+  claim every i, drop in drops { drop.number == listed.from + i }
 
   // They're the ones that the readings first..=last saw, and those are all of its peak.
-  claim drops[0].seen_by == result.first and drops[drops.size - 1].seen_by == result.last
+  claim drops[0].seen_by == listed.first and drops[drops.size - 1].seen_by == listed.last
   claim every drop in drops {
     drop.seen_by is some(i)
-      and result.first <= i <= result.last
-      and @readings[i].peak == result.peak
+      and listed.first <= i <= listed.last
+      and @readings[i].peak == listed.peak
   }
 
   // Those that were later sighted in another peak are counted, so a tube with none is pure.
-  claim result.mixed == drops.count(drop => is_foreign(drop, result.peak, @sighted))
+  claim result.mixed == drops.count(drop => is_foreign(drop, listed.peak, @sighted))
   claim if result.mixed == 0 {
-    every drop in drops { drop.seen_by is some(i) and @sighted[i] == result.peak }
+    every drop in drops { drop.seen_by is some(i) and @sighted[i] == listed.peak }
   }
 
   proof tube_has_its_stretch(self, tube)
-  Tube { peak, first, last } = @tubes[tube]
-  volume = @volume_in(tube)
-  from = @readings[first].from
-  Fraction { peak, volume, first, last, from, to: from + volume, mixed: @volume_mixed(tube) }
+  own = @tubes[tube]
+  Fraction { tube: own, volume: own.to - own.from, mixed: @volume_mixed(tube) }
 }
 
 spec fn is_foreign(drop: plumbing.Drop, peak: Size, sighted: [Size?]) -> Bool {
   drop.seen_by is some(i) and i < sighted.size and sighted[i] != peak
 }
 
-// A reading counts only as far as it has passed the valve.
+// A reading counts only as far as it's in this tube.
 fn Collector.volume_mixed(self, tube: Size) -> Int {
   require tube < @tubes.size
 
   spec drops = @liquid.drops_in(tube)
   claim result == drops.count(drop => is_foreign(drop, @tubes[tube].peak, @sighted))
 
-  Tube { peak, first, last } = @tubes[tube]
+  own = @tubes[tube]
   proof tube_has_its_stretch(self, tube)
   var mixed = 0
-  for index in first..last + 1 {
+  for index in own.first..own.last + 1 {
     invariant mixed == foreign_before(self, tube, index)
 
     proof reading_is_foreign_whole(self, tube, index)
-    if @strays.get(index) is some(owner) and owner != peak { mixed += @volume_passed(index) }
+    if @strays.get(index) is some(owner) and owner != own.peak {
+      mixed += overlap(own, @readings[index])
+    }
   }
 
   mixed
@@ -231,7 +261,11 @@ pub fn Collector.volume_missed(self, peak: Size) -> Int { @missed.get(peak) else
 pub proof fn no_front_is_lost_unreported(collector: Collector, index: Size, peak: Size) {
   require index < collector.routed, collector.sighted[index] == peak
   require collector.volume_missed(peak) == 0, collector.tubes.size < collector.rack.tubes
-  claim collector.readings[index].tube is some(tube) and collector.tubes[tube].peak == peak
+  claim every delivery in collector.liquid.deliveries {
+    if delivery.drop.is_of(index) {
+      delivery.tube is some(tube) and collector.tubes[tube].peak == peak
+    }
+  }
 }
 
 // Takes a tick's liquid from the detector, with what was read from it.
@@ -245,7 +279,7 @@ pub fn Collector.record(edit self, flow: Flow, signal: Int, baseline: Int, sight
     and latest.baseline == baseline
     and latest.peak == sighting?.peak
 
-  // Of an earlier reading, only the peak and the tube can change. It joins the sighted peak if it's
+  // Of an earlier reading, only the peak can change. It joins the sighted peak if it's
   // part of that, and still in the line.
   claim every i, before in old @readings {
     @readings[i] == Reading {
@@ -255,7 +289,6 @@ pub fn Collector.record(edit self, flow: Flow, signal: Int, baseline: Int, sight
       } else {
         before.peak
       },
-      tube: @readings[i].tube,
     }
   }
 
@@ -272,9 +305,10 @@ pub fn Collector.record(edit self, flow: Flow, signal: Int, baseline: Int, sight
     peak: sighting?.peak,
   })
 
+  routing = route_arrivals(edit @tubes, @readings, @rack, @routed, @pumped - @delay, flow)
   @pumped += flow
-  @routed = route_arrivals(edit @readings, edit @tubes, @rack, @routed, @pumped - @delay)
-  @liquid = proof_only(@liquid.pushed(flow, @readings.size - 1, routes(@readings)))
+  @routed = routing.routed
+  @liquid = proof_only(@liquid.pushed(flow, @readings.size - 1, routing.routes))
 }
 
 // Gives a peak the readings that were taken before it was recognized.
@@ -318,57 +352,62 @@ fn mark_strays(edit strays: Map<Size, Size>, seen: Sighting, routed: Size) {
 
 // Takes a tick's liquid that isn't part of the run, which pushes the last readings to the valve.
 pub fn Collector.flush(edit self, flow: Flow) {
-  claim @pumped == old @pumped + flow and @readings.size == old @readings.size
-  claim every i, before in old @readings {
-    @readings[i] == Reading { ..before, tube: @readings[i].tube }
-  }
+  claim @pumped == old @pumped + flow and @readings == old @readings
 
+  routing = route_arrivals(edit @tubes, @readings, @rack, @routed, @pumped - @delay, flow)
   @pumped += flow
-  @routed = route_arrivals(edit @readings, edit @tubes, @rack, @routed, @pumped - @delay)
-  @liquid = proof_only(@liquid.pushed(flow, none, routes(@readings)))
+  @routed = routing.routed
+  @liquid = proof_only(@liquid.pushed(flow, none, routing.routes))
 }
 
-// Routes each reading that begins before the position `at_valve`, and returns how many do.
+// What the valve did in a tick.
+data Routing {
+  routed: Size,
+  routes: ProofOnly<List<Size?>>,  // for each reading, the tube that was under the valve
+}
+
+// Lets a tick's liquid through the valve, from the position `at_valve` on.
 fn route_arrivals(
-  edit readings: List<Reading>,
   edit tubes: List<Tube>,
+  readings: [Reading],
   rack: Rack,
   routed: Size,
   at_valve: Int,
-) -> Size {
-  // These spare the callers' proofs a long search.
-  proved require routed <= readings.size and is_unbroken(readings)
-  proved require is_matched(readings, tubes, routed) and is_within(readings, tubes, rack)
-  proved require is_collected(readings, tubes, routed, rack)
-  claim routed <= result <= readings.size and readings.size == old readings.size
-  claim is_matched(readings, tubes, result) and is_within(readings, tubes, rack)
-  claim is_collected(readings, tubes, result, rack)
-  claim every i, before in old readings {
-    readings[i] == Reading { ..before, tube: readings[i].tube }
-  }
+  flow: Flow,
+) -> Routing {
+  // The last reading to reach the valve may be only part way through it.
+  var next = if routed > 0 and readings[routed - 1].to > at_valve { routed - 1 } else { routed }
+  var routes: ProofOnly<List<Size?>> = proof_only(readings.map(_ => none))
+  while next < readings.size and readings[next].from < at_valve + flow {
+    reading = readings[next]
+    if reading.peak is some(peak) {
+      from = max(reading.from, at_valve)
+      to = min(reading.to, at_valve + flow)
+      if pour(edit tubes, Tube { peak, first: next, last: next, from, to }, reading.to, rack) {
+        routes = proof_only(routes[..next] + [some(tubes.size - 1)] + routes[next + 1..])
+      }
+    }
 
-  var next = routed
-  while next < readings.size and readings[next].from < at_valve {
-    readings[next].tube = assign_tube(edit tubes, readings, next, rack)
     next += 1
   }
 
-  next
+  Routing { routed: next, routes }
 }
 
-// Returns the tube that gets a reading's liquid, or none for waste.
-fn assign_tube(edit tubes: List<Tube>, readings: [Reading], index: Size, rack: Rack) -> Size? {
-  peak = try readings[index].peak
+// Adds part of a reading to the tube in use, if that has room up to the reading's end. Otherwise
+// it starts the next tube, or returns false if there's none.
+fn pour(edit tubes: List<Tube>, portion: Tube, reading_end: Int, rack: Rack) -> Bool {
   if edit tubes.last() is some(current)
-      and current.peak == peak
-      and current.last + 1 == index
-      and readings[index].to - readings[current.first].from <= rack.capacity {
-    current.last = index
+      and current.peak == portion.peak
+      and current.to == portion.from
+      and reading_end - current.from <= rack.capacity {
+    current.last = portion.last
+    current.to = portion.to
   } else if tubes.size < rack.tubes {
-    tubes.push(Tube { peak, first: index, last: index })
+    tubes.push(portion)
   } else {
-    return none
+    return false
   }
 
-  tubes.size - 1
+  true
 }

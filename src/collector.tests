@@ -6,7 +6,9 @@ fn Collector.feed(edit self, flow: Flow, peaks: Str) {
   }
 }
 
-fn Collector.volumes(self) -> List<Int> { List.filled_by(@tubes.size, tube => @volume_in(tube)) }
+fn Collector.volumes(self) -> List<Int> {
+  List.filled_by(@tubes.size, tube => @fraction(tube).volume)
+}
 
 test "a peak reaches its tube one line's volume after the detector" {
   var collector = Collector(Rack {}, 250)
@@ -18,7 +20,7 @@ test "a peak reaches its tube one line's volume after the detector" {
   expect collector.volumes() == [51]
   collector.feed(100, ".....")
   expect collector.volumes() == [200]
-  expect collector.tubes == [Tube { peak: 1, first: 1, last: 2 }]
+  expect collector.tubes == [Tube { peak: 1, first: 1, last: 2, from: 100, to: 300 }]
 }
 
 test "a full tube or a new peak moves on to the next tube, until the rack is used up" {
@@ -26,7 +28,7 @@ test "a full tube or a new peak moves on to the next tube, until the rack is use
   collector.feed(100, "1112223")
   expect collector.tubes.map(tube => tube.peak) == [1, 1, 2]
   expect collector.volumes() == [200, 100, 200]
-  expect collector.readings[5..].all(reading => reading.tube is none)
+  expect [5, 6].all(reading => collector.first_tube_of(reading) is none)
 }
 
 test "a peak that's recognized late gets the readings that are still in the line" {
@@ -35,7 +37,7 @@ test "a peak that's recognized late gets the readings that are still in the line
   collector.record(100, 0, 0, Sighting { peak: 1, since: 1 })
   for _ in 0..2 { collector.flush(100) }
 
-  expect collector.tubes == [Tube { peak: 1, first: 3, last: 5 }]
+  expect collector.tubes == [Tube { peak: 1, first: 3, last: 5, from: 300, to: 600 }]
   expect collector.volumes() == [300]
   expect collector.volume_missed(1) == 200
 }
@@ -44,15 +46,16 @@ test "a peak that's recognized late gets the readings that are still in the line
 // It does no sums on positions. Each microliter is tagged with its reading, and waits its turn in
 // a line that's always full.
 
-type Drop = Size?  // the reading that saw it
-data Vessel { peak: Size, drops: List<Size> }
+type Drop = Size?                                           // the reading that saw it
+data Vessel { peak: Size, drops: List<Size>, after: Size }  // so many drops passed before its first
 
 type Plumbing {
   rack: Rack,
   line: List<Drop>,
   peaks: List<Size?> = [],  // for each reading
   vessels: List<Vessel> = [],
-  passed: Drop = none,  // the last drop through the valve
+  passed: Drop = none,     // the last drop through the valve
+  passed_count: Size = 0,  // of the drops that were read
   is_collecting: Bool = false,
 }
 
@@ -62,6 +65,7 @@ fn Plumbing.push(edit self, flow: Flow, reading: Drop) {
     drop = @line[0]
     if drop != @passed { @switch_valve(drop) }
     if @is_collecting and drop is some(tag) { @vessels[@vessels.size - 1].drops.push(tag) }
+    if drop is not none { @passed_count += 1 }
     @passed = @line.remove(0)
   }
 }
@@ -76,7 +80,7 @@ fn Plumbing.switch_valve(edit self, drop: Drop) {
       and vessel.drops.size + coming <= @rack.capacity {
     @is_collecting = true
   } else if @vessels.size < @rack.tubes {
-    @vessels.push(Vessel { peak, drops: [] })
+    @vessels.push(Vessel { peak, drops: [], after: @passed_count })
     @is_collecting = true
   }
 }
@@ -125,5 +129,12 @@ fn expect_to_agree(collector: Collector, plumbing: Plumbing) {
     peak: vessel.peak,
     first: vessel.drops[0],
     last: vessel.drops[vessel.drops.size - 1],
+    from: vessel.after,
+    to: vessel.after + vessel.drops.size,
   })
+
+  collected = plumbing.vessels.flat_map(vessel => vessel.drops)
+  for reading in 0..collector.readings.size {
+    expect collector.volume_collected(reading) == collected.count(drop => drop == reading)
+  }
 }

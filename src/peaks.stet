@@ -126,8 +126,7 @@ fn measure(run: Run, number: Size, first: Size, readings: [Reading]) -> Peak {
   claim result.area == readings.sum(reading => exact_area(reading))
 
   apex = readings.find_max_by(reading => height_of(reading)) else panic("a peak has a reading")
-  var tubes = readings.filter_map(reading => reading.tube)
-  tubes.dedup()
+  (start, end) = run.collector.tubes_with(readings[0].from, readings[readings.size - 1].to)
 
   Peak {
     number,
@@ -136,7 +135,7 @@ fn measure(run: Run, number: Size, first: Size, readings: [Reading]) -> Peak {
     last: first + readings.size - 1,
     height: height_of(readings[apex]),
     area: readings.sum(reading => area_of(reading)),
-    tubes,
+    tubes: List.filled_by(end - start, i => start + i),
     volumes: total_volumes(run, first, first + readings.size),
     missed: run.collector.volume_missed(number),
     cut: cut_of(first == 0, run.has_ended_at(first + readings.size)),

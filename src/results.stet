@@ -1,4 +1,5 @@
 // The listings of a run's results, which can be read while it goes on. Tubes are numbered from 1.
+import ./collector { Fraction }
 import ./peaks { Peak }
 import ./run { Run }
 import ./units { milli_au, milli_au_milliliters, milliliters, minutes }
@@ -52,17 +53,17 @@ pub fn tubes(run: Run) -> Text {
 }
 
 fn tube_line(run: Run, index: Size) -> Text {
-  fraction = run.collector.fraction(index)
+  Fraction { tube, volume, mixed } = run.collector.fraction(index)
   var fields: List<Text> = [
     "tube={index + 1}",
-    "peak={fraction.peak}",
-    "volume={milliliters(fraction.volume)}",
-    "first={fraction.first}",
-    "last={fraction.last}",
-    "from={milliliters(fraction.from)}",
-    "to={milliliters(fraction.to)}",
+    "peak={tube.peak}",
+    "volume={milliliters(volume)}",
+    "first={tube.first}",
+    "last={tube.last}",
+    "from={milliliters(tube.from)}",
+    "to={milliliters(tube.to)}",
   ]
-  if fraction.mixed > 0 { fields.push("mixed={milliliters(fraction.mixed)}") }
+  if mixed > 0 { fields.push("mixed={milliliters(mixed)}") }
   fields.join(" ")
 }
 

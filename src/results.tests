@@ -21,7 +21,7 @@ fn expect_mixing_to_be_listed(latest: Run, timely: Run) {
     reading => List.filled(reading.to - reading.from, reading.peak)
   )
   for tube, row in tubes(latest).lines()[1..] {
-    fraction = latest.collector.fraction(tube)
+    fraction = latest.collector.fraction(tube).tube
     foreign = owners[fraction.from..fraction.to].count(owner => owner != fraction.peak)
     expect microliters(row, "mixed") == if foreign == 0 { none } else { some(foreign) }
   }

@@ -111,12 +111,12 @@ pub fn Run.destination(self, index: Size) -> Destination {
   // It agrees with the volumes, which the table of peaks adds up.
   spec volumes = @volumes(index)
   claim match result {
-    :tube(tube) => volumes.collected > 0 and @collector.readings[index].tube == tube
+    :tube(tube) => volumes.collected > 0 and @collector.first_tube_of(index) == tube
     :waste => volumes.collected == 0 and volumes.wasted > 0
     :pending => volumes.collected == 0 and volumes.wasted == 0
   }
 
-  if @collector.readings[index].tube is some(tube) { return :tube(tube) }
+  if @collector.first_tube_of(index) is some(tube) { return :tube(tube) }
   if index >= @collector.routed and @is_active() { :pending } else { :waste }
 }
 
@@ -134,7 +134,7 @@ pub fn Run.volumes(self, index: Size) -> Volumes {
   reading = @collector.readings[index]
   volume = reading.to - reading.from
   passed = @collector.volume_passed(index)
-  collected = if reading.tube is none { 0 } else { passed }
+  collected = @collector.volume_collected(index)
   pending = if @is_active() { volume - passed } else { 0 }
   Volumes { collected, wasted: volume - collected - pending, pending }
 }

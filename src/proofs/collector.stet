@@ -1,19 +1,21 @@
 // Why the collector's positions agree with the drops in the plumbing.
 part of collector
 
-spec fn routes(readings: [Reading]) -> [Size?] { readings.map(reading => reading.tube) }
-
-// The drops are still in the order of their positions, and each that has passed the valve went
-// where its reading says.
+// The drops are still in the order of their positions.
 spec fn mirrors(liquid: plumbing.Plumbing, readings: [Reading], pumped: Int, delay: Int) -> Bool {
   liquid.entered == pumped
     and liquid.line.size == delay
     and liquid.deliveries.size == pumped
     and every i, drop in liquid.line { is_at(drop, pumped - delay + i, readings) }
-    and every i, delivery in liquid.deliveries {
-      is_at(delivery.drop, i - delay, readings)
-        and delivery.tube == delivery.drop.route(routes(readings))
-    }
+    and every i, delivery in liquid.deliveries { is_at(delivery.drop, i - delay, readings) }
+}
+
+// Each drop that has passed the valve fell into the tube that lists its position, if any does.
+spec fn fills(liquid: plumbing.Plumbing, tubes: [Tube], delay: Int) -> Bool {
+  every i, delivery in liquid.deliveries {
+    (if delivery.tube is some(t) { t < tubes.size })
+      and every t, tube in tubes { (delivery.tube == t) == (tube.from <= i - delay < tube.to) }
+  }
 }
 
 spec fn is_at(drop: plumbing.Drop, position: Int, readings: [Reading]) -> Bool {
@@ -47,8 +49,8 @@ proof fn tube_has_its_stretch(collector: Collector, tube: Size) {
   require tube < collector.tubes.size
 
   spec listed = collector.tubes[tube]
-  spec from = collector.readings[listed.first].from
-  spec to = min(collector.readings[listed.last].to, collector.pumped - collector.delay)
+  spec from = listed.from
+  spec to = listed.to
   spec drops = collector.liquid.drops_in(tube)
   claim from < to and drops.size == to - from
   claim every i, drop in drops {
@@ -78,15 +80,16 @@ proof fn reading_is_split_at_valve(collector: Collector, index: Size) {
   spec valve = collector.pumped - collector.delay
   spec split = min(max(valve, own.from), own.to)
   claim collector.liquid.in_line(index) == own.to - split
-  claim collector.liquid.collected(index) == if own.tube is none { 0 } else { split - own.from }
+  claim collector.liquid.deliveries.count(delivery => delivery.drop.is_of(index))
+    == split - own.from
 
   readings_are_in_order(collector.readings)
   count_is_span(collector.liquid.line, drop => drop.is_of(index), own.from - valve, own.to - valve)
   count_is_span(
     collector.liquid.deliveries,
-    delivery => delivery.drop.is_of(index) and delivery.tube is not none,
+    delivery => delivery.drop.is_of(index),
     own.from + collector.delay,
-    (if own.tube is none { own.from } else { own.to }) + collector.delay,
+    own.to + collector.delay,
   )
 }
 
@@ -106,13 +109,14 @@ proof fn reading_is_foreign_whole(collector: Collector, tube: Size, index: Size)
   require collector.tubes[tube].first <= index <= collector.tubes[tube].last
 
   spec own = collector.readings[index]
-  spec passed = min(own.to, collector.pumped - collector.delay) - own.from
+  spec listed = collector.tubes[tube]
+  spec passed = min(own.to, listed.to) - max(own.from, listed.from)
   claim foreign_before(collector, tube, index + 1)
     == foreign_before(collector, tube, index)
       + if collector.sighted[index] == collector.tubes[tube].peak { 0 } else { passed }
 
   tube_has_its_stretch(collector, tube)
   readings_are_in_order(collector.readings)
-  spec start = own.from - collector.readings[collector.tubes[tube].first].from
+  spec start = max(own.from - listed.from, 0)
   count_is_span(collector.liquid.drops_in(tube), drop => drop.is_of(index), start, start + passed)
 }
