@@ -51,7 +51,7 @@ pub type Collector {
   claim @routed <= @readings.size and is_unbroken(@readings) and end_of(@readings) <= @pumped
   claim is_matched(@readings, @tubes, @routed) and is_in_order(@tubes, @pumped - @delay)
   claim is_within(@tubes, @rack)
-  claim @tubes.size == @rack.tubes or is_collected(@liquid, @readings)
+  claim @rack.tubes == 0 or is_collected(@liquid, @readings)
   claim mirrors(@liquid, @readings, @pumped, @delay) and fills(@liquid, @tubes, @delay)
   // A reading is in the peak that it was sighted in, or else that peak is known to have missed
   // some.
@@ -257,10 +257,10 @@ pub proof fn no_tube_overflows(collector: Collector, tube: Size) {
 // went to waste, or with the peak before, and aren't among its readings.
 pub fn Collector.volume_missed(self, peak: Size) -> Int { @missed.get(peak) else 0 }
 
-// While there's an empty tube, all of a peak that missed nothing goes to that peak's own tubes.
+// Unless the rack has 0 tubes, all of a peak that missed nothing goes to that peak's own tubes.
 pub proof fn no_front_is_lost_unreported(collector: Collector, index: Size, peak: Size) {
   require index < collector.routed, collector.sighted[index] == peak
-  require collector.volume_missed(peak) == 0, collector.tubes.size < collector.rack.tubes
+  require collector.volume_missed(peak) == 0, collector.rack.tubes > 0
   claim every delivery in collector.liquid.deliveries {
     if delivery.drop.is_of(index) {
       delivery.tube is some(tube) and collector.tubes[tube].peak == peak
@@ -268,77 +268,86 @@ pub proof fn no_front_is_lost_unreported(collector: Collector, index: Size, peak
   }
 }
 
-// Takes a tick's liquid from the detector, with what was read from it.
-pub fn Collector.record(edit self, flow: Flow, signal: Int, baseline: Int, sighting: Sighting?) {
-  proved require @pumped == @recorded()
-  claim @pumped == old @pumped + flow and @readings.size == old @readings.size + 1
-  claim @readings.last() is some(latest)
-    and latest.from == old @pumped
-    and latest.to == @pumped
-    and latest.signal == signal
-    and latest.baseline == baseline
-    and latest.peak == sighting?.peak
+// Whether the next tick could need more tubes than are left, whatever it reads. Each reading that
+// reaches the valve could need one, and so could the one that's there now and the tick's own.
+pub fn Collector.is_short(self, flow: Flow) -> Bool {
+  arriving = @readings[@routed..].partition_point(reading => reading.from < @at_valve() + flow)
+  @rack.tubes > 0 and @rack.tubes - @tubes.size < arriving + 2
+}
 
-  // Of an earlier reading, only the peak can change. It joins the sighted peak if it's
-  // part of that, and still in the line.
-  claim every i, before in old @readings {
-    @readings[i] == Reading {
-      ..before,
-      peak: if sighting is some(seen) and i >= seen.since and i >= old @routed {
-        seen.peak
-      } else {
-        before.peak
-      },
+// Takes a tick's liquid from the detector, with what was read from it. Returns false, and takes
+// nothing, if that would send some of a peak to waste for want of a tube.
+pub fn Collector.record(
+  edit self,
+  flow: Flow,
+  signal: Int,
+  baseline: Int,
+  sighting: Sighting?,
+) -> Bool {
+  proved require @pumped == @recorded()
+  claim if not result { identical(self, old self) and @is_short(flow) }
+  claim if result {
+    @pumped == old @pumped + flow and @readings.size == old @readings.size + 1
+  }
+
+  claim if result {
+    @readings.last() is some(latest)
+      and latest.from == old @pumped
+      and latest.to == @pumped
+      and latest.signal == signal
+      and latest.baseline == baseline
+      and latest.peak == sighting?.peak
+  }
+
+  // Of an earlier reading, only the peak can change. It joins the sighted peak if it's part of
+  // that, and still in the line.
+  claim if result {
+    every i, before in old @readings {
+      @readings[i] == Reading {
+        ..before,
+        peak: if sighting is some(seen) and i >= seen.since and i >= old @routed {
+          seen.peak
+        } else {
+          before.peak
+        },
+      }
     }
   }
 
-  // The part that has already reached the valve is reported.
-  claim if sighting is some(seen) and seen.since < old @routed { @volume_missed(seen.peak) > 0 }
-
-  if sighting is some(seen) { @mark_front(seen) }
-  @sighted = proof_only(@sighted + [sighting?.peak])
-  @readings.push(Reading {
-    from: @pumped,
-    to: @pumped + flow,
-    signal,
-    baseline,
-    peak: sighting?.peak,
-  })
-
-  routing = route_arrivals(edit @tubes, @readings, @rack, @routed, @pumped - @delay, flow)
-  @pumped += flow
-  @routed = routing.routed
-  @liquid = proof_only(@liquid.pushed(flow, @readings.size - 1, routing.routes))
-}
-
-// Gives a peak the readings that were taken before it was recognized.
-fn Collector.mark_front(edit self, seen: Sighting) {
-  // It misses just the ones that have already reached the valve.
-  spec lost = if seen.since < old @routed {
-    (old @readings)[old @routed - 1].to - (old @readings)[seen.since].from
-  } else {
-    0
-  }
-
+  // The part that has already reached the valve is reported, and nothing else is.
   claim every peak: Size {
-    @volume_missed(peak)
-      == (old self).volume_missed(peak) + if peak == seen.peak { lost } else { 0 }
+    @volume_missed(peak) - (old self).volume_missed(peak)
+      == if result and sighting is some(seen) and seen.peak == peak and seen.since < old @routed {
+        (old @readings)[old @routed - 1].to - (old @readings)[seen.since].from
+      } else {
+        0
+      }
   }
 
-  claim @readings.size == old @readings.size and @routed == old @routed
-  claim every i, before in old @readings {
-    @readings[i]
-      == if i >= max(seen.since, @routed) { Reading { ..before, peak: seen.peak } } else { before }
+  // A peak gets the readings that were taken before it was recognized.
+  peak = sighting?.peak
+  since = min(sighting?.since else @readings.size, @readings.size)
+  front = max(since, @routed)
+  unmarked = copy @readings[front..]
+  for i in front..@readings.size { @readings[i].peak = peak }
+  @readings.push(Reading { from: @pumped, to: @pumped + flow, signal, baseline, peak })
+
+  routing = route_arrivals(edit @tubes, @readings, @rack, @routed, @pumped - @delay, flow) else {
+    @readings.truncate(front)
+    @readings.append(unmarked)
+    return false
   }
 
-  for i in max(seen.since, @routed)..@readings.size { @readings[i].peak = seen.peak }
-  if seen.since < @routed {
+  if sighting is some(seen) and seen.since < @routed {
     mark_strays(edit @strays, seen, @routed)
     @missed.get_or_insert(seen.peak, 0) += @readings[@routed - 1].to - @readings[seen.since].from
   }
 
-  spec front = min(seen.since, @sighted.size)
-  @sighted = proof_only(@sighted[..front] + @sighted[front..].map(_ => some(seen.peak)))
+  @sighted = proof_only(@sighted[..since] + @sighted[since..].map(_ => peak) + [peak])
+  @pumped += flow
+  @routed = routing.routed
+  @liquid = proof_only(@liquid.pushed(flow, @readings.size - 1, routing.routes))
+  true
 }
 
 // The readings before `routed` have reached the valve, so they can't join the sighted peak.
@@ -351,13 +360,17 @@ fn mark_strays(edit strays: Map<Size, Size>, seen: Sighting, routed: Size) {
 }
 
 // Takes a tick's liquid that isn't part of the run, which pushes the last readings to the valve.
-pub fn Collector.flush(edit self, flow: Flow) {
-  claim @pumped == old @pumped + flow and @readings == old @readings
+// It returns false just as `record` does.
+pub fn Collector.flush(edit self, flow: Flow) -> Bool {
+  claim if not result { identical(self, old self) and @is_short(flow) }
+  claim if result { @pumped == old @pumped + flow and @readings == old @readings }
 
-  routing = route_arrivals(edit @tubes, @readings, @rack, @routed, @pumped - @delay, flow)
+  routing =
+    route_arrivals(edit @tubes, @readings, @rack, @routed, @pumped - @delay, flow) else return false
   @pumped += flow
   @routed = routing.routed
   @liquid = proof_only(@liquid.pushed(flow, none, routing.routes))
+  true
 }
 
 // What the valve did in a tick.
@@ -366,7 +379,8 @@ data Routing {
   routes: ProofOnly<List<Size?>>,  // for each reading, the tube that was under the valve
 }
 
-// Lets a tick's liquid through the valve, from the position `at_valve` on.
+// Lets a tick's liquid through the valve, from the position `at_valve` on. If the tubes run out,
+// it leaves them as they were and returns none.
 fn route_arrivals(
   edit tubes: List<Tube>,
   readings: [Reading],
@@ -374,18 +388,25 @@ fn route_arrivals(
   routed: Size,
   at_valve: Int,
   flow: Flow,
-) -> Routing {
+) -> Routing? {
+  count = tubes.size
+  in_use = tubes.last()
+
   // The last reading to reach the valve may be only part way through it.
   var next = if routed > 0 and readings[routed - 1].to > at_valve { routed - 1 } else { routed }
   var routes: ProofOnly<List<Size?>> = proof_only(readings.map(_ => none))
   while next < readings.size and readings[next].from < at_valve + flow {
     reading = readings[next]
-    if reading.peak is some(peak) {
+    if rack.tubes > 0 and reading.peak is some(peak) {
       from = max(reading.from, at_valve)
       to = min(reading.to, at_valve + flow)
-      if pour(edit tubes, Tube { peak, first: next, last: next, from, to }, reading.to, rack) {
-        routes = proof_only(routes[..next] + [some(tubes.size - 1)] + routes[next + 1..])
+      if not pour(edit tubes, Tube { peak, first: next, last: next, from, to }, reading.to, rack) {
+        tubes.truncate(count)
+        if in_use is some(tube) { tubes[count - 1] = tube }
+        return none
       }
+
+      routes = proof_only(routes[..next] + [some(tubes.size - 1)] + routes[next + 1..])
     }
 
     next += 1

@@ -2,7 +2,7 @@
 fn Collector.feed(edit self, flow: Flow, peaks: Str) {
   for label in peaks.bytes {
     sighting = label.to_digit(10).map(peak => Sighting { peak, since: @readings.size })
-    @record(flow, 0, 0, sighting)
+    expect @record(flow, 0, 0, sighting)
   }
 }
 
@@ -25,17 +25,18 @@ test "a peak reaches its tube one line's volume after the detector" {
 
 test "a full tube or a new peak moves on to the next tube, until the rack is used up" {
   var collector = Collector(Rack { tubes: 3, capacity: 200 }, 0)
-  collector.feed(100, "1112223")
+  collector.feed(100, "11122")
+  expect not collector.record(100, 0, 0, Sighting { peak: 2, since: 5 })
   expect collector.tubes.map(tube => tube.peak) == [1, 1, 2]
   expect collector.volumes() == [200, 100, 200]
-  expect [5, 6].all(reading => collector.first_tube_of(reading) is none)
+  expect collector.readings.size == 5
 }
 
 test "a peak that's recognized late gets the readings that are still in the line" {
   var collector = Collector(Rack {}, 200)
   collector.feed(100, ".....")
-  collector.record(100, 0, 0, Sighting { peak: 1, since: 1 })
-  for _ in 0..2 { collector.flush(100) }
+  expect collector.record(100, 0, 0, Sighting { peak: 1, since: 1 })
+  for _ in 0..2 { expect collector.flush(100) }
 
   expect collector.tubes == [Tube { peak: 1, first: 3, last: 5, from: 300, to: 600 }]
   expect collector.volumes() == [300]
@@ -57,6 +58,7 @@ type Plumbing {
   passed: Drop = none,     // the last drop through the valve
   passed_count: Size = 0,  // of the drops that were read
   is_collecting: Bool = false,
+  has_run_out: Bool = false,
 }
 
 fn Plumbing.push(edit self, flow: Flow, reading: Drop) {
@@ -82,7 +84,25 @@ fn Plumbing.switch_valve(edit self, drop: Drop) {
   } else if @vessels.size < @rack.tubes {
     @vessels.push(Vessel { peak, drops: [], after: @passed_count })
     @is_collecting = true
+  } else if @rack.tubes > 0 {
+    @has_run_out = true
   }
+}
+
+// Takes a tick, unless that spills some of a peak.
+fn Plumbing.try_push(edit self, flow: Flow, reading: Drop, sighting: Sighting?) -> Bool {
+  var after = self
+  if reading is some(latest) {
+    after.peaks.push(sighting?.peak)
+    for earlier in (sighting?.since else latest)..latest {
+      if @line.has(earlier) and @passed != earlier { after.peaks[earlier] = sighting?.peak }
+    }
+  }
+
+  after.push(flow, reading)
+  if after.has_run_out { return false }
+  self = after
+  true
 }
 
 // Small sizes, so that tubes often fill and racks often run out.
@@ -101,28 +121,22 @@ test "each tube has the very microliters that its readings saw" (
   rack = Rack { tubes, capacity }
   var collector = Collector(rack, delay)
   var plumbing = Plumbing { rack, line: List<Drop>.filled(delay, none) }
-  for reading, tick in ticks {
-    since = max(reading - tick.readings_late, 0)
-    collector.record(tick.flow, 0, 0, tick.peak.map(peak => Sighting { peak, since }))
-
-    plumbing.peaks.push(tick.peak)
-    for earlier in since..reading {
-      is_in_line = plumbing.line.has(earlier) and plumbing.passed != earlier
-      if tick.peak is not none and is_in_line { plumbing.peaks[earlier] = tick.peak }
-    }
-
-    plumbing.push(tick.flow, reading)
+  for tick in ticks {
+    reading = collector.readings.size
+    sighting = tick.peak.map(peak => Sighting { peak, since: max(reading - tick.readings_late, 0) })
+    expect collector.record(tick.flow, 0, 0, sighting)
+      == plumbing.try_push(tick.flow, reading, sighting)
     expect_to_agree(collector, plumbing)
   }
 
   for flow in flushes {
-    collector.flush(flow)
-    plumbing.push(flow, none)
+    expect collector.flush(flow) == plumbing.try_push(flow, none, none)
     expect_to_agree(collector, plumbing)
   }
 }
 
 fn expect_to_agree(collector: Collector, plumbing: Plumbing) {
+  expect collector.readings.map(reading => reading.peak) == plumbing.peaks
   expect collector.volumes() == plumbing.vessels.map(vessel => vessel.drops.size)
   expect plumbing.vessels.all(vessel => vessel.drops.size <= plumbing.rack.capacity)
   expect collector.tubes == plumbing.vessels.map(vessel => Tube {

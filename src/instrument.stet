@@ -38,7 +38,7 @@ pub type Instrument {
   claim every method {
     if not old @can_pump() { @baseline.height == old @baseline.height }
   }
-  claim every method except [tick, advance] {
+  claim every method except [step, tick, advance] {
     @baseline == old @baseline and @detector.signal == old @detector.signal
   }
   // No reading of a blank is ever in a peak.
@@ -86,9 +86,19 @@ pub type Instrument {
   claim every method except [inject] {
     if not old @can_pump() { @column == old @column and identical(@bands, old @bands) }
   }
+  // No liquid moves in a pause, or in the tick that begins one.
+  claim every method except [advance] {
+    if @is_paused() {
+      @column == old @column
+        and identical(@bands, old @bands)
+        and @run?.collector.pumped == old @run?.collector.pumped
+        and @run?.collector.readings == old @run?.collector.readings
+        and @run?.collector.tubes == old @run?.collector.tubes
+    }
+  }
   // Only a tick moves them, and only an injection starts a run or adds to the column.
-  claim every method except [tick, advance] { @column == old @column }
-  claim every method except [tick, advance, inject] { identical(@bands, old @bands) }
+  claim every method except [step, tick, advance] { @column == old @column }
+  claim every method except [step, tick, advance, inject] { identical(@bands, old @bands) }
   claim every method except [inject] {
     @run_number() == old @run_number() and @bands.count() <= old @bands.count()
   }
@@ -175,16 +185,25 @@ fn Instrument.tick(edit self) {
   claim if not is_safe { @column == old @column }
   claim if old @pump.state is :on { (@pump.state is :fault(_)) == not is_safe }
 
+  // A run that's going pauses only for a fault, or else for a rack that has some tubes.
+  claim if old @is_running() and not old @is_paused() {
+    if is_safe {
+      not @is_paused() or (@run?.pause_reason == :rack and @rack.tubes > 0)
+    } else {
+      @run?.pause_reason == :fault
+    }
+  }
+
   // The column and the collector count just the solvent that's pumped.
   claim @column.steady <= old @column.steady + old @pump.flow
   claim if old @run is some(before) and @run is some(after) {
     after.collector.pumped
       == before.collector.pumped
-        + if before.is_active() and old @can_pump() { old @pump.flow } else { 0 }
+        + if before.is_active() and not @is_paused() { old @pump.flow } else { 0 }
   }
 
   // A run's reading is what the detector showed for this tick's liquid.
-  claim if old @run is some(before) and before.phase is :recording and old @can_pump() {
+  claim if old @run is some(before) and before.phase is :recording and not @is_paused() {
     @run is some(after)
       and after.time() == before.time() + 1
       and after.collector.readings[before.time()].signal == @detector.signal
@@ -194,7 +213,7 @@ fn Instrument.tick(edit self) {
   // From the gradient's last point on, it's the last reading as soon as 8 mL of the final blend
   // have been pumped and the signal is back at the baseline, or after 120 min. Otherwise the run
   // goes on.
-  claim if old @run is some(before) and before.phase is :recording and old @can_pump() {
+  claim if old @run is some(before) and before.phase is :recording and not @is_paused() {
     held = before.time() + 1 - @last_point().time
     is_flushed = @column.blend_at(0) == @last_point().blend and @column.steady >= 8_000
     is_clear = 5 * (@detector.signal - @baseline.level) < @threshold
@@ -203,7 +222,7 @@ fn Instrument.tick(edit self) {
 
   // With the pump running, the baseline takes in no more than 0.4 mAU a minute, and 0.5 mAU for
   // each 1% more of the strong solvent.
-  claim if old @can_pump() {
+  claim if old @can_pump() and not @is_paused() {
     @baseline.level - old @baseline.level
       <= 4 + (500 * max(@column.outlet() - (old @column).outlet(), 0)).ceil_div(10_000)
   }
@@ -217,32 +236,48 @@ fn Instrument.tick(edit self) {
   }
 
   // With any sample, drift and noise add at most 0.1 mAU to a reading's height above the baseline.
-  claim if old @run is some(before) and before.phase is :recording and old @can_pump() {
+  claim if old @run is some(before) and before.phase is :recording and not @is_paused() {
     @run?.collector.readings.last() is some(reading)
       and reading.signal - reading.baseline <= detector.sample_absorbance(@bands.outflow) + 100
   }
 
-  has_pumped = @pump.stroke(@column.viscosity())
-  if has_pumped {
-    @column.take_stroke(@blend(), @blend_after(1), @pump.flow)
-    @bands.carry(@column, @pump.flow)
-  }
+  is_pumping = @pump.stroke(@column.viscosity())
+  if is_pumping and @step() { return }
 
-  proof detector.drift_is_limited(@clock, (old @column).outlet(), @column.outlet())
+  @pump.stop()
   @clock += 1
   @detector.measure(@clock, @column.outlet(), @bands.outflow)
-  if has_pumped {
-    @baseline.follow(@detector.signal, @column.outlet())
-    is_flushed = @column.is_flushed_with(@gradient.final_blend())
-    if edit @run is some(latest) {
-      latest.pass(@pump.flow, @detector.signal, @baseline.level, is_flushed)
-    }
-  } else if edit @run is some(latest) and latest.is_active() {
-    latest.pause(:fault)  // Nothing else stops the pump in a run that isn't paused.
+  if edit @run is some(latest) and latest.is_active() {
+    latest.pause(if is_pumping { :rack } else { :fault })
     @baseline.shift(detector.lamp_change(@clock - 1))
   } else {
     @baseline.hold(@detector.signal)
   }
+}
+
+// Pumps for a tick. Returns false, and changes nothing, if the run has no tube for it.
+fn Instrument.step(edit self) -> Bool {
+  proved require @can_pump()
+
+  // The tick's own reading can call for a tube, so the step has to be tried and then taken back.
+  // Copying the column takes longer than a step, so that's done only when the tubes are short.
+  is_short = @run is some(latest) and latest.is_active() and latest.collector.is_short(@pump.flow)
+  saved = if is_short { some((@column, @bands, @detector, @baseline)) } else { none }
+
+  @column.take_stroke(@blend(), @blend_after(1), @pump.flow)
+  @bands.carry(@column, @pump.flow)
+  proof detector.drift_is_limited(@clock, (old @column).outlet(), @column.outlet())
+  @detector.measure(@clock + 1, @column.outlet(), @bands.outflow)
+  @baseline.follow(@detector.signal, @column.outlet())
+  is_flushed = @column.is_flushed_with(@gradient.final_blend())
+  if edit @run is some(latest)
+      and not latest.pass(@pump.flow, @detector.signal, @baseline.level, is_flushed) {
+    (@column, @bands, @detector, @baseline) = saved else panic("only a short rack runs out")
+    return false
+  }
+
+  @clock += 1
+  true
 }
 
 // ## Runs

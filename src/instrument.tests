@@ -222,10 +222,10 @@ fn expect_peaks_to_add_up(latest: Run) {
   expect found.flat_map(peak => peak.tubes)
     == List<Size>.filled_by(latest.collector.tubes.size, tube => tube)
 
-  has_empty_tube = latest.collector.tubes.size < latest.collector.rack.tubes
+  has_tubes = latest.collector.rack.tubes > 0
   for peak in found {
     expect peak.volumes.wasted >= 0
-    if has_empty_tube and latest.phase is not :aborted { expect peak.volumes.wasted == 0 }
+    if has_tubes and latest.phase is not :aborted { expect peak.volumes.wasted == 0 }
     if not latest.is_active() { expect peak.volumes.pending == 0 }
   }
 }

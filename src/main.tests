@@ -391,7 +391,7 @@ test "the threshold decides which ingredients are peaks" with scenarios {
   })
 }
 
-test "peaks that overlap get a tube each, and the table shows when tubes run out" with scenarios {
+test "peaks that overlap get a tube each, and the run waits when tubes run out" with scenarios {
   with_server(() => {
     tell(["RACK 2 5"])
     prepare()
@@ -401,7 +401,8 @@ test "peaks that overlap get a tube each, and the table shows when tubes run out
     expect number(peaks[0], "last") + 1.0 == number(peaks[1], "first")
     expect values(peaks, "peak") == ["1", "2", "3"]
     expect values(peaks, "tubes") == ["1", "2", "none"]
-    expect values(peaks, "waste").map(waste => waste == "0.000") == [true, true, false]
+    expect values(peaks, "waste") == ["0.000", "0.000", "0.000"]
+    expect status("reason") == "rack"
   })
 }
 
@@ -884,5 +885,52 @@ test "a fault while the line drains loses nothing" with scenarios {
     tell(["ADVANCE 0.01"])
     expect status("phase") == "complete"
     expect peaks_from("collected") == ["collected=2.050 waste=0.000 pending=0.000 cut=tail"]
+  })
+}
+
+// ## Racks
+
+// A minor peak takes every tube, or nearly, before the product comes out.
+fn run_out_of_tubes() {
+  start_run(["RACK 4 1"], "INJECT 100:30 100:50 1000:70")
+  tell(["ADVANCE 25"])
+}
+
+test "a run waits for a tube, and waits again if it's resumed without one" with scenarios {
+  with_server(() => {
+    run_out_of_tubes()
+    for clock in ["30.00", "31.00"] {
+      expect ask("STATUS")
+        == "OK state=paused clock={clock} blend=50.8 pressure=0.0 to_settle=24.000 run=1 "
+          + "phase=paused readings=1020 reason=rack"
+      expect peaks_from("tubes")[1] == "tubes=none collected=0.000 waste=0.000 pending=1.500"
+      tell(["RESUME", "ADVANCE 1"])
+    }
+  })
+}
+
+test "a fault comes before a full rack" with scenarios {
+  with_server(() => {
+    run_out_of_tubes()
+    tell(["LIMIT 100", "ADVANCE 1"])
+    expect [status("state"), status("reason")] == ["paused", "rack"]
+    tell(["RESUME", "ADVANCE 1"])
+    expect [status("state"), status("reason")] == ["fault", "fault"]
+  })
+}
+
+test "a rack of 0 tubes collects nothing, and never pauses a run" with scenarios {
+  with_server(() => {
+    start_run(["RACK 0 1"], "INJECT 1000:50")
+    finish_run()
+    expect peaks_from("tubes") == ["tubes=none collected=0.000 waste=4.550 pending=0.000"]
+  })
+}
+
+test "a full rack doesn't pause a run that has no more to collect" with scenarios {
+  with_server(() => {
+    start_run(["RACK 1 4.55"], "INJECT 1000:50")
+    finish_run()
+    expect_whole_run()
   })
 }

@@ -39,15 +39,16 @@ test "at every moment, a tube lists just what it has of other peaks" (
   var signal = 40
   for (flow, step) in ticks.first_items(100) {
     signal = max(signal + step, 0)
-    timely.pass(flow, 1_000 * signal, 0, false)
-    latest.pass(flow, 1_000 * signal, 0, false)
+    if latest.pass(flow, 1_000 * signal, 0, false) {
+      expect timely.pass(flow, 1_000 * signal, 0, false)
+    }
+
     expect_mixing_to_be_listed(latest, timely)
   }
 
   if is_aborted { latest.abort() } else { latest.stop() }
   expect_mixing_to_be_listed(latest, timely)
-  while latest.is_active() {
-    latest.pass(30, 0, 0, false)
+  while latest.is_active() and latest.pass(30, 0, 0, false) {
     expect_mixing_to_be_listed(latest, timely)
   }
 }

@@ -12,7 +12,7 @@ pub type Phase =
   | complete
   | aborted  // The pump was turned off first.
 
-pub type PauseReason = user | fault
+pub type PauseReason = user | fault | rack
 
 // Where the start of a reading's liquid went. The rest follows it, unless the run is aborted first.
 pub type Destination = tube(Size) | waste | pending
@@ -66,23 +66,29 @@ pub fn Run.time(self) -> Size { @collector.readings.size }
 pub fn Run.has_ended_at(self, time: Size) -> Bool { @phase is not :recording and @time() == time }
 
 // Takes a tick's liquid from the detector. The column is flushed if it holds only the gradient's
-// final blend.
-pub fn Run.pass(edit self, flow: Flow, signal: Int, baseline: Int, is_flushed: Bool) {
+// final blend. Returns false, and takes nothing, if a peak needs a tube that the rack doesn't have.
+pub fn Run.pass(edit self, flow: Flow, signal: Int, baseline: Int, is_flushed: Bool) -> Bool {
   require not @is_paused()
+  claim if not result {
+    identical(self, old self) and @is_active() and @collector.is_short(flow)
+  }
 
   match @phase {
     :recording => {
-      sighting = @recognizer.observe(@collector.readings.size, signal - baseline)
-      @collector.record(flow, signal, baseline, sighting)
+      var observer = @recognizer
+      sighting = observer.observe(@collector.readings.size, signal - baseline)
+      if not @collector.record(flow, signal, baseline, sighting) { return false }
+      @recognizer = observer
       held = @collector.readings.size - @duration
       is_clear = is_flushed and @recognizer.is_flat()
       if (held >= 0 and is_clear) or held >= max_hold { @phase = :draining }
     }
-    :draining => @collector.flush(flow)
-    :complete | :aborted => return
+    :draining => if not @collector.flush(flow) { return false }
+    :complete | :aborted => return true
   }
 
   if @phase is :draining and @collector.at_valve() >= @collector.recorded() { @phase = :complete }
+  true
 }
 
 // Ends the readings early. What's in the line is still collected.
@@ -139,7 +145,5 @@ pub fn Run.volumes(self, index: Size) -> Volumes {
   Volumes { collected, wasted: volume - collected - pending, pending }
 }
 
-// There's an empty tube, and the run wasn't aborted.
-pub spec fn Run.can_collect(self) -> Bool {
-  @collector.tubes.size < @collector.rack.tubes and @phase is not :aborted
-}
+// The rack has tubes, and the run wasn't aborted.
+pub spec fn Run.can_collect(self) -> Bool { @collector.rack.tubes > 0 and @phase is not :aborted }
