@@ -3,7 +3,8 @@
 // flow can't upset it. A microliter's *position* is how many passed the detector before it.
 //
 // The valve switches only between one reading's liquid and the next, even if that's in the middle
-// of a tick. Until its liquid gets there, a reading can still be assigned to a peak.
+// of a tick, or when the rack is changed. Until its liquid gets there, a reading can still be
+// assigned to a peak.
 import ./plumbing
 import ./recognizer { Sighting }
 import ./units { Flow }
@@ -25,7 +26,16 @@ pub data Reading {
 }
 
 // So far, a tube has the positions from..to, which the readings first..=last saw.
-pub data Tube { peak: Size, first: Size, last: Size, from: Int, to: Int }
+pub data Tube {
+  peak: Size,
+  first: Size,
+  last: Size,
+  from: Int,
+  to: Int,
+  rack: Size,  // Racks count from 1 in a run, and slots from 1 in a rack.
+  slot: Size,
+  capacity: Capacity,
+}
 
 // What's listed for a tube.
 pub data Fraction {
@@ -35,23 +45,26 @@ pub data Fraction {
 }
 
 pub type Collector {
-  pub readonly rack: Rack,
+  pub readonly rack: Rack,  // the one that's in place
+  pub readonly rack_number: Size = 1,
   pub readonly delay: Delay,
   pub readonly readings: List<Reading> = [],
-  pub readonly tubes: List<Tube> = [],
-  pub readonly pumped: Int = 0,     // microliters through the detector
-  pub readonly routed: Size = 0,    // how many readings have reached the valve
-  missed: Map<Size, Int> = Map(),   // microliters, by peak
-  strays: Map<Size, Size> = Map(),  // for each reading that was missed, the peak that missed it
+  pub readonly tubes: List<Tube> = [],  // of every rack
+  pub readonly pumped: Int = 0,         // microliters through the detector
+  pub readonly routed: Size = 0,        // how many readings have reached the valve
+  missed: Map<Size, Int> = Map(),       // microliters, by peak
+  strays: Map<Size, Size> = Map(),      // for each reading that was missed, the peak that missed it
   // Each reading's peak by the sightings alone, however late they came.
   sighted: ProofOnly<List<Size?>> = proof_only([]),
+  // The position at the valve when a rack of 0 tubes was last taken away.
+  pub readonly collecting_from: ProofOnly<Int> = proof_only(0),
   // Where each microliter really is.
   pub readonly liquid: ProofOnly<plumbing.Plumbing>,
 }
   claim @routed <= @readings.size and is_unbroken(@readings) and end_of(@readings) <= @pumped
   claim is_matched(@readings, @tubes, @routed) and is_in_order(@tubes, @pumped - @delay)
-  claim is_within(@tubes, @rack)
-  claim @rack.tubes == 0 or is_collected(@liquid, @readings)
+  claim is_within(@tubes, @rack, @rack_number) and is_numbered(@tubes, @rack_number)
+  claim @rack.tubes == 0 or is_collected(@liquid, @readings, @collecting_from)
   claim mirrors(@liquid, @readings, @pumped, @delay) and fills(@liquid, @tubes, @delay)
   // A reading is in the peak that it was sighted in, or else that peak is known to have missed
   // some.
@@ -62,7 +75,18 @@ pub type Collector {
   claim every _, volume in @missed { volume > 0 }
   // A reading is routed exactly when the whole line has been pumped since it began.
   claim every i, reading in @readings { (i < @routed) == (reading.from + @delay < @pumped) }
-  claim every method { @rack == old @rack and @delay == old @delay }
+  claim every method { @delay == old @delay }
+  claim every method except [change_rack] {
+    @rack == old @rack
+      and @rack_number == old @rack_number
+      and @collecting_from == old @collecting_from
+  }
+  // Nothing falls into a rack that's been taken away.
+  claim every method {
+    old @tubes.size <= @tubes.size and every t, tube in @tubes {
+      if tube.rack < old @rack_number { t < old @tubes.size and tube == (old @tubes)[t] }
+    }
+  }
   // What has reached the valve is never reassigned.
   claim every method {
     old @routed <= @routed and every i in 0..old @routed { @readings[i] == (old @readings)[i] }
@@ -97,15 +121,35 @@ spec fn is_in_order(tubes: [Tube], at_valve: Int) -> Bool {
   }
 }
 
-// No tube overflows, and none is used that the rack doesn't have.
-spec fn is_within(tubes: [Tube], rack: Rack) -> Bool {
-  tubes.size <= rack.tubes and every tube in tubes { tube.to - tube.from <= rack.capacity }
+// No tube overflows, and none is used that its rack doesn't have.
+spec fn is_within(tubes: [Tube], rack: Rack, rack_number: Int) -> Bool {
+  every tube in tubes {
+    tube.to - tube.from <= tube.capacity
+      and tube.rack <= rack_number
+      and if tube.rack == rack_number { tube.slot <= rack.tubes and tube.capacity == rack.capacity }
+  }
 }
 
-// No drop of a peak has gone to waste.
-spec fn is_collected(liquid: plumbing.Plumbing, readings: [Reading]) -> Bool {
+// Racks and their slots count from 1, without gaps.
+spec fn is_numbered(tubes: [Tube], rack_number: Int) -> Bool {
+  last_rack = if tubes.size == 0 { 0 } else { tubes[tubes.size - 1].rack }
+  1 <= rack_number <= last_rack + 1 and every t, tube in tubes {
+    before = if t == 0 { 0 } else { tubes[t - 1].rack }
+    1 <= tube.rack <= last_rack
+      and if tube.rack == before {
+        t > 0 and tube.slot == tubes[t - 1].slot + 1
+      } else {
+        tube.rack == before + 1 and tube.slot == 1
+      }
+  }
+}
+
+// From a position on, no drop of a peak has gone to waste.
+spec fn is_collected(liquid: plumbing.Plumbing, readings: [Reading], from: Int) -> Bool {
   every delivery in liquid.deliveries {
-    if delivery.drop.seen_by is some(i) and readings.get(i)?.peak is not none {
+    if delivery.drop.number >= from
+        and delivery.drop.seen_by is some(i)
+        and readings.get(i)?.peak is not none {
       delivery.tube is not none
     }
   }
@@ -247,7 +291,7 @@ fn Collector.volume_mixed(self, tube: Size) -> Int {
 
 // No more falls into a tube than it holds, and nothing into one that isn't listed.
 pub proof fn no_tube_overflows(collector: Collector, tube: Size) {
-  claim collector.liquid.drops_in(tube).size <= collector.rack.capacity
+  claim collector.liquid.drops_in(tube).size <= (collector.tubes.get(tube)?.capacity else 0)
   claim collector.liquid.drops_in(tube).is_empty() == (tube >= collector.tubes.size)
 
   if tube < collector.tubes.size { tube_has_its_stretch(collector, tube) }
@@ -257,10 +301,11 @@ pub proof fn no_tube_overflows(collector: Collector, tube: Size) {
 // went to waste, or with the peak before, and aren't among its readings.
 pub fn Collector.volume_missed(self, peak: Size) -> Int { @missed.get(peak) else 0 }
 
-// Unless the rack has 0 tubes, all of a peak that missed nothing goes to that peak's own tubes.
+// Unless it meets a rack of 0 tubes, all of a peak that missed nothing goes to that peak's own
+// tubes.
 pub proof fn no_front_is_lost_unreported(collector: Collector, index: Size, peak: Size) {
   require index < collector.routed, collector.sighted[index] == peak
-  require collector.volume_missed(peak) == 0, collector.rack.tubes > 0
+  require collector.volume_missed(peak) == 0, collector.can_collect(index)
   claim every delivery in collector.liquid.deliveries {
     if delivery.drop.is_of(index) {
       delivery.tube is some(tube) and collector.tubes[tube].peak == peak
@@ -268,11 +313,32 @@ pub proof fn no_front_is_lost_unreported(collector: Collector, index: Size, peak
   }
 }
 
+// No rack of 0 tubes has been in place since a reading reached the valve.
+pub spec fn Collector.can_collect(self, index: Int) -> Bool {
+  @rack.tubes > 0 and 0 <= index < @readings.size and @readings[index].from >= @collecting_from
+}
+
+// Takes the rack away, and puts in an empty one. A rack that got nothing passes its number on.
+pub fn Collector.change_rack(edit self, rack: Rack) {
+  claim @rack == rack and every tube in @tubes { tube.rack < @rack_number }
+  claim @collecting_from
+    == if old @rack.tubes == 0 { old @pumped - old @delay } else { old @collecting_from }
+
+  if @rack.tubes == 0 { @collecting_from = proof_only(@pumped - @delay) }
+  if slots_used(@tubes, @rack_number) > 0 { @rack_number += 1 }
+  @rack = rack
+}
+
+// How many tubes of the rack that's in place have been used.
+fn slots_used(tubes: [Tube], rack_number: Size) -> Size {
+  if tubes.last() is some(tube) and tube.rack == rack_number { tube.slot } else { 0 }
+}
+
 // Whether the next tick could need more tubes than are left, whatever it reads. Each reading that
 // reaches the valve could need one, and so could the one that's there now and the tick's own.
 pub fn Collector.is_short(self, flow: Flow) -> Bool {
   arriving = @readings[@routed..].partition_point(reading => reading.from < @at_valve() + flow)
-  @rack.tubes > 0 and @rack.tubes - @tubes.size < arriving + 2
+  @rack.tubes > 0 and @rack.tubes - slots_used(@tubes, @rack_number) < arriving + 2
 }
 
 // Takes a tick's liquid from the detector, with what was read from it. Returns false, and takes
@@ -332,7 +398,15 @@ pub fn Collector.record(
   for i in front..@readings.size { @readings[i].peak = peak }
   @readings.push(Reading { from: @pumped, to: @pumped + flow, signal, baseline, peak })
 
-  routing = route_arrivals(edit @tubes, @readings, @rack, @routed, @pumped - @delay, flow) else {
+  routing = route_arrivals(
+    edit @tubes,
+    @readings,
+    @rack,
+    @rack_number,
+    @routed,
+    @pumped - @delay,
+    flow,
+  ) else {
     @readings.truncate(front)
     @readings.append(unmarked)
     return false
@@ -365,8 +439,15 @@ pub fn Collector.flush(edit self, flow: Flow) -> Bool {
   claim if not result { identical(self, old self) and @is_short(flow) }
   claim if result { @pumped == old @pumped + flow and @readings == old @readings }
 
-  routing =
-    route_arrivals(edit @tubes, @readings, @rack, @routed, @pumped - @delay, flow) else return false
+  routing = route_arrivals(
+    edit @tubes,
+    @readings,
+    @rack,
+    @rack_number,
+    @routed,
+    @pumped - @delay,
+    flow,
+  ) else return false
   @pumped += flow
   @routed = routing.routed
   @liquid = proof_only(@liquid.pushed(flow, none, routing.routes))
@@ -385,6 +466,7 @@ fn route_arrivals(
   edit tubes: List<Tube>,
   readings: [Reading],
   rack: Rack,
+  rack_number: Size,
   routed: Size,
   at_valve: Int,
   flow: Flow,
@@ -398,9 +480,18 @@ fn route_arrivals(
   while next < readings.size and readings[next].from < at_valve + flow {
     reading = readings[next]
     if rack.tubes > 0 and reading.peak is some(peak) {
-      from = max(reading.from, at_valve)
-      to = min(reading.to, at_valve + flow)
-      if not pour(edit tubes, Tube { peak, first: next, last: next, from, to }, reading.to, rack) {
+      fresh = Tube {
+        peak,
+        first: next,
+        last: next,
+        from: max(reading.from, at_valve),
+        to: min(reading.to, at_valve + flow),
+        rack: rack_number,
+        slot: slots_used(tubes, rack_number) + 1,
+        capacity: rack.capacity,
+      }
+
+      if not pour(edit tubes, fresh, reading.to, rack) {
         tubes.truncate(count)
         if in_use is some(tube) { tubes[count - 1] = tube }
         return none
@@ -415,17 +506,18 @@ fn route_arrivals(
   Routing { routed: next, routes }
 }
 
-// Adds part of a reading to the tube in use, if that has room up to the reading's end. Otherwise
-// it starts the next tube, or returns false if there's none.
-fn pour(edit tubes: List<Tube>, portion: Tube, reading_end: Int, rack: Rack) -> Bool {
+// Pours part of a reading, which would make `fresh` the next tube. It goes in the tube in use if
+// that has room up to the reading's end. Returns false if it needs a slot that the rack lacks.
+fn pour(edit tubes: List<Tube>, fresh: Tube, reading_end: Int, rack: Rack) -> Bool {
   if edit tubes.last() is some(current)
-      and current.peak == portion.peak
-      and current.to == portion.from
-      and reading_end - current.from <= rack.capacity {
-    current.last = portion.last
-    current.to = portion.to
-  } else if tubes.size < rack.tubes {
-    tubes.push(portion)
+      and current.rack == fresh.rack
+      and current.peak == fresh.peak
+      and current.to == fresh.from
+      and reading_end - current.from <= current.capacity {
+    current.last = fresh.last
+    current.to = fresh.to
+  } else if fresh.slot <= rack.tubes {
+    tubes.push(fresh)
   } else {
     return false
   }

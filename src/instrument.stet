@@ -386,9 +386,15 @@ pub fn Instrument.set_threshold(edit self, threshold: Threshold) {
   @threshold = threshold
 }
 
+// In a pause, this also changes the run's rack.
 pub fn Instrument.set_rack(edit self, rack: Rack) {
-  claim if old @is_running() { fails } else { succeeds and @rack == rack }
+  claim if old @is_running() and not old @is_paused() { fails } else { succeeds and @rack == rack }
 
-  @check_not_running()
+  if edit @run is some(latest) and latest.is_paused() {
+    latest.change_rack(rack)
+  } else {
+    @check_not_running()
+  }
+
   @rack = rack
 }

@@ -890,7 +890,7 @@ test "a fault while the line drains loses nothing" with scenarios {
 
 // ## Racks
 
-// A minor peak takes every tube, or nearly, before the product comes out.
+// With the usual line, the first of three peaks takes every tube.
 fn run_out_of_tubes() {
   start_run(["RACK 4 1"], "INJECT 100:30 100:50 1000:70")
   tell(["ADVANCE 25"])
@@ -932,5 +932,93 @@ test "a full rack doesn't pause a run that has no more to collect" with scenario
     start_run(["RACK 1 4.55"], "INJECT 1000:50")
     finish_run()
     expect_whole_run()
+  })
+}
+
+test "a fresh rack collects the rest of the run" with scenarios {
+  with_server(() => {
+    run_out_of_tubes()
+    tell(["RESUME", "ADVANCE 1", "RACK 10 5", "RESUME", "ADVANCE 25"])
+    expect values(rows("PEAKS"), "waste") == ["0.000", "0.000", "0.000"]
+    expect values(rows("PEAKS"), "tubes") == ["1,2,3,4", "5", "6"]
+    expect rows("TUBES") == [
+      "tube=1 peak=1 volume=1.000 first=546 last=565 from=27.300 to=28.300",
+      "tube=2 peak=1 volume=1.000 first=566 last=585 from=28.300 to=29.300",
+      "tube=3 peak=1 volume=1.000 first=586 last=605 from=29.300 to=30.300",
+      "tube=4 peak=1 volume=0.300 first=606 last=611 from=30.300 to=30.600",
+      "tube=5 peak=2 volume=3.550 first=990 last=1060 from=49.500 to=53.050 rack=2 slot=1",
+      "tube=6 peak=3 volume=4.600 first=1469 last=1560 from=73.450 to=78.050 rack=2 slot=2",
+    ]
+
+    // The next run starts again, with the new setting.
+    expect ask("INJECT 100:30") == "OK run=2"
+    finish_run()
+    [tube] = rows("TUBES") else panic("the peak fits in 5 mL")
+    expect tube.starts_with("tube=1 ") and not tube.contains("rack=")
+  })
+}
+
+test "a rack of 0 tubes lets the rest of a run go to waste" with scenarios {
+  with_server(() => {
+    run_out_of_tubes()
+    tell(["RACK 0 1", "RESUME", "ADVANCE 25"])
+    expect status("phase") == "complete"
+    expect peaks_from("tubes")[1..] == [
+      "tubes=none collected=0.000 waste=3.550 pending=0.000",
+      "tubes=none collected=0.000 waste=4.600 pending=0.000",
+    ]
+  })
+}
+
+test "with no line, the step that has no tube isn't pumped or read" with scenarios {
+  with_delay(0, () => {
+    run_out_of_tubes()
+    expect ask("STATUS").ends_with("phase=paused readings=1018 reason=rack")
+    expect peaks_from("tubes")[1]
+      == "tubes=4 collected=1.000 waste=0.000 pending=0.000 missed=0.400"
+
+    tell(["RACK 10 5", "RESUME", "ADVANCE 25"])
+    expect peaks_from("tubes")[1]
+      == "tubes=4,5 collected=3.150 waste=0.000 pending=0.000 missed=0.400"
+    expect field(rows("TUBES")[4], "first") == "1018"
+  })
+}
+
+test "the rest of a reading that's part way through the valve goes to the new rack" with scenarios {
+  with_delay(1_520, () => {
+    start_run(["RACK 2 1"], "INJECT 1000:50")
+    tell(["ADVANCE 25"])
+    expect ask("STATUS").ends_with("phase=paused readings=1049 reason=rack")
+
+    tell(["RACK 9 9", "RACK 5 2", "RESUME", "ADVANCE 25"])
+    expect ask("METHOD").contains("tubes=5 capacity=2.000")
+    expect values(rows("TRACE 1018")[..2], "tube") == ["2", "3"]
+    expect peaks_from("tubes") == ["tubes=1,2,3,4 collected=4.550 waste=0.000 pending=0.000"]
+    expect rows("TUBES") == [
+      "tube=1 peak=1 volume=1.000 first=979 last=998 from=48.950 to=49.950",
+      "tube=2 peak=1 volume=0.980 first=999 last=1018 from=49.950 to=50.930",
+      "tube=3 peak=1 volume=1.970 first=1018 last=1057 from=50.930 to=52.900 rack=2 slot=1",
+      "tube=4 peak=1 volume=0.600 first=1058 last=1069 from=52.900 to=53.500 rack=2 slot=2",
+    ]
+  })
+}
+
+test "a first rack that got nothing is replaced as rack 1, even in a fault" with scenarios {
+  with_server(() => {
+    start_run(["RACK 1 1"], "INJECT 1000:50")
+    tell(["ADVANCE 9", "LIMIT 100", "ADVANCE 1", "RACK 1 5", "RESET", "LIMIT 400", "RESUME"])
+    finish_run()
+    expect_whole_run()
+    expect not ask("TUBES").contains("rack=")
+  })
+}
+
+test "a front that's divided between racks marks both tubes" with scenarios {
+  with_delay(1_480, () => {
+    // The second peak has just been recognized, with 5 µL of its front still to come.
+    start_run(["GRADIENT 0:50 30:50"], "INJECT 100:75 100:76.2")
+    tell(["ADVANCE 19.34", "FLOW 2.5", "ADVANCE 0.03", "PAUSE", "RACK 9 5", "RESUME", "ADVANCE 1"])
+    expect mixed_tubes() == ["3:2.345", "4:0.005"]
+    expect rows("TUBES")[3].ends_with("rack=2 slot=1 mixed=0.005")
   })
 }

@@ -25,8 +25,8 @@ pub fn of(run: Run) -> List<Peak> {
     is_accounted_for(peak.volumes, run, peak.first, peak.last + 1)
   }
 
-  claim if run.can_collect() {
-    every peak in result { peak.volumes.wasted == 0 }
+  claim every peak in result {
+    if run.can_collect(peak.first) { peak.volumes.wasted == 0 }
   }
 
   claim every peak in result { peak.missed == run.collector.volume_missed(peak.number) }
@@ -50,8 +50,8 @@ pub fn of(run: Run) -> List<Peak> {
       is_accounted_for(peak.volumes, run, peak.first, peak.last + 1)
     }
 
-    invariant if run.can_collect() {
-      every peak in peaks { peak.volumes.wasted == 0 }
+    invariant every peak in peaks {
+      if run.can_collect(peak.first) { peak.volumes.wasted == 0 }
     }
 
     invariant every peak in peaks { peak.missed == run.collector.volume_missed(peak.number) }
@@ -153,7 +153,7 @@ fn total_volumes(run: Run, first: Size, end: Size) -> Volumes {
   require first < end <= run.collector.readings.size
   claim is_accounted_for(result, run, first, end)
   spec is_peak = every i in first..end { run.collector.readings[i].peak is not none }
-  claim if is_peak and run.can_collect() { result.wasted == 0 }
+  claim if is_peak and run.can_collect(first) { result.wasted == 0 }
 
   var total = Volumes {}
   for index in first..end {

@@ -63,6 +63,7 @@ fn tube_line(run: Run, index: Size) -> Text {
     "from={milliliters(tube.from)}",
     "to={milliliters(tube.to)}",
   ]
+  if tube.rack > 1 { fields.push("rack={tube.rack} slot={tube.slot}") }
   if mixed > 0 { fields.push("mixed={milliliters(mixed)}") }
   fields.join(" ")
 }

@@ -14,7 +14,8 @@ pub type Phase =
 
 pub type PauseReason = user | fault | rack
 
-// Where the start of a reading's liquid went. The rest follows it, unless the run is aborted first.
+// Where the start of a reading's liquid went. The rest follows it, unless the rack is changed or
+// the run is aborted first.
 pub type Destination = tube(Size) | waste | pending
 
 // What has become of some readings' liquid, in microliters.
@@ -103,6 +104,12 @@ pub fn Run.pause(edit self, reason: PauseReason) {
 
 pub fn Run.resume(edit self) { @pause_reason = none }
 
+pub fn Run.change_rack(edit self, rack: Rack) {
+  require @is_paused()
+
+  @collector.change_rack(rack)
+}
+
 // What's in the line goes to waste when the pump starts again.
 pub fn Run.abort(edit self) {
   if @is_active() { @phase = :aborted }
@@ -118,7 +125,7 @@ pub fn Run.destination(self, index: Size) -> Destination {
   spec volumes = @volumes(index)
   claim match result {
     :tube(tube) => volumes.collected > 0 and @collector.first_tube_of(index) == tube
-    :waste => volumes.collected == 0 and volumes.wasted > 0
+    :waste => volumes.wasted > 0 and (volumes.collected == 0 or not @collector.can_collect(index))
     :pending => volumes.collected == 0 and volumes.wasted == 0
   }
 
@@ -135,7 +142,7 @@ pub fn Run.volumes(self, index: Size) -> Volumes {
   claim result.collected == @collector.liquid.collected(index)
   claim result.pending == if @is_active() { @collector.liquid.in_line(index) } else { 0 }
   claim 0 <= result.wasted == own.to - own.from - result.collected - result.pending
-  claim if own.peak is not none and @can_collect() { result.wasted == 0 }
+  claim if own.peak is not none and @can_collect(index) { result.wasted == 0 }
 
   reading = @collector.readings[index]
   volume = reading.to - reading.from
@@ -145,5 +152,7 @@ pub fn Run.volumes(self, index: Size) -> Volumes {
   Volumes { collected, wasted: volume - collected - pending, pending }
 }
 
-// The rack has tubes, and the run wasn't aborted.
-pub spec fn Run.can_collect(self) -> Bool { @collector.rack.tubes > 0 and @phase is not :aborted }
+// The run wasn't aborted, and has had no rack of 0 tubes since a reading reached the valve.
+pub spec fn Run.can_collect(self, index: Int) -> Bool {
+  @collector.can_collect(index) and @phase is not :aborted
+}

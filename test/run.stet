@@ -48,7 +48,21 @@ fn run_by_the_clock(edit client: listener.Connection) {
   if rows(edit client, "PEAKS").size != 3 { panic("there should be three peaks") }
 }
 
-// The longest gradient, with a full column and the largest rack of the smallest tubes.
+// Puts in a new rack whenever the run waits for one.
+fn finish_with_racks(edit client: listener.Connection, rack: Str) {
+  for _ in 0..200 {
+    _ = ask(edit client, "ADVANCE 240")
+    status = ask(edit client, "STATUS")
+    if status.contains("phase=complete") { return }
+    if status.ends_with("reason=rack") {
+      for request in [rack, "RESUME"] { _ = ask(edit client, request) }
+    }
+  }
+
+  panic("the run never ended")
+}
+
+// The longest gradient, with a full column and the largest racks of the smallest tubes.
 fn run_the_largest(edit client: listener.Connection) {
   for request in ["GRADIENT 0:0 240:100", "FLOW 8", "RACK 200 0.1", "THRESHOLD 1", "ADVANCE 240"] {
     _ = ask(edit client, request)
@@ -56,15 +70,21 @@ fn run_the_largest(edit client: listener.Connection) {
 
   sample = List.filled_by(64, i => "10000:{20 + i}:20")
   _ = ask(edit client, "INJECT {sample.join(" ")}")
-  for _ in 0..2 { _ = ask(edit client, "ADVANCE 240") }
+  finish_with_racks(edit client, "RACK 200 0.1")
 
   peaks = rows(edit client, "PEAKS")
   if peaks.size != 64 { panic("there are {peaks.size} peaks") }
   area = peaks.sum(peak => number(peak, "area"))
   if not (0.95 < area / 640_000.0 <= 1.0) { panic("the peaks' area is {area}") }
 
+  if peaks.any(peak => number(peak, "waste") > 0.0) { panic("some of a peak went to waste") }
+
+  // Each reading of a peak takes a tube.
+  readings = peaks.sum(peak => number(peak, "last") - number(peak, "first") + 1.0)
   tubes = rows(edit client, "TUBES")
-  if tubes.size != 200 or tubes.any(tube => number(tube, "volume") > 0.1) { panic("wrong tubes") }
+  if F64(tubes.size) < readings or tubes.any(tube => number(tube, "volume") > 0.1) {
+    panic("wrong tubes")
+  }
 
   expect_readings(edit client, 24_100)  // The hold takes a minute.
 }
