@@ -216,6 +216,89 @@ test "every peak is accounted for, whatever a client does during the run" (
   }
 }
 
+type SomeTubes = Int where 1 <= it <= 4
+type SmallTube = Int where 100 <= it <= 1_000
+type Break = pause | fault | full_rack
+
+// Stops the run in one of three ways, waits, and goes on with a new rack or the same one.
+test "no pause, fault or full rack moves any liquid, or costs a peak anything" (
+  amount: LargeAmount,
+  release: EarlyRelease,
+  delay: Delay,
+  breaks: List<(Break, LampCycle, (SomeTubes, SmallTube)?, SafeFlow, FewTicks)>,
+) {
+  var instrument = settled_for(ramp(500_000, 500_000, 300), delay)
+  instrument.set_threshold(1_000)
+  instrument.set_rack(Rack { tubes: 1, capacity: 100 })
+  instrument.inject([Ingredient { amount, release }])
+  while instrument.bands.outflow < 1.0 and not instrument.is_paused() { instrument.advance(1) }
+
+  for (kind, idle, sizes, flow, ticks) in breaks.first_items(8) {
+    match kind {
+      :pause => instrument.pause() catch :idle {}
+      :fault => instrument.set_limit(10)
+      :full_rack => while instrument.state() is :running { instrument.advance(1) }
+    }
+
+    if not instrument.is_running() { break }
+    instrument.expect_to_stand(idle + 1)
+    if sizes is some((tubes, capacity)) { instrument.set_rack(Rack { tubes, capacity }) }
+    instrument.set_flow(max(flow, 40))  // A slow peak is partly taken for drift.
+    instrument.set_limit(4_000)
+    instrument.reset()
+    instrument.resume()
+    instrument.advance(ticks)
+    expect_peaks_to_add_up(instrument.latest())
+  }
+
+  instrument.set_limit(4_000)
+  instrument.finish_with_new_rack()
+  latest = instrument.latest()
+  [peak] = peaks.of(latest) else panic("there's one ingredient")
+  expect latest.phase is :complete and peak.cut is none and peak.volumes.wasted == 0
+  expect latest.collector.tubes.sum(tube => tube.to - tube.from) == peak.volumes.collected
+  expect peak.area / 1_000_000 >= amount * 95 / 100
+}
+
+fn Instrument.finish_with_new_rack(edit self) {
+  while @is_running() {
+    if @is_paused() {
+      @set_rack(Rack {})
+      @resume()
+    }
+
+    @advance(1)
+  }
+}
+
+fn Instrument.expect_to_stand(edit self, ticks: Size) {
+  before = copy self
+  @advance(ticks)
+  expect @is_paused() and @clock == before.clock + ticks and @blend() == before.blend()
+  expect @column == before.column and @bands.outflow == before.bands.outflow
+  expect @latest().collector.pumped == before.latest().collector.pumped
+  expect @latest().collector.readings == before.latest().collector.readings
+  expect @latest().collector.tubes == before.latest().collector.tubes
+}
+
+test "a step that has no tube leaves the instrument as a pause would" {
+  delay: Delay = each(0, 30, 1_500)
+  var full = settled_for(ramp(500_000, 900_000, 300), delay)
+  full.set_rack(Rack { tubes: 2, capacity: 200 })
+  full.inject([Ingredient { amount: 1_000, release: 400_000 }])
+  var paused = copy full
+  while not full.is_paused() { full.advance(1) }
+
+  paused.advance(full.latest().time())
+  paused.pause()
+  paused.advance(1)
+  full.finish_with_new_rack()
+  paused.finish_with_new_rack()
+  expect full.latest().phase is :complete
+  expect full.latest().collector.readings == paused.latest().collector.readings
+  expect full.latest().collector.tubes == paused.latest().collector.tubes
+}
+
 fn expect_peaks_to_add_up(latest: Run) {
   found = peaks.of(latest)
   expect found.map(peak => peak.number) == List<Size>.filled_by(found.size, i => i + 1)

@@ -1022,3 +1022,22 @@ test "a front that's divided between racks marks both tubes" with scenarios {
     expect rows("TUBES")[3].ends_with("rack=2 slot=1 mixed=0.005")
   })
 }
+
+test "clients that change the rack and resume at once lose nothing" with scenarios {
+  with_delay(1_520, () => {
+    start_run(["RACK 2 1"], "INJECT 1000:50")
+    tell(["ADVANCE 25"])
+    scripts = ["RACK 2 0.5\nRESUME", "ADVANCE 0.1\nPAUSE", "RESUME\nADVANCE 0.1\nRACK 1 1"]
+    _ = simulate(only: [], () => tasks.map_index(3, i => {
+      for line in scripts[i].lines() { _ = ask_as("client-{i}", line) }
+    }))
+
+    tell(["PAUSE", "RACK 9 5", "RESUME"])
+    finish_run()
+    [peak] = rows("PEAKS") else panic("there's one ingredient")
+    expect field(peak, "waste") == "0.000"
+    tubes = rows("TUBES")
+    expect values(tubes[1..], "from") == values(tubes[..tubes.size - 1], "to")
+    expect (tubes.sum(tube => number(tube, "volume")) - number(peak, "collected")).abs() < 0.000_1
+  })
+}
