@@ -74,7 +74,7 @@ pub type Collector {
   claim is_traced(@sighted, @readings, @strays, @routed)
   claim every _, volume in @missed { volume > 0 }
   // A reading is routed exactly when the whole line has been pumped since it began.
-  claim every i, reading in @readings { (i < @routed) == (reading.from + @delay < @pumped) }
+  claim has_routed(@readings, @routed, @pumped - @delay)
   claim every method { @delay == old @delay }
   claim every method except [change_rack] {
     @rack == old @rack
@@ -102,6 +102,11 @@ spec fn is_unbroken(readings: [Reading]) -> Bool {
 
 spec fn end_of(readings: [Reading]) -> Int {
   if readings.size == 0 { 0 } else { readings[readings.size - 1].to }
+}
+
+spec fn has_routed(readings: [Reading], routed: Int, at_valve: Int) -> Bool {
+  routed <= readings.size
+    and every i, reading in readings { (i < routed) == (reading.from < at_valve) }
 }
 
 // A tube lists just the readings that saw its positions, and they're all of its peak.
@@ -197,9 +202,23 @@ pub fn Collector.tubes_with(self, from: Int, to: Int) -> (Size, Size) {
 pub fn Collector.first_tube_of(self, index: Size) -> Size? {
   require index < @readings.size
   claim result == @liquid.deliveries.get(@readings[index].from + @delay)?.tube
+  claim if result is not none { @liquid.collected(index) > 0 }
 
+  // If its start went to waste, the rest is collected only after a rack of 0 tubes is replaced.
+  claim if result is none and index < @routed {
+    @liquid.collected(index) < @volume_passed(index)
+      and if @can_collect(index) { @liquid.collected(index) == 0 }
+  }
+
+  proof reading_starts_in_tube(self, index)
+  proof reading_is_split_at_valve(self, index)
   from = @readings[index].from
   (start, end) = @tubes_with(from, from + 1)
+  prove if start < end { @tubes[start].from <= from < @tubes[start].to }
+  prove if @liquid.deliveries.get(from + @delay)?.tube is some(t) {
+    @tubes[t].from <= from < @tubes[t].to and start <= t < end
+  }
+
   if start < end { start } else { none }
 }
 
@@ -210,8 +229,14 @@ pub fn Collector.volume_collected(self, index: Size) -> Int {
 
   reading = @readings[index]
   (start, end) = @tubes_with(reading.from, reading.to)
+  proof reading_is_in_tubes(self, index, start, end)
   var collected = 0
-  for tube in start..end { collected += overlap(@tubes[tube], reading) }
+  for tube in start..end {
+    invariant collected == collected_before(self, index, tube)
+
+    proof tube_has_its_overlap(self, index, tube)
+    collected += overlap(@tubes[tube], reading)
+  }
 
   collected
 }
@@ -239,23 +264,22 @@ pub fn Collector.fraction(self, tube: Size) -> Fraction {
 
   // The tube really received the microliters from..to, and no others.
   spec drops = @liquid.drops_in(tube)
-  spec listed = @tubes[tube]
-  claim result.tube == listed
-  claim result.volume == drops.size and listed.to - listed.from == drops.size
-  claim every i, drop in drops { drop.number == listed.from + i }
+  claim result.tube == @tubes[tube]
+  claim result.volume == drops.size and result.tube.to - result.tube.from == drops.size
+  claim every i, drop in drops { drop.number == result.tube.from + i }
 
   // They're the ones that the readings first..=last saw, and those are all of its peak.
-  claim drops[0].seen_by == listed.first and drops[drops.size - 1].seen_by == listed.last
+  claim drops[0].seen_by == result.tube.first and drops[drops.size - 1].seen_by == result.tube.last
   claim every drop in drops {
     drop.seen_by is some(i)
-      and listed.first <= i <= listed.last
-      and @readings[i].peak == listed.peak
+      and result.tube.first <= i <= result.tube.last
+      and @readings[i].peak == result.tube.peak
   }
 
   // Those that were later sighted in another peak are counted, so a tube with none is pure.
-  claim result.mixed == drops.count(drop => is_foreign(drop, listed.peak, @sighted))
+  claim result.mixed == drops.count(drop => is_foreign(drop, result.tube.peak, @sighted))
   claim if result.mixed == 0 {
-    every drop in drops { drop.seen_by is some(i) and @sighted[i] == listed.peak }
+    every drop in drops { drop.seen_by is some(i) and @sighted[i] == result.tube.peak }
   }
 
   proof tube_has_its_stretch(self, tube)
@@ -311,6 +335,8 @@ pub proof fn no_front_is_lost_unreported(collector: Collector, index: Size, peak
       delivery.tube is some(tube) and collector.tubes[tube].peak == peak
     }
   }
+
+  only_peaks_are_collected(collector, index)
 }
 
 // No rack of 0 tubes has been in place since a reading reached the valve.
@@ -390,6 +416,8 @@ pub fn Collector.record(
       }
   }
 
+  proof readings_are_in_order(@readings)
+
   // A peak gets the readings that were taken before it was recognized.
   peak = sighting?.peak
   since = min(sighting?.since else @readings.size, @readings.size)
@@ -439,6 +467,7 @@ pub fn Collector.flush(edit self, flow: Flow) -> Bool {
   claim if not result { identical(self, old self) and @is_short(flow) }
   claim if result { @pumped == old @pumped + flow and @readings == old @readings }
 
+  proof readings_are_in_order(@readings)
   routing = route_arrivals(
     edit @tubes,
     @readings,
@@ -471,6 +500,31 @@ fn route_arrivals(
   at_valve: Int,
   flow: Flow,
 ) -> Routing? {
+  proved require is_unbroken(readings) and has_routed(readings, routed, at_valve)
+  proved require is_matched(readings, tubes, routed) and is_in_order(tubes, at_valve)
+  proved require is_within(tubes, rack, rack_number) and is_numbered(tubes, rack_number)
+
+  spec end = at_valve + flow
+  claim if result is some(done) {
+    routed <= done.routed
+      and has_routed(readings, done.routed, end)
+      and is_matched(readings, tubes, done.routed)
+      and is_poured(done.routes, readings, tubes, rack, at_valve, end)
+  }
+
+  claim is_in_order(tubes, end) and only_adds(old tubes, tubes, at_valve, rack_number)
+  claim is_within(tubes, rack, rack_number) and is_numbered(tubes, rack_number)
+
+  // It takes at most one tube for each reading, so this is the first that could find none.
+  spec unlucky = routed - 1 + rack.tubes - slots_used(old tubes, rack_number)
+  claim if result is none {
+    tubes == old tubes
+      and rack.tubes > 0
+      and unlucky < readings.size
+      and (unlucky < 0 or readings[unlucky].from < end)
+  }
+
+  proof readings_are_in_order(readings)
   count = tubes.size
   in_use = tubes.last()
 
@@ -478,6 +532,25 @@ fn route_arrivals(
   var next = if routed > 0 and readings[routed - 1].to > at_valve { routed - 1 } else { routed }
   var routes: ProofOnly<List<Size?>> = proof_only(readings.map(_ => none))
   while next < readings.size and readings[next].from < at_valve + flow {
+    invariant routed - 1 <= next <= readings.size
+      and (next == readings.size or readings[next].to > at_valve)
+    invariant next == 0 or readings[next - 1].from < end
+    invariant is_matched(readings, tubes, max(next, routed))
+    invariant is_in_order(tubes, reached(readings, next, at_valve, end))
+    invariant is_within(tubes, rack, rack_number) and is_numbered(tubes, rack_number)
+    invariant only_adds(old tubes, tubes, at_valve, rack_number)
+    invariant is_poured(
+      routes,
+      readings,
+      tubes,
+      rack,
+      at_valve,
+      reached(readings, next, at_valve, end),
+    )
+    invariant every i in next..readings.size { routes[i] is none }
+    invariant slots_used(tubes, rack_number)
+      <= slots_used(old tubes, rack_number) + next - routed + 1
+
     reading = readings[next]
     if rack.tubes > 0 and reading.peak is some(peak) {
       fresh = Tube {

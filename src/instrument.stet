@@ -86,6 +86,16 @@ pub type Instrument {
   claim every method except [inject] {
     if not old @can_pump() { @column == old @column and identical(@bands, old @bands) }
   }
+  // Only a tick moves them, and only an injection starts a run or adds to the column.
+  claim every method except [step, tick, advance] { @column == old @column }
+  claim every method except [step, tick, advance, inject] { identical(@bands, old @bands) }
+  claim every method except [inject] {
+    @run_number() == old @run_number() and @bands.count() <= old @bands.count()
+  }
+  // A pause lasts, with its reason, until the run is resumed or aborted.
+  claim every method except [resume, stop_pump] {
+    if old @is_paused() { @run?.pause_reason == old @run?.pause_reason }
+  }
   // No liquid moves in a pause, or in the tick that begins one.
   claim every method except [advance] {
     if @is_paused() {
@@ -95,12 +105,6 @@ pub type Instrument {
         and @run?.collector.readings == old @run?.collector.readings
         and @run?.collector.tubes == old @run?.collector.tubes
     }
-  }
-  // Only a tick moves them, and only an injection starts a run or adds to the column.
-  claim every method except [step, tick, advance] { @column == old @column }
-  claim every method except [step, tick, advance, inject] { identical(@bands, old @bands) }
-  claim every method except [inject] {
-    @run_number() == old @run_number() and @bands.count() <= old @bands.count()
   }
 
 spec fn Instrument.drift(self) -> Int { detector.drift(@clock, @column.outlet()) }
@@ -185,10 +189,11 @@ fn Instrument.tick(edit self) {
   claim if not is_safe { @column == old @column }
   claim if old @pump.state is :on { (@pump.state is :fault(_)) == not is_safe }
 
-  // A run that's going pauses only for a fault, or else for a rack that has some tubes.
-  claim if old @is_running() and not old @is_paused() {
+  // A run that's going pauses only for a fault, or else for a rack that's nearly used up.
+  claim if old @run is some(before) and before.is_active() and not before.is_paused() {
     if is_safe {
-      not @is_paused() or (@run?.pause_reason == :rack and @rack.tubes > 0)
+      not @is_paused()
+        or (@run?.pause_reason == :rack and before.collector.is_short(old @pump.flow))
     } else {
       @run?.pause_reason == :fault
     }
@@ -248,7 +253,7 @@ fn Instrument.tick(edit self) {
   @clock += 1
   @detector.measure(@clock, @column.outlet(), @bands.outflow)
   if edit @run is some(latest) and latest.is_active() {
-    latest.pause(if is_pumping { :rack } else { :fault })
+    latest.pause(if is_pumping { :rack } else { :fault })  // unless it's paused already
     @baseline.shift(detector.lamp_change(@clock - 1))
   } else {
     @baseline.hold(@detector.signal)
@@ -272,6 +277,7 @@ fn Instrument.step(edit self) -> Bool {
   is_flushed = @column.is_flushed_with(@gradient.final_blend())
   if edit @run is some(latest)
       and not latest.pass(@pump.flow, @detector.signal, @baseline.level, is_flushed) {
+    prove is_short  // So the panic can't happen.
     (@column, @bands, @detector, @baseline) = saved else panic("only a short rack runs out")
     return false
   }
@@ -389,6 +395,11 @@ pub fn Instrument.set_threshold(edit self, threshold: Threshold) {
 // In a pause, this also changes the run's rack.
 pub fn Instrument.set_rack(edit self, rack: Rack) {
   claim if old @is_running() and not old @is_paused() { fails } else { succeeds and @rack == rack }
+
+  // Every tube so far is in a rack that's been taken away.
+  claim if @run is some(latest) and latest.is_paused() {
+    every tube in latest.collector.tubes { tube.rack < latest.collector.rack_number }
+  }
 
   if edit @run is some(latest) and latest.is_paused() {
     latest.change_rack(rack)

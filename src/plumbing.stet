@@ -24,7 +24,7 @@ spec fn drops(from: Int, to: Int, seen_by: Size?) -> [Drop] {
 }
 
 // Pushes drops in at the detector, and as many come out at the valve. `routes` has the tube that
-// each reading has been given so far, so a drop whose reading gets one too late goes to waste.
+// each reading is given in this tick, so a drop whose reading gets one too late goes to waste.
 pub spec fn Plumbing.pushed(self, count: Size, seen_by: Size?, routes: [Size?]) -> Plumbing {
   moving = @line + drops(@entered, @entered + count, seen_by)
   delivered = moving[..count].map(drop => Delivery { drop, tube: drop.route(routes) })

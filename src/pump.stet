@@ -11,6 +11,7 @@ pub type Pump {
   pub readonly limit: PressureLimit = 4_000,
   pub readonly pressure: Int = 0,  // of the latest stroke, or 0 if the pump has stopped
 }
+  claim if @state is not :on { @pressure == 0 }
   // Only a reset clears a fault.
   claim every method except [reset] {
     if old @state is :fault(_) { @state == old @state }

@@ -120,3 +120,140 @@ proof fn reading_is_foreign_whole(collector: Collector, tube: Size, index: Size)
   spec start = max(own.from - listed.from, 0)
   count_is_span(collector.liquid.drops_in(tube), drop => drop.is_of(index), start, start + passed)
 }
+
+// How many of a reading's drops have fallen into the tubes before this one.
+spec fn collected_before(collector: Collector, index: Int, tube: Int) -> Int {
+  collector.liquid.deliveries.count(
+    delivery => delivery.drop.is_of(index) and delivery.tube is some(t) and t < tube
+  )
+}
+
+proof fn tube_has_its_overlap(collector: Collector, index: Size, tube: Size) {
+  require index < collector.readings.size, tube < collector.tubes.size
+
+  spec from = max(collector.tubes[tube].from, collector.readings[index].from)
+  spec to = min(collector.tubes[tube].to, collector.readings[index].to)
+
+  require from < to
+
+  claim collected_before(collector, index, tube + 1)
+    == collected_before(collector, index, tube) + to - from
+
+  readings_are_in_order(collector.readings)
+  count_is_span(
+    collector.liquid.deliveries,
+    delivery => delivery.drop.is_of(index) and delivery.tube == tube,
+    from + collector.delay,
+    to + collector.delay,
+  )
+}
+
+proof fn reading_is_in_tubes(collector: Collector, index: Size, start: Size, end: Size) {
+  require index < collector.readings.size
+
+  spec own = collector.readings[index]
+
+  require every t, tube in collector.tubes {
+    (start <= t < end) == (tube.from < own.to and own.from < tube.to)
+  }
+
+  claim collected_before(collector, index, start) == 0
+  claim collected_before(collector, index, end) == collector.liquid.collected(index)
+
+  prove every i, delivery in collector.liquid.deliveries {
+    if delivery.drop.is_of(index) and delivery.tube is some(t) {
+      own.from <= i - collector.delay < own.to
+        and collector.tubes[t].from <= i - collector.delay < collector.tubes[t].to
+        and start <= t < end
+    }
+  }
+}
+
+proof fn reading_starts_in_tube(collector: Collector, index: Size) {
+  require index < collector.readings.size
+
+  spec from = collector.readings[index].from
+  spec went_to = collector.liquid.deliveries.get(from + collector.delay)?.tube
+  claim if went_to is some(t) {
+    t < collector.tubes.size and collector.liquid.collected(index) > 0
+  }
+
+  claim every t, tube in collector.tubes { (went_to == t) == (tube.from <= from < tube.to) }
+
+  claim if went_to is none and index < collector.routed {
+    collector.liquid.collected(index)
+        < collector.liquid.deliveries.count(delivery => delivery.drop.is_of(index))
+      and if collector.can_collect(index) { collector.liquid.collected(index) == 0 }
+  }
+
+  readings_are_in_order(collector.readings)
+  prove from >= 0
+  if index < collector.routed {
+    prove collector.liquid.deliveries[from + collector.delay].drop.is_of(index)
+    if went_to is none {
+      prove collector.liquid.deliveries.count(
+        delivery => delivery.drop.is_of(index) and delivery.tube is none
+      ) > 0
+      if collector.can_collect(index) {
+        prove collector.readings[index].peak is none
+        only_peaks_are_collected(collector, index)
+      }
+    }
+  }
+}
+
+// A drop falls only into a tube of its own reading's peak.
+proof fn only_peaks_are_collected(collector: Collector, index: Size) {
+  require index < collector.readings.size
+  claim every delivery in collector.liquid.deliveries {
+    if delivery.drop.is_of(index) and delivery.tube is some(t) {
+      t < collector.tubes.size
+        and collector.tubes[t].first <= index <= collector.tubes[t].last
+        and collector.readings[index].peak == collector.tubes[t].peak
+    }
+  }
+
+  readings_are_in_order(collector.readings)
+}
+
+// ## A tick at the valve
+
+// How far the valve has got in from..to, when it comes to a reading.
+spec fn reached(readings: [Reading], next: Int, from: Int, to: Int) -> Int {
+  if 0 <= next < readings.size { max(min(readings[next].from, to), from) } else { to }
+}
+
+// The tubes got nothing but liquid from the valve's position on, and only in the rack that's in
+// place.
+spec fn only_adds(before: [Tube], after: [Tube], at_valve: Int, rack_number: Int) -> Bool {
+  before.size <= after.size and every t, tube in after {
+    if t >= before.size {
+      tube.from >= at_valve and tube.rack == rack_number
+    } else if t == before.size - 1 and tube.rack == rack_number {
+      tube.from == before[t].from and min(tube.to, at_valve) == before[t].to
+    } else {
+      tube == before[t]
+    }
+  }
+}
+
+// Each reading's part of the positions from..to is listed for the tube that it was routed to, or
+// else for none. A peak's part has a tube, unless the rack has 0 tubes.
+spec fn is_poured(
+  routes: [Size?],
+  readings: [Reading],
+  tubes: [Tube],
+  rack: Rack,
+  from: Int,
+  to: Int,
+) -> Bool {
+  routes.size == readings.size and every i, reading in readings {
+    start = max(reading.from, from)
+    end = min(reading.to, to)
+    start >= end or match routes[i] {
+      some(t) => t < tubes.size and tubes[t].from <= start and end <= tubes[t].to
+      none => (reading.peak is none or rack.tubes == 0)
+        and every tube in tubes { tube.to <= start or end <= tube.from }
+    }
+  }
+}
