@@ -187,19 +187,7 @@ proof fn reading_starts_in_tube(collector: Collector, index: Size) {
   }
 
   readings_are_in_order(collector.readings)
-  prove from >= 0
-  if index < collector.routed {
-    prove collector.liquid.deliveries[from + collector.delay].drop.is_of(index)
-    if went_to is none {
-      prove collector.liquid.deliveries.count(
-        delivery => delivery.drop.is_of(index) and delivery.tube is none
-      ) > 0
-      if collector.can_collect(index) {
-        prove collector.readings[index].peak is none
-        only_peaks_are_collected(collector, index)
-      }
-    }
-  }
+  only_peaks_are_collected(collector, index)
 }
 
 // A drop falls only into a tube of its own reading's peak.
