@@ -22,8 +22,10 @@ None.
 ## Other rules
 - The protocol, the column's size and the solvents are made up, and match no real instrument.
 - The column has settled once three column volumes of the starting blend have been pumped with no other blend between them.
-- A run pauses at `PAUSE`, at a pressure fault, or before a step that would send some of a peak to waste for want of a tube. Its own time stands until `RESUME`, and only `PUMP OFF` aborts it.
-- `RACK` in a pause puts in an empty rack. Tubes are numbered on through the run, and a rack that got nothing passes its number to its replacement.
+- A step is pumped whole or not at all. So one that needs two tubes pauses a run that has one left, and a rack of 1 tube may be too few to go on with. A larger rack, or a lower flow, gets past it.
+- The step that pauses a run for a rack leaves no reading, and it meets other noise when it's tried again. So if it was the one to recognize a peak, the run may pause with no such peak listed yet, or go a step further after `RESUME`.
+- A pause keeps the reason that began it. A limit that's lowered in a pause is a fault only at the first step after `RESUME`.
+- The rest of a peak's reading goes to the new rack even if its start went to waste over a rack of 0 tubes. `TRACE` then says `waste`, and the tube lists it.
 - Each injection replaces the last run's results. Nothing survives a restart.
 - A peak reaches out to where it's a fifth of the threshold above the baseline. Two that overlap are divided at the valley, if the signal falls and rises again by the threshold. Otherwise they're one peak.
 - One ingredient may be two peaks, if the blend starts to climb just after its apex and speeds up its tail. `GRADIENT 0:50 16.2:50 21.2:100` splits `INJECT 10000:75`. A low peak is also split if a steep ramp reaches the detector with it, since its middle is then taken for drift. Both parts are collected.

@@ -54,24 +54,65 @@ Times are in minutes, volumes in mL, signals in mAU and pressures in bar. A blen
 
 | Request | At first | |
 |-|-|-|
-| `PUMP ON`, `PUMP OFF` | off | Between runs it pumps the gradient's starting blend. Stopping it aborts a run. |
+| `PUMP ON`, `PUMP OFF` | off | Between runs it pumps the gradient's starting blend. `PUMP OFF` aborts a run, even a paused one. |
 | `FLOW mL/min` | 5 | 0.1 to 10. |
-| `LIMIT bar` | 400 | 1 to 400. A higher pressure stops the pump, latches a fault and aborts a run. |
+| `LIMIT bar` | 400 | 1 to 400. A higher pressure stops the pump, latches a fault and pauses a run. |
 | `RESET` | | Clears a fault, and leaves the pump off. |
 | `GRADIENT time:blend …` | `0:10 20:90` | Straight lines between points, from time 0 until 240 min at the latest. The pump then holds the final blend until the run ends. |
 | `THRESHOLD mAU` | 5 | 1 to 10000. How far above the baseline a peak has to rise. |
-| `RACK tubes mL` | `60 5` | Up to 200 tubes, which each hold from 0.1 to 50 mL. |
+| `RACK tubes mL` | `60 5` | Up to 200 tubes, which each hold from 0.1 to 50 mL. In a pause, this changes the run's rack too. |
 | `INJECT µg:release[:steepness] …` | | Starts a run with an empty rack, once 24 mL of the starting blend has settled the column. With no ingredients, it's a blank. |
 | `STOP` | | Ends the readings early, and collects what's still in the line. |
+| `PAUSE`, `RESUME` | | Stops the pump and keeps the run, and then goes on with it. With no run in progress, they're refused as `idle`. |
 | `ADVANCE minutes` | | Skips ahead by up to 240 min. |
-| `STATUS` | | The `state` is `off`, `fault`, `settling`, `ready` or `running`, and `to_settle` is how much starting blend the column still needs. The latest run's `phase` is `recording`, `draining`, `complete` or `aborted`. |
+| `STATUS` | | The `state` is `off`, `fault`, `settling`, `ready`, `running` or `paused`, and `to_settle` is how much starting blend the column still needs. The latest run's `phase` is `recording`, `draining`, `paused`, `complete` or `aborted`. In a pause, the line ends with its `reason`. |
 | `METHOD` | | The settings. |
 | `DETECTOR` | | The signal now, in or out of a run. |
-| `TRACE first` | | Up to 1,000 of the run's readings, which count from 0. Each has its baseline, its peak, and its tube or else `waste` or `pending`. |
+| `TRACE first` | | Up to 1,000 of the run's readings, which count from 0. Each has its baseline, its peak, and the tube that its start went to, or else `waste` or `pending`. |
 | `PEAKS` | | Each peak's `first` and `last` reading, its tubes, and how much was collected, went to waste or is still in the line. If a peak was recognized after its front had reached the valve, its line ends with `missed`, the volume of that front. It went to waste or with the peak before, and the line's other numbers leave it out. If a peak was in the detector when the readings began or ended, its line ends with `cut=front`, `cut=tail` or `cut=both`, and its numbers are only for the part that was read. |
-| `TUBES` | | Each tube's volume, and its `first` and `last` reading. `from` and `to` are how much had passed the detector since the injection. If a tube has any of a later peak's `missed` front, its line ends with `mixed`, the volume of that front that's in it now. That shows from the moment that the later peak is recognized. |
+| `TUBES` | | Each tube's volume, and its `first` and `last` reading. `from` and `to` are how much had passed the detector since the injection. From a run's second rack on, `rack` and `slot` come next. If a tube has any of a later peak's `missed` front, its line ends with `mixed`, the volume of that front that's in it now. That shows from the moment that the later peak is recognized. |
 
-`GRADIENT`, `THRESHOLD` and `RACK` are refused during a run. `FLOW` and `LIMIT` aren't.
+`GRADIENT` and `THRESHOLD` are refused during a run, and so is `RACK` unless it's paused. `FLOW` and `LIMIT` aren't.
+
+## Pauses and racks
+A run that's `recording` or `draining` waits for you, for one of three reasons:
+- `user`: you sent `PAUSE`.
+- `fault`: the pressure is too high. The `state` is `fault` until `RESET`, and `RESUME` is refused till then. This comes before `rack`.
+- `rack`: the next step of 0.01 min would send some of a peak to waste for want of a tube, so it isn't pumped. A rack of 0 tubes collects nothing, and never pauses a run.
+
+In a pause the pump stands, no readings are taken, and what's in the line stays `pending`. The clock and `DETECTOR` go on, but the gradient, the wait of 120 min and a peak's `time` leave pauses out. `INJECT` and `PUMP ON` are refused. `STOP` ends the readings, and the line drains after `RESUME`. If the cause remains, the first step after `RESUME` pauses the run again, with nothing moved.
+
+`RACK` in a pause takes the rack away, unused tubes and all, and puts in an empty one. Without it, the tube in use goes on filling. On a new server:
+
+    > RACK 2 1
+    OK
+    > PUMP ON
+    OK
+    > ADVANCE 5
+    OK
+    > INJECT 1000:50
+    OK run=1
+    > ADVANCE 25
+    OK
+    > STATUS
+    OK state=paused clock=30.00 blend=51.9 pressure=0.0 to_settle=24.000 run=1 phase=paused readings=1049 reason=rack
+    > PEAKS
+    OK lines=1 run=1 phase=paused
+    peak=1 time=10.28 height=606.993 area=953.281 first=979 last=1048 tubes=1,2 collected=2.000 waste=0.000 pending=1.500
+    > RACK 5 2
+    OK
+    > RESUME
+    OK
+    > ADVANCE 25
+    OK
+    > TUBES
+    OK lines=4 run=1 phase=complete
+    tube=1 peak=1 volume=1.000 first=979 last=998 from=48.950 to=49.950
+    tube=2 peak=1 volume=1.000 first=999 last=1018 from=49.950 to=50.950
+    tube=3 peak=1 volume=2.000 first=1019 last=1058 from=50.950 to=52.950 rack=2 slot=1
+    tube=4 peak=1 volume=0.550 first=1059 last=1069 from=52.950 to=53.500 rack=2 slot=2
+
+Tubes are numbered on through the run. Racks count from 1 in each run, and one that got nothing passes its number to its replacement. If a reading is part way through the valve, its rest goes to the new rack. Both tubes then list it, and their `from` and `to` say where it was divided.
 
 ## When a run ends
 A run goes on `recording` after the gradient's last point, until the last 8 mL pumped were all the final blend and a reading is under a fifth of the threshold above the baseline. So a gradient that ends with a long enough hold needs no more. The line then drains. `STOP`, `PUMP OFF` and a pressure fault do in the hold what they do in the rest of a run.
@@ -80,7 +121,7 @@ A run goes on `recording` after the gradient's last point, until the last 8 mL p
 - **The readings end in any case 120 min after the last point,** so a run can have 36,000. A peak that's still in the detector then has `cut=tail`.
 
 ## Slow peaks
-Drift is never taken for a peak, so under a peak the baseline climbs as fast as drift could. Part of a slow peak is then taken for drift. Its area is low, and its tail goes to waste with no mark in `PEAKS`. How much is lost depends on when the sample is injected, since the baseline wanders through each hour. With `GRADIENT 0:50 240:50` and `FLOW 1`, `INJECT 100:75` has an area of 44 to 84 over an hour of injection times, and at some of them `INJECT 60:75` isn't a peak at all.
+Drift is never taken for a peak, so under a peak the baseline climbs as fast as drift could. Part of a slow peak is then taken for drift. Its area is low, and its tail goes to waste with no mark in `PEAKS`. How much is lost depends on when the sample is injected and how long the run is paused, since the baseline wanders through each hour. With `GRADIENT 0:50 240:50` and `FLOW 1`, `INJECT 100:75` has an area of 44 to 84 over an hour of injection times, and at some of them `INJECT 60:75` isn't a peak at all.
 
 ## What's simulated
 - **The column** holds 8 mL, so a blend reaches the detector 8 mL after it's pumped. Each mL/min takes 30 bar in the weak solvent, 17 in the strong one, and 48 at 43%.
@@ -92,19 +133,20 @@ The numbers are those of the rules in NOTES.md. The proofs are about the instrum
 
 1. **Injection.** It's accepted exactly when the pump is on, no run is in progress, the column has room, and the last 24 mL pumped were all the starting blend. The column then holds no other blend. Nothing else starts a run, and a run has the threshold and the rack that were set.
 2. **Pressure.** Neither solvent nor ingredients move unless the pump is on and within its limit. Too much pressure latches a fault. The only command that clears it is `RESET`, and the only one that changes the limit is `LIMIT`. The viscosity that the pressure comes from is only tested.
-3. **Overflow.** No more falls into a tube than its capacity, and no more tubes are used than the rack has.
-4. **Matching.** At any flows, a tube really received its listed volume: the microliters between its `from` and `to`, which its readings `first` to `last` saw, and no others. A tube that isn't listed is empty. "Really" means by src/plumbing.stet, where each microliter waits its turn in the line and none mix. That the column and the ingredients move by the same flow as the line is only tested.
-5. **Collection.** A tube's readings are all listed in one peak. While there's an empty tube, none of a peak's readings goes to waste unless the run is aborted, which only a stopped pump does.
+3. **Overflow.** No more falls into a tube than the capacity of its own rack, and no more tubes are used than that rack has.
+4. **Matching.** At any flows, and across any racks, a tube really received its listed volume: the microliters between its `from` and `to`, which its readings `first` to `last` saw, and no others. A tube that isn't listed is empty. "Really" means by src/plumbing.stet, where each microliter waits its turn in the line and none mix. That the column and the ingredients move by the same flow as the line is only tested.
+5. **Collection.** A tube's readings are all listed in one peak. None of a peak's readings goes to waste, unless it meets a rack of 0 tubes or the run is aborted, which only `PUMP OFF` does. A run pauses by itself only for a fault or its rack, and never for a rack of 0 tubes. That a rack pauses it no sooner than it has to is only tested.
 
    **This covers only the readings that are listed in the peak.** The rest of an ingredient can still go to waste: what comes out after the last reading, and a slow tail that's taken for drift. "When a run ends" and "Slow peaks" have examples.
 
    A front can be lost too. If a peak takes more than the line's volume to climb to the threshold, its front has already gone to waste, or into tubes of the peak before, which are then `mixed`. It's proved that the peak then has a `missed` volume, so one without it lost none of its readings that way. With `--delay 0` and `THRESHOLD 50`, the first peak of `INJECT 100:30 100:50` shows `area=73.739`, `waste=0.000` and `missed=0.700`, where the usual line gives an area of 93.795. Where a front begins is only tested.
-6. **Drift.** A blank on a clean column has no peaks and fills no tubes, whatever the gradient, the flows, the threshold, the noise or the instrument's past. With any sample, drift and noise add at most 0.1 mAU to a reading's height above the baseline.
+6. **Drift.** A blank on a clean column has no peaks and fills no tubes, whatever the gradient, the flows, the threshold, the noise, the pauses or the instrument's past. With any sample, drift and noise add at most 0.1 mAU to a reading's height above the baseline. In a pause, the baseline moves by exactly the drift, so a peak keeps its height, apart from noise.
 7. **The end of a run.** Unless it's stopped or aborted, or 120 min have passed since the gradient's last point, a run's last reading isn't in a peak, and the final blend has reached the detector. The readings end exactly when "When a run ends" says. That the pump delivers the final blend in the hold is only tested.
 8. **Mixing.** A tube's `mixed` is exactly how many of the microliters in it are of another peak, as the instrument has divided the peaks so far, however late it recognized them. So a tube without `mixed` has nothing of any peak but its own. Where peaks are divided is only tested, and ingredients that overlap are still in each other's peaks.
+9. **Pauses.** In a pause, and in the step that begins one, neither solvent nor ingredients move, and no reading or tube changes. Only `RESUME` or `PUMP OFF` ends it. After `RACK` in a pause, the tubes so far never change. Racks and slots count from 1, without gaps.
 
 Of the results:
-- An ingredient that's in the detector keeps its height, within 0.1 mAU, through any stop of the pump, and an injection doesn't move the baseline. With the pump running, the baseline rises no faster than NOTES.md says that drift can.
+- An ingredient that's in the detector keeps its height, within 0.1 mAU, through a stop of the pump between runs, and an injection doesn't move the baseline. With the pump running, the baseline rises no faster than NOTES.md says that drift can.
 - No peak is recognized until a reading is the threshold above the baseline, and every reading that high is in a peak.
 - A row of `PEAKS` without `cut` began after the run's first reading. Unless it's still being read, it lasted until the next peak, or until the signal was under a fifth of the threshold above the baseline.
 - Each reading of a peak is in just one row of `PEAKS`. A row's height is its highest reading's, and its area weighs each reading by its own volume.
@@ -113,11 +155,11 @@ Of the results:
 ## What's only tested
 - Where a peak begins, where two that overlap are divided, and that one ingredient is one peak until a straight gradient's last point. In the hold, or in another gradient, it may be two.
 - That an area is about the ingredient's amount, for a peak that passes in a minute or so.
-- The list of tubes in a row of `PEAKS`, and that a tube is filled before its peak gets another.
+- The list of tubes in a row of `PEAKS`, and that a tube is filled before its peak gets another, unless the rack is changed.
 - The gradient, the ingredients' speeds, and the signal that they give.
-- The protocol, the text of the replies, the clock, and clients that inject at the same time.
+- The protocol, the text of the replies, the clock, and clients that inject, or change racks, at the same time.
 
-test/run.stet tries the built server, including the longest gradient and the longest hold with a full column.
+test/run.stet tries the built server, including the longest gradient and the longest hold with a full column, and a run of many racks.
 
 ## What's checked at run time
 Each number in a request is checked against its range. An index or a sum that the compiler can't prove safe is checked where it's used. If that fails during a command, the command changes nothing and its connection is closed. If it fails while the clock is moving the instrument, the server ends.

@@ -189,11 +189,13 @@ fn Instrument.tick(edit self) {
   claim if not is_safe { @column == old @column }
   claim if old @pump.state is :on { (@pump.state is :fault(_)) == not is_safe }
 
-  // A run that's going pauses only for a fault, or else for a rack that's nearly used up.
+  // A run that's going pauses only for a fault, or else for a rack that has tubes but few left.
   claim if old @run is some(before) and before.is_active() and not before.is_paused() {
     if is_safe {
       not @is_paused()
-        or (@run?.pause_reason == :rack and before.collector.is_short(old @pump.flow))
+        or (@run?.pause_reason == :rack
+          and @rack.tubes > 0
+          and before.collector.is_short(old @pump.flow))
     } else {
       @run?.pause_reason == :fault
     }

@@ -1041,3 +1041,37 @@ test "clients that change the rack and resume at once lose nothing" with scenari
     expect (tubes.sum(tube => number(tube, "volume")) - number(peak, "collected")).abs() < 0.000_1
   })
 }
+
+test "README.md's change of rack lists what it shows" with scenarios {
+  with_server(() => {
+    start_run(["RACK 2 1"], "INJECT 1000:50")
+    tell(["ADVANCE 25"])
+    expect ask("STATUS")
+      == "OK state=paused clock=30.00 blend=51.9 pressure=0.0 to_settle=24.000 run=1 "
+        + "phase=paused readings=1049 reason=rack"
+    expect peaks_from("area")
+      == ["area=953.281 first=979 last=1048 tubes=1,2 collected=2.000 waste=0.000 pending=1.500"]
+
+    tell(["RACK 5 2", "RESUME", "ADVANCE 25"])
+    expect rows("TUBES") == [
+      "tube=1 peak=1 volume=1.000 first=979 last=998 from=48.950 to=49.950",
+      "tube=2 peak=1 volume=1.000 first=999 last=1018 from=49.950 to=50.950",
+      "tube=3 peak=1 volume=2.000 first=1019 last=1058 from=50.950 to=52.950 rack=2 slot=1",
+      "tube=4 peak=1 volume=0.550 first=1059 last=1069 from=52.950 to=53.500 rack=2 slot=2",
+    ]
+  })
+}
+
+test "a step that needs two tubes waits for a rack that has two" with scenarios {
+  with_delay(1_480, () => {
+    // At this flow, each step ends one reading and begins the next, and a tube holds just one.
+    start_run(["RACK 1 0.1", "FLOW 8"], "INJECT 1000:50")
+    tell(["ADVANCE 25"])
+    paused = status("readings")
+    tell(["RACK 1 0.1", "RESUME", "ADVANCE 1"])
+    expect status("readings") == paused and rows("TUBES").size == 1
+
+    tell(["RACK 2 0.1", "RESUME", "ADVANCE 1"])
+    expect status("readings") != paused and rows("TUBES").size == 3
+  })
+}
