@@ -18,6 +18,8 @@ None.
 7. A run that I let finish never ends while a peak is in the detector, or before the final blend has got there, unless it has waited 120 min.
 8. A tube without `mixed` has nothing of any peak but the one listed for it, as the instrument divided them.
 9. No liquid moves in a pause, and nothing falls into a rack that's been taken away.
+10. A reading keeps the signal and the baseline that it was taken with, whatever I zero later.
+11. A session with no `ZERO` gets the same answers as it did before there was such a command.
 
 ## Other rules
 - The protocol, the column's size and the solvents are made up, and match no real instrument.
@@ -37,6 +39,7 @@ None.
 - An ingredient that a run doesn't wash out stays on the column, and may come out in a later run, or go to waste between runs. The column has room for 64 at once.
 - The baseline is followed between runs too, so an ingredient that's in the detector at an injection is the new run's first peak.
 - In a pause, the baseline follows the detector's reference beam, which shows the lamp's drift without noise. So a peak loses no height, however often it's paused.
+- The zero is taken off a reading's baseline as well as its signal, so its height is the same. Zeroing, even in the middle of a peak, neither makes a peak nor hides one, and changes nothing in `PEAKS` or `TUBES`.
 - The column starts full of strong solvent, and unsettled. Stopping the pump doesn't unsettle it.
 - A new flow or pressure limit takes effect at the next tick.
 - `STOP` with no run, and `RESET` with no fault, do nothing and reply `OK`.
