@@ -1,6 +1,7 @@
 // Carries out the requests that change the instrument.
 import ./instrument { Instrument }
 import ./protocol { Command }
+import ./units { milli_au }
 
 // Returns the reply.
 pub fn run(edit instrument: Instrument, command: Command) -> Text {
@@ -34,7 +35,17 @@ pub fn run(edit instrument: Instrument, command: Command) -> Text {
     :pause => instrument.pause()
     :resume => instrument.resume()
     :advance(ticks) => instrument.advance(ticks)
+    :set_zero => {
+      instrument.set_zero()
+      return zero_reply(instrument)
+    }
+    :clear_zero => {
+      instrument.clear_zero()
+      return zero_reply(instrument)
+    }
   }
 
   "OK"
 }
+
+fn zero_reply(instrument: Instrument) -> Text { "OK zero={milli_au(instrument.zero)}" }

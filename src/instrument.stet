@@ -20,6 +20,7 @@ pub type Instrument {
   pub readonly bands: Bands,
   pub readonly detector: Detector,
   pub readonly baseline: Baseline,
+  pub readonly zero: Int = 0,  // µAU. The two above don't have it taken off.
   pub readonly delay: Delay,
   pub readonly gradient: Gradient,
   pub readonly threshold: Threshold = 5_000,
@@ -167,6 +168,9 @@ fn Instrument.blend_after(self, ticks: Size) -> Blend {
 
 // How many more microliters of the starting blend the column needs.
 pub fn Instrument.left_to_settle(self) -> Int { @column.left_to_settle(@gradient.starting_blend()) }
+
+// The signal that a client is shown.
+pub fn Instrument.zeroed_signal(self) -> Int { @detector.signal - @zero }
 
 // ## Time
 
@@ -357,6 +361,12 @@ pub fn Instrument.resume(edit self) {
   @pump.start()
   if edit @run is some(latest) { latest.resume() }
 }
+
+// ## The detector's zero, which can be changed at any time
+
+pub fn Instrument.set_zero(edit self) { @zero = @detector.signal }
+
+pub fn Instrument.clear_zero(edit self) { @zero = 0 }
 
 // ## The pump, which can be changed during a run
 

@@ -1075,3 +1075,50 @@ test "a step that needs two tubes waits for a rack that has two" with scenarios 
     expect status("readings") != paused and rows("TUBES").size == 3
   })
 }
+
+// ## The zero
+
+fn signal_now() -> Text { field(ask("DETECTOR"), "signal") }
+
+test "the zero is taken off the signal, until it's replaced or turned off" with scenarios {
+  with_server(() => {
+    expect signal_now() == "40.020"
+    expect ask("ZERO") == "OK zero=40.020"
+    expect ask("DETECTOR") == "OK clock=0.00 signal=0.000"
+    expect ask("METHOD").ends_with("delay=1.500 zero=40.020")
+    tell(["ADVANCE 15"])
+    expect [signal_now(), field(ask_as("b", "DETECTOR"), "signal")] == ["2.984", "2.984"]
+    tell(["PUMP ON", "ADVANCE 5"])
+    expect signal_now() == "-34.277"
+
+    expect ask("ZERO") == "OK zero=5.743"
+    tell(["ADVANCE 1"])
+    expect signal_now() == "-0.210"
+
+    for _ in 0..2 { expect ask("ZERO OFF") == "OK zero=0.000" }
+    expect signal_now() == "5.533"
+    expect ask("METHOD").ends_with("delay=1.500")
+  })
+}
+
+test "a zero may be negative" with scenarios {
+  with_server(() => {
+    // The lamp is at its lowest, and the weak solvent absorbs nothing.
+    tell(["GRADIENT 0:0 1:0", "PUMP ON", "ADVANCE 45"])
+    signal = signal_now()
+    expect signal.starts_with("-") and ask("ZERO") == "OK zero={signal}"
+    expect signal_now() == "0.000" and ask("METHOD").ends_with(" zero={signal}")
+  })
+}
+
+test "ZERO works in a fault, and lasts through RESET and PUMP OFF" with scenarios {
+  with_server(() => {
+    tell(["LIMIT 10", "PUMP ON", "ADVANCE 1"])
+    expect ask("ZERO") == "OK zero=40.281"
+    expect status("state") == "fault"
+    for line in ["ZERO ON", "ZERO 5", "ZERO OFF now"] { expect refusal_of(line) == "syntax" }
+
+    tell(["RESET", "PUMP OFF"])
+    expect ask("METHOD").ends_with("zero=40.281")
+  })
+}

@@ -24,6 +24,8 @@ pub type Command =
   | pause
   | resume
   | advance(Ticks)
+  | set_zero
+  | clear_zero
 
 pub fn parse(line: [u8]) -> Request {
   words = (line.utf8() else fail Refusal.unknown).words().list()
@@ -53,6 +55,11 @@ pub fn parse(line: [u8]) -> Request {
     "PAUSE" => without(arguments, :command(:pause))
     "RESUME" => without(arguments, :command(:resume))
     "ADVANCE" => :command(:advance(parse_minutes(only(arguments))))
+    "ZERO" => match arguments {
+      [] => :command(:set_zero)
+      ["OFF"] => :command(:clear_zero)
+      else => fail Refusal.syntax
+    }
     else => fail Refusal.unknown
   }
 }

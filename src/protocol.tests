@@ -11,6 +11,12 @@ test "a request has to have just its own arguments" {
   ) fails Refusal.syntax
 }
 
+test "ZERO takes OFF, or nothing" {
+  expect parse("ZERO") == :command(:set_zero)
+  expect parse("ZERO OFF") == :command(:clear_zero)
+  expect parse("ZERO {each("ON", "0", "off", "OFF now", "OFF OFF")}") fails Refusal.syntax
+}
+
 test "anything else isn't a command" {
   expect parse(each("", " ", "status", "GET / HTTP/1.1")) fails Refusal.unknown
   expect parse([0xff, 0xfe]) fails Refusal.unknown

@@ -12,7 +12,7 @@ pub fn answer(instrument: Instrument, query: Query) -> Text {
     :status => status(instrument)
     :method => method(instrument)
     :detector =>
-      "OK clock={minutes(instrument.clock)} signal={milli_au(instrument.detector.signal)}"
+      "OK clock={minutes(instrument.clock)} signal={milli_au(instrument.zeroed_signal())}"
     :trace(first) => results.trace(latest_run(instrument), first)
     :peaks => results.peak_table(latest_run(instrument))
     :tubes => results.tubes(latest_run(instrument))
@@ -40,7 +40,7 @@ fn status(instrument: Instrument) -> Text {
 
 fn method(instrument: Instrument) -> Text {
   points = instrument.gradient.points.map(point => "{minutes(point.time)}:{percent(point.blend)}")
-  fields = [
+  var fields: List<Text> = [
     "flow={milliliters_a_minute(instrument.pump.flow)}",
     "limit={bar(instrument.pump.limit)}",
     "gradient={points.join(",")}",
@@ -49,5 +49,6 @@ fn method(instrument: Instrument) -> Text {
     "capacity={milliliters(instrument.rack.capacity)}",
     "delay={milliliters(instrument.delay)}",
   ]
+  if instrument.zero != 0 { fields.push("zero={milli_au(instrument.zero)}") }
   "OK {fields.join(" ")}"
 }
