@@ -20,7 +20,7 @@ pub data Rack { tubes: TubeCount = 60, capacity: Capacity = 5_000 }
 pub data Reading {
   from: Int,  // The detector read the positions from..to.
   to: Int,
-  signal: Int,
+  signal: Int,  // These two have had the zero of their time taken off.
   baseline: Int,
   peak: Size?,
 }

@@ -213,12 +213,12 @@ fn Instrument.tick(edit self) {
         + if before.is_active() and not @is_paused() { old @pump.flow } else { 0 }
   }
 
-  // A run's reading is what the detector showed for this tick's liquid.
+  // A run's reading is what the detector showed for this tick's liquid, with the zero of the time.
   claim if old @run is some(before) and before.phase is :recording and not @is_paused() {
     @run is some(after)
       and after.time() == before.time() + 1
-      and after.collector.readings[before.time()].signal == @detector.signal
-      and after.collector.readings[before.time()].baseline == @baseline.level
+      and after.collector.readings[before.time()].signal == @detector.signal - @zero
+      and after.collector.readings[before.time()].baseline == @baseline.level - @zero
   }
 
   // From the gradient's last point on, it's the last reading as soon as 8 mL of the final blend
@@ -281,8 +281,10 @@ fn Instrument.step(edit self) -> Bool {
   @detector.measure(@clock + 1, @column.outlet(), @bands.outflow)
   @baseline.follow(@detector.signal, @column.outlet())
   is_flushed = @column.is_flushed_with(@gradient.final_blend())
-  if edit @run is some(latest)
-      and not latest.pass(@pump.flow, @detector.signal, @baseline.level, is_flushed) {
+
+  // The zero comes off both, so that the reading's height, and so the peaks, don't depend on it.
+  (signal, level) = (@zeroed_signal(), @baseline.level - @zero)
+  if edit @run is some(latest) and not latest.pass(@pump.flow, signal, level, is_flushed) {
     prove is_short  // So the panic can't happen.
     (@column, @bands, @detector, @baseline) = saved else panic("only a short rack runs out")
     return false

@@ -1,5 +1,5 @@
 import ./bands { Micrograms }
-import ./collector { Capacity }
+import ./collector { Capacity, Reading }
 import ./gradient { Point }
 import ./results
 import ./units { Ticks }
@@ -177,6 +177,26 @@ type Step =
   | pause
   | resume
 
+fn Instrument.carry_out(edit self, step: Step, sample: [Ingredient]) {
+  match step {
+    :wait(ticks) => @advance(ticks)
+    :flow(flow) => @set_flow(flow)
+    :limit(limit) => @set_limit(limit)
+    :stop => @stop_run()
+    :restart => {
+      @stop_pump()
+      @reset()
+      @start_pump()
+    }
+    :pause => @pause() catch :idle {}
+    :resume => {
+      @reset()
+      @resume() catch :idle {}
+    }
+    :inject => @inject(sample) catch _ {}  // It's often refused.
+  }
+}
+
 test "every peak is accounted for, whatever a client does during the run" (
   sample: List<Ingredient>,
   tubes: FewTubes,
@@ -192,27 +212,66 @@ test "every peak is accounted for, whatever a client does during the run" (
   instrument.inject(sample.first_items(8))
   instrument.advance(100)  // The first ingredients are about to come out.
   for step in steps {
-    match step {
-      :wait(ticks) => instrument.advance(ticks)
-      :flow(flow) => instrument.set_flow(flow)
-      :limit(limit) => instrument.set_limit(limit)
-      :stop => instrument.stop_run()
-      :restart => {
-        instrument.stop_pump()
-        instrument.reset()
-        instrument.start_pump()
-      }
-      :pause => instrument.pause() catch :idle {}
-      :resume => {
-        instrument.reset()
-        instrument.resume() catch :idle {}
-      }
-      :inject => instrument.inject(sample.first_items(8)) catch _ {}  // It's often refused.
-    }
-
+    instrument.carry_out(step, sample.first_items(8))
     instrument.advance(1)
     expect instrument.pump.pressure <= instrument.pump.limit
     expect_peaks_to_add_up(instrument.latest())
+  }
+}
+
+type Zeroing = leave | set | clear
+
+test "zeroing shifts the readings that follow it, and changes nothing else" (
+  amount: LargeAmount,
+  tubes: FewTubes,
+  delay: Delay,
+  steps: List<(Zeroing, Step, FewTicks)>,
+) {
+  sample = [Ingredient { amount, release: 0 }, Ingredient { amount, release: 500_000 }]
+  var plain = settled_for(ramp(500_000, 500_000, 300), delay)
+  plain.set_rack(Rack { tubes, capacity: 1_000 })
+  plain.inject(sample)
+  plain.advance(90)  // The first ingredient is about to come out.
+
+  // Only one of the two is ever zeroed. `zeros` has the zero for each of its readings.
+  var zeroed = copy plain, zero = 0, zeros = List.filled(plain.latest().time(), 0)
+  for (zeroing, step, ticks) in steps {
+    match zeroing {
+      :leave => {}
+      :set => {
+        zeroed.set_zero()
+        zero = plain.detector.signal
+      }
+      :clear => {
+        zeroed.clear_zero()
+        zero = 0
+      }
+    }
+
+    run_number = plain.run_number()
+    plain.carry_out(step, sample)
+    plain.advance(ticks)
+    zeroed.carry_out(step, sample)
+    zeroed.advance(ticks)
+    if plain.run_number() != run_number { zeros.clear() }
+    zeros.grow_to(plain.latest().time(), zero)
+
+    expect zeroed.zeroed_signal() == plain.detector.signal - zero
+    expect zeroed.state() == plain.state() and zeroed.clock == plain.clock
+    expect_to_be_shifted(zeroed.latest(), plain.latest(), zeros)
+  }
+}
+
+fn expect_to_be_shifted(zeroed: Run, plain: Run, zeros: [Int]) {
+  expect results.peak_table(zeroed) == results.peak_table(plain)
+  expect results.tubes(zeroed) == results.tubes(plain)
+  expect zeroed.time() == plain.time()
+  for i, reading in plain.collector.readings {
+    expect zeroed.collector.readings[i] == Reading {
+      ..reading,
+      signal: reading.signal - zeros[i],
+      baseline: reading.baseline - zeros[i],
+    }
   }
 }
 

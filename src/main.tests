@@ -1122,3 +1122,63 @@ test "ZERO works in a fault, and lasts through RESET and PUMP OFF" with scenario
     expect ask("METHOD").ends_with("zero=40.281")
   })
 }
+
+test "a run's readings have the zero taken off, and keep it after ZERO OFF" with scenarios {
+  with_server(() => {
+    tell(["PUMP ON", "ADVANCE 5"])
+    expect ask("ZERO") == "OK zero=4.597"
+    expect ask("INJECT 1000:50") == "OK run=1"
+    tell(["ADVANCE 25"])
+    pages = [rows("TRACE 0"), rows("TRACE 1000")]
+    expect [field(pages[0][0], "signal"), field(pages[1][27], "signal")] == ["0.029", "621.328"]
+    expect signal_now() == "-1.528"
+    expect ask("METHOD").ends_with("zero=4.597")
+
+    expect ask("ZERO OFF") == "OK zero=0.000"
+    expect signal_now() == "3.069"
+    expect [rows("TRACE 0"), rows("TRACE 1000")] == pages
+  })
+}
+
+test "ZERO in a run takes no reading, and changes only the later ones" with scenarios {
+  with_server(() => {
+    start_run([], "INJECT")
+    tell(["ADVANCE 10"])
+    expect ask("ZERO") == "OK zero=17.984"
+    expect [status("clock"), status("readings")] == ["15.00", "1000"]
+
+    tell(["ADVANCE 0.02"])
+    readings = rows("TRACE 999")
+    expect readings[0].starts_with("reading=999 signal=17.984 baseline=17.981 ")
+    expect values(readings, "signal") == ["17.984", "0.034", "-0.004"]
+    expect readings[1..].all(reading => number(reading, "baseline").abs() < 0.1)
+  })
+}
+
+test "ZERO in a pause, high on a peak, costs the peak nothing" with scenarios {
+  with_server(() => {
+    pause_in_peak()
+    paused = ask("STATUS")
+    expect number(ask("ZERO"), "zero") > 500.0
+    expect signal_now() == "0.000" and ask("STATUS") == paused
+
+    tell(["RESUME", "ADVANCE 20"])
+    expect_whole_run()
+  })
+}
+
+test "clients that zero at once leave the earlier readings and the peak alone" with scenarios {
+  with_server(() => {
+    start_run([], "INJECT 1000:50")
+    tell(["ADVANCE 10"])
+    earlier = values(rows("TRACE 0"), "signal")
+    scripts = ["ZERO\nADVANCE 0.1\nZERO", "ADVANCE 0.1\nZERO OFF", "ZERO\nADVANCE 0.1"]
+    _ = simulate(only: [], () => tasks.map_index(3, i => {
+      for line in scripts[i].lines() { expect ask_as("client-{i}", line).starts_with("OK") }
+    }))
+
+    finish_run()
+    expect_whole_run()
+    expect values(rows("TRACE 0"), "signal") == earlier
+  })
+}
