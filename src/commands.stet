@@ -18,6 +18,13 @@ pub fn run(edit instrument: Instrument, command: Command) -> Text {
     command is :stop_pump
   }
 
+  // ZERO and ZERO OFF are never refused, and nothing else changes the zero.
+  claim match command {
+    :set_zero => succeeds and instrument.zero == old instrument.detector.signal
+    :clear_zero => succeeds and instrument.zero == 0
+    else => instrument.zero == old instrument.zero
+  }
+
   match command {
     :start_pump => instrument.start_pump()
     :stop_pump => instrument.stop_pump()

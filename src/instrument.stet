@@ -82,7 +82,10 @@ pub type Instrument {
   claim every method except [set_limit] { @pump.limit == old @pump.limit }
   claim every method except [set_threshold] { @threshold == old @threshold }
   claim every method except [set_rack] { @rack == old @rack }
+  claim every method except [set_zero, clear_zero] { @zero == old @zero }
   claim every method { @delay == old @delay }
+  // Until the next injection, a reading keeps the signal and the baseline that it was taken with.
+  claim every method except [inject] { keeps_readings(old @run, @run) }
   // Neither solvent nor ingredients move unless the pump is on, and within its pressure limit.
   claim every method except [inject] {
     if not old @can_pump() { @column == old @column and identical(@bands, old @bands) }
@@ -108,6 +111,15 @@ pub type Instrument {
     }
   }
 
+spec fn keeps_readings(before: Run?, after: Run?) -> Bool {
+  earlier = before else return true
+  later = after else return false
+  earlier.time() <= later.time() and every i, reading in earlier.collector.readings {
+    later.collector.readings[i].signal == reading.signal
+      and later.collector.readings[i].baseline == reading.baseline
+  }
+}
+
 spec fn Instrument.drift(self) -> Int { detector.drift(@clock, @column.outlet()) }
 
 spec fn Instrument.last_point(self) -> gradient.Point {
@@ -119,6 +131,8 @@ spec fn Instrument.can_pump(self) -> Bool {
 }
 
 pub fn Instrument.new(seed: Int, delay: Delay) -> Instrument {
+  claim result.zero == 0
+
   stored = Column()
   clear = Detector(seed, stored.outlet())
   Instrument {
@@ -283,7 +297,7 @@ fn Instrument.step(edit self) -> Bool {
   is_flushed = @column.is_flushed_with(@gradient.final_blend())
 
   // The zero comes off both, so that the reading's height, and so the peaks, don't depend on it.
-  (signal, level) = (@zeroed_signal(), @baseline.level - @zero)
+  (signal, level) = (@detector.signal - @zero, @baseline.level - @zero)
   if edit @run is some(latest) and not latest.pass(@pump.flow, signal, level, is_flushed) {
     prove is_short  // So the panic can't happen.
     (@column, @bands, @detector, @baseline) = saved else panic("only a short rack runs out")
@@ -366,9 +380,19 @@ pub fn Instrument.resume(edit self) {
 
 // ## The detector's zero, which can be changed at any time
 
-pub fn Instrument.set_zero(edit self) { @zero = @detector.signal }
+pub fn Instrument.set_zero(edit self) {
+  claim identical(self, Instrument { ..old self, zero: old @detector.signal })
+  claim @zeroed_signal() == 0
 
-pub fn Instrument.clear_zero(edit self) { @zero = 0 }
+  @zero = @detector.signal
+}
+
+pub fn Instrument.clear_zero(edit self) {
+  claim identical(self, Instrument { ..old self, zero: 0 })
+  claim @zeroed_signal() == @detector.signal
+
+  @zero = 0
+}
 
 // ## The pump, which can be changed during a run
 
