@@ -90,6 +90,7 @@ fn run_the_largest(edit client: listener.Connection) {
 }
 
 // The longest gradient and then the longest hold, with 64 ingredients that come out as one peak.
+// The detector is zeroed between the two.
 fn run_the_longest(edit client: listener.Connection) {
   for request in ["GRADIENT 0:50 240:50", "RACK 200 50", "ADVANCE 10", "FLOW 0.1"] {
     _ = ask(edit client, request)
@@ -97,7 +98,11 @@ fn run_the_longest(edit client: listener.Connection) {
 
   sample = List.filled_by(64, i => "10000:{55 + i / 5}.{i % 5 * 2}")
   _ = ask(edit client, "INJECT {sample.join(" ")}")
-  for _ in 0..2 { _ = ask(edit client, "ADVANCE 240") }
+  for request in ["ADVANCE 240", "ZERO", "ADVANCE 240"] { _ = ask(edit client, request) }
+
+  last_page = rows(edit client, "TRACE 35000")
+  _ = ask(edit client, "ZERO OFF")
+  if rows(edit client, "TRACE 35000") != last_page { panic("ZERO OFF changed the readings") }
 
   [peak] = rows(edit client, "PEAKS") else panic("there should be one peak")
   if not peak.ends_with("waste=0.000 pending=0.000 cut=tail") { panic("the peak is {peak}") }
