@@ -39,7 +39,6 @@ None.
 - An ingredient that a run doesn't wash out stays on the column, and may come out in a later run, or go to waste between runs. The column has room for 64 at once.
 - The baseline is followed between runs too, so an ingredient that's in the detector at an injection is the new run's first peak.
 - In a pause, the baseline follows the detector's reference beam, which shows the lamp's drift without noise. So a peak loses no height, however often it's paused.
-- The zero is taken off a reading's baseline as well as its signal, so its height is the same. Zeroing, even in the middle of a peak, neither makes a peak nor hides one, and changes nothing in `PEAKS` or `TUBES`.
 - The column starts full of strong solvent, and unsettled. Stopping the pump doesn't unsettle it.
 - A new flow or pressure limit takes effect at the next tick.
 - `STOP` with no run, and `RESET` with no fault, do nothing and reply `OK`.

@@ -62,17 +62,21 @@ Times are in minutes, volumes in mL, signals in mAU and pressures in bar. A blen
 | `THRESHOLD mAU` | 5 | 1 to 10000. How far above the baseline a peak has to rise. |
 | `RACK tubes mL` | `60 5` | Up to 200 tubes, which each hold from 0.1 to 50 mL. In a pause, this changes the run's rack too. |
 | `INJECT µg:release[:steepness] …` | | Starts a run with an empty rack, once 24 mL of the starting blend has settled the column. With no ingredients, it's a blank. |
+| `ZERO` | 0 | Makes the signal at this moment the detector's zero, in place of any earlier one, and replies `OK zero=Z`. Z is that signal with no zero taken off. |
+| `ZERO OFF` | | Puts the zero back to 0, and replies `OK zero=0.000`. |
 | `STOP` | | Ends the readings early, and collects what's still in the line. |
 | `PAUSE`, `RESUME` | | Stops the pump and keeps the run, and then goes on with it. With no run in progress, they're refused as `idle`. |
 | `ADVANCE minutes` | | Skips ahead by up to 240 min. |
 | `STATUS` | | The `state` is `off`, `fault`, `settling`, `ready`, `running` or `paused`, and `to_settle` is how much starting blend the column still needs. The latest run's `phase` is `recording`, `draining`, `paused`, `complete` or `aborted`. In a pause, the line ends with its `reason`. |
-| `METHOD` | | The settings. |
-| `DETECTOR` | | The signal now, in or out of a run. |
-| `TRACE first` | | Up to 1,000 of the run's readings, which count from 0. Each has its baseline, its peak, and the tube that its start went to, or else `waste` or `pending`. |
+| `METHOD` | | The settings. The line ends with `zero` unless that's 0. |
+| `DETECTOR` | | The signal now, in or out of a run, with the zero taken off. It may be negative. |
+| `TRACE first` | | Up to 1,000 of the run's readings, which count from 0. Each has its baseline, its peak, and the tube that its start went to, or else `waste` or `pending`. Its signal and its baseline have had the zero taken off that was in force when it was taken. |
 | `PEAKS` | | Each peak's `first` and `last` reading, its tubes, and how much was collected, went to waste or is still in the line. If a peak was recognized after its front had reached the valve, its line ends with `missed`, the volume of that front. It went to waste or with the peak before, and the line's other numbers leave it out. If a peak was in the detector when the readings began or ended, its line ends with `cut=front`, `cut=tail` or `cut=both`, and its numbers are only for the part that was read. |
 | `TUBES` | | Each tube's volume, and its `first` and `last` reading. `from` and `to` are how much had passed the detector since the injection. From a run's second rack on, `rack` and `slot` come next. If a tube has any of a later peak's `missed` front, its line ends with `mixed`, the volume of that front that's in it now. That shows from the moment that the later peak is recognized. |
 
 `GRADIENT` and `THRESHOLD` are refused during a run, and so is `RACK` unless it's paused. `FLOW` and `LIMIT` aren't.
+
+`ZERO` and `ZERO OFF` work at any time, and neither moves the clock nor takes a reading. All clients share the zero, and it lasts through injections, `PUMP OFF` and `RESET`. Zeroing in a run puts a step in `TRACE`'s signal and baseline alike, so `PEAKS` and `TUBES` are as they would have been, even if it's in the middle of a peak.
 
 ## Pauses and racks
 A run that's `recording` or `draining` waits for you, for one of three reasons:
@@ -144,6 +148,8 @@ The numbers are those of the rules in NOTES.md. The proofs are about the instrum
 7. **The end of a run.** Unless it's stopped or aborted, or 120 min have passed since the gradient's last point, a run's last reading isn't in a peak, and the final blend has reached the detector. The readings end exactly when "When a run ends" says. That the pump delivers the final blend in the hold is only tested.
 8. **Mixing.** A tube's `mixed` is exactly how many of the microliters in it are of another peak, as the instrument has divided the peaks so far, however late it recognized them. So a tube without `mixed` has nothing of any peak but its own. Where peaks are divided is only tested, and ingredients that overlap are still in each other's peaks.
 9. **Pauses.** In a pause, and in the step that begins one, neither solvent nor ingredients move, and no reading or tube changes. Only `RESUME` or `PUMP OFF` ends it. After `RACK` in a pause, the tubes so far never change. Racks and slots count from 1, without gaps.
+10. **The zero.** A reading is taken with the zero of that moment off both its signal and its baseline, and keeps those two until the next injection replaces the run. `ZERO` and `ZERO OFF` are never refused and change nothing but the zero, and after `ZERO` the signal is 0. That the peaks and the tubes are as they would have been with no zero is only tested.
+11. **No zero.** The zero is 0 at first, and only `ZERO` makes it anything else. That the replies are then as they used to be is only tested.
 
 Of the results:
 - An ingredient that's in the detector keeps its height, within 0.1 mAU, through a stop of the pump between runs, and an injection doesn't move the baseline. With the pump running, the baseline rises no faster than NOTES.md says that drift can.
@@ -157,7 +163,7 @@ Of the results:
 - That an area is about the ingredient's amount, for a peak that passes in a minute or so.
 - The list of tubes in a row of `PEAKS`, and that a tube is filled before its peak gets another, unless the rack is changed.
 - The gradient, the ingredients' speeds, and the signal that they give.
-- The protocol, the text of the replies, the clock, and clients that inject, or change racks, at the same time.
+- The protocol, the text of the replies, the clock, and clients that inject, change racks or zero at the same time.
 
 test/run.stet tries the built server, including the longest gradient and the longest hold with a full column, and a run of many racks.
 
