@@ -133,30 +133,32 @@ Drift is never taken for a peak, so under a peak the baseline climbs as fast as 
 - **The detector** gives 1 mAU for each µg/mL, so a peak's area in mAU × mL is about its µg. The baseline climbs 40 mAU with the blend, wanders ±3 mAU each hour, and has ±0.05 mAU of noise.
 
 ## What's proved
-The numbers are those of the rules in NOTES.md. The proofs are about the instrument's values, and stop before those are written as text. They cover the calls that return, so they don't rule out a panic.
+The numbers are those of the rules in NOTES.md. The proofs are about the instrument itself. Reading a request and writing its reply are only tested, and so, for most commands, is passing them to the instrument. The proofs don't rule out a panic.
+
+**A peak here means the readings that the instrument has recognized as one, which may not be the whole ingredient.** A slow ingredient can be taken for drift, and part of one can stay on the column, as when the gradient drops back while it's coming out. So a run can end, and lose sample, with no mark in `PEAKS`. "When a run ends", "Slow peaks" and REVIEWS.md have examples.
 
 1. **Injection.** It's accepted exactly when the pump is on, no run is in progress, the column has room, and the last 24 mL pumped were all the starting blend. The column then holds no other blend. Nothing else starts a run, and a run has the threshold and the rack that were set.
 2. **Pressure.** Neither solvent nor ingredients move unless the pump is on and within its limit. Too much pressure latches a fault. The only command that clears it is `RESET`, and the only one that changes the limit is `LIMIT`. The viscosity that the pressure comes from is only tested.
 3. **Overflow.** No more falls into a tube than the capacity of its own rack, and no more tubes are used than that rack has.
-4. **Matching.** At any flows, and across any racks, a tube really received its listed volume: the microliters between its `from` and `to`, which its readings `first` to `last` saw, and no others. A tube that isn't listed is empty. "Really" means by src/plumbing.stet, where each microliter waits its turn in the line and none mix. That the column and the ingredients move by the same flow as the line is only tested.
+4. **Matching.** At any flows, and across any racks, a tube holds exactly the liquid between its `from` and `to`, which is what its readings `first` to `last` saw. A tube that isn't listed is empty. This takes it that liquid keeps its order in the line, and doesn't mix (src/plumbing.stet). That the column and the ingredients move by the same flow as the line is only tested.
 5. **Collection.** A tube's readings are all listed in one peak. None of a peak's readings goes to waste, unless it meets a rack of 0 tubes or the run is aborted, which only `PUMP OFF` does. A run pauses by itself only for a fault or its rack, and never for a rack of 0 tubes. That a rack pauses it no sooner than it has to is only tested.
 
-   **This covers only the readings that are listed in the peak.** The rest of an ingredient can still go to waste: what comes out after the last reading, and a slow tail that's taken for drift. "When a run ends" and "Slow peaks" have examples.
-
-   A front can be lost too. If a peak takes more than the line's volume to climb to the threshold, its front has already gone to waste, or into tubes of the peak before, which are then `mixed`. It's proved that the peak then has a `missed` volume, so one without it lost none of its readings that way. With `--delay 0` and `THRESHOLD 50`, the first peak of `INJECT 100:30 100:50` shows `area=73.739`, `waste=0.000` and `missed=0.700`, where the usual line gives an area of 93.795. Where a front begins is only tested.
+   If a peak's front reaches the valve before the peak is recognized, it goes to waste, or into tubes of the peak before. It's proved that the peak then shows `missed`. With `--delay 0` and `THRESHOLD 50`, the first peak of `INJECT 100:30 100:50` shows `area=73.739`, `waste=0.000` and `missed=0.700`, where the usual line gives an area of 93.795. Where a front begins is only tested.
 6. **Drift.** A blank on a clean column has no peaks and fills no tubes, whatever the gradient, the flows, the threshold, the noise, the pauses or the instrument's past. With any sample, drift and noise add at most 0.1 mAU to a reading's height above the baseline. In a pause, the baseline moves by exactly the drift, so a peak keeps its height, apart from noise.
 7. **The end of a run.** Unless it's stopped or aborted, or 120 min have passed since the gradient's last point, a run's last reading isn't in a peak, and the final blend has reached the detector. The readings end exactly when "When a run ends" says. That the pump delivers the final blend in the hold is only tested.
-8. **Mixing.** A tube's `mixed` is exactly how many of the microliters in it are of another peak, as the instrument has divided the peaks so far, however late it recognized them. So a tube without `mixed` has nothing of any peak but its own. Where peaks are divided is only tested, and ingredients that overlap are still in each other's peaks.
-9. **Pauses.** In a pause, and in the step that begins one, neither solvent nor ingredients move, and no reading or tube changes. Only `RESUME` or `PUMP OFF` ends it. After `RACK` in a pause, the tubes so far never change. Racks and slots count from 1, without gaps.
-10. **The zero.** A reading is taken with the zero of that moment off both its signal and its baseline, and keeps those two until the next injection replaces the run. `ZERO` and `ZERO OFF` are never refused and change nothing but the zero, and after `ZERO` the signal is 0. That the peaks and the tubes are as they would have been with no zero is only tested.
+8. **Mixing.** A tube's `mixed` is exactly how much of it belongs to other peaks that have been recognized so far. So a tube without `mixed` may get it later, even after its rack is taken away, and it never does if the readings end before the next peak is recognized. Where peaks are divided is only tested, and ingredients that overlap are still in each other's peaks.
+9. **Pauses.** In a pause, and in the step that begins one, neither solvent nor ingredients move, and no reading or tube changes. Only `RESUME` or `PUMP OFF` ends it. After `RACK` in a pause, nothing more falls into the tubes so far. Racks and slots count from 1, without gaps.
+10. **The zero.** The zero that's in force when a reading is taken comes off both its signal and its baseline. Neither changes after that, until the next injection replaces the run. `ZERO` and `ZERO OFF` are never refused and change nothing but the zero, and after `ZERO` the signal is 0. That the peaks and the tubes are as they would have been with no zero is only tested.
 11. **No zero.** The zero is 0 at first, and only `ZERO` makes it anything else. That the replies are then as they used to be is only tested.
 
-Of the results:
-- An ingredient that's in the detector keeps its height, within 0.1 mAU, through a stop of the pump between runs, and an injection doesn't move the baseline. With the pump running, the baseline rises no faster than NOTES.md says that drift can.
+These are proved too:
+- While the pump is stopped between runs, an ingredient that's in the detector keeps its height, within 0.1 mAU. That's for each stop, so many stops can wear a low peak away.
+- An injection doesn't move the baseline. With the pump running, the baseline rises no faster than NOTES.md says that drift can.
 - No peak is recognized until a reading is the threshold above the baseline, and every reading that high is in a peak.
-- A row of `PEAKS` without `cut` began after the run's first reading. Unless it's still being read, it lasted until the next peak, or until the signal was under a fifth of the threshold above the baseline.
+- A peak is marked as cut at its front exactly when its `first` is reading 0. That's less than the rule, which marks any peak that began before the injection: one that shows `missed` may have done so and have no `cut` (see REVIEWS.md).
+- A peak that has ended without a cut tail lasted until the next peak, or until the signal was under a fifth of the threshold above the baseline.
 - Each reading of a peak is in just one row of `PEAKS`. A row's height is its highest reading's, and its area weighs each reading by its own volume.
-- A row's `collected`, `waste` and `pending` are where its microliters really are, and `TRACE` agrees with them. Once a run has ended, nothing is pending, and its results don't change until the next injection.
+- A row's `collected`, `waste` and `pending` say where its liquid really is, and `TRACE` agrees with them. What an abort leaves in the line counts as waste. Once a run has ended, nothing is pending, and its results don't change until the next injection.
 
 ## What's only tested
 - Where a peak begins, where two that overlap are divided, and that one ingredient is one peak until a straight gradient's last point. In the hold, or in another gradient, it may be two.
