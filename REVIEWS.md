@@ -35,3 +35,55 @@ README.md, NOTES.md or a claim allows for each of these, but each can cost a use
 - Numbers at and past their limits, odd decimals, CR LF, lines of 1,024 and 1,025 bytes, a line that's cut short or left unfinished, bytes that aren't UTF-8, an HTTP request, and bad options.
 - 300 clients that inject at once by the real clock, of which one was accepted, a client that never reads its replies, and a restart.
 - A run of 64 ingredients into 22,905 tubes in 115 racks, whose `TUBES` took 9 ms. The slowest `ADVANCE 240` that was timed took 0.15 s.
+
+## 2027-01-09, a second review, at dcfb9d4
+This one looked at the simulation, at where peaks are divided, and at the pressure. It found two more bugs and three more gaps. The examples are set up as above. The code is the same, so the bug above is still open.
+
+### Bug: a falling gradient at a low flow breaks one ingredient into 119 peaks
+    GRADIENT 0:97 120:14
+    PUMP ON
+    ADVANCE 5
+    FLOW 0.1
+    THRESHOLD 1
+    INJECT 10000:90:20
+    ADVANCE 120
+    PEAKS
+
+- **The right answer** is one peak, in one tube. README.md says that "one ingredient is one peak until a straight gradient's last point", and this is all before that point. The splits that NOTES.md allows need a blend that starts to climb, or a low peak, and this one is 2,800 mAU high.
+- **The program gave** `OK lines=119 run=1 phase=paused`, with rows like `peak=2 time=88.77 height=2749.557 area=8.243 first=8875 last=8877 tubes=2 collected=0.003`. Tubes 2 to 60 got 2 to 5 µL each, and the run paused for a rack.
+- `TRACE 8874` shows a sawtooth, where the noise is only ±0.05 mAU: 2790.384, 2789.809, 2794.726, 2794.131, 2793.487, 2798.477.
+- With the default threshold, `GRADIENT 0:90 100:0`, `FLOW 0.1`, `INJECT 10000:82.4:20`, `ADVANCE 100` gives 37 peaks.
+- With the default steepness, `GRADIENT 0:93 120:19`, `FLOW 0.1`, `THRESHOLD 1`, `INJECT 10000:71`, `ADVANCE 120` gives two, each with half of the area.
+- It's rare. It showed in 32 of 3,000 runs of 10000 µg in slow, falling gradients, and the examples that were looked at all had a flow of 0.1 or 0.2.
+
+### Bug: slowing the flow on a peak's front makes two peaks of one ingredient, with no valley
+    GRADIENT 0:50 240:50
+    PUMP ON
+    ADVANCE 5
+    INJECT 1000:90
+    ADVANCE 63
+    FLOW 0.1
+    ADVANCE 30
+    FLOW 5
+    ADVANCE 150
+    PEAKS
+
+- **The right answer** is one peak, though its area may be low. It's one ingredient, at one blend, before the last point. NOTES.md divides peaks only "if the signal falls and rises again by the threshold". The threshold is 5 mAU, and on its way up to its one apex, the signal in `TRACE` never falls by more than 0.9.
+- **The program gave** `peak=1 time=64.26 height=20.108 area=169.376` in tubes 1 to 3, and `peak=2 time=94.61 height=20.982 area=289.653` in tubes 4 to 7. The signal is 41.059 at the first one's apex, and higher, 45.164, where the second begins.
+- So a pure sample is reported as two ingredients, and `TUBES` marks tube 3 as `mixed=1.003`. At a steady flow, or with a `PAUSE` of 30 min in place of the slow flow, it's one peak.
+- At a low threshold, two minutes are enough. In the same gradient, `THRESHOLD 1`, `INJECT 300:80`, `ADVANCE 25`, `FLOW 0.2`, `ADVANCE 2`, `FLOW 5`, `ADVANCE 30` gives two peaks.
+
+### More gaps for the owner to decide
+7. **After a step in the blend, the pressure can be 10 bar off, either way.** README.md says that the viscosity is only tested, and a test shows that it's meant to be taken at 16 points. Here it's compared with the same formula over the whole column. Is it close enough for rule 2?
+   - A false fault: `GRADIENT 0:14 1:14 1.01:90 5:90`, `FLOW 10`, `INJECT`, `ADVANCE 5` pauses with `fault_pressure=401.1`, and again after `RESET` and `RESUME`. The whole column takes 397.0 bar at most.
+   - A late one: `GRADIENT 0:100 1:100 1.01:43 5:43`, `FLOW 10`, `LIMIT 166`, `INJECT`, `ADVANCE 1.03` is still running, with `pressure=165.0`. Its last two steps pushed against 167.6 and 171.5 bar. The next is a fault.
+8. **Two slow ingredients can share a peak, though `TRACE` has a deep enough valley.** In `GRADIENT 0:50 240:50`, `FLOW 1`, `INJECT 250:75 250:76`, `ADVANCE 120`, the signal falls by 10.7 mAU and rises again by 5.6. `PEAKS` has one row, and no tube is `mixed`. Drift could explain part of that rise, but "Slow peaks" warns only of a low area and a lost tail. Should it also say that slow peaks may be merged?
+9. **A rack of 0 tubes that's put in to discard the rest of one run discards the next sample too.** Send `RACK 2 1`, `INJECT 1000:50`, `ADVANCE 25`, `RACK 0 5`, `RESUME`, `ADVANCE 25`. Then `INJECT 1000:50` gets a plain `OK run=2`, and after `ADVANCE 25` its peak has `tubes=none` and `waste=4.600`. README.md implies that. Should a rack that's changed in a pause outlast its run?
+
+### What else was tried, and held
+- 600 runs in rising gradients of several slopes, against a model written from README.md's formula. Each gave one peak, within 0.16 mL of the model's. The signal less a blank's added up to the amount injected, and at most 1.5% went to waste.
+- 3,000 runs of one ingredient at a steady flow, in straight gradients that rose, fell or were level, over a wide range of amounts and flows. None gave two peaks.
+- `TRACE` at and past the last reading, up to 2⁶³.
+- 21 listings asked for at once, and then a half-closed connection, a blank line or a lowercase command. Every reply arrived, and nothing after the bad line was answered. A request that's sent a byte at a time.
+- A server at `--speed 1000` that was frozen for 3 s. Its clock caught up.
+- A run of 240 min, taken by `ADVANCE 0.01` and `DETECTOR` in turn, which took 2 s.
