@@ -127,6 +127,12 @@ test "a new gradient unsettles the column only if it starts in another blend" wi
   })
 }
 
+// Settles the column for a gradient, and then sends requests that have to be accepted.
+fn settle_and_send(points: Str, requests: [Str]) {
+  tell(["GRADIENT {points}", "PUMP ON", "ADVANCE 5"])
+  for request in requests { expect ask(request).starts_with("OK") }
+}
+
 // ## Pressure
 
 test "too much pressure stops the pump until the fault is reset" with scenarios {
@@ -153,6 +159,21 @@ test "a reset keeps the limit, so the same pressure is a fault again" with scena
   with_server(() => {
     tell(["LIMIT 10", "FLOW 5", "PUMP ON", "ADVANCE 1", "RESET", "PUMP ON", "ADVANCE 1"])
     expect [status("state"), status("to_settle")] == ["fault", "24.000"]
+  })
+}
+
+test "a step in the blend is a fault as soon as the column takes too much" with scenarios {
+  with_server(() => {
+    settle_and_send("0:100 1:100 1.01:43 5:43", ["FLOW 10", "LIMIT 166", "INJECT", "ADVANCE 1.03"])
+    expect [status("state"), status("readings"), status("reason")] == ["fault", "101", "fault"]
+    expect (number(ask("STATUS"), "fault_pressure") - 167.6).abs() <= 1.0
+  })
+}
+
+test "a step in the blend is no fault while the column stays under the limit" with scenarios {
+  with_server(() => {
+    settle_and_send("0:14 1:14 1.01:90 5:90", ["FLOW 10", "INJECT", "ADVANCE 6"])
+    expect ask("STATUS").ends_with("phase=complete readings=500") and status("state") != "fault"
   })
 }
 
