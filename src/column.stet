@@ -101,3 +101,18 @@ pub fn Column.is_flushed_with(self, blend: Blend) -> Bool {
 fn Column.steady_in(self, blend: Blend) -> Int {
   if blend == @blend_at(0) { @steady } else { 0 }
 }
+
+// ## The data sheet
+
+// What all the liquid in the column takes at a flow, in tenths of a bar. Each mL/min of water takes
+// 30 bar. Only the result is rounded, and that's down.
+pub spec fn Column.true_pressure(self, flow: Int) -> Int {
+  3 * flow * @solvent.sum(blend => true_viscosity(blend)) / (100 * 8_000 * trillion)
+}
+
+const trillion = 1_000_000_000_000
+
+// A trillion times a Viscosity, which makes it a whole number.
+spec fn true_viscosity(blend: Int) -> Int {
+  1_000 * trillion - 450_000_000 * blend + 3_200 * blend * (1_000_000 - blend)
+}

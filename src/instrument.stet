@@ -207,6 +207,18 @@ fn Instrument.tick(edit self) {
   claim if not is_safe { @column == old @column }
   claim if old @pump.state is :on { (@pump.state is :fault(_)) == not is_safe }
 
+  // The pump never pushes against 1 bar over the limit, and never faults at more than 1 bar under
+  // it. The pressure that it shows is within 1 bar of what all the liquid in the column took.
+  spec pressure = (old @column).true_pressure(old @pump.flow)
+  claim if pressure >= @pump.limit + 10 { @column == old @column }
+  claim if old @pump.state is :on {
+    match @pump.state {
+      :on => (@pump.pressure - pressure).abs() < 10
+      :fault(shown) => (shown - pressure).abs() < 10 and pressure >= @pump.limit - 10
+      :off => @run?.pause_reason == :rack
+    }
+  }
+
   // A run that's going pauses only for a fault, or else for a rack that has tubes but few left.
   claim if old @run is some(before) and before.is_active() and not before.is_paused() {
     if is_safe {
