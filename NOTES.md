@@ -5,7 +5,7 @@ None.
 
 ## Rules that must always hold
 1. My sample is never injected until the column has settled in the starting blend.
-2. The pump never pushes against more than the pressure limit. Too much pressure stops it, and it stays stopped until someone resets the fault.
+2. The pump never pushes against a column that takes more than 1 bar over my limit, and never faults on one that takes more than 1 bar under it. Too much pressure stops it, and it stays stopped until someone resets the fault.
 3. No tube overflows its own capacity.
 4. What's in a tube is the very liquid that gave the detector readings listed for it, even if the flow or the rack changed on the way.
 5. A tube holds one peak only, and no part of a peak goes to waste. A pause, a fault or a full rack makes the run wait for me. These are the exceptions:
@@ -40,6 +40,7 @@ None.
 - The baseline is followed between runs too, so an ingredient that's in the detector at an injection is the new run's first peak.
 - In a pause, the baseline follows the detector's reference beam, which shows the lamp's drift without noise. So a peak loses no height, however often it's paused.
 - The column starts full of strong solvent, and unsettled. Stopping the pump doesn't unsettle it.
+- The pressure is that of all the liquid in the column as a step begins, to within 1 bar. `STATUS` shows the latest step's.
 - A new flow or pressure limit takes effect at the next tick.
 - `STOP` with no run, and `RESET` with no fault, do nothing and reply `OK`.
 - `ADVANCE` is one step, and other clients wait for it. The longest takes about a quarter of a second.

@@ -138,7 +138,7 @@ The numbers are those of the rules in NOTES.md. The proofs are about the instrum
 **A peak here means the readings that the instrument has recognized as one, which may not be the whole ingredient.** A slow ingredient can be taken for drift, and part of one can stay on the column, as when the gradient drops back while it's coming out. So a run can end, and lose sample, with no mark in `PEAKS`. "When a run ends", "Slow peaks" and REVIEWS.md have examples.
 
 1. **Injection.** It's accepted exactly when the pump is on, no run is in progress, the column has room, and the last 24 mL pumped were all the starting blend. The column then holds no other blend. Nothing else starts a run, and a run has the threshold and the rack that were set.
-2. **Pressure.** Neither solvent nor ingredients move unless the pump is on and within its limit. Too much pressure latches a fault. The only command that clears it is `RESET`, and the only one that changes the limit is `LIMIT`. The viscosity that the pressure comes from is only tested.
+2. **Pressure.** Neither solvent nor ingredients move unless the pump is on and within its limit. Too much pressure latches a fault. The only command that clears it is `RESET`, and the only one that changes the limit is `LIMIT`. The pressure is within 1 bar of what all the liquid in the column takes as a step begins. So the pump never pushes against more than 1 bar over the limit, and never faults at more than 1 bar under it.
 3. **Overflow.** No more falls into a tube than the capacity of its own rack, and no more tubes are used than that rack has.
 4. **Matching.** At any flows, and across any racks, a tube holds exactly the liquid between its `from` and `to`, which is what its readings `first` to `last` saw. A tube that isn't listed is empty. This takes it that liquid keeps its order in the line, and doesn't mix (src/plumbing.stet). That the column and the ingredients move by the same flow as the line is only tested.
 5. **Collection.** A tube's readings are all listed in one peak. None of a peak's readings goes to waste, unless it meets a rack of 0 tubes or the run is aborted, which only `PUMP OFF` does. A run pauses by itself only for a fault or its rack, and never for a rack of 0 tubes. That a rack pauses it no sooner than it has to is only tested.

@@ -17,7 +17,9 @@ pub type Column {
   inlet: Depth = 0,
   // How many microliters of the inlet's blend have gone in since any other, up to settling_volume.
   pub readonly steady: Int = 0,
+  total_viscosity: Int,  // of all the microliters, so that a tick needn't add them up
 } where solvent.size == volume and 0 <= steady <= settling_volume
+  claim @total_viscosity == @solvent.sum(blend => viscosity_of(blend))
   claim every slot, blend in @solvent {
     if (slot - @inlet).floor_mod(volume) < @steady { blend == @solvent[@inlet] }
   }
@@ -25,21 +27,18 @@ pub type Column {
 pub fn Column.new() -> Column {
   claim result.steady == 0
 
-  Column { solvent: List.filled(volume, storage_blend) }
+  Column {
+    solvent: List.filled(volume, storage_blend),
+    total_viscosity: volume * viscosity_of(storage_blend),
+  }
 }
 
 pub fn Column.blend_at(self, depth: Depth) -> Blend { @solvent[(@inlet + depth) % volume] }
 
 pub fn Column.outlet(self) -> Blend { @blend_at(volume - 1) }
 
-// The mean over the column's length, taken from the middle of each of its 16 sections.
-pub fn Column.viscosity(self) -> Viscosity {
-  section = volume / 16
-  var total = 0
-  for depth in section / 2..volume by section { total += viscosity_of(@blend_at(depth)) }
-
-  total / 16
-}
+// The mean over all the liquid in the column.
+pub fn Column.viscosity(self) -> Viscosity { @total_viscosity / volume }
 
 // Like water and methanol, the two solvents are thicker mixed than either is alone. So a flow
 // that's safe at both ends of a gradient can be too much in its middle.
@@ -56,6 +55,7 @@ fn Column.take_in(edit self, blend: Blend) {
 
   @steady = min(@steady_in(blend) + 1, settling_volume)
   @inlet = (@inlet + volume - 1) % volume  // That slot was the outlet's.
+  @total_viscosity += viscosity_of(blend) - viscosity_of(@solvent[@inlet])
   @solvent[@inlet] = blend
 }
 
@@ -108,6 +108,19 @@ fn Column.steady_in(self, blend: Blend) -> Int {
 // 30 bar. Only the result is rounded, and that's down.
 pub spec fn Column.true_pressure(self, flow: Int) -> Int {
   3 * flow * @solvent.sum(blend => true_viscosity(blend)) / (100 * 8_000 * trillion)
+}
+
+// The viscosity is rounded, but not by enough to matter at any flow.
+pub proof fn viscosity_is_close(column: Column, flow: Flow) {
+  claim ((3 * flow * column.viscosity()).ceil_div(100) - column.true_pressure(flow)).abs() < 10
+
+  prove every blend in column.solvent {
+    (trillion * viscosity_of(blend) - true_viscosity(blend)).abs() <= trillion
+  }
+
+  spec total = column.solvent.sum(blend => true_viscosity(blend))
+  prove (trillion * column.total_viscosity - total).abs() <= 8_000 * trillion
+  prove (8_000 * trillion * column.viscosity() - total).abs() <= 16_000 * trillion
 }
 
 const trillion = 1_000_000_000_000

@@ -37,12 +37,18 @@ test "a mixture is thicker than either solvent, and the column has the mean of w
   expect column.viscosity() == 775
 }
 
-test "a section counts toward the viscosity by the blend at its middle" {
+test "liquid counts toward the viscosity from the inlet to the outlet" {
+  microliters = each(100, 200, 300, 7_900)
   var column = Column()
-  column.pump(0, 200)
-  expect column.viscosity() == 550
-  column.pump(0, 100)
-  expect column.viscosity() == (1_000 + 15 * 550) / 16
+  column.pump(0, microliters)
+  expect column.viscosity() == (1_000 * microliters + 550 * (8_000 - microliters)) / 8_000
+}
+
+test "a column of one blend has just that blend's viscosity" (before: Blend, blend: Blend) {
+  var column = Column()
+  column.pump(before, 3_000)
+  column.pump(blend, 8_000)
+  expect column.viscosity() == viscosity_of(blend)
 }
 
 test "the blend changes within a stroke" {

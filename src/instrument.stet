@@ -278,6 +278,7 @@ fn Instrument.tick(edit self) {
       and reading.signal - reading.baseline <= detector.sample_absorbance(@bands.outflow) + 100
   }
 
+  proof column.viscosity_is_close(@column, @pump.flow)
   is_pumping = @pump.stroke(@column.viscosity())
   if is_pumping and @step() { return }
 
@@ -295,6 +296,10 @@ fn Instrument.tick(edit self) {
 // Pumps for a tick. Returns false, and changes nothing, if the run has no tube for it.
 fn Instrument.step(edit self) -> Bool {
   proved require @can_pump()
+  claim if result {
+    @baseline.level - old @baseline.level
+      <= 4 + (500 * max(@column.outlet() - (old @column).outlet(), 0)).ceil_div(10_000)
+  }
 
   // The tick's own reading can call for a tube, so the step has to be tried and then taken back.
   // Copying the column takes longer than a step, so that's done only when the tubes are short.
