@@ -412,6 +412,20 @@ test "the threshold decides which ingredients are peaks" with scenarios {
   })
 }
 
+test "a falling gradient at a low flow leaves one ingredient as one peak" with scenarios {
+  (points, threshold, sample, minutes) = each(
+    ("0:97 120:14", 1, "10000:90:20", 120),
+    ("0:90 100:0", 5, "10000:82.4:20", 100),
+    ("0:93 120:19", 1, "10000:71", 120),
+  )
+  with_server(() => {
+    settle_and_send(points, ["FLOW 0.1", "THRESHOLD {threshold}", "INJECT {sample}"])
+    tell(["ADVANCE {minutes}"])
+    expect ask("PEAKS").lines()[0] == "OK lines=1 run=1 phase=recording"
+    expect values(rows("PEAKS"), "tubes") == ["1"]
+  })
+}
+
 test "peaks that overlap get a tube each, and the run waits when tubes run out" with scenarios {
   with_server(() => {
     tell(["RACK 2 5"])
