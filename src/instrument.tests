@@ -1,4 +1,4 @@
-import ./bands { Micrograms }
+import ./bands { Micrograms, Steepness }
 import ./collector { Capacity, Reading }
 import ./gradient { Point }
 import ./results
@@ -165,6 +165,51 @@ test "one ingredient is never two peaks during a straight gradient" (
   flow: Flow,
 ) {
   expect count_peaks(ingredient, duration, flow) <= 1
+}
+
+// How far the values fall and then rise again, where that's furthest.
+fn deepest_valley(values: [F64]) -> F64 {
+  apex = values.find_max_by(value => value) else return 0.0
+  var deepest = 0.0
+  for flank in [copy values[..apex], values[apex..].reversed()] {
+    var top = 0.0
+    for value in flank {
+      top = max(top, value)
+      deepest = max(deepest, top - value)
+    }
+  }
+
+  deepest
+}
+
+type Percent = Int where 0 <= it <= 100
+type PastOutlet = Int where 10_000 <= it <= 24_000  // microliters
+
+// The tallest peak shows any roughness best. Half of the lowest threshold leaves room for noise.
+test "an ingredient comes out with no valley, in any straight gradient at a steady flow" (
+  from: Percent,
+  to: Percent,
+  microliters: PastOutlet,
+  steepness: Steepness,
+) {
+  flow: Flow = each(1, 2, 7, 80)
+  duration: Ticks = microliters / flow
+  var ready = settled_for(ramp(10_000 * from, 10_000 * to, duration), 1_500)
+  ready.set_threshold(1_000)
+  ready.set_flow(flow)
+
+  // Of these, the ones that move at a middling speed respond most to the blend.
+  for release in 0..=100 by 20 {
+    var instrument = copy ready, outflows = List<F64>()
+    instrument.inject([Ingredient { amount: 10_000, release: 10_000 * release, steepness }])
+    for _ in 0..duration {
+      instrument.advance(1)
+      outflows.push(instrument.bands.outflow)
+    }
+
+    expect deepest_valley(outflows) < 0.5
+    expect peaks.of(instrument.latest()).size <= 1
+  }
 }
 
 type Step =
