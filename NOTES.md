@@ -19,7 +19,8 @@ None.
 8. A tube without `mixed` has nothing of any peak but the one listed for it, as the instrument divided them.
 9. No liquid moves in a pause, and nothing falls into a rack that's been taken away.
 10. A reading keeps the signal and the baseline that it was taken with, whatever I zero later.
-11. A session with no `ZERO` gets the same answers as it did before there was such a command.
+11. Zeroing changes no peak or tube.
+12. At a steady flow, one ingredient doesn't become several peaks before a straight gradient's last point, unless part of it is taken for drift.
 
 ## Other rules
 - The protocol, the column's size and the solvents are made up, and match no real instrument.

@@ -30,14 +30,14 @@ Type the lines that follow `>`, as in `nc 127.0.0.1 7000`.
     > ADVANCE 3.5
     OK
     > DETECTOR
-    OK clock=8.50 signal=101.573
+    OK clock=8.50 signal=101.574
     > ADVANCE 9
     OK
     > STATUS
-    OK state=settling clock=17.50 blend=10.0 pressure=152.7 to_settle=21.000 run=1 phase=complete readings=1160
+    OK state=settling clock=17.50 blend=10.0 pressure=152.3 to_settle=21.000 run=1 phase=complete readings=1160
     > PEAKS
     OK lines=3 run=1 phase=complete
-    peak=1 time=3.47 height=97.210 area=98.579 first=322 last=368 tubes=1 collected=2.350 waste=0.000 pending=0.000
+    peak=1 time=3.47 height=97.210 area=98.578 first=322 last=368 tubes=1 collected=2.350 waste=0.000 pending=0.000
     peak=2 time=5.64 height=43.719 area=48.611 first=539 last=585 tubes=2 collected=2.350 waste=0.000 pending=0.000
     peak=3 time=8.08 height=259.253 area=298.455 first=777 last=835 tubes=3,4 collected=2.950 waste=0.000 pending=0.000
     > TUBES
@@ -102,7 +102,7 @@ In a pause the pump stands, no readings are taken, and what's in the line stays 
     OK state=paused clock=30.00 blend=51.9 pressure=0.0 to_settle=24.000 run=1 phase=paused readings=1049 reason=rack
     > PEAKS
     OK lines=1 run=1 phase=paused
-    peak=1 time=10.28 height=606.993 area=953.281 first=979 last=1048 tubes=1,2 collected=2.000 waste=0.000 pending=1.500
+    peak=1 time=10.28 height=606.989 area=953.283 first=979 last=1048 tubes=1,2 collected=2.000 waste=0.000 pending=1.500
     > RACK 5 2
     OK
     > RESUME
@@ -143,13 +143,12 @@ The numbers are those of the rules in NOTES.md. The proofs are about the instrum
 4. **Matching.** At any flows, and across any racks, a tube holds exactly the liquid between its `from` and `to`, which is what its readings `first` to `last` saw. A tube that isn't listed is empty. This takes it that liquid keeps its order in the line, and doesn't mix (src/plumbing.stet). That the column and the ingredients move by the same flow as the line is only tested.
 5. **Collection.** A tube's readings are all listed in one peak. None of a peak's readings goes to waste, unless it meets a rack of 0 tubes or the run is aborted, which only `PUMP OFF` does. A run pauses by itself only for a fault or its rack, and never for a rack of 0 tubes. That a rack pauses it no sooner than it has to is only tested.
 
-   If a peak's front reaches the valve before the peak is recognized, it goes to waste, or into tubes of the peak before. It's proved that the peak then shows `missed`. With `--delay 0` and `THRESHOLD 50`, the first peak of `INJECT 100:30 100:50` shows `area=73.739`, `waste=0.000` and `missed=0.700`, where the usual line gives an area of 93.795. Where a front begins is only tested.
+   If a peak's front reaches the valve before the peak is recognized, it goes to waste, or into tubes of the peak before. It's proved that the peak then shows `missed`. With `--delay 0` and `THRESHOLD 50`, the first peak of `INJECT 100:30 100:50` shows `area=73.740`, `waste=0.000` and `missed=0.700`, where the usual line gives an area of 93.795. Where a front begins is only tested.
 6. **Drift.** A blank on a clean column has no peaks and fills no tubes, whatever the gradient, the flows, the threshold, the noise, the pauses or the instrument's past. With any sample, drift and noise add at most 0.1 mAU to a reading's height above the baseline. In a pause, the baseline moves by exactly the drift, so a peak keeps its height, apart from noise.
 7. **The end of a run.** Unless it's stopped or aborted, or 120 min have passed since the gradient's last point, a run's last reading isn't in a peak, and the final blend has reached the detector. The readings end exactly when "When a run ends" says. That the pump delivers the final blend in the hold is only tested.
 8. **Mixing.** A tube's `mixed` is exactly how much of it belongs to other peaks that have been recognized so far. So a tube without `mixed` may get it later, even after its rack is taken away, and it never does if the readings end before the next peak is recognized. Where peaks are divided is only tested, and ingredients that overlap are still in each other's peaks.
 9. **Pauses.** In a pause, and in the step that begins one, neither solvent nor ingredients move, and no reading or tube changes. Only `RESUME` or `PUMP OFF` ends it. After `RACK` in a pause, nothing more falls into the tubes so far. Racks and slots count from 1, without gaps.
-10. **The zero.** The zero that's in force when a reading is taken comes off both its signal and its baseline. Neither changes after that, until the next injection replaces the run. `ZERO` and `ZERO OFF` are never refused and change nothing but the zero, and after `ZERO` the signal is 0. That the peaks and the tubes are as they would have been with no zero is only tested.
-11. **No zero.** The zero is 0 at first, and only `ZERO` makes it anything else. That the replies are then as they used to be is only tested.
+10. **The zero.** The zero that's in force when a reading is taken comes off both its signal and its baseline. Neither changes after that, until the next injection replaces the run. `ZERO` and `ZERO OFF` are never refused and change nothing but the zero, and after `ZERO` the signal is 0. The zero is 0 at first, and only `ZERO` makes it anything else.
 
 These are proved too:
 - While the pump is stopped between runs, an ingredient that's in the detector keeps its height, within 0.1 mAU. That's for each stop, so many stops can wear a low peak away.
@@ -161,7 +160,9 @@ These are proved too:
 - A row's `collected`, `waste` and `pending` say where its liquid really is, and `TRACE` agrees with them. What an abort leaves in the line counts as waste. Once a run has ended, nothing is pending, and its results don't change until the next injection.
 
 ## What's only tested
-- Where a peak begins, where two that overlap are divided, and that one ingredient is one peak until a straight gradient's last point. In the hold, or in another gradient, it may be two.
+- Rule 11, that the peaks and the tubes are as they would have been with no zero.
+- Rule 12, that at a steady flow, one ingredient is one peak until a straight gradient's last point, unless part of it is taken for drift. In the hold, or in another gradient, it may be two.
+- Where a peak begins, and where two that overlap are divided.
 - That an area is about the ingredient's amount, for a peak that passes in a minute or so.
 - The list of tubes in a row of `PEAKS`, and that a tube is filled before its peak gets another, unless the rack is changed.
 - The gradient, the ingredients' speeds, and the signal that they give.

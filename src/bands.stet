@@ -1,6 +1,6 @@
 // The ingredients that are on the column. Each travels as a bell-shaped band, at a speed that
 // depends on the blend around it. One that a run doesn't wash out stays for the next.
-import ./column { Column, Depth }
+import ./column { Column }
 import ./refusal { Refusal }
 import ./units { Blend, Flow, one_percent }
 
@@ -23,8 +23,8 @@ pub data Ingredient {
 
 // As a share of the solvent's speed. This is the linear solvent strength model: the logarithm of
 // the retention factor falls in a straight line as the blend gets stronger.
-fn Ingredient.speed(self, blend: Blend) -> F64 {
-  shortfall = F64(@release - blend) / F64(100 * one_percent)
+fn Ingredient.speed(self, blend: F64) -> F64 {
+  shortfall = (F64(@release) - blend) / F64(100 * one_percent)
   retention = F64(10).pow(F64(@steepness) / 10.0 * shortfall)
   1.0 / (1.0 + retention)
 }
@@ -36,13 +36,20 @@ fn Band.micrograms_out(self) -> F64 {
   F64(@ingredient.amount) * (deviations_short / F64(2).sqrt()).erfc() / 2.0
 }
 
+// The blend runs in a straight line from the middle of each microliter to the next. If it were a
+// stair, a band's speed would jump at each one, which puts a sawtooth on its peak. Once a band's
+// center is past the outlet, its tail is in the outlet's blend.
+fn blend_around(center: F64, solvent: Column) -> F64 {
+  position = (center - 0.5).clamp(0.0, F64(column.volume - 1))
+  depth = position.to_int_clamped(0, column.volume - 2)
+  (near, far) = (solvent.blend_at(depth), solvent.blend_at(depth + 1))
+  F64(near) + F64(far - near) * (position - F64(depth))
+}
+
 // Returns the micrograms that left the column.
 fn Band.carry(edit self, solvent: Column, flow: Flow) -> F64 {
   before = @micrograms_out()
-
-  // Once the center is past the outlet, the tail is in the outlet's blend.
-  depth: Depth = @center.to_int_clamped(0, column.volume - 1)
-  @center += F64(flow) * @ingredient.speed(solvent.blend_at(depth))
+  @center += F64(flow) * @ingredient.speed(blend_around(@center, solvent))
   @micrograms_out() - before
 }
 

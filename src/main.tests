@@ -344,7 +344,7 @@ test "README.md's session lists what it shows, and TRACE agrees" with scenarios 
     tell(["ADVANCE 12.5"])
     peaks = rows("PEAKS")
     expect peaks.map(row => row.cut_text(" tubes=").0) == [
-      "peak=1 time=3.47 height=97.210 area=98.579 first=322 last=368",
+      "peak=1 time=3.47 height=97.210 area=98.578 first=322 last=368",
       "peak=2 time=5.64 height=43.719 area=48.611 first=539 last=585",
       "peak=3 time=8.08 height=259.253 area=298.455 first=777 last=835",
     ]
@@ -555,7 +555,7 @@ test "the line's delay is a setting" with scenarios {
 test "a peak that's recognized after its front has gone to waste says so" with scenarios {
   (delay, area, ending) = each(
     (1_500, "93.795", "collected=2.250 waste=0.000 pending=0.000"),
-    (0, "73.739", "collected=1.550 waste=0.000 pending=0.000 missed=0.700"),
+    (0, "73.740", "collected=1.550 waste=0.000 pending=0.000 missed=0.700"),
   )
   with_delay(delay, () => {
     tell(["THRESHOLD 50", "PUMP ON", "ADVANCE 5"])
@@ -591,7 +591,7 @@ test "an ingredient in the gradient's last 8 mL is collected" with scenarios {
     start_run(["GRADIENT 0:10 10:90"], "INJECT 100:20 1000:80")
     finish_run()
     expect peaks_from("area") == [
-      "area=98.579 first=322 last=368 tubes=1 collected=2.350 waste=0.000 pending=0.000",
+      "area=98.578 first=322 last=368 tubes=1 collected=2.350 waste=0.000 pending=0.000",
       "area=998.753 first=1022 last=1087 tubes=2 collected=3.300 waste=0.000 pending=0.000",
     ]
     expect status("readings") == "1160"
@@ -1085,7 +1085,7 @@ test "README.md's change of rack lists what it shows" with scenarios {
       == "OK state=paused clock=30.00 blend=51.9 pressure=0.0 to_settle=24.000 run=1 "
         + "phase=paused readings=1049 reason=rack"
     expect peaks_from("area")
-      == ["area=953.281 first=979 last=1048 tubes=1,2 collected=2.000 waste=0.000 pending=1.500"]
+      == ["area=953.283 first=979 last=1048 tubes=1,2 collected=2.000 waste=0.000 pending=1.500"]
 
     tell(["RACK 5 2", "RESUME", "ADVANCE 25"])
     expect rows("TUBES") == [
@@ -1165,7 +1165,7 @@ test "a run's readings have the zero taken off, and keep it after ZERO OFF" with
     expect ask("INJECT 1000:50") == "OK run=1"
     tell(["ADVANCE 25"])
     pages = [rows("TRACE 0"), rows("TRACE 1000")]
-    expect [field(pages[0][0], "signal"), field(pages[1][27], "signal")] == ["0.029", "621.328"]
+    expect [field(pages[0][0], "signal"), field(pages[1][27], "signal")] == ["0.029", "621.324"]
     expect signal_now() == "-1.528"
     expect ask("METHOD").ends_with("zero=4.597")
 
