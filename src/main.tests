@@ -698,6 +698,46 @@ test "a peak is cut 120 minutes after the gradient's last point" with scenarios 
   })
 }
 
+// ## Valleys
+
+test "slowing the flow on a peak's front doesn't divide it" with scenarios {
+  with_server(() => {
+    settle_and_send("0:50 240:50", ["INJECT 1000:90", "ADVANCE 63", "FLOW 0.1", "ADVANCE 30"])
+    tell(["FLOW 5", "ADVANCE 150"])
+    expect peaks_from("first") == [
+      "first=6094 last=9701 tubes=1,2,3,4,5,6,7 collected=33.400 waste=0.000 pending=0.000 "
+        + "missed=4.950",
+    ]
+    expect mixed_tubes().is_empty()
+  })
+}
+
+// This takes more than the threshold off the height of a peak that's still on its way up.
+fn slow_a_front() {
+  settle_and_send("0:50 240:50", ["THRESHOLD 1", "INJECT 300:80", "ADVANCE 25"])
+  tell(["FLOW 0.2", "ADVANCE 2"])
+}
+
+// Returns the `first`, `last` and `tubes` of each row of PEAKS.
+fn stretches() -> List<Text> {
+  peaks_from("first").map(row => "{row.cut_text(" collected=").0}")
+}
+
+test "nor does slowing it for two minutes at the lowest threshold" with scenarios {
+  with_server(() => {
+    slow_a_front()
+    tell(["FLOW 5", "ADVANCE 30"])
+    expect stretches() == ["first=2465 last=3047 tubes=1,2,3,4"]
+  })
+}
+
+test "a real valley divides two peaks" with scenarios {
+  with_server(() => {
+    settle_and_send("0:10 10:90", ["INJECT 300:40 300:42", "ADVANCE 20"])
+    expect stretches() == ["first=533 last=575 tubes=1", "first=576 last=614 tubes=2"]
+  })
+}
+
 // ## Mixed tubes
 
 test "a tube that has the front of the next peak says so" with scenarios {
