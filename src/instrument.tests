@@ -212,6 +212,46 @@ test "an ingredient comes out with no valley, in any straight gradient at a stea
   }
 }
 
+type LowThreshold = Int where 1_000 <= it <= 5_000
+type SlowFlow = Int where 1 <= it <= 5
+type LateRelease = Int where 700_000 <= it <= 800_000
+
+// The peaks are wide and low, so that the baseline climbs into them while the flow is slow.
+test "peaks are divided only where the signal has fallen by the threshold" (
+  releases: (LateRelease, LateRelease?),
+  final_blend: Halves,
+  threshold: LowThreshold,
+  slowdowns: List<(FewTicks, SlowFlow, LampCycle)>,
+) {
+  var instrument = settled_for(ramp(500_000, 450_000 + 50_000 * final_blend, 24_000), 1_500)
+  instrument.set_threshold(threshold)
+  instrument.inject([some(releases.0), releases.1].filter_map(release => Ingredient {
+    amount: 500,
+    release: try release,
+  }))
+
+  while peaks.of(instrument.latest()).is_empty() { instrument.advance(20) }
+
+  for (ticks, flow, slow_ticks) in slowdowns.first_items(3) {
+    instrument.advance(ticks)
+    instrument.set_flow(flow)
+    instrument.advance(slow_ticks)
+    instrument.set_flow(80)
+  }
+
+  instrument.advance(2_000)
+  readings = instrument.latest().collector.readings
+  found = peaks.of(instrument.latest())
+  for i in 1..found.size {
+    start = readings[found[i].first].from - found[i].missed
+    valley = readings.partition_point(reading => reading.from < start)
+    if valley > found[i - 1].last + 1 { continue }  // They don't overlap.
+    expect readings[found[i - 1].first..valley].any(
+      reading => reading.signal >= readings[valley].signal + threshold
+    )
+  }
+}
+
 type Step =
   | wait(ShortTime)
   | flow(Flow)
