@@ -1,7 +1,7 @@
 # Notes
 
 ## Open questions
-None.
+- **Should drift in a pause count toward a valley?** A valley needs a fall in "the signal itself", but rule 6 says that drift in a pause neither makes a peak nor hides one. Rule 6 is kept, so the lamp's drift in pauses is left out of that fall. Two peaks can then be divided where `TRACE`, across a pause, shows a smaller fall.
 
 ## Rules that must always hold
 1. My sample is never injected until the column has settled in the starting blend.
@@ -30,7 +30,8 @@ None.
 - A pause keeps the reason that began it. A limit that's lowered in a pause is a fault only at the first step after `RESUME`.
 - The rest of a peak's reading goes to the new rack even if its start went to waste over a rack of 0 tubes. `TRACE` then says `waste`, and the tube lists it.
 - Each injection replaces the last run's results. Nothing survives a restart.
-- A peak reaches out to where it's a fifth of the threshold above the baseline. Two that overlap are divided at the valley, if the signal falls and rises again by the threshold. Otherwise they're one peak.
+- A peak reaches out to where it's a fifth of the threshold above the baseline.
+- Two peaks that overlap are divided at the valley, if the height above the baseline falls and rises again by the threshold, and the signal itself has also fallen there by the threshold. That fall is from the peak's highest signal, with no zero taken off and without the lamp's drift in pauses. Otherwise they're one peak, so slow peaks may be merged, with no mark.
 - One ingredient may be two peaks, if the blend starts to climb just after its apex and speeds up its tail. `GRADIENT 0:50 16.2:50 21.2:100` splits `INJECT 10000:75`. A low peak is also split if a steep ramp reaches the detector with it, since its middle is then taken for drift. Both parts are collected.
 - No tube starts at a mere rise, since that would use up the rack on what's under the threshold. So a peak that's recognized late begins with the first reading that's still in the line. What had passed the valve stays with the waste, or with the peak before, and is reported as `missed`. A `pending` reading's peak may still change.
 - A rise that drift could explain (0.4 mAU a minute, and 0.5 mAU for each 1% of blend) is taken as baseline. So areas are low: by about 2% in README.md's session, and by half or more for a slow, low peak.

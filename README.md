@@ -127,6 +127,10 @@ A run goes on `recording` after the gradient's last point, until the last 8 mL p
 ## Slow peaks
 Drift is never taken for a peak, so under a peak the baseline climbs as fast as drift could. Part of a slow peak is then taken for drift. Its area is low, and its tail goes to waste with no mark in `PEAKS`. How much is lost depends on when the sample is injected and how long the run is paused, since the baseline wanders through each hour. With `GRADIENT 0:50 240:50` and `FLOW 1`, `INJECT 100:75` has an area of 44 to 84 over an hour of injection times, and at some of them `INJECT 60:75` isn't a peak at all.
 
+Peaks that overlap are divided only where the signal itself has fallen by the threshold, and not just its height above the baseline. A zero, or drift in a pause, doesn't count toward that fall. So slowing the flow on a peak's front doesn't make a valley. There are two limits:
+- **Drift can still make or hide a valley in a slow peak.** So one ingredient may be listed as two, and two may be merged with no mark.
+- **A peak that's slowed for long enough is taken for drift, and ends.** If the rest of it rises by the threshold again, that's another peak.
+
 ## What's simulated
 - **The column** holds 8 mL, so a blend reaches the detector 8 mL after it's pumped. Each mL/min takes 30 bar in the weak solvent, 17 in the strong one, and 48 at 43%.
 - **An ingredient** is 1 to 10000 µg, and travels at 1 / (1 + k) of the solvent's speed, where log₁₀ k = steepness × (release − blend) / 100. The release is a blend, and the steepness is from 1 to 20, or 4 if it's left out.

@@ -12,6 +12,7 @@ const max_noise = 100  // from the lowest reading to the highest
 
 pub type Baseline {
   pub readonly level: Int,
+  pub readonly shifted: Int = 0,  // how far the lamp has drifted in all the pauses so far
   // These two are of the liquid that was last pumped into the detector.
   pub readonly blend: Blend,
   pub readonly height: Size = 0,  // of its signal above the level
@@ -33,7 +34,10 @@ pub fn Baseline.hold(edit self, signal: Int) { @level = signal - max(@height - m
 
 // Follows the lamp through a run's pause. `hold` gives up the noise's worth of height at each stop,
 // and a peak may be paused so often that this would wear it away.
-pub fn Baseline.shift(edit self, lamp_change: Int) { @level += lamp_change }
+pub fn Baseline.shift(edit self, lamp_change: Int) {
+  @level += lamp_change
+  @shifted += lamp_change
+}
 
 fn max_drift(blend_change: Int) -> Int {
   per_percent = if blend_change > 0 { max_solvent_drift } else { min_solvent_drift }

@@ -8,7 +8,7 @@ import ./gradient { Gradient }
 import ./peaks
 import ./pump { Pump }
 import ./refusal { Refusal }
-import ./run { Run }
+import ./run { Measurement, Run }
 import ./units { Blend, Flow, PressureLimit, Threshold }
 
 pub type State = off | fault | settling | ready | running | paused
@@ -314,8 +314,13 @@ fn Instrument.step(edit self) -> Bool {
   is_flushed = @column.is_flushed_with(@gradient.final_blend())
 
   // The zero comes off both, so that the reading's height, and so the peaks, don't depend on it.
-  (signal, level) = (@detector.signal - @zero, @baseline.level - @zero)
-  if edit @run is some(latest) and not latest.pass(@pump.flow, signal, level, is_flushed) {
+  measured = Measurement {
+    signal: @detector.signal - @zero,
+    baseline: @baseline.level - @zero,
+    bare_signal: @detector.signal - @baseline.shifted,
+  }
+
+  if edit @run is some(latest) and not latest.pass(@pump.flow, measured, is_flushed) {
     prove is_short  // So the panic can't happen.
     (@column, @bands, @detector, @baseline) = saved else panic("only a short rack runs out")
     return false

@@ -312,7 +312,8 @@ test "zeroing shifts the readings that follow it, and changes nothing else" (
   delay: Delay,
   steps: List<(Zeroing, Step, FewTicks)>,
 ) {
-  sample = [Ingredient { amount, release: 0 }, Ingredient { amount, release: 500_000 }]
+  // The first two overlap, so that there's a valley.
+  sample = [0, 30, 50].map(percent => Ingredient { amount, release: 10_000 * percent })
   var plain = settled_for(ramp(500_000, 500_000, 300), delay)
   plain.set_rack(Rack { tubes, capacity: 1_000 })
   plain.inject(sample)

@@ -738,6 +738,31 @@ test "a real valley divides two peaks" with scenarios {
   })
 }
 
+test "neither a zero nor drift in a pause makes a valley" with scenarios {
+  // Each of these takes over 2 mAU off the signal that TRACE shows.
+  requests: List<Text> = each(["ZERO"], ["PAUSE", "ADVANCE 15", "RESUME"])
+  with_server(() => {
+    slow_a_front()
+    for request in requests { expect ask(request).starts_with("OK") }
+
+    tell(["ADVANCE 0.1", "FLOW 5", "ADVANCE 30"])
+    expect values(rows("PEAKS"), "first") == ["2465"]
+  })
+}
+
+test "neither a zero nor drift in a pause hides a valley" with scenarios {
+  // The valley is 7 mAU deep, and each of these adds about 6 or more to the signal that TRACE
+  // shows.
+  requests: List<Text> = each(["ZERO OFF"], ["PAUSE", "ADVANCE 30", "RESUME"])
+  with_server(() => {
+    settle_and_send("0:50 30:50", ["ADVANCE 23", "ZERO", "INJECT 100:75 100:76.2", "ADVANCE 18.1"])
+    for request in requests { expect ask(request).starts_with("OK") }
+
+    finish_run()
+    expect values(rows("PEAKS"), "tubes") == ["1,2,3", "4,5"]
+  })
+}
+
 // ## Mixed tubes
 
 test "a tube that has the front of the next peak says so" with scenarios {

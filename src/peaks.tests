@@ -1,4 +1,5 @@
 import ./collector { Delay, Rack }
+import ./helpers { on_level_baseline }
 import ./units { Flow }
 
 type Signal = Int where 0 <= it <= 60  // mAU
@@ -7,10 +8,10 @@ type ShortLine = Int where 0 <= it <= 300
 // Runs these ticks past a threshold of 10 mAU, and drains the line.
 fn run_of(ticks: [(Flow, Signal)], delay: Delay) -> Run {
   var latest = Run(1, units.max_ticks, 10_000, Rack {}, delay)
-  for (flow, signal) in ticks { expect latest.pass(flow, 1_000 * signal, 0, false) }
+  for (flow, signal) in ticks { expect latest.pass(flow, on_level_baseline(signal), false) }
 
   latest.stop()
-  while latest.is_active() { expect latest.pass(100, 0, 0, false) }
+  while latest.is_active() { expect latest.pass(100, on_level_baseline(0), false) }
 
   latest
 }

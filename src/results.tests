@@ -1,4 +1,5 @@
 import ./collector { Delay, Rack }
+import ./helpers { on_level_baseline }
 import ./units { Flow }
 
 type Step = Int where -12 <= it <= 12  // mAU, and often less than the threshold
@@ -39,8 +40,8 @@ test "at every moment, a tube lists just what it has of other peaks" (
   var signal = 40
   for (flow, step) in ticks.first_items(100) {
     signal = max(signal + step, 0)
-    if latest.pass(flow, 1_000 * signal, 0, false) {
-      expect timely.pass(flow, 1_000 * signal, 0, false)
+    if latest.pass(flow, on_level_baseline(signal), false) {
+      expect timely.pass(flow, on_level_baseline(signal), false)
     }
 
     expect_mixing_to_be_listed(latest, timely)
@@ -48,7 +49,7 @@ test "at every moment, a tube lists just what it has of other peaks" (
 
   if is_aborted { latest.abort() } else { latest.stop() }
   expect_mixing_to_be_listed(latest, timely)
-  while latest.is_active() and latest.pass(30, 0, 0, false) {
+  while latest.is_active() and latest.pass(30, on_level_baseline(0), false) {
     expect_mixing_to_be_listed(latest, timely)
   }
 }

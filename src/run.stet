@@ -21,6 +21,13 @@ pub type Destination = tube(Size) | waste | pending
 // What has become of some readings' liquid, in microliters.
 pub data Volumes { collected: Int = 0, wasted: Int = 0, pending: Int = 0 }
 
+// What the detector read from a tick's liquid, in µAU.
+pub data Measurement {
+  signal: Int,  // These two have had the zero taken off.
+  baseline: Int,
+  bare_signal: Int,  // Neither a zero nor a pause puts a step in this one.
+}
+
 pub type Run {
   pub readonly number: Size,
   pub readonly phase: Phase = :recording,
@@ -68,7 +75,7 @@ pub fn Run.has_ended_at(self, time: Size) -> Bool { @phase is not :recording and
 
 // Takes a tick's liquid from the detector. The column is flushed if it holds only the gradient's
 // final blend. Returns false, and takes nothing, if a peak needs a tube that the rack doesn't have.
-pub fn Run.pass(edit self, flow: Flow, signal: Int, baseline: Int, is_flushed: Bool) -> Bool {
+pub fn Run.pass(edit self, flow: Flow, measured: Measurement, is_flushed: Bool) -> Bool {
   require not @is_paused()
   claim if not result {
     identical(self, old self) and @is_active() and @collector.is_short(flow)
@@ -76,8 +83,9 @@ pub fn Run.pass(edit self, flow: Flow, signal: Int, baseline: Int, is_flushed: B
 
   match @phase {
     :recording => {
+      Measurement { signal, baseline, bare_signal } = measured
       var observer = @recognizer
-      sighting = observer.observe(@collector.readings.size, signal - baseline)
+      sighting = observer.observe(@collector.readings.size, bare_signal, signal - baseline)
       if not @collector.record(flow, signal, baseline, sighting) { return false }
       @recognizer = observer
       held = @collector.readings.size - @duration

@@ -1,0 +1,5 @@
+import ./run { Measurement }
+
+pub fn on_level_baseline(milli_au: Int) -> Measurement {
+  Measurement { signal: 1_000 * milli_au, baseline: 0, bare_signal: 1_000 * milli_au }
+}
