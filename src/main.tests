@@ -519,6 +519,23 @@ test "the next run collects the rest of a peak that an abort left in the detecto
   })
 }
 
+test "a hundred stops between runs don't wear a peak away" with scenarios {
+  with_server(() => {
+    settle_and_send("0:50 30:50", ["INJECT 100:75", "ADVANCE 16", "PUMP OFF", "PUMP ON"])
+    tell(["ADVANCE 0.5"])
+    for _ in 0..100 {
+      tell(["PUMP OFF", "ADVANCE 0.01", "PUMP ON", "ADVANCE 0.01"])
+    }
+
+    expect ask("INJECT") == "OK run=2"
+    tell(["ADVANCE 40"])
+    expect rows("PEAKS").size == 1
+    peak = rows("PEAKS")[0]
+    expect (number(peak, "height") - 13.4).abs() <= 0.2
+    expect [field(peak, "first"), field(peak, "tubes"), field(peak, "cut")] == ["0", "1,2", "front"]
+  })
+}
+
 test "a peak that's divided between two runs says so in each" with scenarios {
   duration = each("3", "3.1", "10")
   with_server(() => {
