@@ -39,6 +39,13 @@ pub type Instrument {
   claim every method {
     if not old @can_pump() { @baseline.height == old @baseline.height }
   }
+  // Whenever the pump stands, the baseline moves by exactly the drift. So no number of stops can
+  // make or hide a peak.
+  claim every method {
+    if not old @can_pump() {
+      @baseline.level - @drift() == old @baseline.level - old @drift()
+    }
+  }
   claim every method except [step, tick, advance] {
     @baseline == old @baseline and @detector.signal == old @detector.signal
   }
