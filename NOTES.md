@@ -40,7 +40,7 @@
 - After the last reading, the pump holds its blend until the line has drained, and then goes back to the starting blend.
 - An ingredient that a run doesn't wash out stays on the column, and may come out in a later run, or go to waste between runs. The column has room for 64 at once.
 - The baseline is followed between runs too, so an ingredient that's in the detector at an injection is the new run's first peak.
-- In a pause, the baseline follows the detector's reference beam, which shows the lamp's drift without noise. So a peak loses no height, however often it's paused.
+- Whenever the pump stands, in a pause or between runs, the baseline follows the detector's reference beam, which shows the lamp's drift without noise. So a peak loses no height, however often it's stopped.
 - The column starts full of strong solvent, and unsettled. Stopping the pump doesn't unsettle it.
 - The pressure is that of all the liquid in the column as a step begins, to within 1 bar. `STATUS` shows the latest step's.
 - A new flow or pressure limit takes effect at the next tick.

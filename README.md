@@ -155,7 +155,7 @@ The numbers are those of the rules in NOTES.md. The proofs are about the instrum
 10. **The zero.** The zero that's in force when a reading is taken comes off both its signal and its baseline. Neither changes after that, until the next injection replaces the run. `ZERO` and `ZERO OFF` are never refused and change nothing but the zero, and after `ZERO` the signal is 0. The zero is 0 at first, and only `ZERO` makes it anything else.
 
 These are proved too:
-- While the pump is stopped between runs, an ingredient that's in the detector keeps its height, within 0.1 mAU. That's for each stop, so many stops can wear a low peak away.
+- While the pump is stopped between runs, the baseline moves by exactly the drift. So an ingredient that's in the detector keeps its height, apart from noise, however many stops there are.
 - An injection doesn't move the baseline. With the pump running, the baseline rises no faster than NOTES.md says that drift can.
 - No peak is recognized until a reading is the threshold above the baseline, and every reading that high is in a peak.
 - A peak is marked as cut at its front exactly when its `first` is reading 0. That's less than the rule, which marks any peak that began before the injection: one that shows `missed` may have done so and have no `cut` (see REVIEWS.md).

@@ -1,6 +1,6 @@
 // Follows the detector's baseline. It sees only what a real instrument would, which is the signal,
-// the blend that was pumped and, in a pause, the lamp's reference beam. It goes on between runs,
-// since an ingredient from one run may still be in the detector when the next begins.
+// the blend that was pumped and, while the pump is stopped, the lamp's reference beam. It goes on
+// between runs, since an ingredient from one run may still be in the detector when the next begins.
 import ./units { Blend, one_percent }
 
 // The most that the baseline can rise, in µAU, by the detector's data sheet. A rise that these
@@ -8,14 +8,11 @@ import ./units { Blend, one_percent }
 const max_lamp_drift = 4       // each tick
 const max_solvent_drift = 500  // for each 1% that the blend gets stronger
 const min_solvent_drift = 300
-const max_noise = 100  // from the lowest reading to the highest
 
 pub type Baseline {
   pub readonly level: Int,
-  pub readonly shifted: Int = 0,  // how far the lamp has drifted in all the pauses so far
-  // These two are of the liquid that was last pumped into the detector.
-  pub readonly blend: Blend,
-  pub readonly height: Size = 0,  // of its signal above the level
+  pub readonly shifted: Int = 0,  // how far the lamp has drifted in all the stops so far
+  pub readonly blend: Blend,      // of the liquid that was last pumped into the detector
 }
 
 // The detector has to be clear of ingredients.
@@ -25,15 +22,11 @@ pub fn Baseline.new(signal: Int, blend: Blend) -> Baseline { Baseline { level: s
 pub fn Baseline.follow(edit self, signal: Int, blend: Blend) {
   @level = min(signal, @level + max_drift(blend - @blend))
   @blend = blend
-  @height = signal - @level
 }
 
-// Takes a reading while the pump is stopped. The liquid is the same, so any change is drift. To
-// allow for drift by the tick, as `follow` does, would swallow a whole peak in a long stop.
-pub fn Baseline.hold(edit self, signal: Int) { @level = signal - max(@height - max_noise, 0) }
-
-// Follows the lamp through a run's pause. `hold` gives up the noise's worth of height at each stop,
-// and a peak may be paused so often that this would wear it away.
+// Follows the lamp while the pump is stopped. To allow for drift by the tick, as `follow` does,
+// would swallow a whole peak in a long stop. To go by the signal would take in its noise at each
+// stop, and that adds up.
 pub fn Baseline.shift(edit self, lamp_change: Int) {
   @level += lamp_change
   @shifted += lamp_change

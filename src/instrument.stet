@@ -33,14 +33,9 @@ pub type Instrument {
   // height over what the ingredients give.
   claim (@detector.signal - @drift() - detector.sample_absorbance(@bands.outflow)).abs() <= 50
   claim @baseline.level >= @drift() - 50 and @baseline.blend == @column.outlet()
-  claim @baseline.height <= detector.sample_absorbance(@bands.outflow) + 100
-  // Neither a stop nor an injection hides an ingredient that's in the detector. It stays as high as
-  // when it was pumped there. `tick` says how closely the signal shows that.
-  claim every method {
-    if not old @can_pump() { @baseline.height == old @baseline.height }
-  }
-  // Whenever the pump stands, the baseline moves by exactly the drift. So no number of stops can
-  // make or hide a peak.
+  claim @detector.signal - @baseline.level <= detector.sample_absorbance(@bands.outflow) + 100
+  // Neither a stop nor an injection hides an ingredient that's in the detector. Whenever the pump
+  // stands, the baseline moves by exactly the drift, so no number of stops can make or hide a peak.
   claim every method {
     if not old @can_pump() {
       @baseline.level - @drift() == old @baseline.level - old @drift()
@@ -201,7 +196,7 @@ pub fn Instrument.advance(edit self, ticks: Size) {
       not @can_pump()
         and @column == old @column
         and identical(@bands, old @bands)
-        and @baseline.height == old @baseline.height
+        and @baseline.level - @drift() == old @baseline.level - old @drift()
     }
 
     @tick()
@@ -271,12 +266,12 @@ fn Instrument.tick(edit self) {
       <= 4 + (500 * max(@column.outlet() - (old @column).outlet(), 0)).ceil_div(10_000)
   }
 
-  // Outside a pause, the signal is the liquid's height above the baseline, apart from noise. In a
-  // pause, the baseline moves by exactly the drift, so no number of pauses can make or hide a peak.
-  claim if @is_paused() {
-    @baseline.level - @drift() == old @baseline.level - old @drift()
+  // New liquid never reads under the baseline. In a tick that pumps none, even one that's taken
+  // back for want of a tube, the baseline moves by exactly the drift.
+  claim if @pump.state is :on {
+    @baseline.level <= @detector.signal
   } else {
-    @baseline.height - 100 <= @detector.signal - @baseline.level <= @baseline.height
+    @baseline.level - @drift() == old @baseline.level - old @drift()
   }
 
   // With any sample, drift and noise add at most 0.1 mAU to a reading's height above the baseline.
@@ -292,11 +287,9 @@ fn Instrument.tick(edit self) {
   @pump.stop()
   @clock += 1
   @detector.measure(@clock, @column.outlet(), @bands.outflow)
+  @baseline.shift(detector.lamp_change(@clock - 1))
   if edit @run is some(latest) and latest.is_active() {
     latest.pause(if is_pumping { :rack } else { :fault })  // unless it's paused already
-    @baseline.shift(detector.lamp_change(@clock - 1))
-  } else {
-    @baseline.hold(@detector.signal)
   }
 }
 

@@ -11,7 +11,7 @@ fn Finder.new(threshold: Threshold, signal: Int, blend: Blend) -> Finder {
 
 fn Finder.observe(edit self, reading: Size, signal: Int, blend: Blend) -> Sighting? {
   @baseline.follow(signal, blend)
-  @recognizer.observe(reading, signal, @baseline.height)
+  @recognizer.observe(reading, signal, signal - @baseline.level)
 }
 
 // Returns a character for each reading, which is the number of its peak or else a dot. The
@@ -86,13 +86,13 @@ test "the baseline takes in no more of a rise than drift could explain" {
   expect finder.baseline.level == baseline
 }
 
-test "while the pump is stopped, the baseline moves with the signal" {
-  (height, level) = each((50_000, -42_900), (101, 6_999), (100, 7_000), (0, 7_000))
+test "while the pump is stopped, the baseline moves with the lamp" {
+  height = each(50_000, 101, 100, 0)
   var stopped = Baseline(0, 0)
   stopped.follow(4 + height, 0)
-  for signal in [-3_000, 7_000] { stopped.hold(signal) }
+  for change in [-3_000, 10_000] { stopped.shift(change) }
 
-  expect stopped.level == level
+  expect stopped.level == 7_004
 }
 
 test "the baseline follows a fall at once" { expect peaks_in([0, -20, -20, -5, -20]) == "...1." }
