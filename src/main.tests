@@ -552,6 +552,24 @@ test "a peak that's divided between two runs says so in each" with scenarios {
   })
 }
 
+test "a peak that began before its run is cut, though it's recognized late" with scenarios {
+  with_server(() => {
+    settle_and_send("0:50 30:50", ["INJECT 50:75", "ADVANCE 16.6", "STOP", "ADVANCE 0.3", "INJECT"])
+    tell(["ADVANCE 40"])
+    expect peaks_from("first") == [
+      "first=4 last=148 tubes=1,2 collected=7.250 waste=0.000 pending=0.000 missed=0.200 cut=front",
+    ]
+  })
+}
+
+test "a front that's missed within its own run isn't cut" with scenarios {
+  with_server(() => {
+    settle_and_send("0:50 30:50", ["INJECT 50:75", "ADVANCE 40"])
+    expect peaks_from("first")
+      == ["first=1694 last=1838 tubes=1,2 collected=7.250 waste=0.000 pending=0.000 missed=1.650"]
+  })
+}
+
 fn with_delay(delay: Int, scenario: fn()) {
   scenarios.run(
     main,
