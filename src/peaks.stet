@@ -85,12 +85,14 @@ spec fn is_measured(peak: Peak, readings: [Reading]) -> Bool {
     }
 }
 
-// A peak that isn't cut began after the run did. Unless it's still being read, the run saw it end:
-// the next reading is another peak's, or is under a fifth of the threshold.
+// A peak that isn't cut began after the run did, counting the front that it missed. Unless it's
+// still being read, the run saw it end: the next reading is another peak's, or is under a fifth of
+// the threshold.
 spec fn is_whole_unless_cut(peak: Peak, run: Run) -> Bool {
   has_front = peak.cut is none | some(:tail)
   has_tail = peak.cut is none | some(:front)
-  has_front == (peak.first > 0) and match run.collector.readings.get(peak.last + 1) {
+  began_at = run.collector.readings[peak.first].from - peak.missed
+  has_front == (began_at > 0) and match run.collector.readings.get(peak.last + 1) {
     some(next) => has_tail
       and (next.peak is not none or 5 * (next.signal - next.baseline) < run.recognizer.threshold)
     none => has_tail == (run.phase is :recording)

@@ -3,6 +3,7 @@ import ./helpers { on_level_baseline }
 import ./units { Flow }
 
 type Signal = Int where 0 <= it <= 60  // mAU
+type LowSignal = Int where 1 <= it <= 9
 type ShortLine = Int where 0 <= it <= 300
 
 // Runs these ticks past a threshold of 10 mAU, and drains the line.
@@ -48,4 +49,19 @@ test "what a peak missed is what a long line would have caught" (
   expect of(whole).all(peak => peak.missed == 0)
   expect of(cut).map(peak => cut.collector.readings[peak.first].from - peak.missed)
     == of(whole).map(peak => whole.collector.readings[peak.first].from)
+}
+
+// This goes by the signals alone. The run starts under the threshold, so that a foot may be long.
+test "a peak is cut just where the readings began or ended in it, however short the line" (
+  foot: List<(Flow, LowSignal)>,
+  rest: List<(Flow, Signal)>,
+  delay: ShortLine,
+) {
+  ticks = foot.map(((flow, signal)) => (flow, Signal(signal))) + rest
+  found = of(run_of(ticks, delay))
+  for peak in found {
+    has_lost_front = peak.number == 1 and ticks[..peak.first].all(((_, signal)) => signal >= 2)
+    expect (peak.cut is some(:front | :both)) == has_lost_front
+    expect (peak.cut is some(:tail | :both)) == (peak.last == ticks.size - 1)
+  }
 }
