@@ -12,7 +12,7 @@
    - A rack of 0 tubes collects nothing.
    - A front that reached the valve before its peak was recognized is `missed`. It went to waste, or into tubes of the peak before, which are then `mixed`.
    - What's still in the line when I abort a run goes to waste.
-   - A run collects only what passes the detector during its readings. So a peak is `cut` if it began before the injection, or outlasts a `STOP`, an abort or the wait of 120 min. An ingredient that hasn't begun to come out by the last reading isn't waited for.
+   - A run collects only what passes the detector during its readings. So a peak is `cut` if it began before the injection, even if it's recognized late, or if it outlasts a `STOP`, an abort or the wait of 120 min. An ingredient that hasn't begun to come out by the last reading isn't waited for.
    - Rule 6 comes first, so part of a slow peak, or all of a low one, may be taken for drift and go to waste with no mark.
 6. A drifting baseline is never taken for a peak. Drift in a pause, however long, neither makes a peak nor hides one.
 7. A run that I let finish never ends while a peak is in the detector, or before the final blend has got there, unless it has waited 120 min.
@@ -21,6 +21,7 @@
 10. A reading keeps the signal and the baseline that it was taken with, whatever I zero later.
 11. Zeroing changes no peak or tube.
 12. At a steady flow, one ingredient doesn't become several peaks before a straight gradient's last point, unless part of it is taken for drift.
+13. A peak that's in the detector at an injection keeps its height through any number of stops, and is marked as cut even if it's recognized late.
 
 ## Other rules
 - The protocol, the column's size and the solvents are made up, and match no real instrument.

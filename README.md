@@ -71,7 +71,7 @@ Times are in minutes, volumes in mL, signals in mAU and pressures in bar. A blen
 | `METHOD` | | The settings. The line ends with `zero` unless that's 0. |
 | `DETECTOR` | | The signal now, in or out of a run, with the zero taken off. It may be negative. |
 | `TRACE first` | | Up to 1,000 of the run's readings, which count from 0. Each has its baseline, its peak, and the tube that its start went to, or else `waste` or `pending`. Its signal and its baseline have had the zero taken off that was in force when it was taken. |
-| `PEAKS` | | Each peak's `first` and `last` reading, its tubes, and how much was collected, went to waste or is still in the line. If a peak was recognized after its front had reached the valve, its line ends with `missed`, the volume of that front. It went to waste or with the peak before, and the line's other numbers leave it out. If a peak was in the detector when the readings began or ended, its line ends with `cut=front`, `cut=tail` or `cut=both`, and its numbers are only for the part that was read. |
+| `PEAKS` | | Each peak's `first` and `last` reading, its tubes, and how much was collected, went to waste or is still in the line. If a peak was recognized after its front had reached the valve, its line ends with `missed`, the volume of that front. It went to waste or with the peak before, and the line's other numbers leave it out. If a peak was in the detector when the readings began or ended, its line ends with `cut=front`, `cut=tail` or `cut=both`, and its numbers are only for the part that was read. Its front is cut if it reaches back to reading 0, counting what was `missed`. |
 | `TUBES` | | Each tube's volume, and its `first` and `last` reading. `from` and `to` are how much had passed the detector since the injection. From a run's second rack on, `rack` and `slot` come next. If a tube has any of a later peak's `missed` front, its line ends with `mixed`, the volume of that front that's in it now. That shows from the moment that the later peak is recognized. |
 
 `GRADIENT` and `THRESHOLD` are refused during a run, and so is `RACK` unless it's paused. `FLOW` and `LIMIT` aren't.
@@ -158,7 +158,7 @@ These are proved too:
 - While the pump is stopped between runs, the baseline moves by exactly the drift. So an ingredient that's in the detector keeps its height, apart from noise, however many stops there are.
 - An injection doesn't move the baseline. With the pump running, the baseline rises no faster than NOTES.md says that drift can.
 - No peak is recognized until a reading is the threshold above the baseline, and every reading that high is in a peak.
-- A peak is marked as cut at its front exactly when its `first` is reading 0. That's less than the rule, which marks any peak that began before the injection: one that shows `missed` may have done so and have no `cut` (see REVIEWS.md).
+- A peak is marked as cut at its front exactly when it reaches back to reading 0, counting its `missed` front. Where that front begins is only tested.
 - A peak that has ended without a cut tail lasted until the next peak, or until the signal was under a fifth of the threshold above the baseline.
 - Each reading of a peak is in just one row of `PEAKS`. A row's height is its highest reading's, and its area weighs each reading by its own volume.
 - A row's `collected`, `waste` and `pending` say where its liquid really is, and `TRACE` agrees with them. What an abort leaves in the line counts as waste. Once a run has ended, nothing is pending, and its results don't change until the next injection.

@@ -562,6 +562,14 @@ test "a peak that began before its run is cut, though it's recognized late" with
   })
 }
 
+test "a late peak that also outlasts its run is cut at both ends" with scenarios {
+  with_server(() => {
+    settle_and_send("0:50 30:50", ["INJECT 50:75", "ADVANCE 16.6", "STOP", "ADVANCE 0.3", "INJECT"])
+    tell(["ADVANCE 0.8", "STOP", "ADVANCE 1"])
+    expect peaks_from("missed") == ["missed=0.200 cut=both"]
+  })
+}
+
 test "a front that's missed within its own run isn't cut" with scenarios {
   with_server(() => {
     settle_and_send("0:50 30:50", ["INJECT 50:75", "ADVANCE 40"])

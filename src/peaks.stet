@@ -129,6 +129,7 @@ fn measure(run: Run, number: Size, first: Size, readings: [Reading]) -> Peak {
 
   apex = readings.find_max_by(reading => height_of(reading)) else panic("a peak has a reading")
   (start, end) = run.collector.tubes_with(readings[0].from, readings[readings.size - 1].to)
+  missed = run.collector.volume_missed(number)
 
   Peak {
     number,
@@ -139,8 +140,8 @@ fn measure(run: Run, number: Size, first: Size, readings: [Reading]) -> Peak {
     area: readings.sum(reading => area_of(reading)),
     tubes: List.filled_by(end - start, i => start + i),
     volumes: total_volumes(run, first, first + readings.size),
-    missed: run.collector.volume_missed(number),
-    cut: cut_of(first == 0, run.has_ended_at(first + readings.size)),
+    missed,
+    cut: cut_of(readings[0].from <= missed, run.has_ended_at(first + readings.size)),
   }
 }
 

@@ -7,8 +7,8 @@ type LowSignal = Int where 1 <= it <= 9
 type ShortLine = Int where 0 <= it <= 300
 
 // Runs these ticks past a threshold of 10 mAU, and drains the line.
-fn run_of(ticks: [(Flow, Signal)], delay: Delay) -> Run {
-  var latest = Run(1, units.max_ticks, 10_000, Rack {}, delay)
+fn run_of(ticks: [(Flow, Signal)], delay: Delay, rack: Rack = Rack {}) -> Run {
+  var latest = Run(1, units.max_ticks, 10_000, rack, delay)
   for (flow, signal) in ticks { expect latest.pass(flow, on_level_baseline(signal), false) }
 
   latest.stop()
@@ -58,7 +58,7 @@ test "a peak is cut just where the readings began or ended in it, however short 
   delay: ShortLine,
 ) {
   ticks = foot.map(((flow, signal)) => (flow, Signal(signal))) + rest
-  found = of(run_of(ticks, delay))
+  found = of(run_of(ticks, delay, Rack { tubes: 0 }))  // No number of peaks pauses this.
   for peak in found {
     has_lost_front = peak.number == 1 and ticks[..peak.first].all(((_, signal)) => signal >= 2)
     expect (peak.cut is some(:front | :both)) == has_lost_front
