@@ -60,7 +60,7 @@ Times are in minutes, volumes in mL, signals in mAU and pressures in bar. A blen
 | `RESET` | | Clears a fault, and leaves the pump off. |
 | `GRADIENT time:blend …` | `0:10 20:90` | Straight lines between points, from time 0 until 240 min at the latest. The pump then holds the final blend until the run ends. |
 | `THRESHOLD mAU` | 5 | 1 to 10000. How far above the baseline a peak has to rise. |
-| `RACK tubes mL` | `60 5` | Up to 200 tubes, which each hold from 0.1 to 50 mL. In a pause, this changes the run's rack too. |
+| `RACK tubes mL` | `60 5` | Up to 200 tubes, which each hold from 0.1 to 50 mL. In a pause, this changes the run's rack too, and it stays set for later runs. |
 | `INJECT µg:release[:steepness] …` | | Starts a run with an empty rack, once 24 mL of the starting blend has settled the column. With no ingredients, it's a blank. |
 | `ZERO` | 0 | Makes the signal at this moment the detector's zero, in place of any earlier one, and replies `OK zero=Z`. Z is that signal with no zero taken off. |
 | `ZERO OFF` | | Puts the zero back to 0, and replies `OK zero=0.000`. |
@@ -128,7 +128,7 @@ A run goes on `recording` after the gradient's last point, until the last 8 mL p
 Drift is never taken for a peak, so under a peak the baseline climbs as fast as drift could. Part of a slow peak is then taken for drift. Its area is low, and its tail goes to waste with no mark in `PEAKS`. How much is lost depends on when the sample is injected and how long the run is paused, since the baseline wanders through each hour. With `GRADIENT 0:50 240:50` and `FLOW 1`, `INJECT 100:75` has an area of 44 to 84 over an hour of injection times, and at some of them `INJECT 60:75` isn't a peak at all.
 
 Peaks that overlap are divided only where the signal itself has fallen by the threshold, and not just its height above the baseline. A zero, or drift in a pause, doesn't count toward that fall. So slowing the flow on a peak's front doesn't make a valley. There are two limits:
-- **Drift can still make or hide a valley in a slow peak.** So one ingredient may be listed as two, and two may be merged with no mark.
+- **Drift can still make or hide a valley in a slow peak.** So one ingredient may be listed as two, and two may be merged with no mark. A rising gradient can also hide a shallow valley between fast peaks.
 - **A peak that's slowed for long enough is taken for drift, and ends.** If the rest of it rises by the threshold again, that's another peak.
 
 ## What's simulated
@@ -165,7 +165,7 @@ These are proved too:
 
 ## What's only tested
 - Rule 11, that the peaks and the tubes are as they would have been with no zero.
-- Rule 12, that at a steady flow, one ingredient is one peak until a straight gradient's last point, unless part of it is taken for drift. In the hold, or in another gradient, it may be two.
+- Rule 12, that at a steady flow, one ingredient is one peak until a straight gradient's last point, unless part of it is taken for drift. In the hold, in another gradient, or if an earlier run left it on the column, it may be two.
 - Where a peak begins, and where two that overlap are divided.
 - That an area is about the ingredient's amount, for a peak that passes in a minute or so.
 - The list of tubes in a row of `PEAKS`, and that a tube is filled before its peak gets another, unless the rack is changed.

@@ -1,4 +1,5 @@
 # Reviews
+Each review describes the commit that it names. The three bugs below, and gaps 5 and 7, have since been fixed. The owner chose to keep the other gaps, and NOTES.md has them as rules.
 
 ## 2027-01-09, at 933b90c
 One bug, and six gaps for the owner to decide. Each example is on a new server with `--speed 0` and the other defaults. Give the `GRADIENT` if there is one, then `PUMP ON` and `ADVANCE 5`, and then the rest.
