@@ -114,6 +114,7 @@ pub spec fn Column.true_pressure(self, flow: Int) -> Int {
 pub proof fn viscosity_is_close(column: Column, flow: Flow) {
   claim ((3 * flow * column.viscosity()).ceil_div(100) - column.true_pressure(flow)).abs() < 10
 
+  // Each microliter's is off by at most 1, and their mean by 1 more. Each 1 is at most 0.3 bar.
   prove every blend in column.solvent {
     (trillion * viscosity_of(blend) - true_viscosity(blend)).abs() <= trillion
   }
