@@ -22,7 +22,7 @@
 9. No liquid moves in a pause, and nothing falls into a rack that's been taken away.
 10. A reading keeps the signal and the baseline that it was taken with, whatever I zero later.
 11. Zeroing changes no peak or tube.
-12. At a steady flow, one ingredient of a run's sample doesn't become several peaks before a straight gradient's last point, unless part of it is taken for drift.
+12. At a steady flow, one ingredient doesn't become several peaks before a straight gradient's last point, unless part of it is taken for drift. For one that an earlier run left on the column, see the open questions.
 13. A peak that's in the detector at an injection keeps its height through any number of stops, and is marked as cut even if it's recognized late.
 
 ## Other rules
