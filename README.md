@@ -50,7 +50,7 @@ Type the lines that follow `>`, as in `nc 127.0.0.1 7000`.
 ## The protocol
 A request is one line of up to 1,024 bytes. The reply is `OK`, perhaps with `name=value` fields, or `ERR reason explanation` (src/refusal.stet lists the reasons). A listing begins `OK lines=N`, and N lines follow. A refused request changes nothing. After a line that's too long or isn't a command, the connection is closed.
 
-Times are in minutes, volumes in mL, signals in mAU and pressures in bar. A blend is the percentage of strong solvent. The instrument moves, and takes a reading, every 0.01 min.
+Times are in minutes, volumes in mL, signals in mAU and pressures in bar. A blend is the percentage of strong solvent. The instrument moves, and takes a reading, every 0.01 min, which is called a tick.
 
 | Request | At first | |
 |-|-|-|
@@ -60,14 +60,14 @@ Times are in minutes, volumes in mL, signals in mAU and pressures in bar. A blen
 | `RESET` | | Clears a fault, and leaves the pump off. |
 | `GRADIENT time:blend …` | `0:10 20:90` | Straight lines between points, from time 0 until 240 min at the latest. The pump then holds the final blend until the run ends. |
 | `THRESHOLD mAU` | 5 | 1 to 10000. How far above the baseline a peak has to rise. |
-| `RACK tubes mL` | `60 5` | Up to 200 tubes, which each hold from 0.1 to 50 mL. In a pause, this changes the run's rack too, and it stays set for later runs. |
-| `INJECT µg:release[:steepness] …` | | Starts a run with an empty rack, once 24 mL of the starting blend has settled the column. With no ingredients, it's a blank. |
+| `RACK tubes mL` | `60 5` | Up to 200 tubes, which each hold from 0.1 to 50 mL. In a pause, this changes the run's rack too, and it stays set for later runs, even with 0 tubes. |
+| `INJECT µg:release[:steepness] …` | | Starts a run with an empty rack, once 24 mL of the starting blend has settled the column. With no ingredients, it's a blank. The column has room for 64 ingredients, counting those not yet washed out. |
 | `ZERO` | 0 | Makes the signal at this moment the detector's zero, in place of any earlier one, and replies `OK zero=Z`. Z is that signal with no zero taken off. |
 | `ZERO OFF` | | Puts the zero back to 0, and replies `OK zero=0.000`. |
 | `STOP` | | Ends the readings early, and collects what's still in the line. |
 | `PAUSE`, `RESUME` | | Stops the pump and keeps the run, and then goes on with it. With no run in progress, they're refused as `idle`. |
 | `ADVANCE minutes` | | Skips ahead by up to 240 min. |
-| `STATUS` | | The `state` is `off`, `fault`, `settling`, `ready`, `running` or `paused`, and `to_settle` is how much starting blend the column still needs. The latest run's `phase` is `recording`, `draining`, `paused`, `complete` or `aborted`. In a pause, the line ends with its `reason`. |
+| `STATUS` | | The `state` is `off`, `fault`, `settling`, `ready`, `running` or `paused`, and `to_settle` is how much starting blend the column still needs. The `pressure` is what the column took as the latest tick began. The latest run's `phase` is `recording`, `draining`, `paused`, `complete` or `aborted`. In a pause, the line ends with its `reason`. |
 | `METHOD` | | The settings. The line ends with `zero` unless that's 0. |
 | `DETECTOR` | | The signal now, in or out of a run, with the zero taken off. It may be negative. |
 | `TRACE first` | | Up to 1,000 of the run's readings, which count from 0. Each has its baseline, its peak, and the tube that its start went to, or else `waste` or `pending`. Its signal and its baseline have had the zero taken off that was in force when it was taken. |
@@ -76,15 +76,15 @@ Times are in minutes, volumes in mL, signals in mAU and pressures in bar. A blen
 
 `GRADIENT` and `THRESHOLD` are refused during a run, and so is `RACK` unless it's paused. `FLOW` and `LIMIT` aren't.
 
-`ZERO` and `ZERO OFF` work at any time, and neither moves the clock nor takes a reading. All clients share the zero, and it lasts through injections, `PUMP OFF` and `RESET`. Zeroing in a run puts a step in `TRACE`'s signal and baseline alike, so `PEAKS` and `TUBES` are as they would have been, even if it's in the middle of a peak.
+`ZERO` and `ZERO OFF` work at any time, and neither moves the clock nor takes a reading. All clients share the zero, and it lasts through injections, `PUMP OFF` and `RESET`. Zeroing in a run puts a jump in `TRACE`'s signal and baseline alike, so `PEAKS` and `TUBES` are as they would have been, even if it's in the middle of a peak.
 
 ## Pauses and racks
 A run that's `recording` or `draining` waits for you, for one of three reasons:
 - `user`: you sent `PAUSE`.
 - `fault`: the pressure is too high. The `state` is `fault` until `RESET`, and `RESUME` is refused till then. This comes before `rack`.
-- `rack`: the next step of 0.01 min would send some of a peak to waste for want of a tube, so it isn't pumped. A rack of 0 tubes collects nothing, and never pauses a run.
+- `rack`: the next tick would send some of a peak to waste for want of a tube, so it isn't pumped. A rack of 0 tubes collects nothing, and never pauses a run.
 
-In a pause the pump stands, no readings are taken, and what's in the line stays `pending`. The clock and `DETECTOR` go on, but the gradient, the wait of 120 min and a peak's `time` leave pauses out. `INJECT` and `PUMP ON` are refused. `STOP` ends the readings, and the line drains after `RESUME`. If the cause remains, the first step after `RESUME` pauses the run again, with nothing moved.
+In a pause the pump stands, no readings are taken, and what's in the line stays `pending`. The clock and `DETECTOR` go on, but the gradient, the wait of 120 min and a peak's `time` leave pauses out. `INJECT` and `PUMP ON` are refused. `STOP` ends the readings, and the line drains after `RESUME`. If the cause remains, the first tick after `RESUME` pauses the run again, with nothing moved.
 
 `RACK` in a pause takes the rack away, unused tubes and all, and puts in an empty one. Without it, the tube in use goes on filling. On a new server:
 
@@ -132,6 +132,7 @@ Peaks that overlap are divided only where the signal itself has fallen by the th
 - **A peak that's slowed for long enough is taken for drift, and ends.** If the rest of it rises by the threshold again, that's another peak.
 
 ## What's simulated
+The protocol, the column's size and the solvents are made up, and match no real instrument.
 - **The column** holds 8 mL, so a blend reaches the detector 8 mL after it's pumped. Each mL/min takes 30 bar in the weak solvent, 17 in the strong one, and 48 at 43%.
 - **An ingredient** is 1 to 10000 µg, and travels at 1 / (1 + k) of the solvent's speed, where log₁₀ k = steepness × (release − blend) / 100. The release is a blend, and the steepness is from 1 to 20, or 4 if it's left out.
 - **The detector** gives 1 mAU for each µg/mL, so a peak's area in mAU × mL is about its µg. The baseline climbs 40 mAU with the blend, wanders ±3 mAU each hour, and has ±0.05 mAU of noise.
@@ -142,7 +143,7 @@ The numbers are those of the rules in NOTES.md. The proofs are about the instrum
 **A peak here means the readings that the instrument has recognized as one, which may not be the whole ingredient.** A slow ingredient can be taken for drift, and part of one can stay on the column, as when the gradient drops back while it's coming out. So a run can end, and lose sample, with no mark in `PEAKS`. "When a run ends", "Slow peaks" and REVIEWS.md have examples.
 
 1. **Injection.** It's accepted exactly when the pump is on, no run is in progress, the column has room, and the last 24 mL pumped were all the starting blend. The column then holds no other blend. Nothing else starts a run, and a run has the threshold and the rack that were set.
-2. **Pressure.** Neither solvent nor ingredients move unless the pump is on and within its limit. Too much pressure latches a fault. The only command that clears it is `RESET`, and the only one that changes the limit is `LIMIT`. The pressure is within 1 bar of what all the liquid in the column takes as a step begins. So the pump never pushes against more than 1 bar over the limit, and never faults at more than 1 bar under it.
+2. **Pressure.** Neither solvent nor ingredients move unless the pump is on and within its limit. Too much pressure latches a fault. The only command that clears it is `RESET`, and the only one that changes the limit is `LIMIT`. The pressure is within 1 bar of what all the liquid in the column takes as a tick begins. So the pump never pushes against more than 1 bar over the limit, and never faults at more than 1 bar under it.
 3. **Overflow.** No more falls into a tube than the capacity of its own rack, and no more tubes are used than that rack has.
 4. **Matching.** At any flows, and across any racks, a tube holds exactly the liquid between its `from` and `to`, which is what its readings `first` to `last` saw. A tube that isn't listed is empty. This takes it that liquid keeps its order in the line, and doesn't mix (src/plumbing.stet). That the column and the ingredients move by the same flow as the line is only tested.
 5. **Collection.** A tube's readings are all listed in one peak. None of a peak's readings goes to waste, unless it meets a rack of 0 tubes or the run is aborted, which only `PUMP OFF` does. A run pauses by itself only for a fault or its rack, and never for a rack of 0 tubes. That a rack pauses it no sooner than it has to is only tested.
@@ -151,7 +152,7 @@ The numbers are those of the rules in NOTES.md. The proofs are about the instrum
 6. **Drift.** A blank on a clean column has no peaks and fills no tubes, whatever the gradient, the flows, the threshold, the noise, the pauses or the instrument's past. With any sample, drift and noise add at most 0.1 mAU to a reading's height above the baseline. In a pause, the baseline moves by exactly the drift, so a peak keeps its height, apart from noise.
 7. **The end of a run.** Unless it's stopped or aborted, or 120 min have passed since the gradient's last point, a run's last reading isn't in a peak, and the final blend has reached the detector. The readings end exactly when "When a run ends" says. That the pump delivers the final blend in the hold is only tested.
 8. **Mixing.** A tube's `mixed` is exactly how much of it belongs to other peaks that have been recognized so far. So a tube without `mixed` may get it later, even after its rack is taken away, and it never does if the readings end before the next peak is recognized. Where peaks are divided is only tested, and ingredients that overlap are still in each other's peaks.
-9. **Pauses.** In a pause, and in the step that begins one, neither solvent nor ingredients move, and no reading or tube changes. Only `RESUME` or `PUMP OFF` ends it. After `RACK` in a pause, nothing more falls into the tubes so far. Racks and slots count from 1, without gaps.
+9. **Pauses.** In a pause, and in the tick that begins one, neither solvent nor ingredients move, and no reading or tube changes. Only `RESUME` or `PUMP OFF` ends it. After `RACK` in a pause, nothing more falls into the tubes so far. Racks and slots count from 1, without gaps.
 10. **The zero.** The zero that's in force when a reading is taken comes off both its signal and its baseline. Neither changes after that, until the next injection replaces the run. `ZERO` and `ZERO OFF` are never refused and change nothing but the zero, and after `ZERO` the signal is 0. The zero is 0 at first, and only `ZERO` makes it anything else.
 
 These are proved too:
@@ -164,7 +165,7 @@ These are proved too:
 - A row's `collected`, `waste` and `pending` say where its liquid really is, and `TRACE` agrees with them. What an abort leaves in the line counts as waste. Once a run has ended, nothing is pending, and its results don't change until the next injection.
 
 ## What's only tested
-- Rule 11, that the peaks and the tubes are as they would have been with no zero.
+- The part of rule 10 that says that the peaks and the tubes are as they would have been with no zero.
 - Rule 12, that at a steady flow, one ingredient is one peak until a straight gradient's last point, unless part of it is taken for drift. In the hold, in another gradient, or if an earlier run left it on the column, it may be two.
 - Where a peak begins, and where two that overlap are divided.
 - That an area is about the ingredient's amount, for a peak that passes in a minute or so.
