@@ -47,6 +47,21 @@ test "clients share one instrument" with scenarios {
   })
 }
 
+test "a new server has no results, and nothing to stop or reset" with scenarios {
+  settings = ["--listen", "127.0.0.1:8090", "--speed", "0", "--seed", "2"]
+  scenarios.run(main, settings: settings, () => {
+    expect ask("DETECTOR") == "OK clock=0.00 signal=39.960"
+    for listing in ["PEAKS", "TUBES"] {
+      expect ask(listing) == "ERR no_run nothing has been injected yet"
+    }
+
+    tell(["STOP", "RESET"])
+    expect ask("GRADIENT 1:10 2:20")
+      == "ERR gradient a gradient needs two or more points, with times that rise from 0"
+    expect ask("STATUS") == "OK state=off clock=0.00 blend=10.0 pressure=0.0 to_settle=24.000"
+  })
+}
+
 test "a bad argument is refused, and the connection stays open" with scenarios {
   with_server(() => {
     expect ask("FLOW 10.1") == "ERR range a number is out of range"
@@ -219,6 +234,17 @@ test "injection is refused until the column has settled, and again after a run" 
     expect refusal_of("INJECT 100:30") == "unsettled"
     tell(["ADVANCE 0.01"])
     expect ask("INJECT 100:30") == "OK run=2"
+  })
+}
+
+test "a full column refuses a sample, but not a blank" with scenarios {
+  with_server(() => {
+    start_run([], "INJECT {List.filled(64, "1:100").join(" ")}")
+    tell(["PUMP OFF", "PUMP ON"])
+    expect ask("INJECT 1:100")
+      == "ERR overloaded the column has room for 64 ingredients, counting those not yet washed out"
+    expect ask("STATUS").ends_with("run=1 phase=aborted readings=0")
+    expect ask("INJECT") == "OK run=2"
   })
 }
 
@@ -698,6 +724,29 @@ test "an ingredient is waited for only if it has begun to come out" with scenari
   })
 }
 
+test "part of an ingredient may stay on the column with no mark" with scenarios {
+  with_server(() => {
+    start_run(["GRADIENT 0:10 10:90 10.1:10"], "INJECT 1000:88")
+    tell(["ADVANCE 20"])
+    expect rows("PEAKS") == [
+      "peak=1 time=11.57 height=862.590 area=693.958 first=1122 last=1166 tubes=1 collected=2.250 "
+        + "waste=0.000 pending=0.000",
+    ]
+  })
+}
+
+test "a run may end during an ingredient that's taken for drift" with scenarios {
+  with_server(() => {
+    start_run(["GRADIENT 0:50 17:50"], "INJECT 300:75")
+    tell(["ADVANCE 17.5", "FLOW 0.1", "ADVANCE 200"])
+    expect ask("STATUS").ends_with("phase=complete readings=5735")
+    expect peaks_from("area") == [
+      "area=213.311 first=1618 last=5733 tubes=1,2,3 collected=10.584 waste=0.000 pending=0.000 "
+        + "missed=0.150",
+    ]
+  })
+}
+
 test "a blank ends once 8 mL of the final blend have been pumped" with scenarios {
   (points, flow, readings) = each(
     ("0:10 10:90", 5, "1160"),
@@ -781,6 +830,19 @@ test "a real valley divides two peaks" with scenarios {
   })
 }
 
+test "an ingredient that an earlier run left on the column may be two peaks" with scenarios {
+  with_server(() => {
+    start_run(["GRADIENT 0:50 30:50"], "INJECT 10000:75")
+    tell(["ADVANCE 16.2", "PUMP OFF", "GRADIENT 0:50 5:100", "PUMP ON"])
+    expect ask("INJECT") == "OK run=2"
+    tell(["ADVANCE 20"])
+    expect peaks_from("first") == [
+      "first=0 last=158 tubes=1,2 collected=7.950 waste=0.000 pending=0.000 cut=front",
+      "first=159 last=271 tubes=3,4 collected=5.650 waste=0.000 pending=0.000",
+    ]
+  })
+}
+
 test "neither a zero nor drift in a pause makes a valley" with scenarios {
   // Each of these takes over 2 mAU off the signal that TRACE shows.
   requests: List<Text> = each(["ZERO"], ["PAUSE", "ADVANCE 15", "RESUME"])
@@ -847,6 +909,16 @@ test "each tube that a front went into is marked, as soon as its peak is recogni
 
     finish_run()
     expect rows("TUBES").size == 20 and mixed_tubes() == ["11:0.750", "12:1.000", "13:0.500"]
+  })
+}
+
+test "a tube isn't mixed if the readings end before the later peak is recognized" with scenarios {
+  with_server(() => {
+    start_run(["GRADIENT 0:50 30:50"], "INJECT 100:75 100:76.2")
+    tell(["ADVANCE 19", "STOP", "ADVANCE 20"])
+    expect peaks_from("missed") == ["missed=0.700 cut=tail"]
+    expect rows("TUBES")[2..]
+      == ["tube=3 peak=1 volume=2.300 first=1854 last=1899 from=92.700 to=95.000"]
   })
 }
 
@@ -1113,6 +1185,18 @@ test "a rack of 0 tubes lets the rest of a run go to waste" with scenarios {
   })
 }
 
+test "a rack of 0 tubes that's set in a pause stays set" with scenarios {
+  with_server(() => {
+    start_run([], "INJECT 1000:50")
+    tell(["ADVANCE 1", "PAUSE", "RACK 0 1", "RESUME", "ADVANCE 30"])
+    expect ask("INJECT 1000:50") == "OK run=2"
+    tell(["ADVANCE 25"])
+    expect ask("PEAKS").starts_with("OK lines=1 run=2 phase=complete\n")
+    expect peaks_from("first")
+      == ["first=979 last=1069 tubes=none collected=0.000 waste=4.550 pending=0.000"]
+  })
+}
+
 test "with no line, the step that has no tube isn't pumped or read" with scenarios {
   with_delay(0, () => {
     run_out_of_tubes()
@@ -1143,6 +1227,16 @@ test "the rest of a reading that's part way through the valve goes to the new ra
       "tube=3 peak=1 volume=1.970 first=1018 last=1057 from=50.930 to=52.900 rack=2 slot=1",
       "tube=4 peak=1 volume=0.600 first=1058 last=1069 from=52.900 to=53.500 rack=2 slot=2",
     ]
+  })
+}
+
+test "the rest of a reading goes to a new rack though its start went to waste" with scenarios {
+  with_delay(1_520, () => {
+    start_run(["RACK 0 1"], "INJECT 1000:50")
+    tell(["ADVANCE 10.2", "PAUSE", "RACK 5 5", "RESUME", "ADVANCE 20"])
+    expect rows("TUBES") == ["tube=1 peak=1 volume=4.020 first=989 last=1069 from=49.480 to=53.500"]
+    expect rows("TRACE 989")[0].ends_with("from=49.450 to=49.500 peak=1 tube=waste")
+    expect peaks_from("tubes") == ["tubes=1 collected=4.020 waste=0.530 pending=0.000"]
   })
 }
 
