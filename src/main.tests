@@ -4,11 +4,13 @@ import tasks
 import server/scenarios { checkpoint, send_sigterm, wait, write_bytes }
 import ./units { milliliters }
 
-// Only ADVANCE moves this server's instrument, so its replies are exact.
-fn with_server(scenario: fn()) { with_speed(0, scenario) }
-
-fn with_speed(speed: Int, scenario: fn()) {
-  scenarios.run(main, settings: ["--listen", "127.0.0.1:8090", "--speed", "{speed}"], scenario)
+// At a speed of 0, only ADVANCE moves the instrument, so its replies are exact. An option that's
+// left out has main's own default.
+fn with_server(speed: Int = 0, delay: Int? = none, seed: Int? = none, scene: fn()) {
+  var options: List<Text> = ["--listen", "127.0.0.1:8090", "--speed", "{speed}"]
+  if delay is some(microliters) { options += ["--delay", "{microliters}"] }
+  if seed is some(chosen) { options += ["--seed", "{chosen}"] }
+  scenarios.run(main, settings: options.map(option => option[..]), scene)
 }
 
 // Sends a line on the named connection, which stays open, and returns the reply.
@@ -38,6 +40,25 @@ fn field(line: Str, name: Str) -> Text {
 
 fn status(name: Str) -> Text { field(ask("STATUS"), name) }
 
+// The sample with no ingredients.
+const blank = ""
+
+// Starts a server's first run. A test calls the two halves itself only to settle for another time,
+// to do something between them, or for a later run.
+fn start_run(settings: [Str], sample: Str) {
+  settle(settings)
+  inject(sample)
+}
+
+// Sends the settings, and pumps the starting blend. At the usual flow, it needs 4.8 minutes.
+fn settle(settings: [Str], minutes: Int = 5) {
+  tell(settings)
+  tell(["PUMP ON", "ADVANCE {minutes}"])
+}
+
+// The injection has to be accepted, and to start the run with this number.
+fn inject(sample: Str, run: Int = 1) { expect ask("INJECT {sample}".trim_end()) == "OK run={run}" }
+
 test "clients share one instrument" with scenarios {
   with_server(() => {
     expect status("state") == "off"
@@ -48,8 +69,7 @@ test "clients share one instrument" with scenarios {
 }
 
 test "a new server has no results, and nothing to stop or reset" with scenarios {
-  settings = ["--listen", "127.0.0.1:8090", "--speed", "0", "--seed", "2"]
-  scenarios.run(main, settings: settings, () => {
+  with_server(seed: 2, () => {
     expect ask("DETECTOR") == "OK clock=0.00 signal=39.960"
     for listing in ["PEAKS", "TUBES"] {
       expect ask(listing) == "ERR no_run nothing has been injected yet"
@@ -88,7 +108,7 @@ test "a line that's too long closes the connection" with scenarios {
 }
 
 test "a shutdown doesn't wait for an idle client" with scenarios {
-  with_speed(each(0, 1), () => {
+  with_server(speed: each(0, 1), () => {
     tell(["PUMP ON"])
     since = checkpoint()
     send_sigterm()
@@ -104,7 +124,7 @@ fn number(line: Str, name: Str) -> F64 { field(line, name).to_float() else panic
 
 test "the instrument keeps time by itself, at its speed" with scenarios {
   speed = each(0, 1, 60)
-  with_speed(speed, () => {
+  with_server(speed: speed, () => {
     before = number(ask("STATUS"), "clock")
     wait(59_900ms)  // With the 100 ms that a reply is waited for, that's a minute.
     elapsed = number(ask("STATUS"), "clock") - before
@@ -142,12 +162,6 @@ test "a new gradient unsettles the column only if it starts in another blend" wi
   })
 }
 
-// Settles the column for a gradient, and then sends requests that have to be accepted.
-fn settle_and_send(points: Str, requests: [Str]) {
-  tell(["GRADIENT {points}", "PUMP ON", "ADVANCE 5"])
-  for request in requests { expect ask(request).starts_with("OK") }
-}
-
 // ## Pressure
 
 test "too much pressure stops the pump until the fault is reset" with scenarios {
@@ -179,7 +193,8 @@ test "a reset keeps the limit, so the same pressure is a fault again" with scena
 
 test "a step in the blend is a fault as soon as the column takes too much" with scenarios {
   with_server(() => {
-    settle_and_send("0:100 1:100 1.01:43 5:43", ["FLOW 10", "LIMIT 166", "INJECT", "ADVANCE 1.03"])
+    start_run(["GRADIENT 0:100 1:100 1.01:43 5:43"], blank)
+    tell(["FLOW 10", "LIMIT 166", "ADVANCE 1.03"])
     expect [status("state"), status("readings"), status("reason")] == ["fault", "101", "fault"]
     expect (number(ask("STATUS"), "fault_pressure") - 167.6).abs() <= 1.0
   })
@@ -187,7 +202,8 @@ test "a step in the blend is a fault as soon as the column takes too much" with 
 
 test "a step in the blend is no fault while the column stays under the limit" with scenarios {
   with_server(() => {
-    settle_and_send("0:14 1:14 1.01:90 5:90", ["FLOW 10", "INJECT", "ADVANCE 6"])
+    start_run(["GRADIENT 0:14 1:14 1.01:90 5:90"], blank)
+    tell(["FLOW 10", "ADVANCE 6"])
     expect ask("STATUS").ends_with("phase=complete readings=500") and status("state") != "fault"
   })
 }
@@ -205,9 +221,6 @@ test "the baseline falls when a weaker blend reaches the detector" with scenario
 }
 
 // ## Runs
-
-// Settles the column for a gradient of ten minutes, at 5 mL/min.
-fn prepare() { tell(["GRADIENT 0:10 10:90", "PUMP ON", "ADVANCE 4.8"]) }
 
 test "injection is refused until the column has settled, and again after a run" with scenarios {
   with_server(() => {
@@ -239,18 +252,18 @@ test "injection is refused until the column has settled, and again after a run" 
 
 test "a full column refuses a sample, but not a blank" with scenarios {
   with_server(() => {
-    start_run([], "INJECT {List.filled(64, "1:100").join(" ")}")
+    start_run([], List.filled(64, "1:100").join(" "))
     tell(["PUMP OFF", "PUMP ON"])
     expect ask("INJECT 1:100")
       == "ERR overloaded the column has room for 64 ingredients, counting those not yet washed out"
     expect ask("STATUS").ends_with("run=1 phase=aborted readings=0")
-    expect ask("INJECT") == "OK run=2"
+    inject(blank, run: 2)
   })
 }
 
 test "of the clients that inject at once, just one does" with scenarios {
   with_server(() => {
-    prepare()
+    settle(["GRADIENT 0:10 10:90"])
     replies = simulate(only: [], () => tasks.map_index(3, i => ask_as("client-{i}", "INJECT 9:9")))
     busy = "ERR busy a run is in progress"
     expect replies.sorted() == [busy, busy, "OK run=1"]
@@ -260,8 +273,7 @@ test "of the clients that inject at once, just one does" with scenarios {
 test "STOP ends the readings and drains the line, but stopping the pump aborts" with scenarios {
   (command, phase) = each(("STOP", "complete"), ("PUMP OFF", "aborted"))
   with_server(() => {
-    prepare()
-    expect ask("INJECT") == "OK run=1"
+    start_run(["GRADIENT 0:10 10:90"], blank)
     tell(["ADVANCE 1", command, "PUMP ON", "ADVANCE 0.3"])
     expect [status("state"), status("phase"), status("readings")] == ["settling", phase, "100"]
   })
@@ -269,8 +281,7 @@ test "STOP ends the readings and drains the line, but stopping the pump aborts" 
 
 test "neither a second STOP nor stopping the pump afterward aborts a run" with scenarios {
   with_server(() => {
-    prepare()
-    expect ask("INJECT") == "OK run=1"
+    start_run(["GRADIENT 0:10 10:90"], blank)
     tell(["ADVANCE 1", "STOP", "ADVANCE 0.1", "STOP", "ADVANCE 0.2", "PUMP OFF", "ADVANCE 1"])
     expect status("phase") == "complete"
   })
@@ -278,9 +289,7 @@ test "neither a second STOP nor stopping the pump afterward aborts a run" with s
 
 test "a gradient that thickens the solvent too much pauses its run" with scenarios {
   with_server(() => {
-    tell(["FLOW 9"])
-    prepare()
-    expect ask("INJECT") == "OK run=1"
+    start_run(["FLOW 9", "GRADIENT 0:10 10:90"], blank)
     tell(["ADVANCE 10"])
     expect [status("state"), status("phase")] == ["fault", "paused"]
     expect 400.0 < number(ask("STATUS"), "fault_pressure") < 401.0
@@ -310,8 +319,7 @@ test "the method can be read back" with scenarios {
 test "the readings come in pages, and end with what the detector shows" with scenarios {
   with_server(() => {
     expect refusal_of("TRACE 0") == "no_run"
-    tell(["PUMP ON", "ADVANCE 5"])
-    expect ask("INJECT") == "OK run=1"
+    start_run([], blank)
     expect ask("TRACE 0") == "OK lines=0 run=1 phase=recording"
 
     tell(["ADVANCE 10.5"])
@@ -324,8 +332,7 @@ test "the readings come in pages, and end with what the detector shows" with sce
 test "a tube matches its readings, though the flow changed with them in the line" with scenarios {
   with_server(() => {
     // This ingredient's peak is centered on 16 mL, and lasts for just under 3 mL.
-    tell(["GRADIENT 0:50 10:50", "RACK 9 1", "PUMP ON", "ADVANCE 5"])
-    expect ask("INJECT 100:50") == "OK run=1"
+    start_run(["GRADIENT 0:50 10:50", "RACK 9 1"], "100:50")
     tell(["ADVANCE 3.2"])
     expect rows("TUBES").is_empty()
 
@@ -348,8 +355,7 @@ fn values(lines: [Text], name: Str) -> List<Text> { lines.map(line => field(line
 
 test "a mixture is separated in order of release, and each area is its amount" with scenarios {
   with_server(() => {
-    prepare()
-    expect ask("INJECT 300:60 100:20 50:40") == "OK run=1"
+    start_run(["GRADIENT 0:10 10:90"], "300:60 100:20 50:40")
     tell(["ADVANCE 12"])
     peaks = rows("PEAKS")
     expect values(peaks, "tubes") == ["1", "2", "3"]
@@ -365,8 +371,7 @@ test "a mixture is separated in order of release, and each area is its amount" w
 
 test "README.md's session lists what it shows, and TRACE agrees" with scenarios {
   with_server(() => {
-    tell(["GRADIENT 0:10 10:90", "RACK 60 2.5", "PUMP ON", "ADVANCE 5"])
-    expect ask("INJECT 100:20 50:40 300:60") == "OK run=1"
+    start_run(["GRADIENT 0:10 10:90", "RACK 60 2.5"], "100:20 50:40 300:60")
     tell(["ADVANCE 12.5"])
     peaks = rows("PEAKS")
     expect peaks.map(row => row.cut_text(" tubes=").0) == [
@@ -392,8 +397,7 @@ test "README.md's session lists what it shows, and TRACE agrees" with scenarios 
 test "a peak's time and height are what theory gives" with scenarios {
   with_server(() => {
     // It takes two column volumes, and its deviation is 0.5 mL, so it's 100 / (0.5 × √2π) high.
-    tell(["GRADIENT 0:50 10:50", "PUMP ON", "ADVANCE 5"])
-    expect ask("INJECT 100:50") == "OK run=1"
+    start_run(["GRADIENT 0:50 10:50"], "100:50")
     tell(["ADVANCE 12"])
     [peak] = rows("PEAKS") else panic("there's one ingredient")
     expect field(peak, "time") is "3.20" | "3.21"
@@ -404,8 +408,7 @@ test "a peak's time and height are what theory gives" with scenarios {
 test "a peak's area is its amount, though the flow changes during it" with scenarios {
   (before, after) = each(("8", "2"), ("2", "8"))
   with_server(() => {
-    tell(["GRADIENT 0:50 20:50", "PUMP ON", "ADVANCE 5"])
-    expect ask("INJECT 100:50") == "OK run=1"
+    start_run(["GRADIENT 0:50 20:50"], "100:50")
 
     // The peak begins after 14 mL, and is in the detector when the flow changes again.
     tell(["ADVANCE 2.8", "FLOW {before}", "ADVANCE 0.35", "FLOW {after}", "ADVANCE 5"])
@@ -417,8 +420,8 @@ test "a peak's area is its amount, though the flow changes during it" with scena
 test "how much of a slow peak is taken for drift depends on when it's injected" with scenarios {
   (minutes, area) = each((34, 84.0), (64, 44.0))
   with_server(() => {
-    tell(["GRADIENT 0:50 240:50", "FLOW 1", "PUMP ON", "ADVANCE {minutes}"])
-    expect ask("INJECT 100:75") == "OK run=1"
+    settle(["GRADIENT 0:50 240:50", "FLOW 1"], minutes)
+    inject("100:75")
     tell(["ADVANCE 100"])
     [peak] = rows("PEAKS") else panic("there's one ingredient")
     expect number(peak, "area").round() == area
@@ -429,8 +432,7 @@ test "the threshold decides which ingredients are peaks" with scenarios {
   // This is README.md's session, whose ingredients are about 97, 44 and 259 mAU high.
   (threshold, times) = each((43, "3.47 5.64 8.08"), (45, "3.47 8.08"), (100, "8.08"), (260, ""))
   with_server(() => {
-    tell(["THRESHOLD {threshold}", "GRADIENT 0:10 10:90", "PUMP ON", "ADVANCE 5"])
-    expect ask("INJECT 100:20 50:40 300:60") == "OK run=1"
+    start_run(["THRESHOLD {threshold}", "GRADIENT 0:10 10:90"], "100:20 50:40 300:60")
     tell(["ADVANCE 12"])
     peaks = rows("PEAKS")
     expect values(peaks, "time").join(" ") == times
@@ -445,8 +447,8 @@ test "a falling gradient at a low flow leaves one ingredient as one peak" with s
     ("0:93 120:19", 1, "10000:71", 120),
   )
   with_server(() => {
-    settle_and_send(points, ["FLOW 0.1", "THRESHOLD {threshold}", "INJECT {sample}"])
-    tell(["ADVANCE {minutes}"])
+    start_run(["GRADIENT {points}", "THRESHOLD {threshold}"], sample)
+    tell(["FLOW 0.1", "ADVANCE {minutes}"])
     expect ask("PEAKS").lines()[0] == "OK lines=1 run=1 phase=recording"
     expect values(rows("PEAKS"), "tubes") == ["1"]
   })
@@ -454,9 +456,7 @@ test "a falling gradient at a low flow leaves one ingredient as one peak" with s
 
 test "peaks that overlap get a tube each, and the run waits when tubes run out" with scenarios {
   with_server(() => {
-    tell(["RACK 2 5"])
-    prepare()
-    expect ask("INJECT 100:40 100:43 100:46") == "OK run=1"
+    start_run(["RACK 2 5", "GRADIENT 0:10 10:90"], "100:40 100:43 100:46")
     tell(["ADVANCE 12"])
     peaks = rows("PEAKS")
     expect number(peaks[0], "last") + 1.0 == number(peaks[1], "first")
@@ -469,8 +469,7 @@ test "peaks that overlap get a tube each, and the run waits when tubes run out" 
 
 test "an abort after a fault in the middle of a peak wastes what was in the line" with scenarios {
   with_server(() => {
-    tell(["GRADIENT 0:50 10:50", "PUMP ON", "ADVANCE 5"])
-    expect ask("INJECT 100:50") == "OK run=1"
+    start_run(["GRADIENT 0:50 10:50"], "100:50")
     tell(["ADVANCE 3.3", "FLOW 2", "ADVANCE 0.01"])
     expect rows("PEAKS")[0].ends_with("tubes=1 collected=0.520 waste=0.000 pending=1.500")
 
@@ -483,8 +482,7 @@ test "an abort after a fault in the middle of a peak wastes what was in the line
 test "after an abort, TRACE and PEAKS agree that what was in the line is waste" with scenarios {
   command = each("PUMP OFF", "LIMIT 10")
   with_server(() => {
-    tell(["GRADIENT 0:50 10:50", "PUMP ON", "ADVANCE 5"])
-    expect ask("INJECT 100:50") == "OK run=1"
+    start_run(["GRADIENT 0:50 10:50"], "100:50")
     tell(["ADVANCE 3.3"])
 
     // The line holds the last 30 readings.
@@ -499,13 +497,12 @@ test "after an abort, TRACE and PEAKS agree that what was in the line is waste" 
 
 test "an ingredient that one run leaves on the column comes out in the next" with scenarios {
   with_server(() => {
-    tell(["GRADIENT 0:10 5:20", "PUMP ON", "ADVANCE 5"])
-    expect ask("INJECT 100:70") == "OK run=1"
+    start_run(["GRADIENT 0:10 5:20"], "100:70")
     tell(["ADVANCE 12"])
     expect rows("PEAKS").is_empty()
 
-    prepare()
-    expect ask("INJECT") == "OK run=2"
+    settle(["GRADIENT 0:10 10:90"])
+    inject(blank, run: 2)
     tell(["ADVANCE 12"])
     expect rows("PEAKS").size == 1
     expect ask("PEAKS").starts_with("OK lines=1 run=2 phase=complete\n")
@@ -516,13 +513,12 @@ test "an ingredient waits where it is while the pump is off or has a fault" with
   (command, state) = each(("PUMP OFF", "off"), ("LIMIT 10", "fault"))
   with_server(() => {
     // This ingredient comes out after 16 mL, or 3.2 minutes of pumping.
-    tell(["GRADIENT 0:50 10:50", "PUMP ON", "ADVANCE 5"])
-    expect ask("INJECT 100:50") == "OK run=1"
+    start_run(["GRADIENT 0:50 10:50"], "100:50")
     tell(["ADVANCE 1", command, "ADVANCE 10"])
     expect status("state") == state
 
     tell(["PUMP OFF", "LIMIT 400", "RESET", "PUMP ON"])
-    expect ask("INJECT") == "OK run=2"
+    inject(blank, run: 2)
     tell(["ADVANCE 5"])
     [peak] = rows("PEAKS") else panic("the ingredient should still have been on the column")
     expect field(peak, "time") is "2.20" | "2.21"
@@ -532,13 +528,12 @@ test "an ingredient waits where it is while the pump is off or has a fault" with
 test "the next run collects the rest of a peak that an abort left in the detector" with scenarios {
   wait_minutes = each("0.01", "15", "45", "240")
   with_server(() => {
-    tell(["GRADIENT 0:50 10:50", "PUMP ON", "ADVANCE 5"])
-    expect ask("INJECT 1000:50") == "OK run=1"
+    start_run(["GRADIENT 0:50 10:50"], "1000:50")
     tell(["ADVANCE 3.15", "LIMIT 10", "ADVANCE {wait_minutes}"])
     [front] = rows("PEAKS") else panic("the ingredient has begun to come out")
 
     tell(["PUMP OFF", "ADVANCE {wait_minutes}", "LIMIT 400", "RESET", "PUMP ON"])
-    expect ask("INJECT") == "OK run=2"
+    inject(blank, run: 2)
     tell(["ADVANCE 5"])
     [rest] = rows("PEAKS") else panic("the ingredient was still coming out")
     expect 997.5 < number(front, "area") + number(rest, "area") <= 1_000.0
@@ -547,13 +542,13 @@ test "the next run collects the rest of a peak that an abort left in the detecto
 
 test "a hundred stops between runs don't wear a peak away" with scenarios {
   with_server(() => {
-    settle_and_send("0:50 30:50", ["INJECT 100:75", "ADVANCE 16", "PUMP OFF", "PUMP ON"])
-    tell(["ADVANCE 0.5"])
+    start_run(["GRADIENT 0:50 30:50"], "100:75")
+    tell(["ADVANCE 16", "PUMP OFF", "PUMP ON", "ADVANCE 0.5"])
     for _ in 0..100 {
       tell(["PUMP OFF", "ADVANCE 0.01", "PUMP ON", "ADVANCE 0.01"])
     }
 
-    expect ask("INJECT") == "OK run=2"
+    inject(blank, run: 2)
     tell(["ADVANCE 40"])
     expect rows("PEAKS").size == 1
     peak = rows("PEAKS")[0]
@@ -566,13 +561,12 @@ test "a peak that's divided between two runs says so in each" with scenarios {
   duration = each("3", "3.1", "10")
   with_server(() => {
     // This ingredient's apex comes at 3.2 minutes.
-    tell(["GRADIENT 0:50 {duration}:50", "PUMP ON", "ADVANCE 5"])
-    expect ask("INJECT 100:50") == "OK run=1"
+    start_run(["GRADIENT 0:50 {duration}:50"], "100:50")
     tell(["ADVANCE 3.1", "STOP", "ADVANCE 0.3"])
     expect status("phase") == "complete"
     expect rows("PEAKS")[0].ends_with("collected=1.000 waste=0.000 pending=0.000 cut=tail")
 
-    expect ask("INJECT") == "OK run=2"
+    inject(blank, run: 2)
     tell(["ADVANCE 1"])
     expect rows("PEAKS")[0].ends_with("waste=0.000 pending=0.000 cut=front")
   })
@@ -580,7 +574,9 @@ test "a peak that's divided between two runs says so in each" with scenarios {
 
 test "a peak that began before its run is cut, though it's recognized late" with scenarios {
   with_server(() => {
-    settle_and_send("0:50 30:50", ["INJECT 50:75", "ADVANCE 16.6", "STOP", "ADVANCE 0.3", "INJECT"])
+    start_run(["GRADIENT 0:50 30:50"], "50:75")
+    tell(["ADVANCE 16.6", "STOP", "ADVANCE 0.3"])
+    inject(blank, run: 2)
     tell(["ADVANCE 40"])
     expect peaks_from("first") == [
       "first=4 last=148 tubes=1,2 collected=7.250 waste=0.000 pending=0.000 missed=0.200 cut=front",
@@ -590,7 +586,9 @@ test "a peak that began before its run is cut, though it's recognized late" with
 
 test "a late peak that also outlasts its run is cut at both ends" with scenarios {
   with_server(() => {
-    settle_and_send("0:50 30:50", ["INJECT 50:75", "ADVANCE 16.6", "STOP", "ADVANCE 0.3", "INJECT"])
+    start_run(["GRADIENT 0:50 30:50"], "50:75")
+    tell(["ADVANCE 16.6", "STOP", "ADVANCE 0.3"])
+    inject(blank, run: 2)
     tell(["ADVANCE 0.8", "STOP", "ADVANCE 1"])
     expect peaks_from("missed") == ["missed=0.200 cut=both"]
   })
@@ -598,24 +596,16 @@ test "a late peak that also outlasts its run is cut at both ends" with scenarios
 
 test "a front that's missed within its own run isn't cut" with scenarios {
   with_server(() => {
-    settle_and_send("0:50 30:50", ["INJECT 50:75", "ADVANCE 40"])
+    start_run(["GRADIENT 0:50 30:50"], "50:75")
+    tell(["ADVANCE 40"])
     expect peaks_from("first")
       == ["first=1694 last=1838 tubes=1,2 collected=7.250 waste=0.000 pending=0.000 missed=1.650"]
   })
 }
 
-fn with_delay(delay: Int, scenario: fn()) {
-  scenarios.run(
-    main,
-    settings: ["--listen", "127.0.0.1:8090", "--speed", "0", "--delay", "{delay}"],
-    scenario,
-  )
-}
-
 test "the line's delay is a setting" with scenarios {
-  with_delay(330, () => {
-    tell(["GRADIENT 0:50 10:50", "PUMP ON", "ADVANCE 5"])
-    expect ask("INJECT 100:50") == "OK run=1"
+  with_server(delay: 330, () => {
+    start_run(["GRADIENT 0:50 10:50"], "100:50")
     tell(["ADVANCE 3.2"])
     expect rows("PEAKS")[0].ends_with("collected=1.170 waste=0.000 pending=0.330")
   })
@@ -626,9 +616,8 @@ test "a peak that's recognized after its front has gone to waste says so" with s
     (1_500, "93.795", "collected=2.250 waste=0.000 pending=0.000"),
     (0, "73.740", "collected=1.550 waste=0.000 pending=0.000 missed=0.700"),
   )
-  with_delay(delay, () => {
-    tell(["THRESHOLD 50", "PUMP ON", "ADVANCE 5"])
-    expect ask("INJECT 100:30 100:50") == "OK run=1"
+  with_server(delay: delay, () => {
+    start_run(["THRESHOLD 50"], "100:30 100:50")
     tell(["ADVANCE 7"])
     [peak] = rows("PEAKS") else panic("just the first ingredient has come out")
     expect field(peak, "area") == area
@@ -637,12 +626,6 @@ test "a peak that's recognized after its front has gone to waste says so" with s
 }
 
 // ## The end of a run
-
-fn start_run(settings: [Str], injection: Str) {
-  tell(settings)
-  tell(["PUMP ON", "ADVANCE 5"])
-  expect ask(injection) == "OK run=1"
-}
 
 fn finish_run() {
   while status("state") == "running" { tell(["ADVANCE 10"]) }
@@ -657,7 +640,7 @@ fn peaks_from(name: Str) -> List<Text> {
 
 test "an ingredient in the gradient's last 8 mL is collected" with scenarios {
   with_server(() => {
-    start_run(["GRADIENT 0:10 10:90"], "INJECT 100:20 1000:80")
+    start_run(["GRADIENT 0:10 10:90"], "100:20 1000:80")
     finish_run()
     expect peaks_from("area") == [
       "area=98.578 first=322 last=368 tubes=1 collected=2.350 waste=0.000 pending=0.000",
@@ -669,7 +652,7 @@ test "an ingredient in the gradient's last 8 mL is collected" with scenarios {
 
 test "a peak that's in the detector at the gradient's end is collected whole" with scenarios {
   with_server(() => {
-    start_run(["GRADIENT 0:50 3.1:50"], "INJECT 100:50")
+    start_run(["GRADIENT 0:50 3.1:50"], "100:50")
     finish_run()
     expect peaks_from("area")
       == ["area=99.528 first=290 last=348 tubes=1 collected=2.950 waste=0.000 pending=0.000"]
@@ -683,7 +666,7 @@ test "STOP and PUMP OFF end the hold as they end the rest of a run" with scenari
     ("PUMP OFF", "aborted", "collected=0.000 waste=1.500"),
   )
   with_server(() => {
-    start_run(["GRADIENT 0:50 3.1:50"], "INJECT 100:50")
+    start_run(["GRADIENT 0:50 3.1:50"], "100:50")
     tell(["ADVANCE 3.2"])
     expect status("phase") == "recording"
 
@@ -697,7 +680,7 @@ test "STOP and PUMP OFF end the hold as they end the rest of a run" with scenari
 
 test "a fault pauses the hold as it pauses the rest of a run" with scenarios {
   with_server(() => {
-    start_run(["GRADIENT 0:50 3.1:50"], "INJECT 100:50")
+    start_run(["GRADIENT 0:50 3.1:50"], "100:50")
     tell(["ADVANCE 3.2", "LIMIT 10", "ADVANCE 10"])
     expect ask("STATUS").ends_with("phase=paused readings=320 reason=fault")
     expect peaks_from("last") == ["last=319 tubes=none collected=0.000 waste=0.000 pending=1.500"]
@@ -717,7 +700,7 @@ test "an ingredient is waited for only if it has begun to come out" with scenari
   ]
   (release, readings, peaks) = each(cases)
   with_server(() => {
-    start_run([], "INJECT 100:{release}")
+    start_run([], "100:{release}")
     finish_run()
     expect status("readings") == readings
     expect peaks_from("first") == peaks
@@ -726,7 +709,7 @@ test "an ingredient is waited for only if it has begun to come out" with scenari
 
 test "part of an ingredient may stay on the column with no mark" with scenarios {
   with_server(() => {
-    start_run(["GRADIENT 0:10 10:90 10.1:10"], "INJECT 1000:88")
+    start_run(["GRADIENT 0:10 10:90 10.1:10"], "1000:88")
     tell(["ADVANCE 20"])
     expect rows("PEAKS") == [
       "peak=1 time=11.57 height=862.590 area=693.958 first=1122 last=1166 tubes=1 collected=2.250 "
@@ -737,7 +720,7 @@ test "part of an ingredient may stay on the column with no mark" with scenarios 
 
 test "a run may end during an ingredient that's taken for drift" with scenarios {
   with_server(() => {
-    start_run(["GRADIENT 0:50 17:50"], "INJECT 300:75")
+    start_run(["GRADIENT 0:50 17:50"], "300:75")
     tell(["ADVANCE 17.5", "FLOW 0.1", "ADVANCE 200"])
     expect ask("STATUS").ends_with("phase=complete readings=5735")
     expect peaks_from("area") == [
@@ -758,7 +741,7 @@ test "a blank ends once 8 mL of the final blend have been pumped" with scenarios
     ("0:50 0.01:50", 5, "1"),  // but what was pumped just before the injection does.
   )
   with_server(() => {
-    start_run(["GRADIENT {points}"], "INJECT")
+    start_run(["GRADIENT {points}"], blank)
     tell(["FLOW {flow}"])
     finish_run()
     expect status("readings") == readings
@@ -768,8 +751,9 @@ test "a blank ends once 8 mL of the final blend have been pumped" with scenarios
 test "a steep ramp can divide a low peak in the hold, and both parts are collected" with scenarios {
   with_server(() => {
     // The whole ramp passes the detector in the middle of the peak, which is taken for its drift.
-    tell(["GRADIENT 0:0 1:100", "THRESHOLD 1", "FLOW 8", "PUMP ON", "ADVANCE 3", "FLOW 0.2"])
-    expect ask("INJECT 4:0:1.5") == "OK run=1"
+    settle(["GRADIENT 0:0 1:100", "THRESHOLD 1", "FLOW 8"], minutes: 3)
+    tell(["FLOW 0.2"])
+    inject("4:0:1.5")
     finish_run()
     peaks = rows("PEAKS")
     expect values(peaks, "tubes") == ["1", "2"]
@@ -779,7 +763,7 @@ test "a steep ramp can divide a low peak in the hold, and both parts are collect
 
 test "a peak is cut 120 minutes after the gradient's last point" with scenarios {
   with_server(() => {
-    start_run(["GRADIENT 0:50 16:50"], "INJECT 10000:75")
+    start_run(["GRADIENT 0:50 16:50"], "10000:75")
     tell(["ADVANCE 16", "FLOW 0.1"])
     finish_run()
     expect status("readings") == "13600"
@@ -794,8 +778,8 @@ test "a peak is cut 120 minutes after the gradient's last point" with scenarios 
 
 test "slowing the flow on a peak's front doesn't divide it" with scenarios {
   with_server(() => {
-    settle_and_send("0:50 240:50", ["INJECT 1000:90", "ADVANCE 63", "FLOW 0.1", "ADVANCE 30"])
-    tell(["FLOW 5", "ADVANCE 150"])
+    start_run(["GRADIENT 0:50 240:50"], "1000:90")
+    tell(["ADVANCE 63", "FLOW 0.1", "ADVANCE 30", "FLOW 5", "ADVANCE 150"])
     expect peaks_from("first") == [
       "first=6094 last=9701 tubes=1,2,3,4,5,6,7 collected=33.400 waste=0.000 pending=0.000 "
         + "missed=4.950",
@@ -806,8 +790,8 @@ test "slowing the flow on a peak's front doesn't divide it" with scenarios {
 
 // This takes more than the threshold off the height of a peak that's still on its way up.
 fn slow_a_front() {
-  settle_and_send("0:50 240:50", ["THRESHOLD 1", "INJECT 300:80", "ADVANCE 25"])
-  tell(["FLOW 0.2", "ADVANCE 2"])
+  start_run(["GRADIENT 0:50 240:50", "THRESHOLD 1"], "300:80")
+  tell(["ADVANCE 25", "FLOW 0.2", "ADVANCE 2"])
 }
 
 // Returns the `first`, `last` and `tubes` of each row of PEAKS.
@@ -825,16 +809,17 @@ test "nor does slowing it for two minutes at the lowest threshold" with scenario
 
 test "a real valley divides two peaks" with scenarios {
   with_server(() => {
-    settle_and_send("0:10 10:90", ["INJECT 300:40 300:42", "ADVANCE 20"])
+    start_run(["GRADIENT 0:10 10:90"], "300:40 300:42")
+    tell(["ADVANCE 20"])
     expect stretches() == ["first=533 last=575 tubes=1", "first=576 last=614 tubes=2"]
   })
 }
 
 test "an ingredient that an earlier run left on the column may be two peaks" with scenarios {
   with_server(() => {
-    start_run(["GRADIENT 0:50 30:50"], "INJECT 10000:75")
+    start_run(["GRADIENT 0:50 30:50"], "10000:75")
     tell(["ADVANCE 16.2", "PUMP OFF", "GRADIENT 0:50 5:100", "PUMP ON"])
-    expect ask("INJECT") == "OK run=2"
+    inject(blank, run: 2)
     tell(["ADVANCE 20"])
     expect peaks_from("first") == [
       "first=0 last=158 tubes=1,2 collected=7.950 waste=0.000 pending=0.000 cut=front",
@@ -860,7 +845,10 @@ test "neither a zero nor drift in a pause hides a valley" with scenarios {
   // shows.
   requests: List<Text> = each(["ZERO OFF"], ["PAUSE", "ADVANCE 30", "RESUME"])
   with_server(() => {
-    settle_and_send("0:50 30:50", ["ADVANCE 23", "ZERO", "INJECT 100:75 100:76.2", "ADVANCE 18.1"])
+    settle(["GRADIENT 0:50 30:50"], minutes: 28)
+    expect ask("ZERO").starts_with("OK")
+    inject("100:75 100:76.2")
+    tell(["ADVANCE 18.1"])
     for request in requests { expect ask(request).starts_with("OK") }
 
     finish_run()
@@ -872,7 +860,7 @@ test "neither a zero nor drift in a pause hides a valley" with scenarios {
 
 test "a tube that has the front of the next peak says so" with scenarios {
   with_server(() => {
-    start_run(["GRADIENT 0:50 30:50"], "INJECT 100:75 100:76.2")
+    start_run(["GRADIENT 0:50 30:50"], "100:75 100:76.2")
     finish_run()
     tubes = rows("TUBES")
     expect tubes[2]
@@ -882,8 +870,8 @@ test "a tube that has the front of the next peak says so" with scenarios {
 }
 
 test "no tube is mixed if the line is long enough for the front" with scenarios {
-  with_delay(4_000, () => {
-    start_run(["GRADIENT 0:50 30:50"], "INJECT 100:75 100:76.2")
+  with_server(delay: 4_000, () => {
+    start_run(["GRADIENT 0:50 30:50"], "100:75 100:76.2")
     finish_run()
     expect values(rows("TUBES"), "peak").has("2")
     expect mixed_tubes().is_empty()
@@ -900,7 +888,7 @@ fn mixed_tubes() -> List<Text> {
 test "each tube that a front went into is marked, as soon as its peak is recognized"
     with scenarios {
   with_server(() => {
-    start_run(["GRADIENT 0:50 30:50", "RACK 60 1"], "INJECT 100:75 100:76.2")
+    start_run(["GRADIENT 0:50 30:50", "RACK 60 1"], "100:75 100:76.2")
     tell(["ADVANCE 19.34"])
     expect rows("PEAKS").size == 1 and mixed_tubes().is_empty()
 
@@ -914,7 +902,7 @@ test "each tube that a front went into is marked, as soon as its peak is recogni
 
 test "a tube isn't mixed if the readings end before the later peak is recognized" with scenarios {
   with_server(() => {
-    start_run(["GRADIENT 0:50 30:50"], "INJECT 100:75 100:76.2")
+    start_run(["GRADIENT 0:50 30:50"], "100:75 100:76.2")
     tell(["ADVANCE 19", "STOP", "ADVANCE 20"])
     expect peaks_from("missed") == ["missed=0.700 cut=tail"]
     expect rows("TUBES")[2..]
@@ -924,9 +912,9 @@ test "a tube isn't mixed if the readings end before the later peak is recognized
 
 test "a tube is mixed only by the part of a front that has fallen into it" with scenarios {
   (command, mixed) = each(("STOP", "3:2.350"), ("PUMP OFF", "3:2.345"))
-  with_delay(1_480, () => {
+  with_server(delay: 1_480, () => {
     // The flow drops just before the peak is recognized, so 5 µL of its front are still to come.
-    start_run(["GRADIENT 0:50 30:50"], "INJECT 100:75 100:76.2")
+    start_run(["GRADIENT 0:50 30:50"], "100:75 100:76.2")
     tell(["ADVANCE 19.34", "FLOW 2.5", "ADVANCE 0.03"])
     expect field(rows("PEAKS")[1], "missed") == "2.350"
     expect mixed_tubes() == ["3:2.345"]
@@ -940,7 +928,7 @@ test "a tube is mixed only by the part of a front that has fallen into it" with 
 
 // Pauses with 0.55 mL of the peak in its tube, and 1.5 mL in the line.
 fn pause_in_peak() {
-  start_run([], "INJECT 1000:50")
+  start_run([], "1000:50")
   tell(["ADVANCE 10.2", "PAUSE"])
 }
 
@@ -1035,7 +1023,7 @@ test "PUMP OFF in a pause aborts the run" with scenarios {
 
 test "drift in a pause is no peak" with scenarios {
   with_server(() => {
-    start_run(["THRESHOLD 1"], "INJECT")
+    start_run(["THRESHOLD 1"], blank)
     tell(["ADVANCE 10", "PAUSE", "ADVANCE 30", "RESUME", "ADVANCE 3"])
     tell(["PAUSE", "ADVANCE 27", "RESUME", "ADVANCE 15"])
     expect ask("STATUS").ends_with("phase=complete readings=2160")
@@ -1045,7 +1033,7 @@ test "drift in a pause is no peak" with scenarios {
 
 test "the wait of 120 minutes leaves pauses out" with scenarios {
   with_server(() => {
-    start_run(["GRADIENT 0:50 16:50"], "INJECT 10000:75")
+    start_run(["GRADIENT 0:50 16:50"], "10000:75")
     tell(["ADVANCE 16", "FLOW 0.1", "ADVANCE 1", "PAUSE", "ADVANCE 240", "RESUME"])
     finish_run()
     expect status("readings") == "13600"
@@ -1056,7 +1044,7 @@ test "a pause after every reading doesn't wear a peak down" with scenarios {
   (sample, minutes) = each(("1000:50", "0.01"), ("8:50", "0.01"), ("8:50", "60"))
   with_server(() => {
     // The smaller of these is only just over the threshold.
-    start_run(["GRADIENT 0:50 10:50"], "INJECT {sample}")
+    start_run(["GRADIENT 0:50 10:50"], sample)
     tell(["ADVANCE 2.7"])
     for _ in 0..100 {
       tell(["PAUSE", "ADVANCE {minutes}", "RESUME", "ADVANCE 0.01"])
@@ -1071,7 +1059,7 @@ test "a pause after every reading doesn't wear a peak down" with scenarios {
 
 test "a fault pauses a run, and pauses it again while the pressure is too high" with scenarios {
   with_server(() => {
-    start_run([], "INJECT 1000:50")
+    start_run([], "1000:50")
     tell(["ADVANCE 9", "LIMIT 100", "ADVANCE 1", "PAUSE"])
     paused = "phase=paused readings=900 reason=fault"
     expect status("state") == "fault" and ask("STATUS").ends_with(paused)
@@ -1107,7 +1095,7 @@ test "a fault while the line drains loses nothing" with scenarios {
 
 // With the usual line, the first of three peaks takes every tube.
 fn run_out_of_tubes() {
-  start_run(["RACK 4 1"], "INJECT 100:30 100:50 1000:70")
+  start_run(["RACK 4 1"], "100:30 100:50 1000:70")
   tell(["ADVANCE 25"])
 }
 
@@ -1136,7 +1124,7 @@ test "a fault comes before a full rack" with scenarios {
 
 test "a rack of 0 tubes collects nothing, and never pauses a run" with scenarios {
   with_server(() => {
-    start_run(["RACK 0 1"], "INJECT 1000:50")
+    start_run(["RACK 0 1"], "1000:50")
     finish_run()
     expect peaks_from("tubes") == ["tubes=none collected=0.000 waste=4.550 pending=0.000"]
   })
@@ -1144,7 +1132,7 @@ test "a rack of 0 tubes collects nothing, and never pauses a run" with scenarios
 
 test "a full rack doesn't pause a run that has no more to collect" with scenarios {
   with_server(() => {
-    start_run(["RACK 1 4.55"], "INJECT 1000:50")
+    start_run(["RACK 1 4.55"], "1000:50")
     finish_run()
     expect_whole_run()
   })
@@ -1166,7 +1154,7 @@ test "a fresh rack collects the rest of the run" with scenarios {
     ]
 
     // The next run starts again, with the new setting.
-    expect ask("INJECT 100:30") == "OK run=2"
+    inject("100:30", run: 2)
     finish_run()
     [tube] = rows("TUBES") else panic("the peak fits in 5 mL")
     expect tube.starts_with("tube=1 ") and not tube.contains("rack=")
@@ -1187,9 +1175,9 @@ test "a rack of 0 tubes lets the rest of a run go to waste" with scenarios {
 
 test "a rack of 0 tubes that's set in a pause stays set" with scenarios {
   with_server(() => {
-    start_run([], "INJECT 1000:50")
+    start_run([], "1000:50")
     tell(["ADVANCE 1", "PAUSE", "RACK 0 1", "RESUME", "ADVANCE 30"])
-    expect ask("INJECT 1000:50") == "OK run=2"
+    inject("1000:50", run: 2)
     tell(["ADVANCE 25"])
     expect ask("PEAKS").starts_with("OK lines=1 run=2 phase=complete\n")
     expect peaks_from("first")
@@ -1198,7 +1186,7 @@ test "a rack of 0 tubes that's set in a pause stays set" with scenarios {
 }
 
 test "with no line, the step that has no tube isn't pumped or read" with scenarios {
-  with_delay(0, () => {
+  with_server(delay: 0, () => {
     run_out_of_tubes()
     expect ask("STATUS").ends_with("phase=paused readings=1018 reason=rack")
     expect peaks_from("tubes")[1]
@@ -1212,8 +1200,8 @@ test "with no line, the step that has no tube isn't pumped or read" with scenari
 }
 
 test "the rest of a reading that's part way through the valve goes to the new rack" with scenarios {
-  with_delay(1_520, () => {
-    start_run(["RACK 2 1"], "INJECT 1000:50")
+  with_server(delay: 1_520, () => {
+    start_run(["RACK 2 1"], "1000:50")
     tell(["ADVANCE 25"])
     expect ask("STATUS").ends_with("phase=paused readings=1049 reason=rack")
 
@@ -1231,8 +1219,8 @@ test "the rest of a reading that's part way through the valve goes to the new ra
 }
 
 test "the rest of a reading goes to a new rack though its start went to waste" with scenarios {
-  with_delay(1_520, () => {
-    start_run(["RACK 0 1"], "INJECT 1000:50")
+  with_server(delay: 1_520, () => {
+    start_run(["RACK 0 1"], "1000:50")
     tell(["ADVANCE 10.2", "PAUSE", "RACK 5 5", "RESUME", "ADVANCE 20"])
     expect rows("TUBES") == ["tube=1 peak=1 volume=4.020 first=989 last=1069 from=49.480 to=53.500"]
     expect rows("TRACE 989")[0].ends_with("from=49.450 to=49.500 peak=1 tube=waste")
@@ -1242,7 +1230,7 @@ test "the rest of a reading goes to a new rack though its start went to waste" w
 
 test "a first rack that got nothing is replaced as rack 1, even in a fault" with scenarios {
   with_server(() => {
-    start_run(["RACK 1 1"], "INJECT 1000:50")
+    start_run(["RACK 1 1"], "1000:50")
     tell(["ADVANCE 9", "LIMIT 100", "ADVANCE 1", "RACK 1 5", "RESET", "LIMIT 400", "RESUME"])
     finish_run()
     expect_whole_run()
@@ -1251,9 +1239,9 @@ test "a first rack that got nothing is replaced as rack 1, even in a fault" with
 }
 
 test "a front that's divided between racks marks both tubes" with scenarios {
-  with_delay(1_480, () => {
+  with_server(delay: 1_480, () => {
     // The second peak has just been recognized, with 5 µL of its front still to come.
-    start_run(["GRADIENT 0:50 30:50"], "INJECT 100:75 100:76.2")
+    start_run(["GRADIENT 0:50 30:50"], "100:75 100:76.2")
     tell(["ADVANCE 19.34", "FLOW 2.5", "ADVANCE 0.03", "PAUSE", "RACK 9 5", "RESUME", "ADVANCE 1"])
     expect mixed_tubes() == ["3:2.345", "4:0.005"]
     expect rows("TUBES")[3].ends_with("rack=2 slot=1 mixed=0.005")
@@ -1261,8 +1249,8 @@ test "a front that's divided between racks marks both tubes" with scenarios {
 }
 
 test "clients that change the rack and resume at once lose nothing" with scenarios {
-  with_delay(1_520, () => {
-    start_run(["RACK 2 1"], "INJECT 1000:50")
+  with_server(delay: 1_520, () => {
+    start_run(["RACK 2 1"], "1000:50")
     tell(["ADVANCE 25"])
     scripts = ["RACK 2 0.5\nRESUME", "ADVANCE 0.1\nPAUSE", "RESUME\nADVANCE 0.1\nRACK 1 1"]
     _ = simulate(only: [], () => tasks.map_index(3, i => {
@@ -1281,7 +1269,7 @@ test "clients that change the rack and resume at once lose nothing" with scenari
 
 test "README.md's change of rack lists what it shows" with scenarios {
   with_server(() => {
-    start_run(["RACK 2 1"], "INJECT 1000:50")
+    start_run(["RACK 2 1"], "1000:50")
     tell(["ADVANCE 25"])
     expect ask("STATUS")
       == "OK state=paused clock=30.00 blend=51.9 pressure=0.0 to_settle=24.000 run=1 "
@@ -1300,9 +1288,9 @@ test "README.md's change of rack lists what it shows" with scenarios {
 }
 
 test "a step that needs two tubes waits for a rack that has two" with scenarios {
-  with_delay(1_480, () => {
+  with_server(delay: 1_480, () => {
     // At this flow, each step ends one reading and begins the next, and a tube holds just one.
-    start_run(["RACK 1 0.1", "FLOW 8"], "INJECT 1000:50")
+    start_run(["RACK 1 0.1", "FLOW 8"], "1000:50")
     tell(["ADVANCE 25"])
     paused = status("readings")
     tell(["RACK 1 0.1", "RESUME", "ADVANCE 1"])
@@ -1362,9 +1350,9 @@ test "ZERO works in a fault, and lasts through RESET and PUMP OFF" with scenario
 
 test "a run's readings have the zero taken off, and keep it after ZERO OFF" with scenarios {
   with_server(() => {
-    tell(["PUMP ON", "ADVANCE 5"])
+    settle([])
     expect ask("ZERO") == "OK zero=4.597"
-    expect ask("INJECT 1000:50") == "OK run=1"
+    inject("1000:50")
     tell(["ADVANCE 25"])
     pages = [rows("TRACE 0"), rows("TRACE 1000")]
     expect [field(pages[0][0], "signal"), field(pages[1][27], "signal")] == ["0.029", "621.324"]
@@ -1379,7 +1367,7 @@ test "a run's readings have the zero taken off, and keep it after ZERO OFF" with
 
 test "ZERO in a run takes no reading, and changes only the later ones" with scenarios {
   with_server(() => {
-    start_run([], "INJECT")
+    start_run([], blank)
     tell(["ADVANCE 10"])
     expect ask("ZERO") == "OK zero=17.984"
     expect [status("clock"), status("readings")] == ["15.00", "1000"]
@@ -1406,7 +1394,7 @@ test "ZERO in a pause, high on a peak, costs the peak nothing" with scenarios {
 
 test "clients that zero at once leave the earlier readings and the peak alone" with scenarios {
   with_server(() => {
-    start_run([], "INJECT 1000:50")
+    start_run([], "1000:50")
     tell(["ADVANCE 10"])
     earlier = values(rows("TRACE 0"), "signal")
     scripts = ["ZERO\nADVANCE 0.1\nZERO", "ADVANCE 0.1\nZERO OFF", "ZERO\nADVANCE 0.1"]
