@@ -3,6 +3,10 @@
 import tasks
 import server/scenarios { checkpoint, send_sigterm, wait, write_bytes }
 import ./units { milliliters }
+import ./scenes/client {
+  ask, ask_as, blank, expect_whole_run, field, finish_run, inject, mixed_tubes, noise_volume,
+  number, pause_in_peak, peaks_from, refusal_of, rows, settle, start_run, status, tell, values,
+}
 
 // At a speed of 0, only ADVANCE moves the instrument, so its replies are exact. An option that's
 // left out has main's own default.
@@ -12,52 +16,6 @@ fn with_server(speed: Int = 0, delay: Int? = none, seed: Int? = none, scene: fn(
   if seed is some(chosen) { options += ["--seed", "{chosen}"] }
   scenarios.run(main, settings: options.map(option => option[..]), scene)
 }
-
-// Sends a line on the named connection, which stays open, and returns the reply.
-fn ask_as(client: Str, line: Str) -> Text {
-  write_bytes(client, "{line}\n", 1s).bytes().utf8_lossy().trim_end()
-}
-
-fn ask(line: Str) -> Text { ask_as("a", line) }
-
-// Sends commands that have to be accepted.
-fn tell(lines: [Str]) {
-  for line in lines { expect ask(line) == "OK" }
-}
-
-// Returns the word that a refusal gives as its reason.
-fn refusal_of(line: Str) -> Text {
-  reply = ask(line)
-  ["ERR", reason, ..] = reply.words().list() else panic("not a refusal: {reply}")
-  reason
-}
-
-// Returns the value of `name=value` in a line.
-fn field(line: Str, name: Str) -> Text {
-  line.words().filter_map(word => word.strip_prefix("{name}=")).first()
-    else panic("no {name} in {line}")
-}
-
-fn status(name: Str) -> Text { field(ask("STATUS"), name) }
-
-// The sample with no ingredients.
-const blank = ""
-
-// Starts a server's first run. A test calls the two halves itself only to settle for another time,
-// to do something between them, or for a later run.
-fn start_run(settings: [Str], sample: Str) {
-  settle(settings)
-  inject(sample)
-}
-
-// Sends the settings, and pumps the starting blend. At the usual flow, it needs 4.8 minutes.
-fn settle(settings: [Str], minutes: Int = 5) {
-  tell(settings)
-  tell(["PUMP ON", "ADVANCE {minutes}"])
-}
-
-// The injection has to be accepted, and to start the run with this number.
-fn inject(sample: Str, run: Int = 1) { expect ask("INJECT {sample}".trim_end()) == "OK run={run}" }
 
 test "clients share one instrument" with scenarios {
   with_server(() => {
@@ -119,8 +77,6 @@ test "a shutdown doesn't wait for an idle client" with scenarios {
 }
 
 // ## Time
-
-fn number(line: Str, name: Str) -> F64 { field(line, name).to_float() else panic("not a number") }
 
 test "the instrument keeps time by itself, at its speed" with scenarios {
   speed = each(0, 1, 60)
@@ -299,14 +255,6 @@ test "a gradient that thickens the solvent too much pauses its run" with scenari
 
 // ## Results
 
-// Returns the lines of a listing, after its heading.
-fn rows(request: Str) -> List<Text> {
-  reply = ask(request)
-  lines = reply.lines()
-  expect field(lines[0], "lines") == "{lines.size - 1}"
-  lines[1..].map(line => "{line}")
-}
-
 test "the method can be read back" with scenarios {
   with_server(() => {
     tell(["LIMIT 250", "THRESHOLD 2.5", "RACK 12 1.5"])
@@ -350,8 +298,6 @@ test "a tube matches its readings, though the flow changed with them in the line
     }
   })
 }
-
-fn values(lines: [Text], name: Str) -> List<Text> { lines.map(line => field(line, name)) }
 
 test "a mixture is separated in order of release, and each area is its amount" with scenarios {
   with_server(() => {
@@ -627,17 +573,6 @@ test "a peak that's recognized after its front has gone to waste says so" with s
 
 // ## The end of a run
 
-fn finish_run() {
-  while status("state") == "running" { tell(["ADVANCE 10"]) }
-
-  expect status("phase") == "complete"
-}
-
-// Returns the rows of PEAKS, from the named field on.
-fn peaks_from(name: Str) -> List<Text> {
-  rows("PEAKS").map(row => "{name}={row.cut_text(" {name}=").1 else panic("no {name} in {row}")}")
-}
-
 test "an ingredient in the gradient's last 8 mL is collected" with scenarios {
   with_server(() => {
     start_run(["GRADIENT 0:10 10:90"], "100:20 1000:80")
@@ -799,7 +734,8 @@ fn stretches() -> List<Text> {
   peaks_from("first").map(row => "{row.cut_text(" collected=").0}")
 }
 
-test "nor does slowing it for two minutes at the lowest threshold" with scenarios {
+test "two slow minutes on a peak's front don't divide it, even at the lowest threshold"
+    with scenarios {
   with_server(() => {
     slow_a_front()
     tell(["FLOW 5", "ADVANCE 30"])
@@ -878,13 +814,6 @@ test "no tube is mixed if the line is long enough for the front" with scenarios 
   })
 }
 
-// Returns "tube:volume" for each tube that's marked.
-fn mixed_tubes() -> List<Text> {
-  rows("TUBES")
-    .filter(row => row.contains("mixed"))
-    .map(row => "{field(row, "tube")}:{field(row, "mixed")}")
-}
-
 test "each tube that a front went into is marked, as soon as its peak is recognized"
     with scenarios {
   with_server(() => {
@@ -925,31 +854,6 @@ test "a tube is mixed only by the part of a front that has fallen into it" with 
 }
 
 // ## Pauses
-
-// Pauses with 0.55 mL of the peak in its tube, and 1.5 mL in the line.
-fn pause_in_peak() {
-  start_run([], "1000:50")
-  tell(["ADVANCE 10.2", "PAUSE"])
-}
-
-// A peak that ends after a pause meets other noise, so the ticket lets it end one reading sooner or
-// later. Returns how many microliters that has added to it.
-fn noise_volume(peak: Str, last: Int) -> Int {
-  extra = (field(peak, "last").to_int() else panic("not a reading")) - last
-  expect extra.abs() <= 1
-  50 * extra
-}
-
-// The run of `INJECT 1000:50` has to have ended as it does with no pause.
-fn expect_whole_run() {
-  expect ask("STATUS").ends_with("phase=complete readings=2160")
-  [peak] = rows("PEAKS") else panic("there's one ingredient")
-  collected = milliliters(4_550 + noise_volume(peak, 1_069))
-  expect field(peak, "first") == "979"
-  expect peak.ends_with("tubes=1 collected={collected} waste=0.000 pending=0.000")
-  expect field(peak, "time") == "10.28"
-  expect 996.0 < number(peak, "area") < 998.0
-}
 
 test "a paused run waits, and then goes on from where it was" with scenarios {
   with_server(() => {
