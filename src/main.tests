@@ -10,7 +10,7 @@ import ./scenes/client {
 
 // At a speed of 0, only ADVANCE moves the instrument, so its replies are exact. An option that's
 // left out has main's own default.
-fn with_server(speed: Int = 0, delay: Int? = none, seed: Int? = none, scene: fn()) {
+pub fn with_server(speed: Int = 0, delay: Int? = none, seed: Int? = none, scene: fn()) {
   var options: List<Text> = ["--listen", "127.0.0.1:8090", "--speed", "{speed}"]
   if delay is some(microliters) { options += ["--delay", "{microliters}"] }
   if seed is some(chosen) { options += ["--seed", "{chosen}"] }
@@ -90,141 +90,7 @@ test "the instrument keeps time by itself, at its speed" with scenarios {
   })
 }
 
-// ## Settling
-
-test "the column settles after 24 mL of the starting blend" with scenarios {
-  with_server(() => {
-    tell(["ADVANCE 10"])
-    expect status("to_settle") == "24.000"
-
-    tell(["FLOW 4", "PUMP ON", "ADVANCE 5.99"])
-    expect status("state") == "settling"
-    expect status("to_settle") == "0.040"
-
-    tell(["ADVANCE 0.01"])
-    expect status("state") == "ready"
-  })
-}
-
-test "a new gradient unsettles the column only if it starts in another blend" with scenarios {
-  with_server(() => {
-    tell(["PUMP ON", "ADVANCE 5", "GRADIENT 0:10 2.5:10 8:72.5"])
-    expect status("state") == "ready"
-    expect field(ask("METHOD"), "gradient") == "0.00:10.0,2.50:10.0,8.00:72.5"
-
-    tell(["GRADIENT 0:10.1 8:70"])
-    expect status("state") == "settling"
-    expect status("blend") == "10.1"
-  })
-}
-
-// ## Pressure
-
-test "too much pressure stops the pump until the fault is reset" with scenarios {
-  with_server(() => {
-    tell(["GRADIENT 0:0 1:0", "PUMP ON", "ADVANCE 2"])
-    expect status("pressure") == "150.0"
-
-    tell(["LIMIT 149.9", "ADVANCE 1"])
-    expect ask("STATUS")
-      == "OK state=fault clock=3.00 blend=0.0 pressure=0.0 to_settle=14.000 fault_pressure=150.0"
-
-    tell(["LIMIT 400", "PUMP OFF", "ADVANCE 1"])
-    expect refusal_of("PUMP ON") == "fault"
-    expect status("to_settle") == "14.000"
-
-    tell(["RESET"])
-    expect status("state") == "off"
-    tell(["PUMP ON", "ADVANCE 1"])
-    expect status("to_settle") == "9.000"
-  })
-}
-
-test "a reset keeps the limit, so the same pressure is a fault again" with scenarios {
-  with_server(() => {
-    tell(["LIMIT 10", "FLOW 5", "PUMP ON", "ADVANCE 1", "RESET", "PUMP ON", "ADVANCE 1"])
-    expect [status("state"), status("to_settle")] == ["fault", "24.000"]
-  })
-}
-
-test "a step in the blend is a fault as soon as the column takes too much" with scenarios {
-  with_server(() => {
-    start_run(["GRADIENT 0:100 1:100 1.01:43 5:43"], blank)
-    tell(["FLOW 10", "LIMIT 166", "ADVANCE 1.03"])
-    expect [status("state"), status("readings"), status("reason")] == ["fault", "101", "fault"]
-    expect (number(ask("STATUS"), "fault_pressure") - 167.6).abs() <= 1.0
-  })
-}
-
-test "a step in the blend is no fault while the column stays under the limit" with scenarios {
-  with_server(() => {
-    start_run(["GRADIENT 0:14 1:14 1.01:90 5:90"], blank)
-    tell(["FLOW 10", "ADVANCE 6"])
-    expect ask("STATUS").ends_with("phase=complete readings=500") and status("state") != "fault"
-  })
-}
-
-// ## The detector
-
-test "the baseline falls when a weaker blend reaches the detector" with scenarios {
-  with_server(() => {
-    tell(["GRADIENT 0:0 1:0", "PUMP ON", "ADVANCE 1.59"])
-    expect 40.4 < number(ask("DETECTOR"), "signal") < 40.6
-
-    tell(["ADVANCE 0.01"])
-    expect 0.4 < number(ask("DETECTOR"), "signal") < 0.6
-  })
-}
-
 // ## Runs
-
-test "injection is refused until the column has settled, and again after a run" with scenarios {
-  with_server(() => {
-    expect refusal_of("INJECT 100:30") == "pump_off"
-    tell(["GRADIENT 0:10 10:90", "PUMP ON", "ADVANCE 4.79"])
-    expect refusal_of("INJECT 100:30") == "unsettled"
-    tell(["ADVANCE 0.01"])
-    expect ask("INJECT 100:30") == "OK run=1"
-    expect refusal_of(each("INJECT 100:30", "GRADIENT 0:10 1:10", "RACK 1 1", "THRESHOLD 9"))
-      == "busy"
-
-    // The gradient takes 10 minutes, and its final blend takes 1.6 more to reach the detector. The
-    // last 1.5 mL then takes 0.3 to reach the tubes.
-    tell(["ADVANCE 5"])
-    expect [status("state"), status("phase"), status("blend")] == ["running", "recording", "50.0"]
-    tell(["ADVANCE 6.59"])
-    expect [status("phase"), status("readings"), status("blend")] == ["recording", "1159", "90.0"]
-    tell(["ADVANCE 0.3"])
-    expect [status("phase"), status("readings"), status("blend")] == ["draining", "1160", "90.0"]
-    tell(["ADVANCE 0.01"])
-    expect [status("state"), status("phase"), status("blend")] == ["settling", "complete", "10.0"]
-
-    tell(["ADVANCE 4.79"])
-    expect refusal_of("INJECT 100:30") == "unsettled"
-    tell(["ADVANCE 0.01"])
-    expect ask("INJECT 100:30") == "OK run=2"
-  })
-}
-
-test "a full column refuses a sample, but not a blank" with scenarios {
-  with_server(() => {
-    start_run([], List.filled(64, "1:100").join(" "))
-    tell(["PUMP OFF", "PUMP ON"])
-    expect ask("INJECT 1:100")
-      == "ERR overloaded the column has room for 64 ingredients, counting those not yet washed out"
-    expect ask("STATUS").ends_with("run=1 phase=aborted readings=0")
-    inject(blank, run: 2)
-  })
-}
-
-test "of the clients that inject at once, just one does" with scenarios {
-  with_server(() => {
-    settle(["GRADIENT 0:10 10:90"])
-    replies = simulate(only: [], () => tasks.map_index(3, i => ask_as("client-{i}", "INJECT 9:9")))
-    busy = "ERR busy a run is in progress"
-    expect replies.sorted() == [busy, busy, "OK run=1"]
-  })
-}
 
 test "STOP ends the readings and drains the line, but stopping the pump aborts" with scenarios {
   (command, phase) = each(("STOP", "complete"), ("PUMP OFF", "aborted"))
@@ -240,16 +106,6 @@ test "neither a second STOP nor stopping the pump afterward aborts a run" with s
     start_run(["GRADIENT 0:10 10:90"], blank)
     tell(["ADVANCE 1", "STOP", "ADVANCE 0.1", "STOP", "ADVANCE 0.2", "PUMP OFF", "ADVANCE 1"])
     expect status("phase") == "complete"
-  })
-}
-
-test "a gradient that thickens the solvent too much pauses its run" with scenarios {
-  with_server(() => {
-    start_run(["FLOW 9", "GRADIENT 0:10 10:90"], blank)
-    tell(["ADVANCE 10"])
-    expect [status("state"), status("phase")] == ["fault", "paused"]
-    expect 400.0 < number(ask("STATUS"), "fault_pressure") < 401.0
-    expect refusal_of("INJECT") == "fault"
   })
 }
 
@@ -1202,112 +1058,5 @@ test "a step that needs two tubes waits for a rack that has two" with scenarios 
 
     tell(["RACK 2 0.1", "RESUME", "ADVANCE 1"])
     expect status("readings") != paused and rows("TUBES").size == 3
-  })
-}
-
-// ## The zero
-
-fn signal_now() -> Text { field(ask("DETECTOR"), "signal") }
-
-test "the zero is taken off the signal, until it's replaced or turned off" with scenarios {
-  with_server(() => {
-    expect signal_now() == "40.020"
-    expect ask("ZERO") == "OK zero=40.020"
-    expect ask("DETECTOR") == "OK clock=0.00 signal=0.000"
-    expect ask("METHOD").ends_with("delay=1.500 zero=40.020")
-    tell(["ADVANCE 15"])
-    expect [signal_now(), field(ask_as("b", "DETECTOR"), "signal")] == ["2.984", "2.984"]
-    tell(["PUMP ON", "ADVANCE 5"])
-    expect signal_now() == "-34.277"
-
-    expect ask("ZERO") == "OK zero=5.743"
-    tell(["ADVANCE 1"])
-    expect signal_now() == "-0.210"
-
-    for _ in 0..2 { expect ask("ZERO OFF") == "OK zero=0.000" }
-    expect signal_now() == "5.533"
-    expect ask("METHOD").ends_with("delay=1.500")
-  })
-}
-
-test "a zero may be negative" with scenarios {
-  with_server(() => {
-    // The lamp is at its lowest, and the weak solvent absorbs nothing.
-    tell(["GRADIENT 0:0 1:0", "PUMP ON", "ADVANCE 45"])
-    signal = signal_now()
-    expect signal.starts_with("-") and ask("ZERO") == "OK zero={signal}"
-    expect signal_now() == "0.000" and ask("METHOD").ends_with(" zero={signal}")
-  })
-}
-
-test "ZERO works in a fault, and lasts through RESET and PUMP OFF" with scenarios {
-  with_server(() => {
-    tell(["LIMIT 10", "PUMP ON", "ADVANCE 1"])
-    expect ask("ZERO") == "OK zero=40.281"
-    expect status("state") == "fault"
-    for line in ["ZERO ON", "ZERO 5", "ZERO OFF now"] { expect refusal_of(line) == "syntax" }
-
-    tell(["RESET", "PUMP OFF"])
-    expect ask("METHOD").ends_with("zero=40.281")
-  })
-}
-
-test "a run's readings have the zero taken off, and keep it after ZERO OFF" with scenarios {
-  with_server(() => {
-    settle([])
-    expect ask("ZERO") == "OK zero=4.597"
-    inject("1000:50")
-    tell(["ADVANCE 25"])
-    pages = [rows("TRACE 0"), rows("TRACE 1000")]
-    expect [field(pages[0][0], "signal"), field(pages[1][27], "signal")] == ["0.029", "621.324"]
-    expect signal_now() == "-1.528"
-    expect ask("METHOD").ends_with("zero=4.597")
-
-    expect ask("ZERO OFF") == "OK zero=0.000"
-    expect signal_now() == "3.069"
-    expect [rows("TRACE 0"), rows("TRACE 1000")] == pages
-  })
-}
-
-test "ZERO in a run takes no reading, and changes only the later ones" with scenarios {
-  with_server(() => {
-    start_run([], blank)
-    tell(["ADVANCE 10"])
-    expect ask("ZERO") == "OK zero=17.984"
-    expect [status("clock"), status("readings")] == ["15.00", "1000"]
-
-    tell(["ADVANCE 0.02"])
-    readings = rows("TRACE 999")
-    expect readings[0].starts_with("reading=999 signal=17.984 baseline=17.981 ")
-    expect values(readings, "signal") == ["17.984", "0.034", "-0.004"]
-    expect readings[1..].all(reading => number(reading, "baseline").abs() < 0.1)
-  })
-}
-
-test "ZERO in a pause, high on a peak, costs the peak nothing" with scenarios {
-  with_server(() => {
-    pause_in_peak()
-    paused = ask("STATUS")
-    expect number(ask("ZERO"), "zero") > 500.0
-    expect signal_now() == "0.000" and ask("STATUS") == paused
-
-    tell(["RESUME", "ADVANCE 20"])
-    expect_whole_run()
-  })
-}
-
-test "clients that zero at once leave the earlier readings and the peak alone" with scenarios {
-  with_server(() => {
-    start_run([], "1000:50")
-    tell(["ADVANCE 10"])
-    earlier = values(rows("TRACE 0"), "signal")
-    scripts = ["ZERO\nADVANCE 0.1\nZERO", "ADVANCE 0.1\nZERO OFF", "ZERO\nADVANCE 0.1"]
-    _ = simulate(only: [], () => tasks.map_index(3, i => {
-      for line in scripts[i].lines() { expect ask_as("client-{i}", line).starts_with("OK") }
-    }))
-
-    finish_run()
-    expect_whole_run()
-    expect values(rows("TRACE 0"), "signal") == earlier
   })
 }
