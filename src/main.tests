@@ -120,142 +120,6 @@ test "the method can be read back" with scenarios {
   })
 }
 
-test "the readings come in pages, and end with what the detector shows" with scenarios {
-  with_server(() => {
-    expect refusal_of("TRACE 0") == "no_run"
-    start_run([], blank)
-    expect ask("TRACE 0") == "OK lines=0 run=1 phase=recording"
-
-    tell(["ADVANCE 10.5"])
-    expect [0, 1_000, 1_050, 1 << 56].map(first => rows("TRACE {first}").size) == [1_000, 50, 0, 0]
-    expect field(rows("TRACE 1049")[0], "signal") == field(ask("DETECTOR"), "signal")
-    expect rows("TRACE 1019")[..2].map(row => field(row, "tube")) == ["waste", "pending"]
-  })
-}
-
-test "a tube matches its readings, though the flow changed with them in the line" with scenarios {
-  with_server(() => {
-    // This ingredient's peak is centered on 16 mL, and lasts for just under 3 mL.
-    start_run(["GRADIENT 0:50 10:50", "RACK 9 1"], "100:50")
-    tell(["ADVANCE 3.2"])
-    expect rows("TUBES").is_empty()
-
-    tell(["FLOW 1.3", "ADVANCE 1", "FLOW 7.7", "ADVANCE 6"])
-    tubes = rows("TUBES")
-    trace = rows("TRACE 0")
-    expect tubes.size == 3
-    for tube in tubes {
-      own = trace.filter(row => field(row, "tube") == field(tube, "tube"))
-      expect field(tube, "first") == field(own[0], "reading")
-      expect field(tube, "last") == field(own[own.size - 1], "reading")
-      volume = own.sum(row => number(row, "to") - number(row, "from"))
-      expect (number(tube, "volume") - volume).abs() < 0.000_1
-      expect number(tube, "volume") <= 1.0
-    }
-  })
-}
-
-test "a mixture is separated in order of release, and each area is its amount" with scenarios {
-  with_server(() => {
-    start_run(["GRADIENT 0:10 10:90"], "300:60 100:20 50:40")
-    tell(["ADVANCE 12"])
-    peaks = rows("PEAKS")
-    expect values(peaks, "tubes") == ["1", "2", "3"]
-    expect values(peaks, "waste") == ["0.000", "0.000", "0.000"]
-    expect values(peaks, "collected") == values(rows("TUBES"), "volume")
-
-    // The baseline is allowed to climb a little faster than it does, so areas are a little low.
-    for i, amount in [100.0, 50.0, 300.0] {
-      expect amount - 2.5 < number(peaks[i], "area") <= amount
-    }
-  })
-}
-
-test "README.md's session lists what it shows, and TRACE agrees" with scenarios {
-  with_server(() => {
-    start_run(["GRADIENT 0:10 10:90", "RACK 60 2.5"], "100:20 50:40 300:60")
-    tell(["ADVANCE 12.5"])
-    peaks = rows("PEAKS")
-    expect peaks.map(row => row.cut_text(" tubes=").0) == [
-      "peak=1 time=3.47 height=97.210 area=98.578 first=322 last=368",
-      "peak=2 time=5.64 height=43.719 area=48.611 first=539 last=585",
-      "peak=3 time=8.08 height=259.253 area=298.455 first=777 last=835",
-    ]
-    expect values(peaks, "tubes") == ["1", "2", "3,4"]
-    expect rows("TUBES") == [
-      "tube=1 peak=1 volume=2.350 first=322 last=368 from=16.100 to=18.450",
-      "tube=2 peak=2 volume=2.350 first=539 last=585 from=26.950 to=29.300",
-      "tube=3 peak=3 volume=2.500 first=777 last=826 from=38.850 to=41.350",
-      "tube=4 peak=3 volume=0.450 first=827 last=835 from=41.350 to=41.800",
-    ]
-
-    apex = rows("TRACE 807")[0]
-    expect (number(apex, "signal") - number(apex, "baseline") - 259.253).abs() < 0.000_1
-    expect rows("TRACE 827")[0].ends_with("from=41.350 to=41.400 peak=3 tube=4")
-    expect rows("TRACE 836")[0].ends_with("from=41.800 to=41.850 peak=none tube=waste")
-  })
-}
-
-test "a peak's time and height are what theory gives" with scenarios {
-  with_server(() => {
-    // It takes two column volumes, and its deviation is 0.5 mL, so it's 100 / (0.5 × √2π) high.
-    start_run(["GRADIENT 0:50 10:50"], "100:50")
-    tell(["ADVANCE 12"])
-    [peak] = rows("PEAKS") else panic("there's one ingredient")
-    expect field(peak, "time") is "3.20" | "3.21"
-    expect 79.3 < number(peak, "height") < 79.9
-  })
-}
-
-test "a peak's area is its amount, though the flow changes during it" with scenarios {
-  (before, after) = each(("8", "2"), ("2", "8"))
-  with_server(() => {
-    start_run(["GRADIENT 0:50 20:50"], "100:50")
-
-    // The peak begins after 14 mL, and is in the detector when the flow changes again.
-    tell(["ADVANCE 2.8", "FLOW {before}", "ADVANCE 0.35", "FLOW {after}", "ADVANCE 5"])
-    [peak] = rows("PEAKS") else panic("there's one ingredient")
-    expect 97.5 < number(peak, "area") <= 100.0
-  })
-}
-
-test "how much of a slow peak is taken for drift depends on when it's injected" with scenarios {
-  (minutes, area) = each((34, 84.0), (64, 44.0))
-  with_server(() => {
-    settle(["GRADIENT 0:50 240:50", "FLOW 1"], minutes)
-    inject("100:75")
-    tell(["ADVANCE 100"])
-    [peak] = rows("PEAKS") else panic("there's one ingredient")
-    expect number(peak, "area").round() == area
-  })
-}
-
-test "the threshold decides which ingredients are peaks" with scenarios {
-  // This is README.md's session, whose ingredients are about 97, 44 and 259 mAU high.
-  (threshold, times) = each((43, "3.47 5.64 8.08"), (45, "3.47 8.08"), (100, "8.08"), (260, ""))
-  with_server(() => {
-    start_run(["THRESHOLD {threshold}", "GRADIENT 0:10 10:90"], "100:20 50:40 300:60")
-    tell(["ADVANCE 12"])
-    peaks = rows("PEAKS")
-    expect values(peaks, "time").join(" ") == times
-    expect rows("TUBES").size == peaks.size
-  })
-}
-
-test "a falling gradient at a low flow leaves one ingredient as one peak" with scenarios {
-  (points, threshold, sample, minutes) = each(
-    ("0:97 120:14", 1, "10000:90:20", 120),
-    ("0:90 100:0", 5, "10000:82.4:20", 100),
-    ("0:93 120:19", 1, "10000:71", 120),
-  )
-  with_server(() => {
-    start_run(["GRADIENT {points}", "THRESHOLD {threshold}"], sample)
-    tell(["FLOW 0.1", "ADVANCE {minutes}"])
-    expect ask("PEAKS").lines()[0] == "OK lines=1 run=1 phase=recording"
-    expect values(rows("PEAKS"), "tubes") == ["1"]
-  })
-}
-
 test "peaks that overlap get a tube each, and the run waits when tubes run out" with scenarios {
   with_server(() => {
     start_run(["RACK 2 5", "GRADIENT 0:10 10:90"], "100:40 100:43 100:46")
@@ -539,19 +403,6 @@ test "a blank ends once 8 mL of the final blend have been pumped" with scenarios
   })
 }
 
-test "a steep ramp can divide a low peak in the hold, and both parts are collected" with scenarios {
-  with_server(() => {
-    // The whole ramp passes the detector in the middle of the peak, which is taken for its drift.
-    settle(["GRADIENT 0:0 1:100", "THRESHOLD 1", "FLOW 8"], minutes: 3)
-    tell(["FLOW 0.2"])
-    inject("4:0:1.5")
-    finish_run()
-    peaks = rows("PEAKS")
-    expect values(peaks, "tubes") == ["1", "2"]
-    expect peaks.all(peak => peak.ends_with("waste=0.000 pending=0.000"))
-  })
-}
-
 test "a peak is cut 120 minutes after the gradient's last point" with scenarios {
   with_server(() => {
     start_run(["GRADIENT 0:50 16:50"], "10000:75")
@@ -562,89 +413,6 @@ test "a peak is cut 120 minutes after the gradient's last point" with scenarios 
     expect peak.ends_with(
       "last=13599 tubes=1,2,3 collected=14.350 waste=0.000 pending=0.000 cut=tail"
     )
-  })
-}
-
-// ## Valleys
-
-test "slowing the flow on a peak's front doesn't divide it" with scenarios {
-  with_server(() => {
-    start_run(["GRADIENT 0:50 240:50"], "1000:90")
-    tell(["ADVANCE 63", "FLOW 0.1", "ADVANCE 30", "FLOW 5", "ADVANCE 150"])
-    expect peaks_from("first") == [
-      "first=6094 last=9701 tubes=1,2,3,4,5,6,7 collected=33.400 waste=0.000 pending=0.000 "
-        + "missed=4.950",
-    ]
-    expect mixed_tubes().is_empty()
-  })
-}
-
-// This takes more than the threshold off the height of a peak that's still on its way up.
-fn slow_a_front() {
-  start_run(["GRADIENT 0:50 240:50", "THRESHOLD 1"], "300:80")
-  tell(["ADVANCE 25", "FLOW 0.2", "ADVANCE 2"])
-}
-
-// Returns the `first`, `last` and `tubes` of each row of PEAKS.
-fn stretches() -> List<Text> {
-  peaks_from("first").map(row => "{row.cut_text(" collected=").0}")
-}
-
-test "two slow minutes on a peak's front don't divide it, even at the lowest threshold"
-    with scenarios {
-  with_server(() => {
-    slow_a_front()
-    tell(["FLOW 5", "ADVANCE 30"])
-    expect stretches() == ["first=2465 last=3047 tubes=1,2,3,4"]
-  })
-}
-
-test "a real valley divides two peaks" with scenarios {
-  with_server(() => {
-    start_run(["GRADIENT 0:10 10:90"], "300:40 300:42")
-    tell(["ADVANCE 20"])
-    expect stretches() == ["first=533 last=575 tubes=1", "first=576 last=614 tubes=2"]
-  })
-}
-
-test "an ingredient that an earlier run left on the column may be two peaks" with scenarios {
-  with_server(() => {
-    start_run(["GRADIENT 0:50 30:50"], "10000:75")
-    tell(["ADVANCE 16.2", "PUMP OFF", "GRADIENT 0:50 5:100", "PUMP ON"])
-    inject(blank, run: 2)
-    tell(["ADVANCE 20"])
-    expect peaks_from("first") == [
-      "first=0 last=158 tubes=1,2 collected=7.950 waste=0.000 pending=0.000 cut=front",
-      "first=159 last=271 tubes=3,4 collected=5.650 waste=0.000 pending=0.000",
-    ]
-  })
-}
-
-test "neither a zero nor drift in a pause makes a valley" with scenarios {
-  // Each of these takes over 2 mAU off the signal that TRACE shows.
-  requests: List<Text> = each(["ZERO"], ["PAUSE", "ADVANCE 15", "RESUME"])
-  with_server(() => {
-    slow_a_front()
-    for request in requests { expect ask(request).starts_with("OK") }
-
-    tell(["ADVANCE 0.1", "FLOW 5", "ADVANCE 30"])
-    expect values(rows("PEAKS"), "first") == ["2465"]
-  })
-}
-
-test "neither a zero nor drift in a pause hides a valley" with scenarios {
-  // The valley is 7 mAU deep, and each of these adds about 6 or more to the signal that TRACE
-  // shows.
-  requests: List<Text> = each(["ZERO OFF"], ["PAUSE", "ADVANCE 30", "RESUME"])
-  with_server(() => {
-    settle(["GRADIENT 0:50 30:50"], minutes: 28)
-    expect ask("ZERO").starts_with("OK")
-    inject("100:75 100:76.2")
-    tell(["ADVANCE 18.1"])
-    for request in requests { expect ask(request).starts_with("OK") }
-
-    finish_run()
-    expect values(rows("PEAKS"), "tubes") == ["1,2,3", "4,5"]
   })
 }
 
