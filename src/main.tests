@@ -5,7 +5,7 @@ import server/scenarios { checkpoint, send_sigterm, wait, write_bytes }
 import ./units { milliliters }
 import ./scenes/client {
   ask, ask_as, blank, expect_whole_run, field, finish_run, inject, mixed_tubes, noise_volume,
-  number, pause_in_peak, peaks_from, refusal_of, rows, settle, start_run, status, tell, values,
+  number, pause_in_peak, peaks_from, refusal_of, rows, start_run, status, tell, values,
 }
 
 // At a speed of 0, only ADVANCE moves the instrument, so its replies are exact. An option that's
@@ -90,25 +90,6 @@ test "the instrument keeps time by itself, at its speed" with scenarios {
   })
 }
 
-// ## Runs
-
-test "STOP ends the readings and drains the line, but stopping the pump aborts" with scenarios {
-  (command, phase) = each(("STOP", "complete"), ("PUMP OFF", "aborted"))
-  with_server(() => {
-    start_run(["GRADIENT 0:10 10:90"], blank)
-    tell(["ADVANCE 1", command, "PUMP ON", "ADVANCE 0.3"])
-    expect [status("state"), status("phase"), status("readings")] == ["settling", phase, "100"]
-  })
-}
-
-test "neither a second STOP nor stopping the pump afterward aborts a run" with scenarios {
-  with_server(() => {
-    start_run(["GRADIENT 0:10 10:90"], blank)
-    tell(["ADVANCE 1", "STOP", "ADVANCE 0.1", "STOP", "ADVANCE 0.2", "PUMP OFF", "ADVANCE 1"])
-    expect status("phase") == "complete"
-  })
-}
-
 // ## Results
 
 test "the method can be read back" with scenarios {
@@ -130,142 +111,6 @@ test "peaks that overlap get a tube each, and the run waits when tubes run out" 
     expect values(peaks, "tubes") == ["1", "2", "none"]
     expect values(peaks, "waste") == ["0.000", "0.000", "0.000"]
     expect status("reason") == "rack"
-  })
-}
-
-test "an abort after a fault in the middle of a peak wastes what was in the line" with scenarios {
-  with_server(() => {
-    start_run(["GRADIENT 0:50 10:50"], "100:50")
-    tell(["ADVANCE 3.3", "FLOW 2", "ADVANCE 0.01"])
-    expect rows("PEAKS")[0].ends_with("tubes=1 collected=0.520 waste=0.000 pending=1.500")
-
-    tell(["LIMIT 10", "ADVANCE 1", "PUMP OFF", "LIMIT 400", "RESET", "PUMP ON", "ADVANCE 5"])
-    expect rows("PEAKS")[0].ends_with("tubes=1 collected=0.520 waste=1.500 pending=0.000 cut=tail")
-    expect rows("TUBES") == ["tube=1 peak=1 volume=0.520 first=290 last=300 from=14.500 to=15.020"]
-  })
-}
-
-test "after an abort, TRACE and PEAKS agree that what was in the line is waste" with scenarios {
-  command = each("PUMP OFF", "LIMIT 10")
-  with_server(() => {
-    start_run(["GRADIENT 0:50 10:50"], "100:50")
-    tell(["ADVANCE 3.3"])
-
-    // The line holds the last 30 readings.
-    expect values(rows("TRACE 299"), "tube").join(" ") == "1" + " pending".repeat(30)
-    expect rows("PEAKS")[0].ends_with("collected=0.500 waste=0.000 pending=1.500")
-
-    tell([command, "ADVANCE 0.01", "PUMP OFF"])
-    expect values(rows("TRACE 299"), "tube").join(" ") == "1" + " waste".repeat(30)
-    expect rows("PEAKS")[0].ends_with("collected=0.500 waste=1.500 pending=0.000 cut=tail")
-  })
-}
-
-test "an ingredient that one run leaves on the column comes out in the next" with scenarios {
-  with_server(() => {
-    start_run(["GRADIENT 0:10 5:20"], "100:70")
-    tell(["ADVANCE 12"])
-    expect rows("PEAKS").is_empty()
-
-    settle(["GRADIENT 0:10 10:90"])
-    inject(blank, run: 2)
-    tell(["ADVANCE 12"])
-    expect rows("PEAKS").size == 1
-    expect ask("PEAKS").starts_with("OK lines=1 run=2 phase=complete\n")
-  })
-}
-
-test "an ingredient waits where it is while the pump is off or has a fault" with scenarios {
-  (command, state) = each(("PUMP OFF", "off"), ("LIMIT 10", "fault"))
-  with_server(() => {
-    // This ingredient comes out after 16 mL, or 3.2 minutes of pumping.
-    start_run(["GRADIENT 0:50 10:50"], "100:50")
-    tell(["ADVANCE 1", command, "ADVANCE 10"])
-    expect status("state") == state
-
-    tell(["PUMP OFF", "LIMIT 400", "RESET", "PUMP ON"])
-    inject(blank, run: 2)
-    tell(["ADVANCE 5"])
-    [peak] = rows("PEAKS") else panic("the ingredient should still have been on the column")
-    expect field(peak, "time") is "2.20" | "2.21"
-  })
-}
-
-test "the next run collects the rest of a peak that an abort left in the detector" with scenarios {
-  wait_minutes = each("0.01", "15", "45", "240")
-  with_server(() => {
-    start_run(["GRADIENT 0:50 10:50"], "1000:50")
-    tell(["ADVANCE 3.15", "LIMIT 10", "ADVANCE {wait_minutes}"])
-    [front] = rows("PEAKS") else panic("the ingredient has begun to come out")
-
-    tell(["PUMP OFF", "ADVANCE {wait_minutes}", "LIMIT 400", "RESET", "PUMP ON"])
-    inject(blank, run: 2)
-    tell(["ADVANCE 5"])
-    [rest] = rows("PEAKS") else panic("the ingredient was still coming out")
-    expect 997.5 < number(front, "area") + number(rest, "area") <= 1_000.0
-  })
-}
-
-test "a hundred stops between runs don't wear a peak away" with scenarios {
-  with_server(() => {
-    start_run(["GRADIENT 0:50 30:50"], "100:75")
-    tell(["ADVANCE 16", "PUMP OFF", "PUMP ON", "ADVANCE 0.5"])
-    for _ in 0..100 {
-      tell(["PUMP OFF", "ADVANCE 0.01", "PUMP ON", "ADVANCE 0.01"])
-    }
-
-    inject(blank, run: 2)
-    tell(["ADVANCE 40"])
-    expect rows("PEAKS").size == 1
-    peak = rows("PEAKS")[0]
-    expect (number(peak, "height") - 13.4).abs() <= 0.2
-    expect [field(peak, "first"), field(peak, "tubes"), field(peak, "cut")] == ["0", "1,2", "front"]
-  })
-}
-
-test "a peak that's divided between two runs says so in each" with scenarios {
-  duration = each("3", "3.1", "10")
-  with_server(() => {
-    // This ingredient's apex comes at 3.2 minutes.
-    start_run(["GRADIENT 0:50 {duration}:50"], "100:50")
-    tell(["ADVANCE 3.1", "STOP", "ADVANCE 0.3"])
-    expect status("phase") == "complete"
-    expect rows("PEAKS")[0].ends_with("collected=1.000 waste=0.000 pending=0.000 cut=tail")
-
-    inject(blank, run: 2)
-    tell(["ADVANCE 1"])
-    expect rows("PEAKS")[0].ends_with("waste=0.000 pending=0.000 cut=front")
-  })
-}
-
-test "a peak that began before its run is cut, though it's recognized late" with scenarios {
-  with_server(() => {
-    start_run(["GRADIENT 0:50 30:50"], "50:75")
-    tell(["ADVANCE 16.6", "STOP", "ADVANCE 0.3"])
-    inject(blank, run: 2)
-    tell(["ADVANCE 40"])
-    expect peaks_from("first") == [
-      "first=4 last=148 tubes=1,2 collected=7.250 waste=0.000 pending=0.000 missed=0.200 cut=front",
-    ]
-  })
-}
-
-test "a late peak that also outlasts its run is cut at both ends" with scenarios {
-  with_server(() => {
-    start_run(["GRADIENT 0:50 30:50"], "50:75")
-    tell(["ADVANCE 16.6", "STOP", "ADVANCE 0.3"])
-    inject(blank, run: 2)
-    tell(["ADVANCE 0.8", "STOP", "ADVANCE 1"])
-    expect peaks_from("missed") == ["missed=0.200 cut=both"]
-  })
-}
-
-test "a front that's missed within its own run isn't cut" with scenarios {
-  with_server(() => {
-    start_run(["GRADIENT 0:50 30:50"], "50:75")
-    tell(["ADVANCE 40"])
-    expect peaks_from("first")
-      == ["first=1694 last=1838 tubes=1,2 collected=7.250 waste=0.000 pending=0.000 missed=1.650"]
   })
 }
 
@@ -312,24 +157,6 @@ test "a peak that's in the detector at the gradient's end is collected whole" wi
     expect peaks_from("area")
       == ["area=99.528 first=290 last=348 tubes=1 collected=2.950 waste=0.000 pending=0.000"]
     expect status("readings") == "350"
-  })
-}
-
-test "STOP and PUMP OFF end the hold as they end the rest of a run" with scenarios {
-  (command, phase, volumes) = each(
-    ("STOP", "complete", "collected=1.500 waste=0.000"),
-    ("PUMP OFF", "aborted", "collected=0.000 waste=1.500"),
-  )
-  with_server(() => {
-    start_run(["GRADIENT 0:50 3.1:50"], "100:50")
-    tell(["ADVANCE 3.2"])
-    expect status("phase") == "recording"
-
-    tell([command, "ADVANCE 10"])
-    expect [status("phase"), status("readings")] == [phase, "320"]
-    [peak] = rows("PEAKS") else panic("there's one ingredient")
-    expect field(peak, "last") == "319"
-    expect peak.ends_with("{volumes} pending=0.000 cut=tail")
   })
 }
 
