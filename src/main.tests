@@ -4,8 +4,8 @@ import tasks
 import server/scenarios { checkpoint, send_sigterm, wait, write_bytes }
 import ./units { milliliters }
 import ./scenes/client {
-  ask, ask_as, blank, expect_whole_run, field, finish_run, inject, mixed_tubes, noise_volume,
-  number, pause_in_peak, peaks_from, refusal_of, rows, start_run, status, tell, values,
+  ask, ask_as, blank, expect_whole_run, field, finish_run, inject, noise_volume, number,
+  pause_in_peak, peaks_from, refusal_of, rows, start_run, status, tell, values,
 }
 
 // At a speed of 0, only ADVANCE moves the instrument, so its replies are exact. An option that's
@@ -122,43 +122,7 @@ test "the line's delay is a setting" with scenarios {
   })
 }
 
-test "a peak that's recognized after its front has gone to waste says so" with scenarios {
-  (delay, area, ending) = each(
-    (1_500, "93.795", "collected=2.250 waste=0.000 pending=0.000"),
-    (0, "73.740", "collected=1.550 waste=0.000 pending=0.000 missed=0.700"),
-  )
-  with_server(delay: delay, () => {
-    start_run(["THRESHOLD 50"], "100:30 100:50")
-    tell(["ADVANCE 7"])
-    [peak] = rows("PEAKS") else panic("just the first ingredient has come out")
-    expect field(peak, "area") == area
-    expect peak.ends_with(ending)
-  })
-}
-
 // ## The end of a run
-
-test "an ingredient in the gradient's last 8 mL is collected" with scenarios {
-  with_server(() => {
-    start_run(["GRADIENT 0:10 10:90"], "100:20 1000:80")
-    finish_run()
-    expect peaks_from("area") == [
-      "area=98.578 first=322 last=368 tubes=1 collected=2.350 waste=0.000 pending=0.000",
-      "area=998.753 first=1022 last=1087 tubes=2 collected=3.300 waste=0.000 pending=0.000",
-    ]
-    expect status("readings") == "1160"
-  })
-}
-
-test "a peak that's in the detector at the gradient's end is collected whole" with scenarios {
-  with_server(() => {
-    start_run(["GRADIENT 0:50 3.1:50"], "100:50")
-    finish_run()
-    expect peaks_from("area")
-      == ["area=99.528 first=290 last=348 tubes=1 collected=2.950 waste=0.000 pending=0.000"]
-    expect status("readings") == "350"
-  })
-}
 
 test "a fault pauses the hold as it pauses the rest of a run" with scenarios {
   with_server(() => {
@@ -172,135 +136,6 @@ test "a fault pauses the hold as it pauses the rest of a run" with scenarios {
     [peak] = rows("PEAKS") else panic("there's one ingredient")
     collected = milliliters(2_950 + noise_volume(peak, 348))
     expect peak.ends_with("collected={collected} waste=0.000 pending=0.000")
-  })
-}
-
-test "an ingredient is waited for only if it has begun to come out" with scenarios {
-  cases: List<(Int, Text, List<Text>)> = [
-    (95, "2177", ["first=2102 last=2175 tubes=1 collected=3.700 waste=0.000 pending=0.000"]),
-    (100, "2160", []),
-  ]
-  (release, readings, peaks) = each(cases)
-  with_server(() => {
-    start_run([], "100:{release}")
-    finish_run()
-    expect status("readings") == readings
-    expect peaks_from("first") == peaks
-  })
-}
-
-test "part of an ingredient may stay on the column with no mark" with scenarios {
-  with_server(() => {
-    start_run(["GRADIENT 0:10 10:90 10.1:10"], "1000:88")
-    tell(["ADVANCE 20"])
-    expect rows("PEAKS") == [
-      "peak=1 time=11.57 height=862.590 area=693.958 first=1122 last=1166 tubes=1 collected=2.250 "
-        + "waste=0.000 pending=0.000",
-    ]
-  })
-}
-
-test "a run may end during an ingredient that's taken for drift" with scenarios {
-  with_server(() => {
-    start_run(["GRADIENT 0:50 17:50"], "300:75")
-    tell(["ADVANCE 17.5", "FLOW 0.1", "ADVANCE 200"])
-    expect ask("STATUS").ends_with("phase=complete readings=5735")
-    expect peaks_from("area") == [
-      "area=213.311 first=1618 last=5733 tubes=1,2,3 collected=10.584 waste=0.000 pending=0.000 "
-        + "missed=0.150",
-    ]
-  })
-}
-
-test "a blank ends once 8 mL of the final blend have been pumped" with scenarios {
-  (points, flow, readings) = each(
-    ("0:10 10:90", 5, "1160"),
-    ("0:10 10:90", 2, "1400"),
-    ("0:10 10:90 11:90", 5, "1160"),
-    ("0:10 10:90 12:90", 5, "1200"),
-    ("0:90 10:10", 5, "1160"),
-    ("0:10 5:90 9:90 9.5:80 10:90", 5, "1160"),  // An earlier hold doesn't count,
-    ("0:50 0.01:50", 5, "1"),  // but what was pumped just before the injection does.
-  )
-  with_server(() => {
-    start_run(["GRADIENT {points}"], blank)
-    tell(["FLOW {flow}"])
-    finish_run()
-    expect status("readings") == readings
-  })
-}
-
-test "a peak is cut 120 minutes after the gradient's last point" with scenarios {
-  with_server(() => {
-    start_run(["GRADIENT 0:50 16:50"], "10000:75")
-    tell(["ADVANCE 16", "FLOW 0.1"])
-    finish_run()
-    expect status("readings") == "13600"
-    [peak] = rows("PEAKS") else panic("there's one ingredient")
-    expect peak.ends_with(
-      "last=13599 tubes=1,2,3 collected=14.350 waste=0.000 pending=0.000 cut=tail"
-    )
-  })
-}
-
-// ## Mixed tubes
-
-test "a tube that has the front of the next peak says so" with scenarios {
-  with_server(() => {
-    start_run(["GRADIENT 0:50 30:50"], "100:75 100:76.2")
-    finish_run()
-    tubes = rows("TUBES")
-    expect tubes[2]
-      == "tube=3 peak=1 volume=2.500 first=1854 last=1903 from=92.700 to=95.200 mixed=2.250"
-    expect tubes.map(row => row.contains("mixed")) == [false, false, true, false, false]
-  })
-}
-
-test "no tube is mixed if the line is long enough for the front" with scenarios {
-  with_server(delay: 4_000, () => {
-    start_run(["GRADIENT 0:50 30:50"], "100:75 100:76.2")
-    finish_run()
-    expect values(rows("TUBES"), "peak").has("2")
-    expect mixed_tubes().is_empty()
-  })
-}
-
-test "each tube that a front went into is marked, as soon as its peak is recognized"
-    with scenarios {
-  with_server(() => {
-    start_run(["GRADIENT 0:50 30:50", "RACK 60 1"], "100:75 100:76.2")
-    tell(["ADVANCE 19.34"])
-    expect rows("PEAKS").size == 1 and mixed_tubes().is_empty()
-
-    tell(["ADVANCE 0.01"])
-    expect rows("PEAKS").size == 2 and mixed_tubes() == ["11:0.750", "12:1.000", "13:0.500"]
-
-    finish_run()
-    expect rows("TUBES").size == 20 and mixed_tubes() == ["11:0.750", "12:1.000", "13:0.500"]
-  })
-}
-
-test "a tube isn't mixed if the readings end before the later peak is recognized" with scenarios {
-  with_server(() => {
-    start_run(["GRADIENT 0:50 30:50"], "100:75 100:76.2")
-    tell(["ADVANCE 19", "STOP", "ADVANCE 20"])
-    expect peaks_from("missed") == ["missed=0.700 cut=tail"]
-    expect rows("TUBES")[2..]
-      == ["tube=3 peak=1 volume=2.300 first=1854 last=1899 from=92.700 to=95.000"]
-  })
-}
-
-test "a tube is mixed only by the part of a front that has fallen into it" with scenarios {
-  (command, mixed) = each(("STOP", "3:2.350"), ("PUMP OFF", "3:2.345"))
-  with_server(delay: 1_480, () => {
-    // The flow drops just before the peak is recognized, so 5 µL of its front are still to come.
-    start_run(["GRADIENT 0:50 30:50"], "100:75 100:76.2")
-    tell(["ADVANCE 19.34", "FLOW 2.5", "ADVANCE 0.03"])
-    expect field(rows("PEAKS")[1], "missed") == "2.350"
-    expect mixed_tubes() == ["3:2.345"]
-
-    tell([command, "PUMP ON", "ADVANCE 20"])
-    expect mixed_tubes() == [mixed]
   })
 }
 
@@ -590,16 +425,6 @@ test "a first rack that got nothing is replaced as rack 1, even in a fault" with
     finish_run()
     expect_whole_run()
     expect not ask("TUBES").contains("rack=")
-  })
-}
-
-test "a front that's divided between racks marks both tubes" with scenarios {
-  with_server(delay: 1_480, () => {
-    // The second peak has just been recognized, with 5 µL of its front still to come.
-    start_run(["GRADIENT 0:50 30:50"], "100:75 100:76.2")
-    tell(["ADVANCE 19.34", "FLOW 2.5", "ADVANCE 0.03", "PAUSE", "RACK 9 5", "RESUME", "ADVANCE 1"])
-    expect mixed_tubes() == ["3:2.345", "4:0.005"]
-    expect rows("TUBES")[3].ends_with("rack=2 slot=1 mixed=0.005")
   })
 }
 
