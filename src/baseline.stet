@@ -11,8 +11,8 @@ const min_solvent_drift = 300
 
 pub type Baseline {
   pub readonly level: Int,
-  pub readonly shifted: Int = 0,  // how far the lamp has drifted in all the stops so far
-  pub readonly blend: Blend,      // of the liquid that was last pumped into the detector
+  pub readonly drift_in_stops: Int = 0,  // how far the lamp has drifted in all the stops so far
+  pub readonly blend: Blend,             // of the liquid that was last pumped into the detector
 }
 
 // The detector has to be clear of ingredients.
@@ -27,9 +27,9 @@ pub fn Baseline.follow(edit self, signal: Int, blend: Blend) {
 // Follows the lamp while the pump is stopped. To allow for drift by the tick, as `follow` does,
 // would swallow a whole peak in a long stop. To go by the signal would take in its noise at each
 // stop, and that adds up.
-pub fn Baseline.shift(edit self, lamp_change: Int) {
+pub fn Baseline.follow_lamp(edit self, lamp_change: Int) {
   @level += lamp_change
-  @shifted += lamp_change
+  @drift_in_stops += lamp_change
 }
 
 fn max_drift(blend_change: Int) -> Int {

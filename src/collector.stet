@@ -20,8 +20,8 @@ pub data Rack { tubes: TubeCount = 60, capacity: Capacity = 5_000 }
 pub data Reading {
   from: Int,  // The detector read the positions from..to.
   to: Int,
-  signal: Int,  // These two have had the zero of their time taken off.
-  baseline: Int,
+  signal: Int,    // µAU, less the zero that was in force when it was taken
+  baseline: Int,  // µAU, less the same zero
   peak: Size?,
 }
 

@@ -1,5 +1,5 @@
-import ./run { Measurement }
+import ./measurement { Measurement }
 
 pub fn on_level_baseline(milli_au: Int) -> Measurement {
-  Measurement { signal: 1_000 * milli_au, baseline: 0, bare_signal: 1_000 * milli_au }
+  Measurement { signal: 1_000 * milli_au, baseline: 0, continuous_signal: 1_000 * milli_au }
 }

@@ -5,10 +5,11 @@ import ./collector { Delay, Rack }
 import ./column { Column, Depth }
 import ./detector { Detector }
 import ./gradient { Gradient }
+import ./measurement { Measurement }
 import ./peaks
 import ./pump { Pump }
 import ./refusal { Refusal }
-import ./run { Measurement, Run }
+import ./run { Run }
 import ./units { Blend, Flow, PressureLimit, Threshold }
 
 pub type State = off | fault | settling | ready | running | paused
@@ -20,7 +21,7 @@ pub type Instrument {
   pub readonly bands: Bands,
   pub readonly detector: Detector,
   pub readonly baseline: Baseline,
-  pub readonly zero: Int = 0,  // µAU. The two above don't have it taken off.
+  pub readonly zero: Int = 0,  // µAU, which `detector` and `baseline` don't have taken off
   pub readonly delay: Delay,
   pub readonly gradient: Gradient,
   pub readonly threshold: Threshold = 5_000,
@@ -287,7 +288,7 @@ fn Instrument.tick(edit self) {
   @pump.stop()
   @clock += 1
   @detector.measure(@clock, @column.outlet(), @bands.outflow)
-  @baseline.shift(detector.lamp_change(@clock - 1))
+  @baseline.follow_lamp(detector.lamp_change(@clock - 1))
   if edit @run is some(latest) and latest.is_active() {
     latest.pause(if is_pumping { :rack } else { :fault })  // unless it's paused already
   }
@@ -312,14 +313,7 @@ fn Instrument.step(edit self) -> Bool {
   @detector.measure(@clock + 1, @column.outlet(), @bands.outflow)
   @baseline.follow(@detector.signal, @column.outlet())
   is_flushed = @column.is_flushed_with(@gradient.final_blend())
-
-  // The zero comes off both, so that the reading's height, and so the peaks, don't depend on it.
-  measured = Measurement {
-    signal: @detector.signal - @zero,
-    baseline: @baseline.level - @zero,
-    bare_signal: @detector.signal - @baseline.shifted,
-  }
-
+  measured = Measurement(@detector.signal, @baseline, @zero)
   if edit @run is some(latest) and not latest.pass(@pump.flow, measured, is_flushed) {
     prove is_short  // So the panic can't happen.
     (@column, @bands, @detector, @baseline) = saved else panic("only a short rack runs out")

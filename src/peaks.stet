@@ -8,9 +8,9 @@ pub type Cut = front | tail | both
 
 pub data Peak {
   number: Size,
-  first: Size,  // These three are readings.
-  apex: Size,
-  last: Size,
+  first: Size,  // its first reading
+  apex: Size,   // its highest reading
+  last: Size,   // its last reading
   height: Int,  // µAU
   area: Int,    // µAU × µL
   tubes: List<Size>,

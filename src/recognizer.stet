@@ -1,5 +1,5 @@
-// Finds peaks in a run's readings as they arrive. It sees only the signal and its height above the
-// baseline, and knows nothing of the sample.
+// Finds peaks in a run's readings as they arrive. It sees only each one's continuous signal and
+// height, which measurement.stet explains, and knows nothing of the sample.
 import ./units { Threshold }
 
 // The readings from `since` to the latest are part of this peak. A peak is only recognized some
@@ -16,7 +16,7 @@ pub type Recognizer {
   pub readonly threshold: Threshold,
   shape: Shape = :flat,
   peaks: Size = 0,
-  top_signal: Int = 0,  // the highest since the latest peak was recognized
+  top_continuous_signal: Int = 0,  // the highest since the latest peak was recognized
 }
   claim if @shape is :falling(bottom, _) { bottom >= 0 }
   claim every method { @threshold == old @threshold }
@@ -28,8 +28,13 @@ pub fn Recognizer.is_flat(self) -> Bool { @shape is :flat }
 
 pub fn Recognizer.new(threshold: Threshold) -> Recognizer { Recognizer { threshold } }
 
-// Takes the next reading's signal and height. Peaks are numbered from 1.
-pub fn Recognizer.observe(edit self, reading: Size, signal: Int, height: Int) -> Sighting? {
+// Takes the next reading. Peaks are numbered from 1.
+pub fn Recognizer.observe(
+  edit self,
+  reading: Size,
+  continuous_signal: Int,
+  height: Int,
+) -> Sighting? {
   // No peak begins under the threshold, and a reading that reaches it is always in a peak.
   claim if height < @threshold {
     @peaks == old @peaks and (result is none or old @is_in_peak())
@@ -49,12 +54,12 @@ pub fn Recognizer.observe(edit self, reading: Size, signal: Int, height: Int) ->
   }
 
   // The height also falls when the baseline climbs into a slow peak, and that's no valley.
-  @top_signal = max(@top_signal, signal)
-  has_signal_fallen = signal <= @top_signal - @threshold
+  @top_continuous_signal = max(@top_continuous_signal, continuous_signal)
+  has_signal_fallen = continuous_signal <= @top_continuous_signal - @threshold
 
   match @shape {
-    :flat => return @climb_from(reading, signal, height)
-    :foot(since) => return @climb_from(since, signal, height)
+    :flat => return @climb_from(reading, continuous_signal, height)
+    :foot(since) => return @climb_from(since, continuous_signal, height)
     :rising(top) => if height <= top - @threshold and has_signal_fallen {
       @shape = :falling(height, reading)
     } else {
@@ -62,7 +67,7 @@ pub fn Recognizer.observe(edit self, reading: Size, signal: Int, height: Int) ->
     }
     :falling(bottom, at) => {
       // Two peaks that overlap are divided at the lowest point where the signal is down too.
-      if height >= bottom + @threshold { return @begin_peak(at, signal, height) }
+      if height >= bottom + @threshold { return @begin_peak(at, continuous_signal, height) }
       if height < bottom {
         @shape = :falling(height, if has_signal_fallen { reading } else { at })
       }
@@ -72,15 +77,15 @@ pub fn Recognizer.observe(edit self, reading: Size, signal: Int, height: Int) ->
   Sighting { peak: @peaks, since: reading }
 }
 
-fn Recognizer.climb_from(edit self, foot: Size, signal: Int, height: Int) -> Sighting? {
-  if height >= @threshold { return @begin_peak(foot, signal, height) }
+fn Recognizer.climb_from(edit self, foot: Size, continuous_signal: Int, height: Int) -> Sighting? {
+  if height >= @threshold { return @begin_peak(foot, continuous_signal, height) }
   @shape = :foot(foot)
   none
 }
 
-fn Recognizer.begin_peak(edit self, since: Size, signal: Int, height: Int) -> Sighting {
+fn Recognizer.begin_peak(edit self, since: Size, continuous_signal: Int, height: Int) -> Sighting {
   @peaks += 1
   @shape = :rising(height)
-  @top_signal = signal
+  @top_continuous_signal = continuous_signal
   Sighting { peak: @peaks, since }
 }

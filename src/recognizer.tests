@@ -90,7 +90,7 @@ test "while the pump is stopped, the baseline moves with the lamp" {
   height = each(50_000, 101, 100, 0)
   var stopped = Baseline(0, 0)
   stopped.follow(4 + height, 0)
-  for change in [-3_000, 10_000] { stopped.shift(change) }
+  for change in [-3_000, 10_000] { stopped.follow_lamp(change) }
 
   expect stopped.level == 7_004
 }

@@ -1,5 +1,6 @@
 // One sample's run, from its injection until its last reading has passed the valve.
 import ./collector { Collector, Delay, Rack }
+import ./measurement { Measurement }
 import ./recognizer { Recognizer }
 import ./units { Flow, Threshold, Ticks }
 
@@ -20,13 +21,6 @@ pub type Destination = tube(Size) | waste | pending
 
 // What has become of some readings' liquid, in microliters.
 pub data Volumes { collected: Int = 0, wasted: Int = 0, pending: Int = 0 }
-
-// What the detector read from a tick's liquid, in µAU.
-pub data Measurement {
-  signal: Int,  // These two have had the zero taken off.
-  baseline: Int,
-  bare_signal: Int,  // Neither a zero nor a pause puts a step in this one.
-}
 
 pub type Run {
   pub readonly number: Size,
@@ -83,10 +77,9 @@ pub fn Run.pass(edit self, flow: Flow, measured: Measurement, is_flushed: Bool) 
 
   match @phase {
     :recording => {
-      Measurement { signal, baseline, bare_signal } = measured
       var observer = @recognizer
-      sighting = observer.observe(@collector.readings.size, bare_signal, signal - baseline)
-      if not @collector.record(flow, signal, baseline, sighting) { return false }
+      sighting = observer.observe(@time(), measured.continuous_signal, measured.height())
+      if not @collector.record(flow, measured.signal, measured.baseline, sighting) { return false }
       @recognizer = observer
       held = @collector.readings.size - @duration
       is_clear = is_flushed and @recognizer.is_flat()
