@@ -42,7 +42,7 @@ pub type Instrument {
       @baseline.level - @drift() == old @baseline.level - old @drift()
     }
   }
-  claim every method except [step, tick, advance] {
+  claim every method except [advance, tick, try_to_pump, stand] {
     @baseline == old @baseline and @detector.signal == old @detector.signal
   }
   // No reading of a blank is ever in a peak.
@@ -94,8 +94,8 @@ pub type Instrument {
     if not old @can_pump() { @column == old @column and identical(@bands, old @bands) }
   }
   // Only a tick moves them, and only an injection starts a run or adds to the column.
-  claim every method except [step, tick, advance] { @column == old @column }
-  claim every method except [step, tick, advance, inject] { identical(@bands, old @bands) }
+  claim every method except [advance, tick, try_to_pump] { @column == old @column }
+  claim every method except [advance, tick, try_to_pump, inject] { identical(@bands, old @bands) }
   claim every method except [inject] {
     @run_number() == old @run_number() and @bands.count() <= old @bands.count()
   }
@@ -204,6 +204,7 @@ pub fn Instrument.advance(edit self, ticks: Size) {
   }
 }
 
+// Moves on by 0.01 min, in which the pump either delivers its whole flow or stands.
 fn Instrument.tick(edit self) {
   // Solvent moves only within the pressure limit, and too much pressure is a fault.
   spec is_safe = 3 * old @pump.flow * old @column.viscosity() <= 100 * old @pump.limit
@@ -282,28 +283,21 @@ fn Instrument.tick(edit self) {
   }
 
   proof column.viscosity_is_close(@column, @pump.flow)
-  is_pumping = @pump.stroke(@column.viscosity())
-  if is_pumping and @step() { return }
-
-  @pump.stop()
-  @clock += 1
-  @detector.measure(@clock, @column.outlet(), @bands.outflow)
-  @baseline.follow_lamp(detector.lamp_change(@clock - 1))
-  if edit @run is some(latest) and latest.is_active() {
-    latest.pause(if is_pumping { :rack } else { :fault })  // unless it's paused already
-  }
+  has_pumped = @try_to_pump()
+  if not has_pumped { @stand() }
 }
 
-// Pumps for a tick. Returns false, and changes nothing, if the run has no tube for it.
-fn Instrument.step(edit self) -> Bool {
-  proved require @can_pump()
-  claim if result {
-    @baseline.level - old @baseline.level
-      <= 4 + (500 * max(@column.outlet() - (old @column).outlet(), 0)).ceil_div(10_000)
+// A tick in which liquid moves. Returns false if the pump is off, or has to stop for too much
+// pressure or for want of a tube. Then no time has passed and nothing has moved, and any run is
+// paused.
+fn Instrument.try_to_pump(edit self) -> Bool {
+  if not @pump.stroke(@column.viscosity()) {
+    if edit @run is some(latest) { latest.pause(:fault) }  // unless it has ended, or is paused
+    return false
   }
 
-  // The tick's own reading can call for a tube, so the step has to be tried and then taken back.
-  // Copying the column takes longer than a step, so that's done only when the tubes are short.
+  // The tick's own reading can call for a tube, so the tick has to be tried and then taken back.
+  // Copying the column takes longer than a tick, so that's done only when the tubes are short.
   is_short = @run is some(latest) and latest.is_active() and latest.collector.is_short(@pump.flow)
   saved = if is_short { some((@column, @bands, @detector, @baseline)) } else { none }
 
@@ -317,11 +311,22 @@ fn Instrument.step(edit self) -> Bool {
   if edit @run is some(latest) and not latest.pass(@pump.flow, measured, is_flushed) {
     prove is_short  // So the panic can't happen.
     (@column, @bands, @detector, @baseline) = saved else panic("only a short rack runs out")
+    @pump.stop()
+    latest.pause(:rack)
     return false
   }
 
   @clock += 1
   true
+}
+
+// A tick in which no liquid moves. The lamp still drifts, and the baseline follows it.
+fn Instrument.stand(edit self) {
+  proved require @pump.state is not :on
+
+  @baseline.follow_lamp(detector.lamp_change(@clock))
+  @clock += 1
+  @detector.measure(@clock, @column.outlet(), @bands.outflow)
 }
 
 // ## Runs

@@ -426,7 +426,7 @@ fn Instrument.expect_to_stand(edit self, ticks: Size) {
   expect @latest().collector.tubes == before.latest().collector.tubes
 }
 
-test "a step that has no tube leaves the instrument as a pause would" {
+test "a tick that has no tube leaves the instrument as a pause would" {
   delay: Delay = each(0, 30, 1_500)
   var full = settled_for(ramp(500_000, 900_000, 300), delay)
   full.set_rack(Rack { tubes: 2, capacity: 200 })

@@ -112,7 +112,7 @@ test "a rack of 0 tubes that's set in a pause stays set" with scenarios {
   })
 }
 
-test "with no line, the step that has no tube isn't pumped or read" with scenarios {
+test "with no line, the tick that has no tube isn't pumped or read" with scenarios {
   with_server(delay: 0, () => {
     run_out_of_tubes()
     expect ask("STATUS").ends_with("phase=paused readings=1018 reason=rack")
@@ -204,9 +204,9 @@ test "README.md's change of rack lists what it shows" with scenarios {
   })
 }
 
-test "a step that needs two tubes waits for a rack that has two" with scenarios {
+test "a tick that needs two tubes waits for a rack that has two" with scenarios {
   with_server(delay: 1_480, () => {
-    // At this flow, each step ends one reading and begins the next, and a tube holds just one.
+    // At this flow, each tick ends one reading and begins the next, and a tube holds just one.
     start_run(["RACK 1 0.1", "FLOW 8"], "1000:50")
     tell(["ADVANCE 25"])
     paused = status("readings")
