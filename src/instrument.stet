@@ -12,6 +12,8 @@ import ./refusal { Refusal }
 import ./run { Run }
 import ./units { Blend, Flow, PressureLimit, Threshold }
 
+part claims/instrument
+
 pub type State = off | fault | settling | ready | running | paused
 
 pub type Instrument {
@@ -38,9 +40,7 @@ pub type Instrument {
   // Neither a stop nor an injection hides an ingredient that's in the detector. Whenever the pump
   // stands, the baseline moves by exactly the drift, so no number of stops can make or hide a peak.
   claim every method {
-    if not old @can_pump() {
-      @baseline.level - @drift() == old @baseline.level - old @drift()
-    }
+    if not old @can_pump() { follows_drift(old self, self) }
   }
   claim every method except [advance, tick, try_to_pump, stand] {
     @baseline == old @baseline and @detector.signal == old @detector.signal
@@ -114,25 +114,6 @@ pub type Instrument {
     }
   }
 
-spec fn keeps_readings(before: Run?, after: Run?) -> Bool {
-  earlier = before else return true
-  later = after else return false
-  earlier.time() <= later.time() and every i, reading in earlier.collector.readings {
-    later.collector.readings[i].signal == reading.signal
-      and later.collector.readings[i].baseline == reading.baseline
-  }
-}
-
-spec fn Instrument.drift(self) -> Int { detector.drift(@clock, @column.outlet()) }
-
-spec fn Instrument.last_point(self) -> gradient.Point {
-  @gradient.points[@gradient.points.size - 1]
-}
-
-spec fn Instrument.can_pump(self) -> Bool {
-  @pump.state is :on and 3 * @pump.flow * @column.viscosity() <= 100 * @pump.limit
-}
-
 pub fn Instrument.new(seed: Int, delay: Delay) -> Instrument {
   claim result.zero == 0
 
@@ -197,7 +178,7 @@ pub fn Instrument.advance(edit self, ticks: Size) {
       not @can_pump()
         and @column == old @column
         and identical(@bands, old @bands)
-        and @baseline.level - @drift() == old @baseline.level - old @drift()
+        and follows_drift(old self, self)
     }
 
     @tick()
@@ -206,79 +187,25 @@ pub fn Instrument.advance(edit self, ticks: Size) {
 
 // Moves on by 0.01 min, in which the pump either delivers its whole flow or stands.
 fn Instrument.tick(edit self) {
-  // Solvent moves only within the pressure limit, and too much pressure is a fault.
-  spec is_safe = 3 * old @pump.flow * old @column.viscosity() <= 100 * old @pump.limit
-  claim if not is_safe { @column == old @column }
-  claim if old @pump.state is :on { (@pump.state is :fault(_)) == not is_safe }
+  claim keeps_to_limit(old self, self), goes_by_true_pressure(old self, self)
+  claim counts_what_is_pumped(old self, self)
+  claim pauses_only_for_cause(old self, self)
 
-  // The pump never pushes against 1 bar over the limit, and never faults at more than 1 bar under
-  // it. The pressure that it shows is within 1 bar of what all the liquid in the column took.
-  spec pressure = (old @column).true_pressure(old @pump.flow)
-  claim if pressure >= @pump.limit + 10 { @column == old @column }
-  claim if old @pump.state is :on {
-    match @pump.state {
-      :on => (@pump.pressure - pressure).abs() < 10
-      :fault(shown) => (shown - pressure).abs() < 10 and pressure >= @pump.limit - 10
-      :off => @run?.pause_reason == :rack
-    }
-  }
-
-  // A run that's going pauses only for a fault, or else for a rack that has tubes but few left.
-  claim if old @run is some(before) and before.is_active() and not before.is_paused() {
-    if is_safe {
-      not @is_paused()
-        or (@run?.pause_reason == :rack
-          and @rack.tubes > 0
-          and before.collector.is_short(old @pump.flow))
-    } else {
-      @run?.pause_reason == :fault
-    }
-  }
-
-  // The column and the collector count just the solvent that's pumped.
-  claim @column.steady <= old @column.steady + old @pump.flow
-  claim if old @run is some(before) and @run is some(after) {
-    after.collector.pumped
-      == before.collector.pumped
-        + if before.is_active() and not @is_paused() { old @pump.flow } else { 0 }
-  }
-
-  // A run's reading is what the detector showed for this tick's liquid, with the zero of the time.
-  claim if old @run is some(before) and before.phase is :recording and not @is_paused() {
-    @run is some(after)
-      and after.time() == before.time() + 1
-      and after.collector.readings[before.time()].signal == @detector.signal - @zero
-      and after.collector.readings[before.time()].baseline == @baseline.level - @zero
-  }
-
-  // From the gradient's last point on, it's the last reading as soon as 8 mL of the final blend
-  // have been pumped and the signal is back at the baseline, or after 120 min. Otherwise the run
-  // goes on.
-  claim if old @run is some(before) and before.phase is :recording and not @is_paused() {
-    held = before.time() + 1 - @last_point().time
-    is_flushed = @column.blend_at(0) == @last_point().blend and @column.steady >= 8_000
-    is_clear = 5 * (@detector.signal - @baseline.level) < @threshold
-    (@run?.phase != :recording) == (held == 12_000 or (held >= 0 and is_flushed and is_clear))
-  }
-
-  // With the pump running, the baseline takes in no more than 0.4 mAU a minute, and 0.5 mAU for
-  // each 1% more of the strong solvent.
-  claim if old @can_pump() and not @is_paused() {
-    @baseline.level - old @baseline.level
-      <= 4 + (500 * max(@column.outlet() - (old @column).outlet(), 0)).ceil_div(10_000)
-  }
-
-  // New liquid never reads under the baseline. In a tick that pumps none, even one that's taken
-  // back for want of a tube, the baseline moves by exactly the drift.
+  // New liquid never reads under the baseline. A tick that's taken back pumps none.
   claim if @pump.state is :on {
     @baseline.level <= @detector.signal
   } else {
-    @baseline.level - @drift() == old @baseline.level - old @drift()
+    follows_drift(old self, self)
   }
 
-  // With any sample, drift and noise add at most 0.1 mAU to a reading's height above the baseline.
-  claim if old @run is some(before) and before.phase is :recording and not @is_paused() {
-    @run?.collector.readings.last() is some(reading)
+  claim if old @can_pump() and not @is_paused() { takes_in_only_drift(old self, self) }
+
+  // A run that's recording gets a reading. With any sample, drift and noise add at most 0.1 mAU to
+  // its height above the baseline.
+  claim if old @run?.phase == :recording and not @is_paused() {
+    reads_the_detector(old self, self)
+      and ends_readings_on_time(old self, self)
+      and @run?.collector.readings.last() is some(reading)
       and reading.signal - reading.baseline <= detector.sample_absorbance(@bands.outflow) + 100
   }
 
@@ -291,6 +218,11 @@ fn Instrument.tick(edit self) {
 // pressure or for want of a tube. Then no time has passed and nothing has moved, and any run is
 // paused.
 fn Instrument.try_to_pump(edit self) -> Bool {
+  claim result == (@pump.state is :on)
+  claim if not result {
+    @clock == old @clock and @column == old @column and @baseline == old @baseline
+  }
+
   if not @pump.stroke(@column.viscosity()) {
     if edit @run is some(latest) { latest.pause(:fault) }  // unless it has ended, or is paused
     return false
