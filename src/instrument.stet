@@ -32,33 +32,61 @@ pub type Instrument {
   // Whether that run began with no sample, on a clean column.
   pub readonly is_blank: ProofOnly<Bool> = proof_only(false),
 }
+  // These claims are grouped by the rules in NOTES.md. `tick` and the other methods have more.
+  // ## Injection
+  // Only an injection starts a run or adds to the column, and a run that has ended never changes.
+  claim every method except [inject] {
+    @run_number() == old @run_number() and @bands.count() <= old @bands.count()
+  }
+  claim every method except [inject] {
+    if not old @is_running() { identical(@run, old @run) }
+  }
+  // A run in progress has the method that was set, and the instrument's own line.
+  claim if @run is some(latest) and latest.is_active() {
+    latest.duration == @last_point().time
+      and latest.recognizer.threshold == @threshold
+      and latest.collector.rack == @rack
+      and latest.collector.delay == @delay
+  }
+  // The threshold, the rack and the line stay as they were set.
+  claim every method except [set_threshold] { @threshold == old @threshold }
+  claim every method except [set_rack] { @rack == old @rack }
+  claim every method { @delay == old @delay }
+
+  // ## Pressure
+  // Neither solvent nor ingredients move unless the pump is on, and within its pressure limit.
+  claim every method except [inject] {
+    if not old @can_pump() { @column == old @column and identical(@bands, old @bands) }
+  }
+  // Only a tick moves solvent or ingredients.
+  claim every method except [advance, tick, try_to_pump] { @column == old @column }
+  claim every method except [advance, tick, try_to_pump, inject] { identical(@bands, old @bands) }
+  // Until a fault is reset, it stays latched and no solvent moves.
+  claim every method except [reset] {
+    if old @pump.state is :fault(_) { @pump.state == old @pump.state and @column == old @column }
+  }
+  // The limit stays as it was set.
+  claim every method except [set_limit] { @pump.limit == old @pump.limit }
+
+  // ## Collection
+  // Only turning the pump off aborts a run.
+  claim every method except [stop_pump] {
+    if old @is_running() { @run?.phase != :aborted }
+  }
+
+  // ## Drift
   // The signal is drift, ingredients and noise. Only noise takes the baseline under the drift, or a
   // height over what the ingredients give.
   claim (@detector.signal - @drift() - detector.sample_absorbance(@bands.outflow)).abs() <= 50
   claim @baseline.level >= @drift() - 50 and @baseline.blend == @column.outlet()
   claim @detector.signal - @baseline.level <= detector.sample_absorbance(@bands.outflow) + 100
-  // Neither a stop nor an injection hides an ingredient that's in the detector. Whenever the pump
-  // stands, the baseline moves by exactly the drift, so no number of stops can make or hide a peak.
-  claim every method {
-    if not old @can_pump() { follows_drift(old self, self) }
-  }
-  claim every method except [advance, tick, try_to_pump, stand] {
-    @baseline == old @baseline and @detector.signal == old @detector.signal
-  }
   // No reading of a blank is ever in a peak.
   claim if @is_blank and @run is some(latest) {
     @bands.is_clean() and every reading in latest.collector.readings { reading.peak is none }
   }
   claim every method except [inject] { @is_blank == old @is_blank }
-  // In a run, the pump stands exactly when the run is paused.
-  claim if @is_running() { (@pump.state is :on) == not @is_paused() }
-  // Only turning the pump off aborts a run, and one that has ended never changes.
-  claim every method except [stop_pump] {
-    if old @is_running() { @run?.phase != :aborted }
-  }
-  claim every method except [inject] {
-    if not old @is_running() { identical(@run, old @run) }
-  }
+
+  // ## The end of a run
   // A run that's left to finish doesn't end while a peak is in the detector, or before the final
   // blend has got there, unless it has waited 120 min. `advance` is only a series of ticks.
   claim every method except [advance, stop_run] {
@@ -70,35 +98,10 @@ pub type Instrument {
           and @column.outlet() == @last_point().blend)
     }
   }
-  // A run in progress has the method that was set, and the instrument's own line.
-  claim if @run is some(latest) and latest.is_active() {
-    latest.duration == @last_point().time
-      and latest.recognizer.threshold == @threshold
-      and latest.collector.rack == @rack
-      and latest.collector.delay == @delay
-  }
-  // Until a fault is reset, it stays latched and no solvent moves.
-  claim every method except [reset] {
-    if old @pump.state is :fault(_) { @pump.state == old @pump.state and @column == old @column }
-  }
-  // A setting stays as it was set.
-  claim every method except [set_limit] { @pump.limit == old @pump.limit }
-  claim every method except [set_threshold] { @threshold == old @threshold }
-  claim every method except [set_rack] { @rack == old @rack }
-  claim every method except [set_zero, clear_zero] { @zero == old @zero }
-  claim every method { @delay == old @delay }
-  // Until the next injection, a reading keeps the signal and the baseline that it was taken with.
-  claim every method except [inject] { keeps_readings(old @run, @run) }
-  // Neither solvent nor ingredients move unless the pump is on, and within its pressure limit.
-  claim every method except [inject] {
-    if not old @can_pump() { @column == old @column and identical(@bands, old @bands) }
-  }
-  // Only a tick moves them, and only an injection starts a run or adds to the column.
-  claim every method except [advance, tick, try_to_pump] { @column == old @column }
-  claim every method except [advance, tick, try_to_pump, inject] { identical(@bands, old @bands) }
-  claim every method except [inject] {
-    @run_number() == old @run_number() and @bands.count() <= old @bands.count()
-  }
+
+  // ## Pauses
+  // In a run, the pump stands exactly when the run is paused.
+  claim if @is_running() { (@pump.state is :on) == not @is_paused() }
   // A pause lasts, with its reason, until the run is resumed or aborted.
   claim every method except [resume, stop_pump] {
     if old @is_paused() { @run?.pause_reason == old @run?.pause_reason }
@@ -112,6 +115,23 @@ pub type Instrument {
         and @run?.collector.readings == old @run?.collector.readings
         and @run?.collector.tubes == old @run?.collector.tubes
     }
+  }
+
+  // ## The zero
+  // The zero stays as it was set.
+  claim every method except [set_zero, clear_zero] { @zero == old @zero }
+  // Until the next injection, a reading keeps the signal and the baseline that it was taken with.
+  claim every method except [inject] { keeps_readings(old @run, @run) }
+
+  // ## Cut peaks
+  // Neither a stop nor an injection hides an ingredient that's in the detector. Whenever the pump
+  // stands, the baseline moves by exactly the drift, so no number of stops or pauses can make or
+  // hide a peak.
+  claim every method {
+    if not old @can_pump() { follows_drift(old self, self) }
+  }
+  claim every method except [advance, tick, try_to_pump, stand] {
+    @baseline == old @baseline and @detector.signal == old @detector.signal
   }
 
 pub fn Instrument.new(seed: Int, delay: Delay) -> Instrument {
@@ -215,8 +235,8 @@ fn Instrument.tick(edit self) {
 }
 
 // A tick in which liquid moves. Returns false if the pump is off, or has to stop for too much
-// pressure or for want of a tube. Then no time has passed and nothing has moved, and any run is
-// paused.
+// pressure or for want of a tube. Then no time has passed and nothing has moved, and any run in
+// progress is paused.
 fn Instrument.try_to_pump(edit self) -> Bool {
   claim result == (@pump.state is :on)
   claim if not result {
@@ -297,15 +317,6 @@ pub fn Instrument.inject(edit self, sample: [Ingredient]) {
 
   @run = Run(number, @gradient.duration(), @threshold, @rack, @delay)
   @is_blank = proof_only(is_blank)
-}
-
-// Drift is never a peak: this holds whatever the settings and the noise, however long the
-// instrument has been on, and whatever a client does during the run.
-pub proof fn a_blank_has_no_peaks(instrument: Instrument) {
-  require instrument.is_blank
-  claim if instrument.run is some(latest) {
-    peaks.of(latest).is_empty() and latest.collector.tubes.is_empty()
-  }
 }
 
 pub fn Instrument.stop_run(edit self) {

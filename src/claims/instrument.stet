@@ -1,5 +1,6 @@
-// What the claims in instrument.stet mean. The numbers here are the rules' own, and not the code's
-// constants, so that one slip can't change both.
+// What the claims in instrument.stet mean, and what follows from them, by the rules in NOTES.md.
+// The numbers here are the rules' own, and not the code's constants, so that one slip can't change
+// both.
 part of instrument
 
 // ## Terms
@@ -74,6 +75,15 @@ spec fn takes_in_only_drift(before: Instrument, after: Instrument) -> Bool {
 // The baseline moves by exactly the drift.
 spec fn follows_drift(before: Instrument, after: Instrument) -> Bool {
   after.baseline.level - after.drift() == before.baseline.level - before.drift()
+}
+
+// Drift is never a peak: this holds whatever the settings and the noise, however long the
+// instrument has been on, and whatever a client does during the run.
+pub proof fn a_blank_has_no_peaks(instrument: Instrument) {
+  require instrument.is_blank
+  claim if instrument.run is some(latest) {
+    peaks.of(latest).is_empty() and latest.collector.tubes.is_empty()
+  }
 }
 
 // ## The end of a run
