@@ -9,7 +9,7 @@ import ./plumbing
 import ./recognizer { Sighting }
 import ./units { Flow }
 
-part proofs/collector
+part claims/collector, proofs/collector
 
 pub type Delay = Int where 0 <= it <= 10_000  // microliters in the line
 pub type TubeCount = Int where 0 <= it <= 200
@@ -92,88 +92,6 @@ pub type Collector {
     old @routed <= @routed and every i in 0..old @routed { @readings[i] == (old @readings)[i] }
   }
 
-// Each reading begins where the one before it ended.
-spec fn is_unbroken(readings: [Reading]) -> Bool {
-  every i, reading in readings {
-    reading.from == (if i == 0 { 0 } else { readings[i - 1].to })
-      and 1 <= reading.to - reading.from <= 100
-  }
-}
-
-spec fn end_of(readings: [Reading]) -> Int {
-  if readings.size == 0 { 0 } else { readings[readings.size - 1].to }
-}
-
-spec fn has_routed(readings: [Reading], routed: Int, at_valve: Int) -> Bool {
-  routed <= readings.size
-    and every i, reading in readings { (i < routed) == (reading.from < at_valve) }
-}
-
-// A tube lists just the readings that saw its positions, and they're all of its peak.
-spec fn is_matched(readings: [Reading], tubes: [Tube], routed: Int) -> Bool {
-  routed <= readings.size and every tube in tubes {
-    tube.first <= tube.last < routed
-      and readings[tube.first].from <= tube.from < readings[tube.first].to
-      and readings[tube.last].from < tube.to <= readings[tube.last].to
-      and every i in tube.first..tube.last + 1 { readings[i].peak == tube.peak }
-  }
-}
-
-// The tubes were filled one after another, with what has passed the valve.
-spec fn is_in_order(tubes: [Tube], at_valve: Int) -> Bool {
-  every j, tube in tubes {
-    0 <= tube.from < tube.to <= at_valve and every i in 0..j { tubes[i].to <= tube.from }
-  }
-}
-
-// No tube overflows, and none is used that its rack doesn't have.
-spec fn is_within(tubes: [Tube], rack: Rack, rack_number: Int) -> Bool {
-  every tube in tubes {
-    tube.to - tube.from <= tube.capacity
-      and tube.rack <= rack_number
-      and if tube.rack == rack_number { tube.slot <= rack.tubes and tube.capacity == rack.capacity }
-  }
-}
-
-// Racks and their slots count from 1, without gaps.
-spec fn is_numbered(tubes: [Tube], rack_number: Int) -> Bool {
-  last_rack = if tubes.size == 0 { 0 } else { tubes[tubes.size - 1].rack }
-  1 <= rack_number <= last_rack + 1 and every t, tube in tubes {
-    before = if t == 0 { 0 } else { tubes[t - 1].rack }
-    1 <= tube.rack <= last_rack
-      and if tube.rack == before {
-        t > 0 and tube.slot == tubes[t - 1].slot + 1
-      } else {
-        tube.rack == before + 1 and tube.slot == 1
-      }
-  }
-}
-
-// From a position on, no drop of a peak has gone to waste.
-spec fn is_collected(liquid: plumbing.Plumbing, readings: [Reading], from: Int) -> Bool {
-  every delivery in liquid.deliveries {
-    if delivery.drop.number >= from
-        and delivery.drop.seen_by is some(i)
-        and readings.get(i)?.peak is not none {
-      delivery.tube is not none
-    }
-  }
-}
-
-// Only a stray is listed outside the peak that it was sighted in, and it has reached the valve.
-spec fn is_traced(
-  sighted: [Size?],
-  readings: [Reading],
-  strays: Map<Size, Size>,
-  routed: Int,
-) -> Bool {
-  sighted.size == readings.size
-    and every i, peak in sighted {
-      if i < routed and strays.has(i) { peak == strays.get(i) } else { peak == readings[i].peak }
-    }
-    and every i, _ in strays { i < routed }
-}
-
 pub fn Collector.new(rack: Rack, delay: Delay) -> Collector {
   claim result.pumped == 0 and result.readings.is_empty()
   claim every peak: Size { result.volume_missed(peak) == 0 }
@@ -186,6 +104,8 @@ pub fn Collector.recorded(self) -> Int { @readings.last()?.to else 0 }
 
 // The position of the next microliter to pass the valve. It's negative until the run's first does.
 pub fn Collector.at_valve(self) -> Int { @pumped - @delay }
+
+// ## Where the liquid went
 
 // Returns the range of the tubes that have any of the positions from..to.
 pub fn Collector.tubes_with(self, from: Int, to: Int) -> (Size, Size) {
@@ -287,10 +207,6 @@ pub fn Collector.fraction(self, tube: Size) -> Fraction {
   Fraction { tube: own, volume: own.to - own.from, mixed: @volume_mixed(tube) }
 }
 
-spec fn is_foreign(drop: plumbing.Drop, peak: Size, sighted: [Size?]) -> Bool {
-  drop.seen_by is some(i) and i < sighted.size and sighted[i] != peak
-}
-
 // A reading counts only as far as it's in this tube.
 fn Collector.volume_mixed(self, tube: Size) -> Int {
   require tube < @tubes.size
@@ -313,36 +229,11 @@ fn Collector.volume_mixed(self, tube: Size) -> Int {
   mixed
 }
 
-// No more falls into a tube than it holds, and nothing into one that isn't listed.
-pub proof fn no_tube_overflows(collector: Collector, tube: Size) {
-  claim collector.liquid.drops_in(tube).size <= (collector.tubes.get(tube)?.capacity else 0)
-  claim collector.liquid.drops_in(tube).is_empty() == (tube >= collector.tubes.size)
-
-  if tube < collector.tubes.size { tube_has_its_stretch(collector, tube) }
-}
-
 // How many microliters of a peak's front had reached the valve before the peak was recognized. They
 // went to waste, or with the peak before, and aren't among its readings.
 pub fn Collector.volume_missed(self, peak: Size) -> Int { @missed.get(peak) else 0 }
 
-// Unless it meets a rack of 0 tubes, all of a peak that missed nothing goes to that peak's own
-// tubes.
-pub proof fn no_front_is_lost_unreported(collector: Collector, index: Size, peak: Size) {
-  require index < collector.routed, collector.sighted[index] == peak
-  require collector.volume_missed(peak) == 0, collector.can_collect(index)
-  claim every delivery in collector.liquid.deliveries {
-    if delivery.drop.is_of(index) {
-      delivery.tube is some(tube) and collector.tubes[tube].peak == peak
-    }
-  }
-
-  only_peaks_are_collected(collector, index)
-}
-
-// No rack of 0 tubes has been in place since a reading reached the valve.
-pub spec fn Collector.can_collect(self, index: Int) -> Bool {
-  @rack.tubes > 0 and 0 <= index < @readings.size and @readings[index].from >= @collecting_from
-}
+// ## Racks
 
 // Takes the rack away, and puts in an empty one. A rack that got nothing passes its number on.
 pub fn Collector.change_rack(edit self, rack: Rack) {
@@ -366,6 +257,8 @@ pub fn Collector.is_short(self, flow: Flow) -> Bool {
   arriving = @readings[@routed..].partition_point(reading => reading.from < @at_valve() + flow)
   @rack.tubes > 0 and @rack.tubes - slots_used(@tubes, @rack_number) < arriving + 2
 }
+
+// ## Ticks
 
 // Takes a tick's liquid from the detector, with what was read from it. Returns false, and takes
 // nothing, if that would send some of a peak to waste for want of a tube.
@@ -482,6 +375,8 @@ pub fn Collector.flush(edit self, flow: Flow) -> Bool {
   @liquid = proof_only(@liquid.pushed(flow, none, routing.routes))
   true
 }
+
+// ## The valve
 
 // What the valve did in a tick.
 data Routing {

@@ -1,31 +1,6 @@
-// Why the collector's positions agree with the drops in the plumbing.
+// Why the collector's positions agree with the drops in the plumbing. These are the lemmas, and the
+// spec functions that only they and the invariants use. None of it says what's claimed.
 part of collector
-
-// The drops are still in the order of their positions.
-spec fn mirrors(liquid: plumbing.Plumbing, readings: [Reading], pumped: Int, delay: Int) -> Bool {
-  liquid.entered == pumped
-    and liquid.line.size == delay
-    and liquid.deliveries.size == pumped
-    and every i, drop in liquid.line { is_at(drop, pumped - delay + i, readings) }
-    and every i, delivery in liquid.deliveries { is_at(delivery.drop, i - delay, readings) }
-}
-
-// Each drop that has passed the valve fell into the tube that lists its position, if any does.
-spec fn fills(liquid: plumbing.Plumbing, tubes: [Tube], delay: Int) -> Bool {
-  every i, delivery in liquid.deliveries {
-    (if delivery.tube is some(t) { t < tubes.size })
-      and every t, tube in tubes { (delivery.tube == t) == (tube.from <= i - delay < tube.to) }
-  }
-}
-
-spec fn is_at(drop: plumbing.Drop, position: Int, readings: [Reading]) -> Bool {
-  drop.number == position
-    and if drop.seen_by is some(i) {
-      i < readings.size and readings[i].from <= position < readings[i].to
-    } else {
-      position < 0 or position >= end_of(readings)
-    }
-}
 
 proof fn readings_are_in_order(readings: [Reading]) {
   require is_unbroken(readings)
@@ -204,44 +179,7 @@ proof fn only_peaks_are_collected(collector: Collector, index: Size) {
   readings_are_in_order(collector.readings)
 }
 
-// ## A tick at the valve
-
 // How far the valve has got in from..to, when it comes to a reading.
 spec fn reached(readings: [Reading], next: Int, from: Int, to: Int) -> Int {
   if 0 <= next < readings.size { max(min(readings[next].from, to), from) } else { to }
-}
-
-// The tubes got nothing but liquid from the valve's position on, and only in the rack that's in
-// place.
-spec fn only_adds(before: [Tube], after: [Tube], at_valve: Int, rack_number: Int) -> Bool {
-  before.size <= after.size and every t, tube in after {
-    if t >= before.size {
-      tube.from >= at_valve and tube.rack == rack_number
-    } else if t == before.size - 1 and tube.rack == rack_number {
-      tube.from == before[t].from and min(tube.to, at_valve) == before[t].to
-    } else {
-      tube == before[t]
-    }
-  }
-}
-
-// Each reading's part of the positions from..to is listed for the tube that it was routed to, or
-// else for none. A peak's part has a tube, unless the rack has 0 tubes.
-spec fn is_poured(
-  routes: [Size?],
-  readings: [Reading],
-  tubes: [Tube],
-  rack: Rack,
-  from: Int,
-  to: Int,
-) -> Bool {
-  routes.size == readings.size and every i, reading in readings {
-    start = max(reading.from, from)
-    end = min(reading.to, to)
-    start >= end or match routes[i] {
-      some(t) => t < tubes.size and tubes[t].from <= start and end <= tubes[t].to
-      none => (reading.peak is none or rack.tubes == 0)
-        and every tube in tubes { tube.to <= start or end <= tube.from }
-    }
-  }
 }
