@@ -62,7 +62,7 @@ pub type Collector {
   pub readonly liquid: ProofOnly<plumbing.Plumbing>,
 }
   claim @routed <= @readings.size and is_unbroken(@readings) and end_of(@readings) <= @pumped
-  claim is_matched(@readings, @tubes, @routed) and is_in_order(@tubes, @pumped - @delay)
+  claim is_matched(@readings, @tubes, @routed) and is_in_order(@tubes, @at_valve())
   claim is_within(@tubes, @rack, @rack_number) and is_numbered(@tubes, @rack_number)
   claim @rack.tubes == 0 or is_collected(@liquid, @readings, @collecting_from)
   claim mirrors(@liquid, @readings, @pumped, @delay) and fills(@liquid, @tubes, @delay)
@@ -74,7 +74,7 @@ pub type Collector {
   claim is_traced(@sighted, @readings, @strays, @routed)
   claim every _, volume in @missed { volume > 0 }
   // A reading is routed exactly when the whole line has been pumped since it began.
-  claim has_routed(@readings, @routed, @pumped - @delay)
+  claim has_routed(@readings, @routed, @at_valve())
   claim every method { @delay == old @delay }
   claim every method except [change_rack] {
     @rack == old @rack
@@ -239,9 +239,9 @@ pub fn Collector.volume_missed(self, peak: Size) -> Int { @missed.get(peak) else
 pub fn Collector.change_rack(edit self, rack: Rack) {
   claim @rack == rack and every tube in @tubes { tube.rack < @rack_number }
   claim @collecting_from
-    == if old @rack.tubes == 0 { old @pumped - old @delay } else { old @collecting_from }
+    == if old @rack.tubes == 0 { (old self).at_valve() } else { old @collecting_from }
 
-  if @rack.tubes == 0 { @collecting_from = proof_only(@pumped - @delay) }
+  if @rack.tubes == 0 { @collecting_from = proof_only(@at_valve()) }
   if slots_used(@tubes, @rack_number) > 0 { @rack_number += 1 }
   @rack = rack
 }
@@ -309,15 +309,39 @@ pub fn Collector.record(
       }
   }
 
-  proof readings_are_in_order(@readings)
+  reading = Reading { from: @pumped, to: @pumped + flow, signal, baseline, peak: sighting?.peak }
+  @take_liquid(flow, reading, sighting)
+}
 
-  // A peak gets the readings that were taken before it was recognized.
+// Takes a tick's liquid that isn't part of the run, which pushes the last readings to the valve.
+// It returns false just as `record` does.
+pub fn Collector.flush(edit self, flow: Flow) -> Bool {
+  claim if not result { identical(self, old self) and @is_short(flow) }
+  claim if result { @pumped == old @pumped + flow and @readings == old @readings }
+
+  @take_liquid(flow, none, none)
+}
+
+// Pushes a tick's liquid into the line, and as much out through the valve. There's a sighting only
+// if there's a reading.
+fn Collector.take_liquid(edit self, flow: Flow, reading: Reading?, sighting: Sighting?) -> Bool {
+  proved require if reading is some(new) {
+    new.from == @recorded() == @pumped and new.to == @pumped + flow and new.peak == sighting?.peak
+  } else {
+    sighting is none
+  }
+
+  proof readings_are_in_order(@readings)
+  at_valve = @at_valve()
+  count = @readings.size
+
+  // A peak gets the readings from before it was recognized, if they're still in the line.
   peak = sighting?.peak
-  since = min(sighting?.since else @readings.size, @readings.size)
-  front = max(since, @routed)
-  unmarked = copy @readings[front..]
-  for i in front..@readings.size { @readings[i].peak = peak }
-  @readings.push(Reading { from: @pumped, to: @pumped + flow, signal, baseline, peak })
+  since = min(sighting?.since else count, count)
+  first_in_line = max(since, @routed)
+  unmarked = copy @readings[first_in_line..]
+  for i in first_in_line..count { @readings[i].peak = peak }
+  if reading is some(new) { @readings.push(new) }
 
   routing = route_arrivals(
     edit @tubes,
@@ -325,10 +349,10 @@ pub fn Collector.record(
     @rack,
     @rack_number,
     @routed,
-    @pumped - @delay,
+    at_valve,
     flow,
   ) else {
-    @readings.truncate(front)
+    @readings.truncate(first_in_line)
     @readings.append(unmarked)
     return false
   }
@@ -338,10 +362,11 @@ pub fn Collector.record(
     @missed.get_or_insert(seen.peak, 0) += @readings[@routed - 1].to - @readings[seen.since].from
   }
 
-  @sighted = proof_only(@sighted[..since] + @sighted[since..].map(_ => peak) + [peak])
+  @sighted = proof_only(@sighted[..since] + @readings[since..].map(_ => peak))
   @pumped += flow
   @routed = routing.routed
-  @liquid = proof_only(@liquid.pushed(flow, @readings.size - 1, routing.routes))
+  spec seen_by = reading.map(_ => count)
+  @liquid = proof_only(@liquid.pushed(flow, seen_by, routing.routes))
   true
 }
 
@@ -352,28 +377,6 @@ fn mark_strays(edit strays: Map<Size, Size>, seen: Sighting, routed: Size) {
   }
 
   for next in seen.since..routed { strays[next] = seen.peak }
-}
-
-// Takes a tick's liquid that isn't part of the run, which pushes the last readings to the valve.
-// It returns false just as `record` does.
-pub fn Collector.flush(edit self, flow: Flow) -> Bool {
-  claim if not result { identical(self, old self) and @is_short(flow) }
-  claim if result { @pumped == old @pumped + flow and @readings == old @readings }
-
-  proof readings_are_in_order(@readings)
-  routing = route_arrivals(
-    edit @tubes,
-    @readings,
-    @rack,
-    @rack_number,
-    @routed,
-    @pumped - @delay,
-    flow,
-  ) else return false
-  @pumped += flow
-  @routed = routing.routed
-  @liquid = proof_only(@liquid.pushed(flow, none, routing.routes))
-  true
 }
 
 // ## The valve

@@ -52,7 +52,7 @@ proof fn reading_is_split_at_valve(collector: Collector, index: Size) {
   require index < collector.readings.size
 
   spec own = collector.readings[index]
-  spec valve = collector.pumped - collector.delay
+  spec valve = collector.at_valve()
   spec split = min(max(valve, own.from), own.to)
   claim collector.liquid.in_line(index) == own.to - split
   claim collector.liquid.deliveries.count(delivery => delivery.drop.is_of(index))
