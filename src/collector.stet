@@ -5,6 +5,7 @@
 // The valve switches only between one reading's liquid and the next, even if that's in the middle
 // of a tick, or when the rack is changed. Until its liquid gets there, a reading can still be
 // assigned to a peak.
+import ./missed_fronts { Front, MissedFronts }
 import ./plumbing
 import ./recognizer { Sighting }
 import ./units { Flow }
@@ -52,8 +53,7 @@ pub type Collector {
   pub readonly tubes: List<Tube> = [],  // of every rack
   pub readonly pumped: Int = 0,         // microliters through the detector
   pub readonly routed: Size = 0,        // how many readings have reached the valve
-  missed: Map<Size, Int> = Map(),       // microliters, by peak
-  strays: Map<Size, Size> = Map(),      // for each reading that was missed, the peak that missed it
+  missed: MissedFronts = MissedFronts(),
   // Each reading's peak by the sightings alone, however late they came.
   sighted: ProofOnly<List<Size?>> = proof_only([]),
   // The position at the valve when a rack of 0 tubes was last taken away.
@@ -61,20 +61,21 @@ pub type Collector {
   // Where each microliter really is.
   pub readonly liquid: ProofOnly<plumbing.Plumbing>,
 }
+  // The readings and the tubes are in order, and say where the liquid really is.
   claim @routed <= @readings.size and is_unbroken(@readings) and end_of(@readings) <= @pumped
+  claim has_routed(@readings, @routed, @at_valve())
   claim is_matched(@readings, @tubes, @routed) and is_in_order(@tubes, @at_valve())
+  claim mirrors(@liquid, @readings, @pumped, @delay) and fills(@liquid, @tubes, @delay)
+  // No tube overflows, and none of a peak goes to waste unless it meets a rack of 0 tubes.
   claim is_within(@tubes, @rack, @rack_number) and is_numbered(@tubes, @rack_number)
   claim @rack.tubes == 0 or is_collected(@liquid, @readings, @collecting_from)
-  claim mirrors(@liquid, @readings, @pumped, @delay) and fills(@liquid, @tubes, @delay)
-  // A reading is in the peak that it was sighted in, or else that peak is known to have missed
-  // some.
+  // A reading is in the peak that it was sighted in, or else that peak is known to have missed its
+  // front.
   claim @sighted.size == @readings.size and every i, peak in @sighted {
-    peak == @readings[i].peak or (peak is some(late) and @missed.has(late))
+    peak == @readings[i].peak or (peak is some(number) and @missed.exact_volume(number) > 0)
   }
-  claim is_traced(@sighted, @readings, @strays, @routed)
-  claim every _, volume in @missed { volume > 0 }
-  // A reading is routed exactly when the whole line has been pumped since it began.
-  claim has_routed(@readings, @routed, @at_valve())
+  claim is_traced(@sighted, @readings, @missed, @routed)
+  // The line and the rack stay as they were set.
   claim every method { @delay == old @delay }
   claim every method except [change_rack] {
     @rack == old @rack
@@ -196,8 +197,8 @@ pub fn Collector.fraction(self, tube: Size) -> Fraction {
       and @readings[i].peak == result.tube.peak
   }
 
-  // Those that were later sighted in another peak are counted, so a tube with none is pure.
-  claim result.mixed == drops.count(drop => is_foreign(drop, result.tube.peak, @sighted))
+  // Those of a front that another peak missed are counted, so a tube with none is pure.
+  claim result.mixed == drops.count(drop => is_mixed_in(drop, result.tube.peak, @sighted))
   claim if result.mixed == 0 {
     every drop in drops { drop.seen_by is some(i) and @sighted[i] == result.tube.peak }
   }
@@ -212,16 +213,16 @@ fn Collector.volume_mixed(self, tube: Size) -> Int {
   require tube < @tubes.size
 
   spec drops = @liquid.drops_in(tube)
-  claim result == drops.count(drop => is_foreign(drop, @tubes[tube].peak, @sighted))
+  claim result == drops.count(drop => is_mixed_in(drop, @tubes[tube].peak, @sighted))
 
   own = @tubes[tube]
   proof tube_has_its_stretch(self, tube)
   var mixed = 0
-  for index in own.first..own.last + 1 {
-    invariant mixed == foreign_before(self, tube, index)
+  for index in @missed.skip_to_front(own.first, own.last + 1)..own.last + 1 {
+    invariant mixed == mixed_before(self, tube, index)
 
-    proof reading_is_foreign_whole(self, tube, index)
-    if @strays.get(index) is some(owner) and owner != own.peak {
+    proof reading_is_mixed_in_whole(self, tube, index)
+    if @missed.peak_of(index) is some(owner) and owner != own.peak {
       mixed += overlap(own, @readings[index])
     }
   }
@@ -231,7 +232,7 @@ fn Collector.volume_mixed(self, tube: Size) -> Int {
 
 // How many microliters of a peak's front had reached the valve before the peak was recognized. They
 // went to waste, or with the peak before, and aren't among its readings.
-pub fn Collector.volume_missed(self, peak: Size) -> Int { @missed.get(peak) else 0 }
+pub fn Collector.volume_missed(self, peak: Size) -> Int { @missed.volume_of(peak) }
 
 // ## Racks
 
@@ -299,7 +300,7 @@ pub fn Collector.record(
     }
   }
 
-  // The part that has already reached the valve is reported, and nothing else is.
+  // The part that has already reached the valve is missed, and nothing else is.
   claim every peak: Size {
     @volume_missed(peak) - (old self).volume_missed(peak)
       == if result and sighting is some(seen) and seen.peak == peak and seen.since < old @routed {
@@ -358,8 +359,8 @@ fn Collector.take_liquid(edit self, flow: Flow, reading: Reading?, sighting: Sig
   }
 
   if sighting is some(seen) and seen.since < @routed {
-    mark_strays(edit @strays, seen, @routed)
-    @missed.get_or_insert(seen.peak, 0) += @readings[@routed - 1].to - @readings[seen.since].from
+    volume = @readings[@routed - 1].to - @readings[seen.since].from
+    @missed.add(Front { peak: seen.peak, first: seen.since, end: @routed, volume })
   }
 
   @sighted = proof_only(@sighted[..since] + @readings[since..].map(_ => peak))
@@ -368,15 +369,6 @@ fn Collector.take_liquid(edit self, flow: Flow, reading: Reading?, sighting: Sig
   spec seen_by = reading.map(_ => count)
   @liquid = proof_only(@liquid.pushed(flow, seen_by, routing.routes))
   true
-}
-
-// The readings before `routed` have reached the valve, so they can't join the sighted peak.
-fn mark_strays(edit strays: Map<Size, Size>, seen: Sighting, routed: Size) {
-  claim every i: Size {
-    strays.get(i) == if seen.since <= i < routed { some(seen.peak) } else { (old strays).get(i) }
-  }
-
-  for next in seen.since..routed { strays[next] = seen.peak }
 }
 
 // ## The valve

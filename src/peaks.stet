@@ -15,7 +15,7 @@ pub data Peak {
   area: Int,    // µAU × µL
   tubes: List<Size>,
   volumes: Volumes,
-  missed: Int,  // microliters before `first` that were recognized too late
+  missed: Int,  // microliters of its front, just before `first`
   cut: Cut?,
 }
 

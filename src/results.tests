@@ -23,8 +23,8 @@ fn expect_mixing_to_be_listed(latest: Run, timely: Run) {
   )
   for tube, row in tubes(latest).lines()[1..] {
     fraction = latest.collector.fraction(tube).tube
-    foreign = owners[fraction.from..fraction.to].count(owner => owner != fraction.peak)
-    expect microliters(row, "mixed") == if foreign == 0 { none } else { some(foreign) }
+    mixed = owners[fraction.from..fraction.to].count(owner => owner != fraction.peak)
+    expect microliters(row, "mixed") == if mixed == 0 { none } else { some(mixed) }
   }
 }
 

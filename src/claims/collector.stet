@@ -12,10 +12,12 @@ spec fn is_unbroken(readings: [Reading]) -> Bool {
   }
 }
 
+// The position after the last reading.
 spec fn end_of(readings: [Reading]) -> Int {
   if readings.size == 0 { 0 } else { readings[readings.size - 1].to }
 }
 
+// A reading is routed exactly when the whole line has been pumped since it began.
 spec fn has_routed(readings: [Reading], routed: Int, at_valve: Int) -> Bool {
   routed <= readings.size
     and every i, reading in readings { (i < routed) == (reading.from < at_valve) }
@@ -82,6 +84,7 @@ spec fn mirrors(liquid: plumbing.Plumbing, readings: [Reading], pumped: Int, del
     and every i, delivery in liquid.deliveries { is_at(delivery.drop, i - delay, readings) }
 }
 
+// The drop has this position, and was seen by the reading that lists it, if any does.
 spec fn is_at(drop: plumbing.Drop, position: Int, readings: [Reading]) -> Bool {
   drop.number == position
     and if drop.seen_by is some(i) {
@@ -117,21 +120,21 @@ pub spec fn Collector.can_collect(self, index: Int) -> Bool {
 
 // ## Missed fronts
 
-// Only a stray is listed outside the peak that it was sighted in, and it has reached the valve.
+// Only a missed reading is listed outside the peak that it was sighted in, and it has reached the
+// valve.
 spec fn is_traced(
   sighted: [Size?],
   readings: [Reading],
-  strays: Map<Size, Size>,
+  missed: MissedFronts,
   routed: Int,
 ) -> Bool {
   sighted.size == readings.size
-    and every i, peak in sighted {
-      if i < routed and strays.has(i) { peak == strays.get(i) } else { peak == readings[i].peak }
-    }
-    and every i, _ in strays { i < routed }
+    and missed.are_before(routed)
+    and every i, peak in sighted { peak == (missed.peak_of(i) else readings[i].peak) }
 }
 
-spec fn is_foreign(drop: plumbing.Drop, peak: Size, sighted: [Size?]) -> Bool {
+// Whether a drop in a tube of this peak is part of a front that another peak missed.
+spec fn is_mixed_in(drop: plumbing.Drop, peak: Size, sighted: [Size?]) -> Bool {
   drop.seen_by is some(i) and i < sighted.size and sighted[i] != peak
 }
 

@@ -68,26 +68,26 @@ proof fn reading_is_split_at_valve(collector: Collector, index: Size) {
   )
 }
 
-// How many of a tube's foreign drops were seen before a reading.
-spec fn foreign_before(collector: Collector, tube: Size, index: Int) -> Int {
+// How many of the drops that are mixed into a tube were seen before a reading.
+spec fn mixed_before(collector: Collector, tube: Size, index: Int) -> Int {
   require tube < collector.tubes.size
 
   collector.liquid.drops_in(tube).count(
-    drop => is_foreign(drop, collector.tubes[tube].peak, collector.sighted)
+    drop => is_mixed_in(drop, collector.tubes[tube].peak, collector.sighted)
       and drop.seen_by is some(i)
       and i < index
   )
 }
 
-proof fn reading_is_foreign_whole(collector: Collector, tube: Size, index: Size) {
+proof fn reading_is_mixed_in_whole(collector: Collector, tube: Size, index: Size) {
   require tube < collector.tubes.size
   require collector.tubes[tube].first <= index <= collector.tubes[tube].last
 
   spec own = collector.readings[index]
   spec listed = collector.tubes[tube]
   spec passed = min(own.to, listed.to) - max(own.from, listed.from)
-  claim foreign_before(collector, tube, index + 1)
-    == foreign_before(collector, tube, index)
+  claim mixed_before(collector, tube, index + 1)
+    == mixed_before(collector, tube, index)
       + if collector.sighted[index] == collector.tubes[tube].peak { 0 } else { passed }
 
   tube_has_its_stretch(collector, tube)
