@@ -1,3 +1,5 @@
+import ./helpers { ShortLine, SmallTube }
+
 // Records a reading for each character, which is the number of its peak or else a dot.
 fn Collector.feed(edit self, flow: Flow, peaks: Str) {
   for label in peaks.bytes {
@@ -130,10 +132,8 @@ fn Plumbing.try_push(edit self, flow: Flow, reading: Drop, sighting: Sighting?) 
   true
 }
 
-// Small sizes, so that tubes often fill and racks often run out.
+// So few that racks often run out, and sightings are often of the same peak.
 type Few = Int where 0 <= it <= 4
-type ShortLine = Int where 0 <= it <= 300
-type SmallTube = Int where 100 <= it <= 300
 data Tick { flow: Flow, peak: Few?, readings_late: Few, new_rack: (Few, SmallTube)? }
 
 test "each tube has the very microliters that its readings saw" (

@@ -1,11 +1,11 @@
 import ./bands { Micrograms, Steepness }
 import ./collector { Capacity, Reading }
 import ./gradient { Point }
+import ./helpers { MediumTube, SmallRack, TinyRack }
 import ./results
 import ./units { Ticks }
 
 type ShortTime = Int where 1 <= it <= 300
-type FewTubes = Int where 0 <= it <= 8
 
 // Each leg takes some ticks to reach a blend.
 fn gradient_of(start: Blend, legs: [(ShortTime, Blend)]) -> Gradient? {
@@ -284,7 +284,7 @@ fn Instrument.carry_out(edit self, step: Step, sample: [Ingredient]) {
 
 test "every peak is accounted for, whatever a client does during the run" (
   sample: List<Ingredient>,
-  tubes: FewTubes,
+  tubes: SmallRack,
   capacity: Capacity,
   delay: Delay,
   steps: List<Step>,
@@ -308,7 +308,7 @@ type Zeroing = leave | set | clear
 
 test "zeroing shifts the readings that follow it, and changes nothing else" (
   amount: LargeAmount,
-  tubes: FewTubes,
+  tubes: SmallRack,
   delay: Delay,
   steps: List<(Zeroing, Step, FewTicks)>,
 ) {
@@ -361,8 +361,6 @@ fn expect_to_be_shifted(zeroed: Run, plain: Run, zeros: [Int]) {
   }
 }
 
-type SomeTubes = Int where 1 <= it <= 4
-type SmallTube = Int where 100 <= it <= 1_000
 type Break = pause | fault | full_rack
 
 // Stops the run in one of three ways, waits, and goes on with a new rack or the same one.
@@ -370,7 +368,7 @@ test "no pause, fault or full rack moves any liquid, or costs a peak anything" (
   amount: LargeAmount,
   release: EarlyRelease,
   delay: Delay,
-  breaks: List<(Break, LampCycle, (SomeTubes, SmallTube)?, SafeFlow, FewTicks)>,
+  breaks: List<(Break, LampCycle, (TinyRack, MediumTube)?, SafeFlow, FewTicks)>,
 ) {
   var instrument = settled_for(ramp(500_000, 500_000, 300), delay)
   instrument.set_threshold(1_000)

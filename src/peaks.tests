@@ -1,14 +1,13 @@
 import ./collector { Delay, Rack }
-import ./helpers { on_level_baseline }
+import ./helpers { new_run, on_level_baseline, ShortLine }
 import ./units { Flow }
 
 type Signal = Int where 0 <= it <= 60  // mAU
 type LowSignal = Int where 1 <= it <= 9
-type ShortLine = Int where 0 <= it <= 300
 
-// Runs these ticks past a threshold of 10 mAU, and drains the line.
+// Gives a new run these ticks, and drains the line.
 fn run_of(ticks: [(Flow, Signal)], delay: Delay, rack: Rack = Rack {}) -> Run {
-  var latest = Run(1, units.max_ticks, 10_000, rack, delay)
+  var latest = new_run(rack, delay)
   for (flow, signal) in ticks { expect latest.pass(flow, on_level_baseline(signal), false) }
 
   latest.stop()

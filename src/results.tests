@@ -1,14 +1,8 @@
-import ./collector { Delay, Rack }
-import ./helpers { on_level_baseline }
+import ./collector { Rack }
+import ./helpers { MediumRack, new_run, on_level_baseline, ShortLine, SmallTube }
 import ./units { Flow }
 
-type Step = Int where -12 <= it <= 12  // mAU, and often less than the threshold
-type ShortLine = Int where 0 <= it <= 300
-type SmallTube = Int where 100 <= it <= 300
-type FewTubes = Int where 0 <= it <= 20
-
-// The threshold is 10 mAU.
-fn start(rack: Rack, delay: Delay) -> Run { Run(1, units.max_ticks, 10_000, rack, delay) }
+type SignalChange = Int where -12 <= it <= 12  // mAU, and often less than the threshold
 
 // Returns the microliters in a row's field, if it has that field.
 fn microliters(row: Str, name: Str) -> Int? {
@@ -29,17 +23,18 @@ fn expect_mixing_to_be_listed(latest: Run, timely: Run) {
 }
 
 test "at every moment, a tube lists just what it has of other peaks" (
-  tube_count: FewTubes,
+  tube_count: MediumRack,
   capacity: SmallTube,
   delay: ShortLine,
-  ticks: List<(Flow, Step)>,
+  ticks: List<(Flow, SignalChange)>,
   is_aborted: Bool,
 ) {
   // The longest line holds 100 ticks at any flow, so nothing is recognized too late for it.
-  var timely = start(Rack {}, 10_000), latest = start(Rack { tubes: tube_count, capacity }, delay)
+  var timely = new_run(Rack {}, 10_000)
+  var latest = new_run(Rack { tubes: tube_count, capacity }, delay)
   var signal = 40
-  for (flow, step) in ticks.first_items(100) {
-    signal = max(signal + step, 0)
+  for (flow, change) in ticks.first_items(100) {
+    signal = max(signal + change, 0)
     if latest.pass(flow, on_level_baseline(signal), false) {
       expect timely.pass(flow, on_level_baseline(signal), false)
     }
