@@ -252,22 +252,38 @@ test "peaks are divided only where the signal has fallen by the threshold" (
   }
 }
 
-type Step =
+// Everything that a client does in these tests.
+type Action =
   | wait(ShortTime)
+  | wait_for_halt  // until the run pauses or ends
   | flow(Flow)
   | limit(PressureLimit)
+  | cause_fault
   | stop
+  | pump_off
   | restart
   | inject
   | pause
   | resume
 
-fn Instrument.carry_out(edit self, step: Step, sample: [Ingredient]) {
-  match step {
+// These leave a run paused, unless it ends first.
+type Holdup = Action where it is :pause | :cause_fault | :wait_for_halt
+
+// These are how a client comes to end a run early.
+type Ending = Action where it is :stop | :pump_off | :cause_fault
+
+// A long list of actions is drawn from these. The others would halt its run too soon.
+type Routine = Action where it is not :wait_for_halt | :cause_fault | :pump_off
+
+fn Instrument.carry_out(edit self, action: Action, sample: [Ingredient] = []) {
+  match action {
     :wait(ticks) => @advance(ticks)
+    :wait_for_halt => while @state() is :running { @advance(1) }
     :flow(flow) => @set_flow(flow)
     :limit(limit) => @set_limit(limit)
+    :cause_fault => @set_limit(10)
     :stop => @stop_run()
+    :pump_off => @stop_pump()
     :restart => {
       @stop_pump()
       @reset()
@@ -287,7 +303,7 @@ test "every peak is accounted for, whatever a client does during the run" (
   tubes: SmallRack,
   capacity: Capacity,
   delay: Delay,
-  steps: List<Step>,
+  actions: List<Routine>,
 ) {
   var instrument = settled_for(
     gradient_of(600_000, [(300, 1_000_000), (300, 1_000_000)]) else panic("it's in order"),
@@ -296,8 +312,8 @@ test "every peak is accounted for, whatever a client does during the run" (
   instrument.set_rack(Rack { tubes, capacity })
   instrument.inject(sample.first_items(8))
   instrument.advance(100)  // The first ingredients are about to come out.
-  for step in steps {
-    instrument.carry_out(step, sample.first_items(8))
+  for action in actions {
+    instrument.carry_out(action, sample.first_items(8))
     instrument.advance(1)
     expect instrument.pump.pressure <= instrument.pump.limit
     expect_peaks_to_add_up(instrument.latest())
@@ -310,7 +326,7 @@ test "zeroing shifts the readings that follow it, and changes nothing else" (
   amount: LargeAmount,
   tubes: SmallRack,
   delay: Delay,
-  steps: List<(Zeroing, Step, FewTicks)>,
+  actions: List<(Zeroing, Routine, FewTicks)>,
 ) {
   // The first two overlap, so that there's a valley.
   sample = [0, 30, 50].map(percent => Ingredient { amount, release: 10_000 * percent })
@@ -321,7 +337,7 @@ test "zeroing shifts the readings that follow it, and changes nothing else" (
 
   // Only one of the two is ever zeroed. `zeros` has the zero for each of its readings.
   var zeroed = copy plain, zero = 0, zeros = List.filled(plain.latest().time(), 0)
-  for (zeroing, step, ticks) in steps {
+  for (zeroing, action, ticks) in actions {
     match zeroing {
       :leave => {}
       :set => {
@@ -335,9 +351,9 @@ test "zeroing shifts the readings that follow it, and changes nothing else" (
     }
 
     run_number = plain.run_number()
-    plain.carry_out(step, sample)
+    plain.carry_out(action, sample)
     plain.advance(ticks)
-    zeroed.carry_out(step, sample)
+    zeroed.carry_out(action, sample)
     zeroed.advance(ticks)
     if plain.run_number() != run_number { zeros.clear() }
     zeros.grow_to(plain.latest().time(), zero)
@@ -361,14 +377,12 @@ fn expect_to_be_shifted(zeroed: Run, plain: Run, zeros: [Int]) {
   }
 }
 
-type Break = pause | fault | full_rack
-
 // Stops the run in one of three ways, waits, and goes on with a new rack or the same one.
 test "no pause, fault or full rack moves any liquid, or costs a peak anything" (
   amount: LargeAmount,
   release: EarlyRelease,
   delay: Delay,
-  breaks: List<(Break, LampCycle, (TinyRack, MediumTube)?, SafeFlow, FewTicks)>,
+  breaks: List<(Holdup, LampCycle, (TinyRack, MediumTube)?, SafeFlow, FewTicks)>,
 ) {
   var instrument = settled_for(ramp(500_000, 500_000, 300), delay)
   instrument.set_threshold(1_000)
@@ -376,13 +390,8 @@ test "no pause, fault or full rack moves any liquid, or costs a peak anything" (
   instrument.inject([Ingredient { amount, release }])
   while instrument.bands.outflow < 1.0 and not instrument.is_paused() { instrument.advance(1) }
 
-  for (kind, idle, sizes, flow, ticks) in breaks.first_items(8) {
-    match kind {
-      :pause => instrument.pause() catch :idle {}
-      :fault => instrument.set_limit(10)
-      :full_rack => while instrument.state() is :running { instrument.advance(1) }
-    }
-
+  for (holdup, idle, sizes, flow, ticks) in breaks.first_items(8) {
+    instrument.carry_out(holdup)
     if not instrument.is_running() { break }
     instrument.expect_to_stand(idle + 1)
     if sizes is some((tubes, capacity)) { instrument.set_rack(Rack { tubes, capacity }) }
@@ -456,16 +465,10 @@ fn expect_peaks_to_add_up(latest: Run) {
   }
 }
 
-type Interruption = stop | pump_off | fault
-
-fn Instrument.interrupt(edit self, interruption: Interruption) {
-  match interruption {
-    :stop => @stop_run()
-    :pump_off => @stop_pump()
-    :fault => @set_limit(10)
-  }
-
-  while @state() is :running { @advance(1) }
+// A run that this only pauses is then aborted.
+fn Instrument.end_run(edit self, ending: Ending) {
+  @carry_out(ending)
+  @carry_out(:wait_for_halt)
   if @is_paused() { @stop_pump() }
 }
 
@@ -477,14 +480,14 @@ type LampCycle = Int where 0 <= it <= 6_000
 test "an ingredient isn't taken for baseline, however runs and stops divide its peak" (
   amount: Micrograms,
   release: EarlyRelease,
-  breaks: List<(Interruption, LampCycle, FewTicks)>,
+  breaks: List<(Ending, LampCycle, FewTicks)>,
 ) {
   var instrument = settled_for(ramp(500_000, 500_000, 1_000), 330)
   instrument.inject([Ingredient { amount, release }])
   while instrument.bands.outflow < 0.1 { instrument.advance(1) }
 
-  for (interruption, idle, ticks) in breaks.first_items(3) {
-    instrument.interrupt(interruption)
+  for (ending, idle, ticks) in breaks.first_items(3) {
+    instrument.end_run(ending)
     instrument.stop_pump()
     instrument.advance(idle)
     instrument.set_limit(4_000)
@@ -508,17 +511,17 @@ test "a row of PEAKS has the whole ingredient, or else says that it doesn't" (
   release: EarlyRelease,
   delay: Delay,
   duration: AroundPeak,
-  interruption: Interruption?,
+  ending: Ending?,
 ) {
   var instrument = settled_for(ramp(500_000, 500_000, duration), delay)
   instrument.set_threshold(1_000)
   instrument.inject([Ingredient { amount, release }])
   instrument.advance(duration - 1)
-  if interruption is some(early) { instrument.interrupt(early) }
+  if ending is some(early) { instrument.end_run(early) }
   while instrument.is_running() { instrument.advance(1) }
 
   expect_whole_unless_marked(instrument.latest(), amount)
-  if interruption is none {
+  if ending is none {
     expect peaks.of(instrument.latest()).all(peak => peak.cut is none)
   }
 
