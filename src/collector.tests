@@ -136,39 +136,6 @@ fn Plumbing.try_push(edit self, flow: Flow, reading: Drop, sighting: Sighting?) 
 type Few = Int where 0 <= it <= 4
 data Tick { flow: Flow, peak: Few?, readings_late: Few, new_rack: (Few, SmallTube)? }
 
-test "each tube has the very microliters that its readings saw" (
-  tubes: Few,
-  capacity: SmallTube,
-  delay: ShortLine,
-  ticks: List<Tick>,
-  are_racks_changed: Bool,
-  flushes: List<(Flow, (Few, SmallTube)?)>,
-) {
-  rack = Rack { tubes, capacity }
-  var collector = Collector(rack, delay)
-  var plumbing = Plumbing { tray: Tray { rack }, line: List<Drop>.filled(delay, none) }
-  for tick in ticks {
-    if are_racks_changed and tick.new_rack is some(sizes) {
-      change_racks(edit collector, edit plumbing, sizes)
-    }
-
-    reading = collector.readings.size
-    sighting = tick.peak.map(peak => Sighting { peak, since: max(reading - tick.readings_late, 0) })
-    expect collector.record(tick.flow, 0, 0, sighting)
-      == plumbing.try_push(tick.flow, reading, sighting)
-    expect_to_agree(collector, plumbing)
-  }
-
-  for (flow, new_rack) in flushes {
-    if are_racks_changed and new_rack is some(sizes) {
-      change_racks(edit collector, edit plumbing, sizes)
-    }
-
-    expect collector.flush(flow) == plumbing.try_push(flow, none, none)
-    expect_to_agree(collector, plumbing)
-  }
-}
-
 fn change_racks(edit collector: Collector, edit plumbing: Plumbing, sizes: (Few, SmallTube)) {
   rack = Rack { tubes: sizes.0, capacity: sizes.1 }
   collector.change_rack(rack)
@@ -201,5 +168,38 @@ fn expect_to_agree(collector: Collector, plumbing: Plumbing) {
   collected = vessels.flat_map(vessel => vessel.drops)
   for reading in 0..collector.readings.size {
     expect collector.volume_collected(reading) == collected.count(drop => drop == reading)
+  }
+}
+
+test "each tube has the very microliters that its readings saw" (
+  tubes: Few,
+  capacity: SmallTube,
+  delay: ShortLine,
+  ticks: List<Tick>,
+  are_racks_changed: Bool,
+  flushes: List<(Flow, (Few, SmallTube)?)>,
+) {
+  rack = Rack { tubes, capacity }
+  var collector = Collector(rack, delay)
+  var plumbing = Plumbing { tray: Tray { rack }, line: List<Drop>.filled(delay, none) }
+  for tick in ticks {
+    if are_racks_changed and tick.new_rack is some(sizes) {
+      change_racks(edit collector, edit plumbing, sizes)
+    }
+
+    reading = collector.readings.size
+    sighting = tick.peak.map(peak => Sighting { peak, since: max(reading - tick.readings_late, 0) })
+    expect collector.record(tick.flow, 0, 0, sighting)
+      == plumbing.try_push(tick.flow, reading, sighting)
+    expect_to_agree(collector, plumbing)
+  }
+
+  for (flow, new_rack) in flushes {
+    if are_racks_changed and new_rack is some(sizes) {
+      change_racks(edit collector, edit plumbing, sizes)
+    }
+
+    expect collector.flush(flow) == plumbing.try_push(flow, none, none)
+    expect_to_agree(collector, plumbing)
   }
 }

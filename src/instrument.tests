@@ -5,7 +5,21 @@ import ./helpers { MediumTube, SmallRack, TinyRack }
 import ./results
 import ./units { Ticks }
 
-type ShortTime = Int where 1 <= it <= 300
+// ## Inputs that several rules' tests draw
+
+type FewTicks = Int where 1 <= it <= 20
+type ShortTime = Int where 1 <= it <= 300         // ticks
+type LampCycle = Int where 0 <= it <= 6_000       // ticks, up to a whole cycle of the lamp's drift
+type SafeFlow = Int where 1 <= it <= 80           // No blend makes this too much.
+type LargeAmount = Int where 100 <= it <= 10_000  // micrograms
+
+// In the 50% blend, an ingredient with such a release passes the detector in under a minute.
+type EarlyRelease = Int where 0 <= it <= 500_000
+
+// So few blends that a gradient often ends with a hold, or comes back to an earlier blend.
+type Halves = Int where 0 <= it <= 2
+
+// ## Setting up
 
 // Each leg takes some ticks to reach a blend.
 fn gradient_of(start: Blend, legs: [(ShortTime, Blend)]) -> Gradient? {
@@ -16,6 +30,11 @@ fn gradient_of(start: Blend, legs: [(ShortTime, Blend)]) -> Gradient? {
   }
 
   gradient.from_points(points)
+}
+
+fn ramp(from: Blend, to: Blend, duration: Ticks) -> Gradient {
+  gradient.from_points([Point { time: 0, blend: from }, Point { time: duration, blend: to }])
+    else panic("it's in order")
 }
 
 // Returns an instrument that's ready for an injection. No blend makes 8 mL/min too much.
@@ -30,23 +49,62 @@ fn settled_for(take method: Gradient, delay: Delay) -> Instrument {
 
 fn Instrument.latest(self) -> read Run { @run else panic("there was an injection") }
 
-test "a blank has no peaks, whatever the gradient and the flow" (
-  start: Blend,
-  legs: List<(ShortTime, Blend)>,
-  flow: Flow,
-) {
-  var instrument = settled_for(gradient_of(start, legs) else return, 1_500)
-  instrument.set_threshold(1_000)
-  instrument.set_flow(flow)
-  instrument.inject([])
-  instrument.advance(instrument.gradient.duration())
-  expect peaks.of(instrument.latest()).is_empty()
+// ## What a client does
+
+// Everything that a client does in these tests.
+type Action =
+  | wait(ShortTime)
+  | wait_for_halt  // until the run pauses or ends
+  | flow(Flow)
+  | limit(PressureLimit)
+  | cause_fault
+  | stop
+  | pump_off
+  | restart
+  | inject
+  | pause
+  | resume
+
+// These leave a run paused, unless it ends first.
+type Holdup = Action where it is :pause | :cause_fault | :wait_for_halt
+
+// These are how a client comes to end a run early.
+type Ending = Action where it is :stop | :pump_off | :cause_fault
+
+// A long list of actions is drawn from these. The others would halt its run too soon.
+type Routine = Action where it is not :wait_for_halt | :cause_fault | :pump_off
+
+fn Instrument.carry_out(edit self, action: Action, sample: [Ingredient] = []) {
+  match action {
+    :wait(ticks) => @advance(ticks)
+    :wait_for_halt => while @state() is :running { @advance(1) }
+    :flow(flow) => @set_flow(flow)
+    :limit(limit) => @set_limit(limit)
+    :cause_fault => @set_limit(10)
+    :stop => @stop_run()
+    :pump_off => @stop_pump()
+    :restart => {
+      @stop_pump()
+      @reset()
+      @start_pump()
+    }
+    :pause => @pause() catch :idle {}
+    :resume => {
+      @reset()
+      @resume() catch :idle {}
+    }
+    :inject => @inject(sample) catch _ {}  // It's often refused.
+  }
 }
 
-fn ramp(from: Blend, to: Blend, duration: Ticks) -> Gradient {
-  gradient.from_points([Point { time: 0, blend: from }, Point { time: duration, blend: to }])
-    else panic("it's in order")
+// A run that this only pauses is then aborted.
+fn Instrument.end_run(edit self, ending: Ending) {
+  @carry_out(ending)
+  @carry_out(:wait_for_halt)
+  if @is_paused() { @stop_pump() }
 }
+
+// ## Matching and collection
 
 test "the solvent, the ingredients and the collector all move by the pump's flow" {
   flow: Flow = each(1, 50, 100)
@@ -64,7 +122,43 @@ test "the solvent, the ingredients and the collector all move by the pump's flow
   expect (instrument.latest().collector.readings[peak.apex].from - 8_000).abs() <= flow
 }
 
-type SafeFlow = Int where 1 <= it <= 80
+fn expect_peaks_to_add_up(latest: Run) {
+  found = peaks.of(latest)
+  expect found.map(peak => peak.number) == List<Size>.filled_by(found.size, i => i + 1)
+  expect found.flat_map(peak => peak.tubes)
+    == List<Size>.filled_by(latest.collector.tubes.size, tube => tube)
+
+  has_tubes = latest.collector.rack.tubes > 0
+  for peak in found {
+    expect peak.volumes.wasted >= 0
+    if has_tubes and latest.phase is not :aborted { expect peak.volumes.wasted == 0 }
+    if not latest.is_active() { expect peak.volumes.pending == 0 }
+  }
+}
+
+test "every peak is accounted for, whatever a client does during the run" (
+  sample: List<Ingredient>,
+  tubes: SmallRack,
+  capacity: Capacity,
+  delay: Delay,
+  actions: List<Routine>,
+) {
+  var instrument = settled_for(
+    gradient_of(600_000, [(300, 1_000_000), (300, 1_000_000)]) else panic("it's in order"),
+    delay,
+  )
+  instrument.set_rack(Rack { tubes, capacity })
+  instrument.inject(sample.first_items(8))
+  instrument.advance(100)  // The first ingredients are about to come out.
+  for action in actions {
+    instrument.carry_out(action, sample.first_items(8))
+    instrument.advance(1)
+    expect instrument.pump.pressure <= instrument.pump.limit
+    expect_peaks_to_add_up(instrument.latest())
+  }
+}
+
+// ## Drift
 
 // Each stretch lasts for some ticks, at its own flow.
 fn Instrument.follow(edit self, stretches: [(ShortTime, SafeFlow)]) {
@@ -72,6 +166,19 @@ fn Instrument.follow(edit self, stretches: [(ShortTime, SafeFlow)]) {
     @set_flow(flow)
     @advance(ticks)
   }
+}
+
+test "a blank has no peaks, whatever the gradient and the flow" (
+  start: Blend,
+  legs: List<(ShortTime, Blend)>,
+  flow: Flow,
+) {
+  var instrument = settled_for(gradient_of(start, legs) else return, 1_500)
+  instrument.set_threshold(1_000)
+  instrument.set_flow(flow)
+  instrument.inject([])
+  instrument.advance(instrument.gradient.duration())
+  expect peaks.of(instrument.latest()).is_empty()
 }
 
 test "a blank has no peaks on a used instrument, though the flow changes" (
@@ -126,6 +233,246 @@ test "drift is no peak after a sample has come out, though the flow changes" (
   [peak] = peaks.of(instrument.latest()) else panic("there's one ingredient")
   expect peak.last < 120
 }
+
+// ## The end of a run
+
+// This looks at every microliter in the column, where the instrument keeps a count.
+fn Instrument.should_stop_reading(self) -> Bool {
+  end = @gradient.points[@gradient.points.size - 1]
+  time = @latest().time()
+  reading = @latest().collector.readings[time - 1]
+  if time == end.time + 12_000 { return true }
+  if time < end.time or 5 * (reading.signal - reading.baseline) >= @threshold { return false }
+  for depth in reverse 0..8_000 {
+    if @column.blend_at(depth) != end.blend { return false }
+  }
+
+  true
+}
+
+test "the readings end as soon as the column is flushed and the detector is clear" (
+  start: Halves,
+  legs: List<(ShortTime, Halves)>,
+  sample: List<Ingredient>,
+  flows: List<SafeFlow>,
+) {
+  method = gradient_of(
+    500_000 * start,
+    legs.map(((ticks, halves)) => (ticks, Blend(500_000 * halves))),
+  ) else return
+  var instrument = settled_for(method, 1_500)
+  instrument.inject(sample.first_items(4))
+  while instrument.latest().phase is :recording {
+    time = instrument.latest().time()
+    if not flows.is_empty() { instrument.set_flow(flows[time / 50 % flows.size]) }
+    instrument.advance(1)
+    expect (instrument.latest().phase is not :recording) == instrument.should_stop_reading()
+    if time >= method.duration() { expect instrument.column.blend_at(0) == method.final_blend() }
+  }
+}
+
+// ## Pauses
+
+fn Instrument.finish_with_new_rack(edit self) {
+  while @is_running() {
+    if @is_paused() {
+      @set_rack(Rack {})
+      @resume()
+    }
+
+    @advance(1)
+  }
+}
+
+fn Instrument.expect_to_stand(edit self, ticks: Size) {
+  before = copy self
+  @advance(ticks)
+  expect @is_paused() and @clock == before.clock + ticks and @blend() == before.blend()
+  expect @column == before.column and @bands.outflow == before.bands.outflow
+  expect @latest().collector.pumped == before.latest().collector.pumped
+  expect @latest().collector.readings == before.latest().collector.readings
+  expect @latest().collector.tubes == before.latest().collector.tubes
+}
+
+// Stops the run in one of three ways, waits, and goes on with a new rack or the same one.
+test "no pause, fault or full rack moves any liquid, or costs a peak anything" (
+  amount: LargeAmount,
+  release: EarlyRelease,
+  delay: Delay,
+  breaks: List<(Holdup, LampCycle, (TinyRack, MediumTube)?, SafeFlow, FewTicks)>,
+) {
+  var instrument = settled_for(ramp(500_000, 500_000, 300), delay)
+  instrument.set_threshold(1_000)
+  instrument.set_rack(Rack { tubes: 1, capacity: 100 })
+  instrument.inject([Ingredient { amount, release }])
+  while instrument.bands.outflow < 1.0 and not instrument.is_paused() { instrument.advance(1) }
+
+  for (holdup, idle, sizes, flow, ticks) in breaks.first_items(8) {
+    instrument.carry_out(holdup)
+    if not instrument.is_running() { break }
+    instrument.expect_to_stand(idle + 1)
+    if sizes is some((tubes, capacity)) { instrument.set_rack(Rack { tubes, capacity }) }
+    instrument.set_flow(max(flow, 40))  // A slow peak is partly taken for drift.
+    instrument.set_limit(4_000)
+    instrument.reset()
+    instrument.resume()
+    instrument.advance(ticks)
+    expect_peaks_to_add_up(instrument.latest())
+  }
+
+  instrument.set_limit(4_000)
+  instrument.finish_with_new_rack()
+  latest = instrument.latest()
+  [peak] = peaks.of(latest) else panic("there's one ingredient")
+  expect latest.phase is :complete and peak.cut is none and peak.volumes.wasted == 0
+  expect latest.collector.tubes.sum(tube => tube.to - tube.from) == peak.volumes.collected
+  expect peak.area / 1_000_000 >= amount * 95 / 100
+}
+
+test "a tick that has no tube leaves the instrument as a pause would" {
+  delay: Delay = each(0, 30, 1_500)
+  var full = settled_for(ramp(500_000, 900_000, 300), delay)
+  full.set_rack(Rack { tubes: 2, capacity: 200 })
+  full.inject([Ingredient { amount: 1_000, release: 400_000 }])
+  var paused = copy full
+  while not full.is_paused() { full.advance(1) }
+
+  paused.advance(full.latest().time())
+  paused.pause()
+  paused.advance(1)
+  full.finish_with_new_rack()
+  paused.finish_with_new_rack()
+  expect full.latest().phase is :complete
+  expect full.latest().collector.readings == paused.latest().collector.readings
+  expect full.latest().collector.tubes == paused.latest().collector.tubes
+}
+
+// ## The zero
+
+type Zeroing = leave | set | clear
+
+fn expect_to_be_shifted(zeroed: Run, plain: Run, zeros: [Int]) {
+  expect results.peak_table(zeroed) == results.peak_table(plain)
+  expect results.tubes(zeroed) == results.tubes(plain)
+  expect zeroed.time() == plain.time()
+  for i, reading in plain.collector.readings {
+    expect zeroed.collector.readings[i] == Reading {
+      ..reading,
+      signal: reading.signal - zeros[i],
+      baseline: reading.baseline - zeros[i],
+    }
+  }
+}
+
+test "zeroing shifts the readings that follow it, and changes nothing else" (
+  amount: LargeAmount,
+  tubes: SmallRack,
+  delay: Delay,
+  actions: List<(Zeroing, Routine, FewTicks)>,
+) {
+  // The first two overlap, so that there's a valley.
+  sample = [0, 30, 50].map(percent => Ingredient { amount, release: 10_000 * percent })
+  var plain = settled_for(ramp(500_000, 500_000, 300), delay)
+  plain.set_rack(Rack { tubes, capacity: 1_000 })
+  plain.inject(sample)
+  plain.advance(90)  // The first ingredient is about to come out.
+
+  // Only one of the two is ever zeroed. `zeros` has the zero for each of its readings.
+  var zeroed = copy plain, zero = 0, zeros = List.filled(plain.latest().time(), 0)
+  for (zeroing, action, ticks) in actions {
+    match zeroing {
+      :leave => {}
+      :set => {
+        zeroed.set_zero()
+        zero = plain.detector.signal
+      }
+      :clear => {
+        zeroed.clear_zero()
+        zero = 0
+      }
+    }
+
+    run_number = plain.run_number()
+    plain.carry_out(action, sample)
+    plain.advance(ticks)
+    zeroed.carry_out(action, sample)
+    zeroed.advance(ticks)
+    if plain.run_number() != run_number { zeros.clear() }
+    zeros.grow_to(plain.latest().time(), zero)
+
+    expect zeroed.zeroed_signal() == plain.detector.signal - zero
+    expect zeroed.state() == plain.state() and zeroed.clock == plain.clock
+    expect_to_be_shifted(zeroed.latest(), plain.latest(), zeros)
+  }
+}
+
+// ## Cut peaks
+
+test "an ingredient isn't taken for baseline, however runs and stops divide its peak" (
+  amount: Micrograms,
+  release: EarlyRelease,
+  breaks: List<(Ending, LampCycle, FewTicks)>,
+) {
+  var instrument = settled_for(ramp(500_000, 500_000, 1_000), 330)
+  instrument.inject([Ingredient { amount, release }])
+  while instrument.bands.outflow < 0.1 { instrument.advance(1) }
+
+  for (ending, idle, ticks) in breaks.first_items(3) {
+    instrument.end_run(ending)
+    instrument.stop_pump()
+    instrument.advance(idle)
+    instrument.set_limit(4_000)
+    instrument.reset()
+    instrument.start_pump()
+    instrument.inject([])
+    instrument.advance(ticks)
+
+    // Each µg/mL is 1 mAU high, less what a minute's drift and the noise could explain.
+    reading = instrument.latest().collector.readings[ticks - 1]
+    height = F64(reading.signal - reading.baseline) / 1_000.0
+    expect instrument.bands.outflow - 1.5 < height < instrument.bands.outflow + 0.11
+  }
+}
+
+fn expect_whole_unless_marked(latest: Run, micrograms: Int) {
+  for index, row in results.peak_table(latest).lines()[1..] {
+    if row.contains(" cut=") or row.contains(" missed=") { continue }
+    expect peaks.of(latest)[index].area / 1_000_000 >= micrograms * 95 / 100
+  }
+}
+
+type AroundPeak = Int where 85 <= it <= 240  // ticks, from before any early peak until after it
+
+test "a row of PEAKS has the whole ingredient, or else says that it doesn't" (
+  amount: LargeAmount,
+  release: EarlyRelease,
+  delay: Delay,
+  duration: AroundPeak,
+  ending: Ending?,
+) {
+  var instrument = settled_for(ramp(500_000, 500_000, duration), delay)
+  instrument.set_threshold(1_000)
+  instrument.inject([Ingredient { amount, release }])
+  instrument.advance(duration - 1)
+  if ending is some(early) { instrument.end_run(early) }
+  while instrument.is_running() { instrument.advance(1) }
+
+  expect_whole_unless_marked(instrument.latest(), amount)
+  if ending is none {
+    expect peaks.of(instrument.latest()).all(peak => peak.cut is none)
+  }
+
+  // The next run gets whatever is left.
+  instrument.set_limit(4_000)
+  instrument.reset()
+  instrument.start_pump()
+  instrument.set_gradient(ramp(500_000, 500_000, 300))
+  instrument.inject([])
+  instrument.advance(300)
+  expect_whole_unless_marked(instrument.latest(), amount)
+}
+
+// ## One ingredient, one peak
 
 // Counts those that are recognized by the gradient's last point.
 fn count_peaks(ingredient: Ingredient, duration: Ticks, flow: Flow) -> Size {
@@ -249,333 +596,5 @@ test "peaks are divided only where the signal has fallen by the threshold" (
     expect readings[found[i - 1].first..valley].any(
       reading => reading.signal >= readings[valley].signal + threshold
     )
-  }
-}
-
-// Everything that a client does in these tests.
-type Action =
-  | wait(ShortTime)
-  | wait_for_halt  // until the run pauses or ends
-  | flow(Flow)
-  | limit(PressureLimit)
-  | cause_fault
-  | stop
-  | pump_off
-  | restart
-  | inject
-  | pause
-  | resume
-
-// These leave a run paused, unless it ends first.
-type Holdup = Action where it is :pause | :cause_fault | :wait_for_halt
-
-// These are how a client comes to end a run early.
-type Ending = Action where it is :stop | :pump_off | :cause_fault
-
-// A long list of actions is drawn from these. The others would halt its run too soon.
-type Routine = Action where it is not :wait_for_halt | :cause_fault | :pump_off
-
-fn Instrument.carry_out(edit self, action: Action, sample: [Ingredient] = []) {
-  match action {
-    :wait(ticks) => @advance(ticks)
-    :wait_for_halt => while @state() is :running { @advance(1) }
-    :flow(flow) => @set_flow(flow)
-    :limit(limit) => @set_limit(limit)
-    :cause_fault => @set_limit(10)
-    :stop => @stop_run()
-    :pump_off => @stop_pump()
-    :restart => {
-      @stop_pump()
-      @reset()
-      @start_pump()
-    }
-    :pause => @pause() catch :idle {}
-    :resume => {
-      @reset()
-      @resume() catch :idle {}
-    }
-    :inject => @inject(sample) catch _ {}  // It's often refused.
-  }
-}
-
-test "every peak is accounted for, whatever a client does during the run" (
-  sample: List<Ingredient>,
-  tubes: SmallRack,
-  capacity: Capacity,
-  delay: Delay,
-  actions: List<Routine>,
-) {
-  var instrument = settled_for(
-    gradient_of(600_000, [(300, 1_000_000), (300, 1_000_000)]) else panic("it's in order"),
-    delay,
-  )
-  instrument.set_rack(Rack { tubes, capacity })
-  instrument.inject(sample.first_items(8))
-  instrument.advance(100)  // The first ingredients are about to come out.
-  for action in actions {
-    instrument.carry_out(action, sample.first_items(8))
-    instrument.advance(1)
-    expect instrument.pump.pressure <= instrument.pump.limit
-    expect_peaks_to_add_up(instrument.latest())
-  }
-}
-
-type Zeroing = leave | set | clear
-
-test "zeroing shifts the readings that follow it, and changes nothing else" (
-  amount: LargeAmount,
-  tubes: SmallRack,
-  delay: Delay,
-  actions: List<(Zeroing, Routine, FewTicks)>,
-) {
-  // The first two overlap, so that there's a valley.
-  sample = [0, 30, 50].map(percent => Ingredient { amount, release: 10_000 * percent })
-  var plain = settled_for(ramp(500_000, 500_000, 300), delay)
-  plain.set_rack(Rack { tubes, capacity: 1_000 })
-  plain.inject(sample)
-  plain.advance(90)  // The first ingredient is about to come out.
-
-  // Only one of the two is ever zeroed. `zeros` has the zero for each of its readings.
-  var zeroed = copy plain, zero = 0, zeros = List.filled(plain.latest().time(), 0)
-  for (zeroing, action, ticks) in actions {
-    match zeroing {
-      :leave => {}
-      :set => {
-        zeroed.set_zero()
-        zero = plain.detector.signal
-      }
-      :clear => {
-        zeroed.clear_zero()
-        zero = 0
-      }
-    }
-
-    run_number = plain.run_number()
-    plain.carry_out(action, sample)
-    plain.advance(ticks)
-    zeroed.carry_out(action, sample)
-    zeroed.advance(ticks)
-    if plain.run_number() != run_number { zeros.clear() }
-    zeros.grow_to(plain.latest().time(), zero)
-
-    expect zeroed.zeroed_signal() == plain.detector.signal - zero
-    expect zeroed.state() == plain.state() and zeroed.clock == plain.clock
-    expect_to_be_shifted(zeroed.latest(), plain.latest(), zeros)
-  }
-}
-
-fn expect_to_be_shifted(zeroed: Run, plain: Run, zeros: [Int]) {
-  expect results.peak_table(zeroed) == results.peak_table(plain)
-  expect results.tubes(zeroed) == results.tubes(plain)
-  expect zeroed.time() == plain.time()
-  for i, reading in plain.collector.readings {
-    expect zeroed.collector.readings[i] == Reading {
-      ..reading,
-      signal: reading.signal - zeros[i],
-      baseline: reading.baseline - zeros[i],
-    }
-  }
-}
-
-// Stops the run in one of three ways, waits, and goes on with a new rack or the same one.
-test "no pause, fault or full rack moves any liquid, or costs a peak anything" (
-  amount: LargeAmount,
-  release: EarlyRelease,
-  delay: Delay,
-  breaks: List<(Holdup, LampCycle, (TinyRack, MediumTube)?, SafeFlow, FewTicks)>,
-) {
-  var instrument = settled_for(ramp(500_000, 500_000, 300), delay)
-  instrument.set_threshold(1_000)
-  instrument.set_rack(Rack { tubes: 1, capacity: 100 })
-  instrument.inject([Ingredient { amount, release }])
-  while instrument.bands.outflow < 1.0 and not instrument.is_paused() { instrument.advance(1) }
-
-  for (holdup, idle, sizes, flow, ticks) in breaks.first_items(8) {
-    instrument.carry_out(holdup)
-    if not instrument.is_running() { break }
-    instrument.expect_to_stand(idle + 1)
-    if sizes is some((tubes, capacity)) { instrument.set_rack(Rack { tubes, capacity }) }
-    instrument.set_flow(max(flow, 40))  // A slow peak is partly taken for drift.
-    instrument.set_limit(4_000)
-    instrument.reset()
-    instrument.resume()
-    instrument.advance(ticks)
-    expect_peaks_to_add_up(instrument.latest())
-  }
-
-  instrument.set_limit(4_000)
-  instrument.finish_with_new_rack()
-  latest = instrument.latest()
-  [peak] = peaks.of(latest) else panic("there's one ingredient")
-  expect latest.phase is :complete and peak.cut is none and peak.volumes.wasted == 0
-  expect latest.collector.tubes.sum(tube => tube.to - tube.from) == peak.volumes.collected
-  expect peak.area / 1_000_000 >= amount * 95 / 100
-}
-
-fn Instrument.finish_with_new_rack(edit self) {
-  while @is_running() {
-    if @is_paused() {
-      @set_rack(Rack {})
-      @resume()
-    }
-
-    @advance(1)
-  }
-}
-
-fn Instrument.expect_to_stand(edit self, ticks: Size) {
-  before = copy self
-  @advance(ticks)
-  expect @is_paused() and @clock == before.clock + ticks and @blend() == before.blend()
-  expect @column == before.column and @bands.outflow == before.bands.outflow
-  expect @latest().collector.pumped == before.latest().collector.pumped
-  expect @latest().collector.readings == before.latest().collector.readings
-  expect @latest().collector.tubes == before.latest().collector.tubes
-}
-
-test "a tick that has no tube leaves the instrument as a pause would" {
-  delay: Delay = each(0, 30, 1_500)
-  var full = settled_for(ramp(500_000, 900_000, 300), delay)
-  full.set_rack(Rack { tubes: 2, capacity: 200 })
-  full.inject([Ingredient { amount: 1_000, release: 400_000 }])
-  var paused = copy full
-  while not full.is_paused() { full.advance(1) }
-
-  paused.advance(full.latest().time())
-  paused.pause()
-  paused.advance(1)
-  full.finish_with_new_rack()
-  paused.finish_with_new_rack()
-  expect full.latest().phase is :complete
-  expect full.latest().collector.readings == paused.latest().collector.readings
-  expect full.latest().collector.tubes == paused.latest().collector.tubes
-}
-
-fn expect_peaks_to_add_up(latest: Run) {
-  found = peaks.of(latest)
-  expect found.map(peak => peak.number) == List<Size>.filled_by(found.size, i => i + 1)
-  expect found.flat_map(peak => peak.tubes)
-    == List<Size>.filled_by(latest.collector.tubes.size, tube => tube)
-
-  has_tubes = latest.collector.rack.tubes > 0
-  for peak in found {
-    expect peak.volumes.wasted >= 0
-    if has_tubes and latest.phase is not :aborted { expect peak.volumes.wasted == 0 }
-    if not latest.is_active() { expect peak.volumes.pending == 0 }
-  }
-}
-
-// A run that this only pauses is then aborted.
-fn Instrument.end_run(edit self, ending: Ending) {
-  @carry_out(ending)
-  @carry_out(:wait_for_halt)
-  if @is_paused() { @stop_pump() }
-}
-
-// In the 50% blend, an ingredient with such a release passes the detector in under a minute.
-type EarlyRelease = Int where 0 <= it <= 500_000
-type FewTicks = Int where 1 <= it <= 20
-type LampCycle = Int where 0 <= it <= 6_000
-
-test "an ingredient isn't taken for baseline, however runs and stops divide its peak" (
-  amount: Micrograms,
-  release: EarlyRelease,
-  breaks: List<(Ending, LampCycle, FewTicks)>,
-) {
-  var instrument = settled_for(ramp(500_000, 500_000, 1_000), 330)
-  instrument.inject([Ingredient { amount, release }])
-  while instrument.bands.outflow < 0.1 { instrument.advance(1) }
-
-  for (ending, idle, ticks) in breaks.first_items(3) {
-    instrument.end_run(ending)
-    instrument.stop_pump()
-    instrument.advance(idle)
-    instrument.set_limit(4_000)
-    instrument.reset()
-    instrument.start_pump()
-    instrument.inject([])
-    instrument.advance(ticks)
-
-    // Each µg/mL is 1 mAU high, less what a minute's drift and the noise could explain.
-    reading = instrument.latest().collector.readings[ticks - 1]
-    height = F64(reading.signal - reading.baseline) / 1_000.0
-    expect instrument.bands.outflow - 1.5 < height < instrument.bands.outflow + 0.11
-  }
-}
-
-type LargeAmount = Int where 100 <= it <= 10_000
-type AroundPeak = Int where 85 <= it <= 240  // ticks, from before any early peak until after it
-
-test "a row of PEAKS has the whole ingredient, or else says that it doesn't" (
-  amount: LargeAmount,
-  release: EarlyRelease,
-  delay: Delay,
-  duration: AroundPeak,
-  ending: Ending?,
-) {
-  var instrument = settled_for(ramp(500_000, 500_000, duration), delay)
-  instrument.set_threshold(1_000)
-  instrument.inject([Ingredient { amount, release }])
-  instrument.advance(duration - 1)
-  if ending is some(early) { instrument.end_run(early) }
-  while instrument.is_running() { instrument.advance(1) }
-
-  expect_whole_unless_marked(instrument.latest(), amount)
-  if ending is none {
-    expect peaks.of(instrument.latest()).all(peak => peak.cut is none)
-  }
-
-  // The next run gets whatever is left.
-  instrument.set_limit(4_000)
-  instrument.reset()
-  instrument.start_pump()
-  instrument.set_gradient(ramp(500_000, 500_000, 300))
-  instrument.inject([])
-  instrument.advance(300)
-  expect_whole_unless_marked(instrument.latest(), amount)
-}
-
-fn expect_whole_unless_marked(latest: Run, micrograms: Int) {
-  for index, row in results.peak_table(latest).lines()[1..] {
-    if row.contains(" cut=") or row.contains(" missed=") { continue }
-    expect peaks.of(latest)[index].area / 1_000_000 >= micrograms * 95 / 100
-  }
-}
-
-// This looks at every microliter in the column, where the instrument keeps a count.
-fn Instrument.should_stop_reading(self) -> Bool {
-  end = @gradient.points[@gradient.points.size - 1]
-  time = @latest().time()
-  reading = @latest().collector.readings[time - 1]
-  if time == end.time + 12_000 { return true }
-  if time < end.time or 5 * (reading.signal - reading.baseline) >= @threshold { return false }
-  for depth in reverse 0..8_000 {
-    if @column.blend_at(depth) != end.blend { return false }
-  }
-
-  true
-}
-
-// So few blends that a gradient often ends with a hold, or comes back to an earlier blend.
-type Halves = Int where 0 <= it <= 2
-
-test "the readings end as soon as the column is flushed and the detector is clear" (
-  start: Halves,
-  legs: List<(ShortTime, Halves)>,
-  sample: List<Ingredient>,
-  flows: List<SafeFlow>,
-) {
-  method = gradient_of(
-    500_000 * start,
-    legs.map(((ticks, halves)) => (ticks, Blend(500_000 * halves))),
-  ) else return
-  var instrument = settled_for(method, 1_500)
-  instrument.inject(sample.first_items(4))
-  while instrument.latest().phase is :recording {
-    time = instrument.latest().time()
-    if not flows.is_empty() { instrument.set_flow(flows[time / 50 % flows.size]) }
-    instrument.advance(1)
-    expect (instrument.latest().phase is not :recording) == instrument.should_stop_reading()
-    if time >= method.duration() { expect instrument.column.blend_at(0) == method.final_blend() }
   }
 }
