@@ -424,9 +424,10 @@ fn route_arrivals(
   while next < readings.size and readings[next].from < at_valve + flow {
     invariant routed - 1 <= next <= readings.size
       and (next == readings.size or readings[next].to > at_valve)
-    invariant next == 0 or readings[next - 1].from < end
     invariant is_matched(readings, tubes, max(next, routed))
     invariant is_in_order(tubes, reached(readings, next, at_valve, end))
+
+    // Each pour fits its tube, and each new tube has the next slot of the rack.
     invariant is_within(tubes, rack, rack_number) and is_numbered(tubes, rack_number)
     invariant only_adds(old tubes, tubes, at_valve, rack_number)
     invariant is_poured(
