@@ -54,7 +54,7 @@ pub fn tubes(run: Run) -> Text {
 
 fn tube_line(run: Run, index: Size) -> Text {
   Fraction { tube, volume, mixed } = run.collector.fraction(index)
-  var fields: List<Text> = [
+  fields = [
     "tube={index + 1}",
     "peak={tube.peak}",
     "volume={milliliters(volume)}",
@@ -63,9 +63,10 @@ fn tube_line(run: Run, index: Size) -> Text {
     "from={milliliters(tube.from)}",
     "to={milliliters(tube.to)}",
   ]
-  if tube.rack > 1 { fields.push("rack={tube.rack} slot={tube.slot}") }
-  if mixed > 0 { fields.push("mixed={milliliters(mixed)}") }
-  fields.join(" ")
+  var line = fields.join(" ")
+  if tube.rack > 1 { line.add(" rack={tube.rack} slot={tube.slot}") }
+  if mixed > 0 { line.add(" mixed={milliliters(mixed)}") }
+  line
 }
 
 pub fn peak_table(run: Run) -> Text { listing(run, peaks.of(run).map(peak => peak_line(peak))) }
